@@ -1,0 +1,70 @@
+// Whether a diner can order a dish, what they have to ask for, and what it then costs.
+import ./diner { Diner }
+import ./ingredient { Ingredient }
+import ./menu { Dish, Swap }
+
+// Only `order_for` makes one, so its claims hold for every order that the page shows.
+pub type Order { pub readonly dish: Dish, pub readonly swaps: List<Swap>, pub readonly price: Int }
+  claim @price == @dish.price + @swaps.sum(swap => swap.surcharge)
+
+// Whether the swap takes this ingredient away, and brings nothing else that the diner refuses.
+fn mends(swap: Swap, ingredient: Ingredient, diner: Diner) -> Bool {
+  swap.out == ingredient and (if swap.into is some(other) { diner.eats(other) } else { true })
+}
+
+fn cheapest_swap(dish: Dish, ingredient: Ingredient, diner: Diner) -> Swap? {
+  dish.swaps.filter(swap => mends(swap, ingredient, diner)).min_by(swap => swap.surcharge)
+}
+
+// The ingredients that the diner refuses, and that the kitchen offers no way round.
+pub fn obstacles(dish: Dish, diner: Diner) -> List<Ingredient> {
+  dish.ingredients.filter(it => not diner.eats(it) and cheapest_swap(dish, it, diner) is none)
+}
+
+// Whether there's any way for the diner to have this dish.
+pub spec fn suits(dish: Dish, diner: Diner) -> Bool {
+  (dish.is_fully_listed() or not diner.has_restriction())
+    and dish.ingredients.all(it => diner.eats(it) or dish.swaps.any(swap => mends(swap, it, diner)))
+}
+
+// Whether asking for just the order's swaps keeps all that the diner refuses off their plate.
+pub spec fn is_safe(order: Order, diner: Diner) -> Bool {
+  is_known = order.dish.unlisted is none and order.dish.ingredients.size > 0
+  (is_known or (diner.diet == :omnivore and diner.avoids.is_empty()))
+    and order.dish.ingredients.all(it => diner.eats(it) or order.swaps.any(swap => swap.out == it))
+    and order.swaps.all(swap => if swap.into is some(other) { diner.eats(other) } else { true })
+}
+
+pub fn order_for(dish: Dish, diner: Diner) -> Order? {
+  claim (result is not none) == suits(dish, diner)
+  claim if result is some(order) { order.dish == dish and is_safe(order, diner) }
+
+  // Each swap is one that the kitchen offers, that the diner needs, and that costs the least.
+  claim if result is some(order) {
+    every swap in order.swaps {
+      dish.swaps.has(swap)
+        and dish.ingredients.has(swap.out)
+        and not diner.eats(swap.out)
+        and dish.swaps.all(
+          other => not mends(other, swap.out, diner) or swap.surcharge <= other.surcharge
+        )
+    }
+  }
+
+  // Nobody pays twice to be rid of one ingredient.
+  claim if result is some(order) {
+    every later in 0..order.swaps.size {
+      every earlier in 0..later { order.swaps[earlier].out != order.swaps[later].out }
+    }
+  }
+
+  if diner.has_restriction() and not dish.is_fully_listed() { return none }
+
+  var swaps = List<Swap>()
+  for ingredient in dish.ingredients {
+    if diner.eats(ingredient) or swaps.any(swap => swap.out == ingredient) { continue }
+    swaps.push(try cheapest_swap(dish, ingredient, diner))
+  }
+
+  Order { dish, price: dish.price + swaps.sum(swap => swap.surcharge), swaps }
+}

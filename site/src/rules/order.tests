@@ -1,0 +1,60 @@
+const free_base = Swap { out: :pizza_dough, into: :gluten_free_base, surcharge: 275 }
+const vegan_cheese = Swap { out: :mozzarella, into: :vegan_cheese, surcharge: 195 }
+const no_cheese = Swap { out: :mozzarella, into: none, surcharge: 0 }
+
+fn pizza(take swaps: List<Swap>) -> Dish {
+  Dish {
+    name: "Margherita",
+    course: :main,
+    price: 1450,
+    ingredients: [:pizza_dough, :tomato_sauce, :mozzarella],
+    swaps,
+  }
+}
+
+const anyone = Diner { name: "Jo" }
+const vegan = Diner { name: "Maya", diet: :vegan }
+
+test "a dish that suits as it comes has no swaps, and its menu price" {
+  order = order_for(pizza([free_base, vegan_cheese]), anyone) else panic("it suits")
+  expect order.swaps == [] and order.price == 1450
+}
+
+test "every swap that's needed is named and paid for" {
+  diner = Diner { ..vegan, avoids: [:wheat] }
+  order = order_for(pizza([vegan_cheese, free_base]), diner) else panic("it suits")
+  expect order.swaps == [free_base, vegan_cheese]
+  expect order.price == 1920
+}
+
+test "one ingredient that can't be swapped rules the dish out" {
+  diner = Diner { ..vegan, avoids: [:wheat] }
+  expect order_for(pizza([vegan_cheese]), diner) is none
+  expect obstacles(pizza([vegan_cheese]), diner) == [:pizza_dough]
+}
+
+test "a swap is no use if it brings something else that the diner avoids" {
+  diner = Diner { ..vegan, avoids: [:tree_nuts] }
+  expect order_for(pizza([vegan_cheese]), diner) is none
+  expect obstacles(pizza([vegan_cheese]), diner) == [:mozzarella]
+}
+
+test "the cheaper of two swaps is used" {
+  expect order_for(pizza([vegan_cheese, no_cheese]), vegan)?.price == 1450
+}
+
+test "an ingredient that's listed twice is paid for once" {
+  dish = Dish { ..pizza([vegan_cheese]), ingredients: [:mozzarella, :pizza_dough, :mozzarella] }
+  expect order_for(dish, vegan)?.price == 1645
+}
+
+test "unlisted ingredients count only for someone with no restriction" {
+  for dish in [
+    Dish { ..pizza([]), unlisted: "house sauce" },
+    Dish { ..pizza([]), ingredients: [] },
+  ] {
+    expect order_for(dish, anyone) is not none
+    expect order_for(dish, Diner { name: "Theo", avoids: [:peas] }) is none
+    expect order_for(dish, Diner { name: "Ana", diet: :pescatarian }) is none
+  }
+}
