@@ -1,4 +1,4 @@
-fn at(day: Day, hour: Int, minute: Int = 0) -> Time { Time { day, minute: hour * 60 + minute } }
+import ./samples { at }
 
 test "a sitting includes its opening minute but not its closing one" {
   lunch = Sitting { meal: :lunch, day: :monday, opens: 12 * 60, closes: 15 * 60 }

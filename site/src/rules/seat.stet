@@ -1,0 +1,68 @@
+// The main dishes that one diner can choose from at one restaurant, and the likely bill.
+import ./diner { Diner }
+import ./menu { Dish, Restaurant }
+import ./order { Order, is_safe, order_for, suits }
+import ./week { Time }
+
+pub type Seat { pub readonly diner: Diner, pub readonly choices: List<Order> }
+  claim every choice in @choices { is_safe(choice, @diner) }
+  claim every later in 0..@choices.size {
+    every earlier in 0..later { @choices[earlier].price <= @choices[later].price }
+  }
+
+pub fn is_main_for(dish: Dish, diner: Diner) -> Bool {
+  claim result == (dish.course == :main or (dish.course == :childrens_main and diner.is_child))
+
+  match dish.course {
+    :main => true
+    :childrens_main => diner.is_child
+    :starter | :dessert => false
+  }
+}
+
+pub spec fn counts(dish: Dish, restaurant: Restaurant, diner: Diner, time: Time) -> Bool {
+  is_main_for(dish, diner) and dish.is_served(restaurant.hours, time) and suits(dish, diner)
+}
+
+pub fn as_choice(dish: Dish, restaurant: Restaurant, diner: Diner, time: Time) -> Order? {
+  claim (result is not none) == counts(dish, restaurant, diner, time)
+
+  if not is_main_for(dish, diner) or not dish.is_served(restaurant.hours, time) { return none }
+  order_for(dish, diner)
+}
+
+pub fn Seat.new(restaurant: Restaurant, diner: Diner, time: Time) -> Seat {
+  claim result.diner == diner
+  claim result.choices.size == restaurant.menu.count(dish => counts(dish, restaurant, diner, time))
+  claim every choice in result.choices {
+    restaurant.menu.has(choice.dish) and counts(choice.dish, restaurant, diner, time)
+  }
+
+  choices = restaurant.menu.filter_map(dish => as_choice(dish, restaurant, diner, time))
+  Seat { diner, choices: choices.sorted_by(choice => choice.price) }
+}
+
+// The middle-priced choice. Of two in the middle it's the dearer, so that the guess errs high.
+pub fn Seat.likely(self) -> read Order? {
+  claim (result is none) == @choices.is_empty()
+
+  @choices.get(@choices.size / 2)
+}
+
+// The dish that the diner picked, for as long as it's one of their choices, or else the likely one.
+pub fn Seat.pick(self, dish_name: Str?) -> read Order? {
+  claim (result is none) == @choices.is_empty()
+  claim if result is some(picked) { @choices.has(picked) }
+
+  if @choices.first_where(choice => dish_name == choice.dish.name) is some(picked) { return picked }
+  @likely()
+}
+
+// A diner who has no choice orders nothing.
+pub fn likely_orders(seats: [Seat]) -> List<Order> { seats.filter_map(seat => seat.likely()) }
+
+pub fn bill(orders: [Order]) -> Int {
+  claim result == orders.sum(it => it.dish.price + it.swaps.sum(swap => swap.surcharge))
+
+  orders.sum(it => it.price)
+}

@@ -1,0 +1,51 @@
+import ./menu { Swap }
+import ./samples { at, dish_of, serving }
+
+const jo = Diner { name: "Jo" }
+
+fn names(restaurant: Restaurant, diner: Diner, time: Time) -> List<Text> {
+  Seat(restaurant, diner, time).choices.map(choice => choice.dish.name)
+}
+
+test "a lunch-only dish counts only at lunch" {
+  cafe = serving("Cafe", [dish_of(:rice), Dish { ..dish_of(:tofu), meals: [:lunch] }])
+  expect names(cafe, jo, at(:friday, 13)) == ["rice", "tofu"]
+  expect names(cafe, jo, at(:friday, 16)) == []
+  expect names(cafe, jo, at(:friday, 19)) == ["rice"]
+}
+
+test "Friday's special is served past midnight, but not on Saturday evening" {
+  cafe = serving("Cafe", [Dish { ..dish_of(:cod), days: [:friday] }])
+  expect names(cafe, jo, at(:saturday, 0, 30)) == ["cod"]
+  expect names(cafe, jo, at(:saturday, 19)) == []
+}
+
+test "only mains count, and the children's only for a child" {
+  cafe = serving("Cafe", [
+    Dish { ..dish_of(:olives), course: :starter },
+    Dish { ..dish_of(:pasta), course: :childrens_main },
+    Dish { ..dish_of(:mango), course: :dessert },
+  ])
+  expect names(cafe, jo, at(:friday, 19)) == []
+  expect names(cafe, Diner { ..jo, is_child: true }, at(:friday, 19)) == ["pasta"]
+}
+
+test "the likely order is the middle one by its price with surcharges" {
+  swap = Swap { out: :beef, into: :tofu, surcharge: 605 }
+  cafe = serving("Cafe", [
+    dish_of(:lentils, price: 2000),
+    dish_of(:rice, price: 1000),
+    Dish { ..dish_of(:beef, price: 900), swaps: [swap] },
+  ])
+  seats = [jo, Diner { name: "Maya", diet: :vegan }].map(it => Seat(cafe, it, at(:friday, 19)))
+  expect likely_orders(seats).map(it => it.dish.name) == ["rice", "beef"]
+  expect bill(likely_orders(seats)) == 2505
+}
+
+test "a pick that isn't a choice gives way to the likely order" {
+  cafe = serving("Cafe", [dish_of(:lentils, price: 2000), dish_of(:rice), dish_of(:beef)])
+  seat = Seat(cafe, Diner { name: "Maya", diet: :vegan }, at(:friday, 19))
+  expect seat.pick("rice")?.price == 1000
+  expect seat.pick("beef")?.price == 2000
+  expect seat.pick(none)?.price == 2000
+}
