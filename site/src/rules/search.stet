@@ -1,0 +1,87 @@
+// Which restaurants qualify for a party at a time, and how they rank.
+import ./diner { Diner }
+import ./menu { Restaurant }
+import ./seat { Seat, as_choice, bill, counts, likely_orders }
+import ./week { Time }
+
+// The seats are in the order of the party.
+pub data Match { restaurant: Restaurant, seats: List<Seat> }
+
+pub fn Match.new(restaurant: Restaurant, party: [Diner], time: Time) -> Match {
+  claim result.restaurant == restaurant
+  claim is_laid_for(result, party, time)
+
+  Match { restaurant, seats: party.map(diner => Seat(restaurant, diner, time)) }
+}
+
+// Each diner has a seat, which has as many choices as the menu has dishes that count for them.
+pub spec fn is_laid_for(found: Match, party: [Diner], time: Time) -> Bool {
+  found.seats.size == party.size and every i in 0..party.size {
+    found.seats[i].diner == party[i]
+      and found.seats[i].choices.size
+        == found.restaurant.menu.count(dish => counts(dish, found.restaurant, party[i], time))
+      and found.seats[i].choices.all(
+        it => found.restaurant.menu.has(it.dish)
+          and counts(it.dish, found.restaurant, party[i], time)
+      )
+  }
+}
+
+// How many choices the diner with the fewest has.
+pub fn Match.fewest(self) -> Size {
+  claim every seat in @seats { result <= seat.choices.size }
+  claim @seats.is_empty() or any seat in @seats { result == seat.choices.size }
+
+  @seats.min_by(seat => seat.choices.size)?.choices.size else 0
+}
+
+pub fn Match.likely_bill(self) -> Int { bill(likely_orders(@seats)) }
+
+// A tie goes to the diner with the next fewest choices, and so on, and last to the lower bill.
+fn Match.tie_break(self) -> (List<Int>, Int) {
+  (@seats.map(seat => seat.choices.size).sorted().map(size => -size), @likely_bill())
+}
+
+pub fn qualifies(restaurant: Restaurant, party: [Diner], time: Time) -> Bool {
+  claim result
+    == (party.size > 0 and every diner in party {
+      any dish in restaurant.menu { counts(dish, restaurant, diner, time) }
+    })
+
+  // Nobody is sent to a kitchen that's closed.
+  claim if result {
+    any sitting in restaurant.hours { sitting.covers(time) }
+  }
+
+  if party.is_empty() or restaurant.sitting_at(time) is none { return false }
+  party.all(
+    diner => restaurant.menu.any(dish => as_choice(dish, restaurant, diner, time) is not none)
+  )
+}
+
+pub fn search(restaurants: [Restaurant], party: [Diner], time: Time) -> List<Match> {
+  claim result.size == restaurants.count(it => qualifies(it, party, time))
+  claim every restaurant in restaurants {
+    if qualifies(restaurant, party, time) {
+      any found in result { found.restaurant == restaurant }
+    }
+  }
+
+  claim every found in result {
+    restaurants.has(found.restaurant) and is_laid_for(found, party, time)
+  }
+
+  claim every i in 1..result.size { result[i - 1].fewest() >= result[i].fewest() }
+
+  // Nobody sits down to find that there's nothing for them.
+  claim every found in result {
+    every seat in found.seats { seat.choices.size > 0 }
+  }
+
+  // Sorts are stable, so the first one settles the second one's ties.
+  restaurants
+    .filter(it => qualifies(it, party, time))
+    .map(it => Match(it, party, time))
+    .sorted_by(found => found.tie_break())
+    .sorted_by(found => -found.fewest())
+}
