@@ -1,0 +1,33 @@
+import ../rules/week { Day, Time }
+
+test "each restaurant has its own id, and a real menu" {
+  all = restaurants()
+  expect Set.of(all.map(it => it.id)).size == all.size
+  for restaurant in all {
+    expect restaurant.menu.count(dish => dish.course == :main) >= 5
+  }
+}
+
+test "no menu names two dishes alike, since a pick goes by the name" {
+  for restaurant in restaurants() {
+    expect Set.of(restaurant.menu.map(dish => dish.name)).size == restaurant.menu.size
+  }
+}
+
+test "a recipe offers to swap only what's in it, and says so if it lists nothing" {
+  for dish in cuisines.flat_map(it => it.recipes) {
+    expect dish.swaps.all(swap => dish.ingredients.has(swap.out))
+    expect not dish.ingredients.is_empty() or dish.unlisted is not none
+  }
+}
+
+test "hours change only on the half hour, and no two sittings overlap" {
+  for restaurant in restaurants() {
+    expect restaurant.hours.all(it => it.opens % 30 == 0 and it.closes % 30 == 0)
+    for day in Day.all {
+      for minute in 0..1440 by 30 {
+        expect restaurant.hours.count(it => it.covers(Time { day, minute })) <= 1
+      }
+    }
+  }
+}
