@@ -48,7 +48,9 @@ fn draw_menu(recipes: [Dish], prices: Prices, hours: [Sitting], edit rng: Rng) -
   // Some kitchens will change almost anything, and some nothing at all.
   willingness = [0.0, 0.6, 0.8, 1.0, 1.0][rng.below(5)]
 
-  var dishes = recipes.filter(_ => rng.chance(0.85))
+  var dishes = recipes.list()
+  for _ in 0..2 { _ = dishes.remove(rng.below(dishes.size)) }
+
   for edit dish in dishes {
     dish.price = dish.price * prices.percent / 100 / 50 * 50 + [0, 0, 50, 95][rng.below(4)]
     dish.swaps.retain(_ => rng.chance(willingness))

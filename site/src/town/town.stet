@@ -1,5 +1,6 @@
 // The restaurants of Port Marlow, which is as made up as they are.
 import ../rules/menu { Restaurant }
+import ./east_asian
 import ./mediterranean
 
 const cuisines = [
@@ -7,6 +8,10 @@ const cuisines = [
   mediterranean.spanish,
   mediterranean.greek,
   mediterranean.lebanese,
+  east_asian.japanese,
+  east_asian.chinese,
+  east_asian.korean,
+  east_asian.vietnamese,
 ]
 
 pub fn restaurants() -> List<Restaurant> { cuisines.flat_map(it => it.restaurants()) }
