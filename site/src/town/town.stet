@@ -2,6 +2,7 @@
 import ../rules/menu { Restaurant }
 import ./east_asian
 import ./mediterranean
+import ./spice_routes
 
 const cuisines = [
   mediterranean.italian,
@@ -12,6 +13,10 @@ const cuisines = [
   east_asian.chinese,
   east_asian.korean,
   east_asian.vietnamese,
+  spice_routes.indian,
+  spice_routes.thai,
+  spice_routes.ethiopian,
+  spice_routes.mexican,
 ]
 
 pub fn restaurants() -> List<Restaurant> { cuisines.flat_map(it => it.restaurants()) }
