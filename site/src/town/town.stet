@@ -1,6 +1,7 @@
 // The restaurants of Port Marlow, which is as made up as they are.
 import ../rules/menu { Restaurant }
 import ./east_asian
+import ./home_cooking
 import ./mediterranean
 import ./spice_routes
 
@@ -17,6 +18,10 @@ const cuisines = [
   spice_routes.thai,
   spice_routes.ethiopian,
   spice_routes.mexican,
+  home_cooking.diner,
+  home_cooking.cafe,
+  home_cooking.pub,
+  home_cooking.french,
 ]
 
 pub fn restaurants() -> List<Restaurant> { cuisines.flat_map(it => it.restaurants()) }

@@ -31,3 +31,5 @@ test "hours change only on the half hour, and no two sittings overlap" {
     }
   }
 }
+
+expect restaurants().size == 80
