@@ -66,7 +66,6 @@ pub table Ingredient | label: Str          | foods: [Food] {
   bulgur             | "bulgur"            | [:wheat, :gluten]
   corn_tortillas     | "corn tortillas"    | [:corn]
   couscous           | "couscous"          | [:wheat, :gluten]
-  croutons           | "croutons"          | [:wheat, :gluten]
   dumpling_wrappers  | "dumpling wrappers" | [:wheat, :gluten]
   egg_noodles        | "egg noodles"       | [:wheat, :gluten, :egg]
   egg_pasta          | "egg pasta"         | [:wheat, :gluten, :egg]
@@ -155,7 +154,6 @@ pub table Ingredient | label: Str          | foods: [Food] {
   aioli              | "aioli"             | [:egg, :garlic]
   barbecue_sauce     | "barbecue sauce"    | [:tomato, :onion, :garlic, :mustard]
   berbere            | "berbere"           | [:chili, :garlic]
-  caesar_dressing    | "caesar dressing"   | [:fish, :egg, :dairy, :cheese, :garlic, :mustard]
   chocolate          | "chocolate"         | [:dairy, :soy]
   coconut_milk       | "coconut milk"      | [:coconut]
   coleslaw           | "coleslaw"          | [:cabbage, :carrot, :egg, :mustard]
