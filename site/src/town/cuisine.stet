@@ -46,7 +46,7 @@ fn id_for(name: Str) -> Text {
 
 fn draw_menu(recipes: [Dish], prices: Prices, hours: [Sitting], edit rng: Rng) -> List<Dish> {
   // Some kitchens will change almost anything, and some nothing at all.
-  willingness = [0.0, 0.6, 0.8, 1.0, 1.0][rng.below(5)]
+  willingness = [0.0, 0.0, 0.5, 0.8, 1.0][rng.below(5)]
 
   var dishes = recipes.list()
   for _ in 0..2 { _ = dishes.remove(rng.below(dishes.size)) }

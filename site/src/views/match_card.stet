@@ -1,0 +1,35 @@
+import ../rules/search { Match }
+import ../words
+import ./order_line { OrderLine }
+import ./round_table { RoundTable }
+
+pub view MatchCard(found: Match, rank: Int) {
+  restaurant = found.restaurant
+
+  <li class="match panel">
+    <figure>
+      <RoundTable found={found}/>
+      <figcaption>"At least {found.fewest().with_noun("choice", "choices")} each"</figcaption>
+    </figure>
+    <header>
+      <h3><span class="rank">"{rank}"</span><span class="name">{restaurant.name}</span></h3>
+      <p class="about">"{restaurant.cuisine} · {restaurant.district}"</p>
+    </header>
+    <p class="likely-bill">
+      <strong class="money">{words.dollars(found.likely_bill())}</strong>
+      <small>"likely bill"</small>
+    </p>
+    <ul class="seats">
+      for place, seat in found.seats key place {
+        <li data-seat={place}>
+          <span class="who">
+            <b>{seat.diner.name}</b>
+            " "
+            <small>{seat.choices.size.with_noun("choice", "choices")}</small>
+          </span>
+          if seat.likely() is some(order) { <OrderLine order={order}/> }
+        </li>
+      }
+    </ul>
+  </li>
+}

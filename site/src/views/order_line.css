@@ -1,0 +1,4 @@
+.order { display: grid; grid-template-columns: 1fr auto; column-gap: 1rem }
+
+.swaps { grid-column: 1; display: flex; gap: 0.35rem; color: var(--swap); font-size: 0.82rem }
+.swaps :global(svg) { flex: none; width: 0.85rem; height: 1lh }

@@ -1,0 +1,17 @@
+import icons { Icon }
+import ../rules/order { Order }
+import ../words
+
+// An order is always drawn by this view, so that its price never shows without its swaps.
+pub view OrderLine(order: Order) {
+  <span class="order">
+    <span>
+      <span class="dish">{order.dish.name}</span>
+      if order.dish.course == :childrens_main { " " <span class="badge">"kids’ menu"</span> }
+    </span>
+    <span class="money">{words.dollars(order.price)}</span>
+    if not order.swaps.is_empty() {
+      <span class="swaps"><Icon name={icons.arrow_right_left}/>{words.requests(order.swaps)}</span>
+    }
+  </span>
+}
