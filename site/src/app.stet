@@ -1,4 +1,5 @@
 import ./views/results { Results }
+import ./views/when { WhenPanel }
 
 view Page() {
   <div class="page">
@@ -12,6 +13,7 @@ view Page() {
       </div>
     </header>
     <main>
+      <WhenPanel/>
       <Results/>
     </main>
     <footer>

@@ -1,4 +1,5 @@
-import test_tabs { BrowserTab, css, open_tab }
+import test_tabs { BrowserTab, css, open_blank_tab, open_tab, wait }
+import time
 import ./model
 import ./rules/diner { Diner }
 import ./rules/samples { at }
@@ -47,4 +48,53 @@ test "a card shows each diner's likely order, with its swaps, and their sum" {
     "gluten-free pasta instead of pasta (+$1.95)",
   ]
   expect tab.texts(css("{card} .money")) == ["$51.80", "$16.85", "$19.95", "$15.00"]
+}
+
+test "the list follows the day and the time" {
+  tab = open_tab("/")
+  tab.click("Monday")
+  tab.type("Time", "12:30 pm")
+  expect tab.is_visible("Monday at 12:30 pm")
+  expect_ranking(tab, example, at(:monday, 12, minute: 30))
+  tab.reload()
+  expect tab.is_visible("Monday at 12:30 pm")
+}
+
+test "one o'clock on Saturday night is on Sunday" {
+  tab = open_tab("/")
+  tab.click("Saturday")
+  expect not tab.is_visible("That’s early on Sunday.")
+  tab.type("Slide through the day", "40")
+  expect tab.is_visible("Saturday night at 1 am") and tab.is_visible("That’s early on Sunday.")
+  expect_ranking(tab, example, at(:sunday, 1))
+}
+
+test "each bar of the chart is as tall as its half hour has places" {
+  all = town.restaurants()
+  counts = List.filled_by(48, slot => {
+    minute = 300 + slot * 30
+    time = Time { day: if minute < 1440 { :thursday } else { :friday }, minute: minute % 1440 }
+    model.ranking(all, example, time).size
+  })
+
+  tallest = counts.max() else panic("there are 48")
+  tab = open_tab("/")
+  tab.click("Thursday")
+  expect tab.texts(css(".bar:nth-child(29)")) == ["{counts[28]}"]
+  for slot, count in counts {
+    expect tab.attribute(css(".bar:nth-child({slot + 1})"), "style")
+      == "height: {count * 100 / tallest}%;"
+  }
+}
+
+test "Now goes by the device's own clock" {
+  tab = open_blank_tab()
+  tab.set_time_zone("Asia/Kolkata")
+  tab.visit("/")
+
+  // Waits for 15:10 UTC on a Wednesday, which is 20:40 in Kolkata.
+  next_wednesday = time.date(Clock.now()).monday().start_of_day() + 24h * 9
+  wait(next_wednesday + 15h + 10m - Clock.now())
+  tab.click("Now")
+  expect tab.is_visible("Wednesday at 8:30 pm")
 }

@@ -1,6 +1,8 @@
 // The page's state: who's coming and when, and what follows from that.
+import storage
 import ./rules/diner { Diner }
-import ./rules/search { search }
+import ./rules/outing { Outing, slots_a_day }
+import ./rules/search { qualifies, search }
 import ./rules/week { Time }
 import ./town/town
 
@@ -16,5 +18,25 @@ pub live diners: List<Diner> = [
   },
 ]
 
-pub live time = Time { day: :friday, minute: 19 * 60 }
+const friday_dinner = Outing.around(Time { day: :friday, minute: 19 * 60 })
+
+// Each tab has its own time, so that two can be compared side by side.
+live saved_outing = storage.slot("outing", friday_dinner, area: :session)
+
+pub live when = @saved_outing.value
+pub live time = @when.time()
 pub live matches = search(@restaurants, @diners, @time)
+
+// The chart follows just the day, so that it isn't worked out again while the time is dragged.
+live day = @when.day
+
+pub live places_by_slot = List.filled_by(slots_a_day, slot => {
+  @restaurants.count(it => qualifies(it, @diners, Outing { day: @day, slot }.time()))
+})
+
+pub fn go_at(chosen: Outing) { @saved_outing.set(chosen) }
+
+pub fn go_now() {
+  minutes = Clock.now().ms().floor_div(60_000) + Window.utc_offset_minutes()
+  go_at(Outing.around(Time.after_epoch(minutes)))
+}

@@ -19,11 +19,23 @@ pub fn Day.next(self) -> Day {
   Day.all[(Int(self) + 1) % 7]
 }
 
+pub fn Day.previous(self) -> Day {
+  claim result.next() == self
+
+  Day.all[(Int(self) + 6) % 7]
+}
+
 // Minutes since midnight.
 pub type Minute = Int where 0 <= it < minutes_a_day
 
 // A time as a calendar and a clock give it, so an hour after Friday's midnight is on Saturday.
 pub data Time { day: Day, minute: Minute }
+
+// Counts from the start of 1970, which was a Thursday.
+pub fn Time.after_epoch(minutes: Int) -> Time {
+  days = Int(Day.thursday) + minutes.floor_div(minutes_a_day)
+  Time { day: Day.all[days.floor_mod(7)], minute: minutes.floor_mod(minutes_a_day) }
+}
 
 pub table Meal | label: Str {
   breakfast    | "breakfast"
