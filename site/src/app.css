@@ -7,4 +7,9 @@ header p, footer { color: var(--muted-foreground) }
 
 main { display: grid; grid-template-columns: minmax(0, 1fr); gap: 1.75rem }
 
+@media (min-width: 60rem) {
+  main { grid-template: auto 1fr / 20rem minmax(0, 1fr); align-items: start }
+  aside { grid-row: span 2; position: sticky; top: 1rem; max-height: calc(100dvh - 2rem); overflow: auto }
+}
+
 footer { margin-top: 3rem; text-align: center; font-size: 0.85rem }

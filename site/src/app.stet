@@ -1,3 +1,5 @@
+import widgets/toasts
+import ./views/party_panel { PartyPanel }
 import ./views/results { Results }
 import ./views/when { WhenPanel }
 
@@ -13,9 +15,11 @@ view Page() {
       </div>
     </header>
     <main>
+      <aside><PartyPanel/></aside>
       <WhenPanel/>
       <Results/>
     </main>
+    <toasts.ToastList/>
     <footer>
       "Port Marlow and its restaurants are made up. In a real one, tell the staff about any allergy."
     </footer>

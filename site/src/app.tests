@@ -2,6 +2,7 @@ import test_tabs { BrowserTab, css, open_blank_tab, open_tab, wait }
 import time
 import ./model
 import ./rules/diner { Diner }
+import ./rules/party { Party }
 import ./rules/samples { at }
 import ./rules/week { Time }
 import ./town/town
@@ -9,15 +10,7 @@ import ./words
 
 with test_tabs
 
-const example = [
-  Diner { name: "Maya", diet: :vegan },
-  Diner { name: "Sam", avoids: [:wheat] },
-  Diner {
-    name: "Theo",
-    avoids: [:fish, :shellfish, :chili, :eggplant, :mushrooms, :onion],
-    is_child: true,
-  },
-]
+const example = Party.example().diners
 
 fn expect_ranking(tab: BrowserTab, diners: [Diner], time: Time) {
   expected = model.ranking(town.restaurants(), diners, time)
@@ -97,4 +90,10 @@ test "Now goes by the device's own clock" {
   wait(next_wednesday + 15h + 10m - Clock.now())
   tab.click("Now")
   expect tab.is_visible("Wednesday at 8:30 pm")
+}
+
+test "the list follows a party that's changed in another tab" {
+  tab = open_tab("/")
+  open_tab("/").click("Remove Maya")
+  expect_ranking(tab, example[1..], at(:friday, 19))
 }

@@ -2,21 +2,16 @@
 import storage
 import ./rules/diner { Diner }
 import ./rules/outing { Outing, slots_a_day }
+import ./rules/party { Party, max_diners }
 import ./rules/search { qualifies, search }
 import ./rules/week { Time }
 import ./town/town
 
 pub live restaurants = town.restaurants()
 
-pub live diners: List<Diner> = [
-  Diner { name: "Maya", diet: :vegan },
-  Diner { name: "Sam", avoids: [:wheat] },
-  Diner {
-    name: "Theo",
-    avoids: [:fish, :shellfish, :chili, :eggplant, :mushrooms, :onion],
-    is_child: true,
-  },
-]
+live saved_party = storage.slot("party", Party.example())
+
+pub live diners = @saved_party.value.diners
 
 const friday_dinner = Outing.around(Time { day: :friday, minute: 19 * 60 })
 
@@ -40,3 +35,9 @@ pub fn go_now() {
   minutes = Clock.now().ms().floor_div(60_000) + Window.utc_offset_minutes()
   go_at(Outing.around(Time.after_epoch(minutes)))
 }
+
+pub fn add(diner: Diner, place: Size = max_diners) {
+  @saved_party.change(it => it.add(diner, place: place))
+}
+
+pub fn remove(name: Str) { @saved_party.change(it => it.remove(name)) }

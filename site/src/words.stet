@@ -1,6 +1,8 @@
-// How the page puts sums, times and orders into words.
+// How the page puts sums, times, orders and diners into words.
+import ./rules/diner { Diner }
 import ./rules/menu { Swap }
 import ./rules/outing { Outing, Slot }
+import ./rules/party { Refusal, max_diners }
 import ./rules/week { Minute }
 
 pub fn dollars(cents: Int) -> Text { "${(cents / 100).with_commas()}.{(cents % 100).zero_pad(2)}" }
@@ -36,4 +38,35 @@ pub fn surcharge(swap: Swap) -> Text {
 
 pub fn requests(swaps: [Swap]) -> Text {
   swaps.map(swap => "{request(swap)} ({surcharge(swap)})").join(", ")
+}
+
+// Joins as in "wheat, egg or soy".
+pub fn series(items: [Text], conjunction: Str) -> Text {
+  if items.size < 2 { return items.join("") }
+  "{items[..items.size - 1].join(", ")} {conjunction} {items[items.size - 1]}"
+}
+
+pub fn initial(name: Str) -> Text {
+  for letter in name.chars { return "{letter}" }
+  ""
+}
+
+pub fn needs(diner: Diner) -> Text {
+  var parts = List<Text>()
+  if diner.is_child { parts.push("Child") }
+  if diner.diet != :omnivore { parts.push(diner.diet.label) }
+  if not diner.avoids.is_empty() {
+    parts.push("No {series(diner.avoids.map(food => Text(food.label)), "or")}")
+  }
+
+  if not diner.has_restriction() { parts.push("Eats anything") }
+  parts.join(" · ")
+}
+
+pub fn refusal(reason: Refusal) -> Text {
+  match reason {
+    :no_name => "Give this diner a name."
+    :name_taken => "Someone at the table already has that name."
+    :table_full => "The table seats {max_diners}, and it’s full."
+  }
 }

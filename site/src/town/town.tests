@@ -1,3 +1,8 @@
+import ../model
+import ../rules/diner { Diet, Diner }
+import ../rules/food { Food }
+import ../rules/outing { Outing }
+import ../rules/search { search }
 import ../rules/week { Day, Time }
 
 test "each restaurant has its own id, and a real menu" {
@@ -33,3 +38,21 @@ test "hours change only on the half hour, and no two sittings overlap" {
 }
 
 expect restaurants().size == 80
+
+test "any party at any time gets the model's ranking" (
+  people: List<(Diet, Food?, Food?, Bool)>,
+  when: Outing,
+) {
+  diners = people.map(((diet, first, second, is_child)) => {
+    Diner { name: "Guest", diet, avoids: [first, second].filter_map(food => food), is_child }
+  })
+
+  all = restaurants()
+  ranking = search(all, diners, when.time()).map(found => model.Expected {
+    name: found.restaurant.name,
+    counts: found.seats.map(seat => Int(seat.choices.size)),
+    bill: found.likely_bill(),
+  })
+
+  expect ranking == model.ranking(all, diners, when.time())
+}

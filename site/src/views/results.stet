@@ -16,6 +16,11 @@ pub view Results() {
         "Ranked by the diner with the fewest choices. The likely bill has each person’s middle-priced main, with its swaps included."
       </p>
     </header>
+    if plan.diners.is_empty() {
+      <p class="empty panel">"Add someone to the table, and we’ll start reading menus."</p>
+    } else if plan.matches.is_empty() {
+      <p class="empty panel">"No kitchen has a main for everyone at this hour."</p>
+    }
     <ol>
       for place, found in plan.matches.first_items(@shown) key found.restaurant.id {
         <MatchCard found={found} rank={place + 1}/>

@@ -1,0 +1,62 @@
+// The people who are coming. The page tells them apart by name, so no two share one.
+import json { Json }
+import ./diner { Diner }
+
+// As many plates as fit round the table that the page draws.
+pub const max_diners = 12
+
+pub type Refusal = no_name | name_taken | table_full
+
+pub type Party { pub readonly diners: List<Diner> }
+  claim @diners.size <= max_diners
+  claim every later in 0..@diners.size {
+    every earlier in 0..later { @diners[earlier].name != @diners[later].name }
+  }
+
+pub Party is Json
+
+// The first visit has a party already, to show how the page works.
+pub fn Party.example() -> Party {
+  Party {
+    diners: [
+      Diner { name: "Maya", diet: :vegan },
+      Diner { name: "Sam", avoids: [:wheat] },
+      Diner {
+        name: "Theo",
+        avoids: [:fish, :shellfish, :chili, :eggplant, :mushrooms, :onion],
+        is_child: true,
+      },
+    ],
+  }
+}
+
+pub fn Party.place_of(self, name: Str) -> Size? { @diners.find_where(it => it.name == name) }
+
+// A place that's past the end puts the diner last.
+pub fn Party.add(edit self, take diner: Diner, place: Size = max_diners) {
+  claim if fails { identical(self, old self) } else { @diners.has(old diner) }
+  claim every other in old @diners { @diners.has(other) }
+
+  if diner.name.is_blank() { fail Refusal.no_name }
+  if @place_of(diner.name) is not none { fail Refusal.name_taken }
+  if @diners.size == max_diners { fail Refusal.table_full }
+  @diners.insert(min(place, @diners.size), diner)
+}
+
+// If the diner has been removed meanwhile, as from another tab, they're seated again.
+pub fn Party.update(edit self, name: Str, take diner: Diner) {
+  claim if fails { identical(self, old self) } else { @diners.has(old diner) }
+  claim every other in old @diners { other.name == name or @diners.has(other) }
+
+  place = @place_of(name) else return @add(diner)
+  if diner.name.is_blank() { fail Refusal.no_name }
+  if diner.name != name and @place_of(diner.name) is not none { fail Refusal.name_taken }
+  @diners[place] = diner
+}
+
+pub fn Party.remove(edit self, name: Str) {
+  claim every other in @diners { other.name != name }
+  claim every other in old @diners { other.name == name or @diners.has(other) }
+
+  _ = @diners.remove(@place_of(name) else return)
+}

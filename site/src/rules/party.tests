@@ -1,0 +1,24 @@
+fn names(party: Party) -> List<Text> { party.diners.map(diner => diner.name) }
+
+test "a name has to be given, and to be new" {
+  var party = Party.example()
+  expect party.add(Diner { name: " " }) fails Refusal.no_name
+  expect party.add(Diner { name: "Sam" }) fails Refusal.name_taken
+  expect party.update("Maya", Diner { name: "Sam" }) fails Refusal.name_taken
+  party.update("Sam", Diner { name: "Sam", diet: :vegan })
+  party.update("Maya", Diner { name: "May" })
+  expect names(party) == ["May", "Sam", "Theo"]
+}
+
+test "a change to someone who has gone seats them again" {
+  var party = Party.example()
+  party.remove("Maya")
+  party.update("Maya", Diner { name: "Maya" })
+  expect names(party) == ["Sam", "Theo", "Maya"]
+}
+
+test "the table seats twelve" {
+  var party = Party.example()
+  for number in 4..=12 { party.add(Diner { name: "Guest {number}" }) }
+  expect party.add(Diner { name: "Guest 13" }) fails Refusal.table_full
+}
