@@ -11,6 +11,8 @@
   --line: light-dark(#e8ddcb, #3d352e);
   --wood: light-dark(#f0dfc2, #453728);
   --wood-edge: light-dark(#dfc69c, #5b4934);
+  --secondary: light-dark(#f4ebdb, #372f28);
+  --muted: light-dark(#f6efe2, #2e2823);
   --swap: light-dark(#8a4b00, #f0b868);
 }
 

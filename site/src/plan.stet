@@ -40,4 +40,9 @@ pub fn add(diner: Diner, place: Size = max_diners) {
   @saved_party.change(it => it.add(diner, place: place))
 }
 
+pub fn seat(diner: Diner, in_place_of: Diner?) {
+  before = in_place_of else return add(diner)
+  @saved_party.change(it => it.update(before.name, diner))
+}
+
 pub fn remove(name: Str) { @saved_party.change(it => it.remove(name)) }

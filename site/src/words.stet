@@ -46,11 +46,6 @@ pub fn series(items: [Text], conjunction: Str) -> Text {
   "{items[..items.size - 1].join(", ")} {conjunction} {items[items.size - 1]}"
 }
 
-pub fn initial(name: Str) -> Text {
-  for letter in name.chars { return "{letter}" }
-  ""
-}
-
 pub fn needs(diner: Diner) -> Text {
   var parts = List<Text>()
   if diner.is_child { parts.push("Child") }

@@ -1,8 +1,13 @@
+import avatar { Avatar }
 import icons { Icon }
 import widgets/toasts
 import ../plan
 import ../rules/diner { Diner }
+import ../rules/party { max_diners }
 import ../words
+import ./diner_editor { DinerEditor }
+
+type Editing = nobody | newcomer | guest(Diner)
 
 action remove(diner: Diner, place: Size) {
   overlap if running
@@ -16,16 +21,26 @@ action remove(diner: Diner, place: Size) {
 }
 
 pub view PartyPanel() {
+  var editing = Editing.nobody
+  live is_full = plan.diners.size == max_diners
+
   <section class="panel" aria-labelledby="party-title" tabindex="-1">
     <h2 id="party-title">"Who’s coming?"</h2>
     <ul>
       for place, diner in plan.diners key diner.name {
         <li class="diner" data-seat={place}>
-          <Initial name={diner.name}/>
+          <Avatar class="initial" name={diner.name}/>
           <div>
             <b>{diner.name}</b>
             <small>{words.needs(diner)}</small>
           </div>
+          <button
+            class="ghost icon small"
+            aria-label="Edit {diner.name}"
+            on.click={@editing = :guest(diner)}
+          >
+            <Icon name={icons.pencil}/>
+          </button>
           <button
             class="ghost icon small"
             aria-label="Remove {diner.name}"
@@ -36,10 +51,14 @@ pub view PartyPanel() {
         </li>
       }
     </ul>
-    if plan.diners.is_empty() { <p class="muted">"Nobody yet."</p> }
+    <button class="primary" disabled={@is_full} on.click={@editing = :newcomer}>
+      <Icon name={icons.plus}/>"Add a diner"
+    </button>
+    if @is_full { <p class="muted">{words.refusal(:table_full)}</p> }
   </section>
-}
-
-view Initial(name: Str) {
-  <span class="initial" aria-hidden="true">{words.initial(name)}</span>
+  match @editing {
+    :nobody => {}
+    :newcomer => <DinerEditor original={none} on.close={@editing = :nobody}/>
+    :guest(diner) => <DinerEditor original={diner} on.close={@editing = :nobody}/>
+  }
 }

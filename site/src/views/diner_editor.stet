@@ -1,0 +1,123 @@
+import text_search
+import unicode
+import widgets/combobox { MultiSelect, Option }
+import widgets/dialog
+import ../plan
+import ../rules/diner { Diet, Diner }
+import ../rules/food { Food }
+import ../rules/party { Refusal }
+import ../words
+
+const common_foods: List<Food> = [
+  :wheat, :gluten, :dairy, :egg, :peanuts, :tree_nuts, :soy, :sesame, :fish, :shellfish, :pork,
+  :beef, :alcohol, :chili,
+]
+
+// `original` is none for someone new. Nothing is saved until the form is sent.
+pub view DinerEditor(original: Diner?, on.close) {
+  var draft = original else Diner { name: "" }
+  var problem: Refusal? = none
+  var typed_food = ""
+  var is_food_unpicked = false
+
+  fn save() {
+    // A food that's typed but not picked would be dropped, though the person meant to avoid it.
+    @is_food_unpicked = not @typed_food.is_blank()
+    if @is_food_unpicked { return }
+
+    plan.seat(Diner { ..@draft, name: unicode.trim(@draft.name) }, original) catch refusal {
+      @problem = refusal
+      Window.focus("diner-name")
+      return
+    }
+
+    on.close()
+  }
+
+  // A stray click outside an AlertDialog doesn't close it, and so doesn't lose the form.
+  <dialog.AlertDialog class="editor" aria-labelledby="editor-title" on.close={on.close()}>
+    <form on.submit={save()}>
+      <h2 id="editor-title">
+        if original is some(before) { "About {before.name}" } else { "Who else is coming?" }
+      </h2>
+      <label>
+        "Name"
+        <input
+          id="diner-name"
+          autofocus
+          autocomplete="off"
+          maxlength="24"
+          value={edit @draft.name}
+          on.input={@problem = none}
+        />
+      </label>
+      if @problem is some(refusal) {
+        <p class="danger" role="alert">{words.refusal(refusal)}</p>
+      }
+      <fieldset class="pills">
+        <legend>"Diet"</legend>
+        for diet in Diet.all {
+          <label>
+            <input
+              type="radio"
+              name="diet"
+              checked={@draft.diet == diet}
+              on.change={@draft.diet = diet}
+            />
+            {diet.label}
+          </label>
+        }
+      </fieldset>
+      <CommonFoods avoids={edit @draft.avoids}/>
+      <AnyFoods avoids={edit @draft.avoids} typed={edit @typed_food}/>
+      if @is_food_unpicked and not @typed_food.is_blank() {
+        <p class="danger" role="alert">
+          "“{@typed_food}” isn’t added yet. Pick it from the list, or clear it."
+        </p>
+      }
+      <label>
+        <input type="checkbox" role="switch" checked={edit @draft.is_child}/>
+        "A child, who can order from the kids’ menu"
+      </label>
+      <footer>
+        <button type="button" on.click={on.close()}>"Cancel"</button>
+        <button class="primary">"Save"</button>
+      </footer>
+    </form>
+  </dialog.AlertDialog>
+}
+
+view CommonFoods(edit avoids: List<Food>) {
+  fn set(food: Food, is_avoided: Bool) {
+    @avoids = Food.all.filter(it => if it == food { is_avoided } else { @avoids.has(it) })
+  }
+
+  <fieldset class="pills avoided">
+    <legend>"Can’t have"</legend>
+    for food in common_foods {
+      <label>
+        <input type="checkbox" checked={@avoids.has(food)} on.change={set(food, checked)}/>
+        {food.label}
+      </label>
+    }
+  </fieldset>
+}
+
+fn option_for(food: Food) -> Option { Option { value: food.name, label: food.label } }
+
+view AnyFoods(edit avoids: List<Food>, edit typed: Text) {
+  <div class="any-foods">
+    <label for="avoids">"Everything they avoid, or just won’t touch"</label>
+    <MultiSelect
+      id="avoids"
+      placeholder="mushrooms, onion…"
+      no_options="We can’t check the menus for that."
+      chosen={@avoids.map(option_for)}
+      options={Food.all
+        .filter(food => text_search.contains(food.label, @typed.trim()))
+        .map(option_for)}
+      on.search={@typed = value}
+      on.change={@avoids = Food.all.filter(food => value.has(option_for(food)))}
+    />
+  </div>
+}

@@ -1,0 +1,83 @@
+import test_tabs { BrowserTab, css, open_tab, role }
+
+with test_tabs
+
+fn add(tab: BrowserTab, name: Str) {
+  tab.click("Add a diner")
+  tab.type("Name", name)
+  tab.click("Save")
+}
+
+fn names(tab: BrowserTab) -> List<Text> { tab.texts(css(".diner b")) }
+
+test "a new diner is described, seated and remembered" {
+  tab = open_tab("/")
+  tab.click("Add a diner")
+  tab.type("Name", "  Ana ")
+  for choice in ["Pescatarian", "sesame", "peanuts", "sesame"] { tab.click(choice) }
+  tab.type(css("#avoids"), "oliv")
+  tab.press("enter")
+  tab.click("A child, who can order from the kids’ menu")
+  tab.click("Save")
+  tab.reload()
+  expect tab.texts(css(".diner:last-child small")) == ["Child · Pescatarian · No peanuts or olives"]
+  expect tab.texts(css(".match:first-child .who b")) == ["Maya", "Sam", "Theo", "Ana"]
+}
+
+test "an edit changes that diner, in their place" {
+  tab = open_tab("/")
+  tab.click("Edit Sam")
+  expect tab.is_checked("wheat")
+  tab.click("wheat")
+  tab.type("Name", "Samir")
+  tab.click("Save")
+  expect names(tab) == ["Maya", "Samir", "Theo"]
+  expect tab.texts(css(".diner small"))[1] == "Eats anything"
+}
+
+test "a form that's left half filled changes nothing, and isn't there next time" {
+  tab = open_tab("/")
+  tab.click("Edit Sam")
+  tab.click("egg")
+  tab.press("escape")
+  expect tab.texts(css(".diner small"))[1] == "No wheat"
+  tab.click("Add a diner")
+  expect tab.value("Name") == "" and not tab.is_checked("egg") and not tab.is_checked("wheat")
+}
+
+test "a missing or repeated name is explained, and the form stays" {
+  tab = open_tab("/")
+  add(tab, " ")
+  expect tab.is_visible("Give this diner a name.")
+  tab.type("Name", "Maya")
+  tab.click("Save")
+  expect tab.is_visible("Someone at the table already has that name.")
+  tab.click("Cancel")
+  expect names(tab) == ["Maya", "Sam", "Theo"]
+}
+
+test "Undo doesn't seat a second diner of the same name" {
+  tab = open_tab("/")
+  tab.click("Remove Sam")
+  add(tab, "Sam")
+  tab.click("Undo")
+  expect names(tab) == ["Maya", "Theo", "Sam"]
+}
+
+test "a full table takes nobody else" {
+  tab = open_tab("/")
+  for number in 4..=12 { add(tab, "Guest {number}") }
+  expect tab.is_disabled("Add a diner") and tab.is_visible("The table seats 12, and it’s full.")
+}
+
+test "a food that's typed but not picked isn't silently dropped" {
+  tab = open_tab("/")
+  tab.click("Edit Sam")
+  tab.type(css("#avoids"), "peas")
+  tab.click("Save")
+  expect tab.is_visible("“peas” isn’t added yet. Pick it from the list, or clear it.")
+  tab.press_in(css("#avoids"), "down")
+  tab.click(role(:option, "peas"))
+  tab.click("Save")
+  expect tab.texts(css(".diner small"))[1] == "No wheat or peas"
+}
