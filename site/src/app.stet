@@ -1,5 +1,6 @@
 import widgets/toasts
 import ./views/party_panel { PartyPanel }
+import ./views/place_sheet { OpenPlace }
 import ./views/results { Results }
 import ./views/when { WhenPanel }
 
@@ -19,6 +20,7 @@ view Page() {
       <WhenPanel/>
       <Results/>
     </main>
+    <OpenPlace/>
     <toasts.ToastList/>
     <footer>
       "Port Marlow and its restaurants are made up. In a real one, tell the staff about any allergy."

@@ -1,9 +1,10 @@
 // How the page puts sums, times, orders and diners into words.
 import ./rules/diner { Diner }
-import ./rules/menu { Swap }
+import ./rules/menu { Restaurant, Swap }
 import ./rules/outing { Outing, Slot }
 import ./rules/party { Refusal, max_diners }
-import ./rules/week { Minute }
+import ./rules/search { Match }
+import ./rules/week { Minute, Time }
 
 pub fn dollars(cents: Int) -> Text { "${(cents / 100).with_commas()}.{(cents % 100).zero_pad(2)}" }
 
@@ -21,6 +22,19 @@ pub fn slot(position: Slot) -> Text { clock(Outing { day: :monday, slot: positio
 pub fn day_and_time(when: Outing) -> Text {
   night = if when.is_past_midnight() { " night" } else { "" }
   "{when.day.label}{night} at {slot(when.slot)}"
+}
+
+pub fn service(restaurant: Restaurant, time: Time) -> Text {
+  sitting = restaurant.sitting_at(time) else return "closed"
+  "{sitting.meal.label} until {clock(sitting.closes)}"
+}
+
+pub fn why_ruled_out(found: Match, time: Time) -> Text {
+  if found.seats.is_empty() { return "Nobody is at the table yet." }
+  if found.restaurant.sitting_at(time) is none { return "The kitchen is closed." }
+
+  hungry = found.seats.filter(seat => seat.choices.is_empty()).map(seat => seat.diner.name)
+  "There’s no main for {series(hungry, "or")}."
 }
 
 // What to ask the kitchen for.

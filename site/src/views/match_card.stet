@@ -1,6 +1,8 @@
+import ../plan
 import ../rules/search { Match }
 import ../words
 import ./order_line { OrderLine }
+import ./place_sheet { PlaceLink }
 import ./round_table { RoundTable }
 
 pub view MatchCard(found: Match, rank: Int) {
@@ -12,8 +14,10 @@ pub view MatchCard(found: Match, rank: Int) {
       <figcaption>"At least {found.fewest().with_noun("choice", "choices")} each"</figcaption>
     </figure>
     <header>
-      <h3><span class="rank">"{rank}"</span><span class="name">{restaurant.name}</span></h3>
-      <p class="about">"{restaurant.cuisine} · {restaurant.district}"</p>
+      <h3><span class="rank">"{rank}"</span><PlaceLink restaurant={restaurant}/></h3>
+      <p class="about">
+        "{restaurant.cuisine} · {restaurant.district} · {words.service(restaurant, plan.time)}"
+      </p>
     </header>
     <p class="likely-bill">
       <strong class="money">{words.dollars(found.likely_bill())}</strong>
@@ -31,5 +35,6 @@ pub view MatchCard(found: Match, rank: Int) {
         </li>
       }
     </ul>
+    <p class="hint" aria-hidden="true">"See all their choices →"</p>
   </li>
 }

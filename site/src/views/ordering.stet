@@ -1,0 +1,49 @@
+import ../plan
+import ../rules/search { Match }
+import ../rules/seat { Seat }
+import ../words
+import ./order_line { OrderLine }
+import ./receipt { Receipt }
+
+pub view Ordering(found: Match, edit picks: Map<Text, Text>) {
+  live orders =
+    found.seats.filter_map(seat => (seat.diner.name, try seat.pick(@picks.get(seat.diner.name))))
+
+  if found.fewest() == 0 {
+    <p class="alert warning">{words.why_ruled_out(found, plan.time)}</p>
+  }
+  <div class="ordering">
+    <div class="choosers">
+      for place, seat in found.seats if not seat.choices.is_empty() key seat.diner.name {
+        <Chooser
+          seat={seat}
+          place={place}
+          picked={@picks.get(seat.diner.name)}
+          on.pick={@picks[seat.diner.name] = value}
+        />
+      }
+    </div>
+    if found.fewest() > 0 { <Receipt orders={@orders}/> }
+  </div>
+}
+
+view Chooser(seat: Seat, place: Int, picked: Text?, on.pick: Text) {
+  <fieldset class="chooser" data-seat={place}>
+    <legend>
+      <b>{seat.diner.name}</b>
+      " "
+      <small>{words.needs(seat.diner)}</small>
+    </legend>
+    for choice in seat.choices key choice.dish.name {
+      <label>
+        <input
+          type="radio"
+          name="seat-{place}"
+          checked={seat.pick(picked)?.dish.name == choice.dish.name}
+          on.change={on.pick(choice.dish.name)}
+        />
+        <OrderLine order={choice}/>
+      </label>
+    }
+  </fieldset>
+}

@@ -1,0 +1,7 @@
+.place { width: 62rem; max-width: 100vw; padding: clamp(0.75rem, 3vw, 1.75rem); background: var(--paper) }
+
+header { --table-size: clamp(4.5rem, 14vw, 6.5rem); display: flex; align-items: center; gap: 1rem; margin-bottom: 1rem }
+header div { flex: 1; display: grid; gap: 0.15rem }
+header button { align-self: start }
+h2 { font-size: clamp(1.5rem, 5vw, 2rem); line-height: 1.15 }
+.service { font-weight: 600 }

@@ -1,0 +1,44 @@
+import icons { Icon }
+import router
+import widgets/dialog
+import ../plan
+import ../rules/menu { Restaurant }
+import ../rules/search { Match }
+import ../words
+import ./ordering { Ordering }
+import ./round_table { RoundTable }
+
+// The open restaurant is in the address, so that Back closes it.
+pub view PlaceLink(restaurant: Restaurant) {
+  <a class="name" href="?place={restaurant.id}">{restaurant.name}</a>
+}
+
+pub view OpenPlace() {
+  if plan.restaurants.first_where(it => router.query("place") == it.id) is some(restaurant) {
+    <PlaceSheet key={restaurant.id} restaurant={restaurant} on.close={router.return_to("/")}/>
+  }
+}
+
+view PlaceSheet(restaurant: Restaurant, on.close) {
+  // The name of the dish that each diner has picked, by the diner's name.
+  var picks = Map<Text, Text>()
+
+  live found = Match(restaurant, plan.diners, plan.time)
+
+  <dialog.Sheet side={:right} class="place" aria-label={restaurant.name} on.close={on.close()}>
+    <header>
+      <RoundTable found={@found}/>
+      <div>
+        <h2>{restaurant.name}</h2>
+        <p class="muted">"{restaurant.cuisine} · {restaurant.district} · {restaurant.blurb}"</p>
+        <p class="service">
+          "{words.day_and_time(plan.when)}: {words.service(restaurant, plan.time)}"
+        </p>
+      </div>
+      <button class="ghost icon" aria-label="Close" on.click={on.close()}>
+        <Icon name={icons.x}/>
+      </button>
+    </header>
+    <Ordering found={@found} picks={edit @picks}/>
+  </dialog.Sheet>
+}

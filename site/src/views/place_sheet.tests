@@ -1,0 +1,72 @@
+// The answers here were worked out by hand, from Nonna Pia's menu.
+import test_tabs { BrowserTab, css, open_tab }
+
+with test_tabs
+
+const sam = `.chooser[data-seat="1"]`
+
+test "a card opens its restaurant, and Back or Close shuts it" {
+  tab = open_tab("/")
+  tab.click("Nonna Pia")
+  expect tab.is_visible("Friday at 7 pm: dinner until 11 pm")
+  tab.back()
+  expect tab.count(css("dialog")) == 0
+  tab.click("Nonna Pia")
+  tab.click("Close")
+  expect tab.count(css("dialog")) == 0 and tab.address() == "/"
+}
+
+test "an address with an unknown restaurant shows the list" {
+  tab = open_tab("/?place=nowhere")
+  expect tab.count(css("dialog")) == 0 and tab.count(css(".match")) == 10
+}
+
+test "a diner's choices are all listed, cheapest first, with surcharges included" {
+  tab = open_tab("/?place=nonna-pia")
+  expect tab.texts(css("{sam} .dish")) == [
+    "Marinara pizza",
+    "Penne arrabbiata",
+    "Margherita pizza",
+    "Spaghetti carbonara",
+    "Ortolana pizza",
+    "Porcini risotto",
+    "Diavola pizza",
+  ]
+  expect tab.texts(css("{sam} .money"))
+    == ["$16.25", "$16.95", "$17.75", "$19.95", "$20.25", "$20.50", "$20.75"]
+}
+
+test "the bill starts as the likely one, and follows each pick" {
+  tab = open_tab("/?place=nonna-pia")
+  expect tab.texts(css(".total")) == ["Total $51.80"]
+  tab.click(css(`.chooser[data-seat="0"] label:last-of-type`))
+  tab.click(css("{sam} label:first-of-type"))
+  expect tab.texts(css(".slip p")) == [
+    "Porcini risotto $20.50",
+    "olive oil instead of butter free",
+    "no aged cheese free",
+    "Marinara pizza $13.50",
+    "gluten-free base instead of pizza dough +$2.75",
+    "Margherita pizza $15.00",
+    "Total $51.75",
+  ]
+}
+
+test "a closed kitchen has no choices and no bill" {
+  tab = open_tab("/")
+  tab.click("Monday")
+  tab.visit("/?place=nonna-pia")
+  expect tab.is_visible("The kitchen is closed.")
+  expect tab.count(css(".chooser, .receipt")) == 0
+}
+
+test "the list stays where it was while a restaurant is open" {
+  tab = open_tab("/")
+  tab.scroll_by(css("html"), 0.0, 900.0)
+  tab.hover("Saigon Scooter")
+  before = tab.bounding_box(css(".match:nth-child(6)"))
+  tab.click("Saigon Scooter")
+  expect tab.bounding_box(css(".match:nth-child(6)")).y == before.y
+  tab.click("Close")
+  expect tab.bounding_box(css(".match:nth-child(6)")).y == before.y
+}
