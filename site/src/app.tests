@@ -38,7 +38,7 @@ test "a card shows each diner's likely order, with its swaps, and their sum" {
     == ["Margherita pizza", "Spaghetti carbonara", "Margherita pizza"]
   expect tab.texts(css("{card} .swaps")) == [
     "vegan cheese instead of mozzarella (+$1.85)",
-    "gluten-free pasta instead of pasta (+$1.95)",
+    "gluten-free pasta instead of wheat pasta (+$1.95)",
   ]
   expect tab.texts(css("{card} .money")) == ["$51.80", "$16.85", "$19.95", "$15.00"]
 }

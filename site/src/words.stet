@@ -1,10 +1,10 @@
 // How the page puts sums, times, orders and diners into words.
 import ./rules/diner { Diner }
-import ./rules/menu { Restaurant, Swap }
+import ./rules/menu { Dish, Restaurant, Swap }
 import ./rules/outing { Outing, Slot }
 import ./rules/party { Refusal, max_diners }
 import ./rules/search { Match }
-import ./rules/week { Minute, Time }
+import ./rules/week { Day, Meal, Minute, Time }
 
 pub fn dollars(cents: Int) -> Text { "${(cents / 100).with_commas()}.{(cents % 100).zero_pad(2)}" }
 
@@ -35,6 +35,26 @@ pub fn why_ruled_out(found: Match, time: Time) -> Text {
 
   hungry = found.seats.filter(seat => seat.choices.is_empty()).map(seat => seat.diner.name)
   "There’s no main for {series(hungry, "or")}."
+}
+
+// The dish's course unless it's a main, and its times unless they're all of the restaurant's.
+pub fn dish_notes(dish: Dish, restaurant: Restaurant) -> List<Text> {
+  var notes = List<Text>()
+  if dish.course != :main { notes.push(dish.course.label) }
+
+  meals = Meal.all.filter(meal => restaurant.hours.any(sitting => sitting.meal == meal))
+  served = meals.filter(meal => dish.meals.has(meal)).map(meal => Text(meal.label))
+  if served.size < meals.size { notes.push("{series(served, "and")} only") }
+
+  days = dish.days.map(day => "{day.label}s")
+  if days.size < Day.all.size { notes.push("{series(days, "and")} only") }
+  notes
+}
+
+pub fn contents(dish: Dish) -> Text {
+  var parts = dish.ingredients.map(it => Text(it.label))
+  if dish.unlisted is some(mystery) { parts.push("“{mystery}” (ingredients not listed)") }
+  parts.join(", ")
 }
 
 // What to ask the kitchen for.

@@ -73,7 +73,7 @@ pub table Ingredient | label: Str          | foods: [Food] {
   flour              | "flour"             | [:wheat, :gluten]
   injera             | "injera"            | [:wheat, :gluten]
   naan               | "naan"              | [:wheat, :gluten, :dairy]
-  pasta              | "pasta"             | [:wheat, :gluten]
+  pasta              | "wheat pasta"       | [:wheat, :gluten]
   pastry             | "pastry"            | [:wheat, :gluten, :dairy]
   pita               | "pita"              | [:wheat, :gluten]
   pizza_dough        | "pizza dough"       | [:wheat, :gluten]

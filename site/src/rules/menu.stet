@@ -8,7 +8,12 @@ pub type Cents = Int where 0 <= it
 // A substitution that the kitchen offers. If `into` is none, the ingredient is just left out.
 pub data Swap { out: Ingredient, into: Ingredient?, surcharge: Cents }
 
-pub type Course = starter | main | childrens_main | dessert
+pub table Course | label: Str {
+  starter        | "starter"
+  main           | "main"
+  childrens_main | "kids’ menu"
+  dessert        | "dessert"
+}
 
 pub data Dish {
   name: Text,

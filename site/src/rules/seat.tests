@@ -27,7 +27,7 @@ test "only mains count, and the children's only for a child" {
     Dish { ..dish_of(:mango), course: :dessert },
   ])
   expect names(cafe, jo, at(:friday, 19)) == []
-  expect names(cafe, Diner { ..jo, is_child: true }, at(:friday, 19)) == ["pasta"]
+  expect names(cafe, Diner { ..jo, is_child: true }, at(:friday, 19)) == ["wheat pasta"]
 }
 
 test "the likely order is the middle one by its price with surcharges" {

@@ -7,7 +7,9 @@ pub view OrderLine(order: Order) {
   <span class="order">
     <span>
       <span class="dish">{order.dish.name}</span>
-      if order.dish.course == :childrens_main { " " <span class="badge">"kids’ menu"</span> }
+      if order.dish.course == :childrens_main {
+        " " <span class="badge">{order.dish.course.label}</span>
+      }
     </span>
     <span class="money">{words.dollars(order.price)}</span>
     if not order.swaps.is_empty() {

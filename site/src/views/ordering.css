@@ -19,4 +19,4 @@ legend small { color: var(--muted-foreground); font-weight: 400 }
 }
 .chooser label:hover { border-color: var(--rim) }
 .chooser label:has(:checked) { border-color: var(--rim); background: var(--tint) }
-.chooser input { --primary: var(--ink); margin-top: 0.2rem }
+.chooser input { margin-top: 0.1rem }

@@ -1,12 +1,19 @@
 import icons { Icon }
 import router
 import widgets/dialog
+import widgets/tabs
 import ../plan
 import ../rules/menu { Restaurant }
 import ../rules/search { Match }
 import ../words
+import ./full_menu { FullMenu }
 import ./ordering { Ordering }
 import ./round_table { RoundTable }
+
+table Part | label: Str {
+  order    | "What to order"
+  menu     | "Full menu"
+}
 
 // The open restaurant is in the address, so that Back closes it.
 pub view PlaceLink(restaurant: Restaurant) {
@@ -20,6 +27,8 @@ pub view OpenPlace() {
 }
 
 view PlaceSheet(restaurant: Restaurant, on.close) {
+  var part = Part.order
+
   // The name of the dish that each diner has picked, by the diner's name.
   var picks = Map<Text, Text>()
 
@@ -39,6 +48,20 @@ view PlaceSheet(restaurant: Restaurant, on.close) {
         <Icon name={icons.x}/>
       </button>
     </header>
-    <Ordering found={@found} picks={edit @picks}/>
+    <tabs.Tabs
+      id="parts"
+      aria-label="Details"
+      items={Part.all}
+      selected={@part}
+      on.select={@part = value}
+    >
+      view label(item) { {item.label} }
+    </tabs.Tabs>
+    <tabs.Panel id="parts" class="part">
+      match @part {
+        :order => <Ordering found={@found} picks={edit @picks}/>
+        :menu => <FullMenu restaurant={restaurant}/>
+      }
+    </tabs.Panel>
   </dialog.Sheet>
 }
