@@ -13,6 +13,7 @@
   --wood-edge: light-dark(#dfc69c, #5b4934);
   --secondary: light-dark(#f4ebdb, #372f28);
   --muted: light-dark(#f6efe2, #2e2823);
+  --fine: light-dark(#1d6b33, #86d99b);
   --swap: light-dark(#8a4b00, #f0b868);
 }
 

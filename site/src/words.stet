@@ -29,6 +29,10 @@ pub fn service(restaurant: Restaurant, time: Time) -> Text {
   "{sitting.meal.label} until {clock(sitting.closes)}"
 }
 
+pub fn at_least(found: Match) -> Text {
+  "At least {found.fewest().with_noun("choice", "choices")} each"
+}
+
 pub fn why_ruled_out(found: Match, time: Time) -> Text {
   if found.seats.is_empty() { return "Nobody is at the table yet." }
   if found.restaurant.sitting_at(time) is none { return "The kitchen is closed." }

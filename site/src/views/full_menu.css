@@ -9,5 +9,5 @@ small { color: var(--muted-foreground); font-size: 0.8rem; font-weight: 400 }
 
 .verdict { display: flex; gap: 0.3rem; min-width: 8rem; color: var(--muted-foreground); font-size: 0.82rem }
 .verdict :global(svg) { flex: none; height: 1lh }
-.yes { color: light-dark(#1d6b33, #86d99b); font-weight: 600 }
+.yes { color: var(--fine); font-weight: 600 }
 .swapped { color: var(--swap); font-weight: 400 }

@@ -11,7 +11,7 @@ pub view MatchCard(found: Match, rank: Int) {
   <li class="match panel">
     <figure>
       <RoundTable found={found}/>
-      <figcaption>"At least {found.fewest().with_noun("choice", "choices")} each"</figcaption>
+      <figcaption>{words.at_least(found)}</figcaption>
     </figure>
     <header>
       <h3><span class="rank">"{rank}"</span><PlaceLink restaurant={restaurant}/></h3>

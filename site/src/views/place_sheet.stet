@@ -7,12 +7,14 @@ import ../rules/menu { Restaurant }
 import ../rules/search { Match }
 import ../words
 import ./full_menu { FullMenu }
+import ./hours { Hours }
 import ./ordering { Ordering }
 import ./round_table { RoundTable }
 
 table Part | label: Str {
   order    | "What to order"
   menu     | "Full menu"
+  hours    | "Other times"
 }
 
 // The open restaurant is in the address, so that Back closes it.
@@ -61,6 +63,7 @@ view PlaceSheet(restaurant: Restaurant, on.close) {
       match @part {
         :order => <Ordering found={@found} picks={edit @picks}/>
         :menu => <FullMenu restaurant={restaurant}/>
+        :hours => <Hours restaurant={restaurant}/>
       }
     </tabs.Panel>
   </dialog.Sheet>

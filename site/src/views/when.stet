@@ -73,7 +73,7 @@ view DayChart() {
 }
 
 // Labels every third hour from 6 am, under a row that has a column for each slot.
-pub view Ticks() {
+view Ticks() {
   <div class="ticks" aria-hidden="true">
     for slot in 0..slots_a_day {
       <span>
