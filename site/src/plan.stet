@@ -21,6 +21,7 @@ live saved_outing = storage.slot("outing", friday_dinner, area: :session)
 pub live when = @saved_outing.value
 pub live time = @when.time()
 pub live matches = search(@restaurants, @diners, @time)
+pub live ruled_out = @restaurants.filter(it => not qualifies(it, @diners, @time))
 
 // The chart follows just the day, so that it isn't worked out again while the time is dragged.
 live day = @when.day

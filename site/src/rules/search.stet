@@ -1,6 +1,7 @@
 // Which restaurants qualify for a party at a time, and how they rank.
 import ./diner { Diner }
 import ./menu { Restaurant }
+import ./outing { Outing, Slot, slots_a_day }
 import ./seat { Seat, as_choice, bill, counts, likely_orders }
 import ./week { Time }
 
@@ -84,4 +85,20 @@ pub fn search(restaurants: [Restaurant], party: [Diner], time: Time) -> List<Mat
     .map(it => Match(it, party, time))
     .sorted_by(found => found.tie_break())
     .sorted_by(found => -found.fewest())
+}
+
+// The nearest time on the same day at which the restaurant qualifies. Of two, it's the earlier.
+pub fn nearest_slot(restaurant: Restaurant, party: [Diner], wanted: Outing) -> Slot? {
+  claim if result is some(slot) {
+    qualifies(restaurant, party, Outing { ..wanted, slot }.time())
+  }
+
+  for distance in 0..slots_a_day {
+    for candidate in [wanted.slot - distance, wanted.slot + distance] {
+      slot = Slot.of(candidate) else continue
+      if qualifies(restaurant, party, Outing { ..wanted, slot }.time()) { return slot }
+    }
+  }
+
+  none
 }

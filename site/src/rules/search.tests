@@ -32,3 +32,10 @@ test "the fewest choices decide, then the next fewest, and then the bill" {
   expect ranked(restaurants, pair, at(:friday, 19))
     == ["Two of three", "Cheap two", "Dear two", "One of five"]
 }
+
+test "the nearest time is one at which everyone can eat, on the same day" {
+  grill = serving("Grill", [dish_of(:beef), Dish { ..dish_of(:tofu), meals: [:lunch] }])
+  last_lunch = Outing.around(at(:friday, 14, minute: 30))
+  expect nearest_slot(grill, pair, Outing.around(at(:friday, 19))) == last_lunch.slot
+  expect nearest_slot(grill, pair, Outing.around(at(:thursday, 19))) is none
+}

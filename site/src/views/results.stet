@@ -1,5 +1,6 @@
 import ../plan
 import ./match_card { MatchCard }
+import ./ruled_out { RuledOut }
 
 const first_shown = 10
 
@@ -30,6 +31,9 @@ pub view Results() {
       <button class="more" on.click={@shows_all = not @shows_all}>
         if @shows_all { "Show just the top {first_shown}" } else { "Show all {plan.matches.size}" }
       </button>
+    }
+    if not plan.diners.is_empty() and not plan.ruled_out.is_empty() {
+      <RuledOut restaurants={plan.ruled_out}/>
     }
   </section>
 }

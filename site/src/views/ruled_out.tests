@@ -1,0 +1,27 @@
+import test_tabs { BrowserTab, css, open_tab }
+
+with test_tabs
+
+fn reason(tab: BrowserTab, name: Str) -> Text? {
+  position = try tab.texts(css(".miss .name")).find_where(it => it == name)
+  tab.texts(css(".miss .reason"))[position]
+}
+
+// The Leaning Fork has only pizza, pasta and bread, and makes no substitutions.
+test "each place that isn't ranked says why" {
+  tab = open_tab("/")
+  expect tab.is_visible("17 ruled out, and why") and tab.count(css(".miss")) == 80 - 63
+  expect reason(tab, "The Leaning Fork") == "There’s no main for Sam."
+  expect reason(tab, "Early Doors") == "The kitchen is closed."
+  expect reason(tab, "Nonna Pia") is none
+}
+
+test "a place that's shut for the afternoon offers its nearest time" {
+  tab = open_tab("/")
+  tab.type("Time", "3 pm")
+  expect tab.is_visible("Try 2 pm at Nonna Pia")
+  tab.type("Time", "4:30 pm")
+  tab.click("Try 5:30 pm at Nonna Pia")
+  expect tab.is_visible("Friday at 5:30 pm: dinner until 11 pm")
+  expect tab.texts(css(".total")) == ["Total $51.80"]
+}
