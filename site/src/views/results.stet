@@ -1,39 +1,56 @@
 import ../plan
+import ../rules/filters { Filters }
+import ../rules/search { Match }
+import ./filter_bar { FilterBar }
 import ./match_card { MatchCard }
 import ./ruled_out { RuledOut }
 
 const first_shown = 10
 
 pub view Results() {
-  var shows_all = false
-  live shown = if @shows_all { plan.matches.size } else { first_shown }
+  var filters = Filters {}
 
+  live kept = plan.matches.filter(found => @filters.keeps(found))
+  live misses = plan.ruled_out.filter(restaurant => @filters.allows(restaurant))
+
+  if plan.diners.is_empty() {
+    <p class="empty panel">"Add someone to the table, and we’ll start reading menus."</p>
+    return
+  }
   <section aria-labelledby="results-title">
     <header>
       <h2 id="results-title" aria-live="polite">
+        if @kept.size < plan.matches.size { "{@kept.size} of " }
         "{plan.matches.size.with_noun("place", "places")} where everyone can eat"
       </h2>
       <p class="muted">
         "Ranked by the diner with the fewest choices. The likely bill has each person’s middle-priced main, with its swaps included."
       </p>
     </header>
-    if plan.diners.is_empty() {
-      <p class="empty panel">"Add someone to the table, and we’ll start reading menus."</p>
-    } else if plan.matches.is_empty() {
+    <FilterBar filters={edit @filters}/>
+    if plan.matches.is_empty() {
       <p class="empty panel">"No kitchen has a main for everyone at this hour."</p>
+    } else if @kept.is_empty() {
+      <p class="empty panel">"None of them fits these filters."</p>
+    } else {
+      <Ranking matches={@kept}/>
     }
-    <ol>
-      for place, found in plan.matches.first_items(@shown) key found.restaurant.id {
-        <MatchCard found={found} rank={place + 1}/>
-      }
-    </ol>
-    if plan.matches.size > first_shown {
-      <button class="more" on.click={@shows_all = not @shows_all}>
-        if @shows_all { "Show just the top {first_shown}" } else { "Show all {plan.matches.size}" }
-      </button>
-    }
-    if not plan.diners.is_empty() and not plan.ruled_out.is_empty() {
-      <RuledOut restaurants={plan.ruled_out}/>
-    }
+    if not @misses.is_empty() { <RuledOut restaurants={@misses}/> }
   </section>
+}
+
+view Ranking(matches: [Match]) {
+  var shows_all = false
+  live shown = if @shows_all { matches.size } else { first_shown }
+
+  <ol>
+    for place, found in matches.first_items(@shown) key found.restaurant.id {
+      <MatchCard found={found} rank={place + 1}/>
+    }
+  </ol>
+  if matches.size > first_shown {
+    <button class="more" on.click={@shows_all = not @shows_all}>
+      if @shows_all { "Show just the top {first_shown}" } else { "Show all {matches.size}" }
+    </button>
+  }
 }

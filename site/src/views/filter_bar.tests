@@ -1,0 +1,21 @@
+import test_tabs { css, open_tab }
+
+with test_tabs
+
+test "filters narrow both lists, and can be cleared" {
+  tab = open_tab("/")
+  tab.type("Cuisine", "Italian")
+  expect tab.is_visible("3 of 63 places where everyone can eat")
+  expect tab.texts(css(".match .name")) == ["Nonna Pia", "Mezzanotte", "Forno Rosso"]
+  expect tab.texts(css(".miss .name")) == ["The Leaning Fork", "Osteria Luna"]
+  tab.type("District", "Harborside")
+  expect tab.texts(css(".about")) == ["Italian · Harborside · dinner until 11 pm"]
+
+  // Nonna Pia's $51.80 is a little over $17 a head.
+  tab.type("Budget", "Up to $18 a head")
+  expect tab.texts(css(".match .name")) == ["Nonna Pia"]
+  tab.type("Budget", "Up to $15 a head")
+  expect tab.is_visible("None of them fits these filters.")
+  tab.click("Clear filters")
+  expect tab.is_visible("63 places where everyone can eat")
+}
