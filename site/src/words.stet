@@ -1,6 +1,7 @@
 // How the page puts sums, times, orders and diners into words.
 import ./rules/diner { Diner }
 import ./rules/menu { Dish, Restaurant, Swap }
+import ./rules/order { Order }
 import ./rules/outing { Outing, Slot }
 import ./rules/party { Refusal, max_diners }
 import ./rules/search { Match }
@@ -76,6 +77,11 @@ pub fn surcharge(swap: Swap) -> Text {
 
 pub fn requests(swaps: [Swap]) -> Text {
   swaps.map(swap => "{request(swap)} ({surcharge(swap)})").join(", ")
+}
+
+pub fn ordered(order: Order) -> Text {
+  changes = if order.swaps.is_empty() { "" } else { " with {requests(order.swaps)}" }
+  "{order.dish.name}{changes}, {dollars(order.price)}"
 }
 
 // Joins as in "wheat, egg or soy".

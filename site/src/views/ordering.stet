@@ -23,7 +23,9 @@ pub view Ordering(found: Match, edit picks: Map<Text, Text>) {
         />
       }
     </div>
-    if found.fewest() > 0 { <Receipt orders={@orders}/> }
+    if found.fewest() > 0 {
+      <Receipt restaurant={found.restaurant} orders={@orders}/>
+    }
   </div>
 }
 

@@ -70,3 +70,16 @@ test "the list stays where it was while a restaurant is open" {
   tab.click("Close")
   expect tab.bounding_box(css(".match:nth-child(6)")).y == before.y
 }
+
+test "the copied plan names each swap" {
+  tab = open_tab("/?place=nonna-pia")
+  tab.click(css(`.chooser[data-seat="2"] label:first-of-type`))
+  tab.click("Copy the plan")
+  expect tab.copied() == """
+    Nonna Pia, Harborside: Friday at 7 pm
+    Maya: Margherita pizza with vegan cheese instead of mozzarella (+$1.85), $16.85
+    Sam: Spaghetti carbonara with gluten-free pasta instead of wheat pasta (+$1.95), $19.95
+    Theo: Buttered pasta, $8.00
+    Total: $44.80
+    """
+}

@@ -1,9 +1,27 @@
+import icons { Icon }
+import widgets/toasts
+import ../plan
+import ../rules/menu { Restaurant }
 import ../rules/order { Order }
 import ../rules/seat { bill }
 import ../words
 
 // Each order comes with the name of its diner.
-pub view Receipt(orders: [(Text, Order)]) {
+pub view Receipt(restaurant: Restaurant, orders: [(Text, Order)]) {
+  live total = words.dollars(bill(orders.map(it => it.1)))
+
+  action copy_plan() {
+    skip if running
+
+    heading = "{restaurant.name}, {restaurant.district}: {words.day_and_time(plan.when)}"
+    lines = orders.map(((name, order)) => "{name}: {words.ordered(order)}")
+    if await Clipboard.write("{heading}\n{lines.join("\n")}\nTotal: {@total}") {
+      toasts.show("Copied, and ready for the group chat.", kind: :success)
+    } else {
+      toasts.show("This browser wouldn’t copy it.", kind: :error)
+    }
+  }
+
   <section class="receipt" aria-labelledby="receipt-title">
     <div class="slip">
       <h3 id="receipt-title">"The bill"</h3>
@@ -16,14 +34,12 @@ pub view Receipt(orders: [(Text, Order)]) {
           }
         </div>
       }
-      <Line
-        class="total"
-        role="status"
-        label="Total"
-        amount={words.dollars(bill(orders.map(it => it.1)))}
-      />
+      <Line class="total" role="status" label="Total" amount={@total}/>
       <small>"One main each, before drinks and tip."</small>
     </div>
+    <button class="primary" on.click={copy_plan()}>
+      <Icon name={icons.copy_icon}/>"Copy the plan"
+    </button>
   </section>
 }
 
