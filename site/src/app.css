@@ -7,7 +7,14 @@ header p, footer { color: var(--muted-foreground) }
 
 main { display: grid; grid-template-columns: minmax(0, 1fr); gap: 1.75rem }
 
-@media (min-width: 60rem) {
+/* In one column, the guide goes after the results. */
+@media (width < 60rem) {
+  main { gap: 1rem }
+  aside { display: contents }
+  .guide { order: 1 }
+}
+
+@media (width >= 60rem) {
   main { grid-template: auto 1fr / 20rem minmax(0, 1fr); align-items: start }
   aside { grid-row: span 2; position: sticky; top: 1rem; max-height: calc(100dvh - 2rem); overflow: auto }
 }

@@ -1,4 +1,5 @@
 import widgets/toasts
+import ./views/guide { Guide }
 import ./views/party_panel { PartyPanel }
 import ./views/place_sheet { OpenPlace }
 import ./views/results { Results }
@@ -16,7 +17,10 @@ view Page() {
       </div>
     </header>
     <main>
-      <aside><PartyPanel/></aside>
+      <aside>
+        <PartyPanel/>
+        <div class="guide"><Guide/></div>
+      </aside>
       <WhenPanel/>
       <Results/>
     </main>

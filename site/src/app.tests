@@ -97,3 +97,29 @@ test "the list follows a party that's changed in another tab" {
   open_tab("/").click("Remove Maya")
   expect_ranking(tab, example[1..], at(:friday, 19))
 }
+
+test "pressing a bar of the chart picks that bar's time" {
+  tab = open_tab("/")
+  chart = tab.bounding_box(css(".bars"))
+  for (slot, title) in [(2, "Friday at 6 am"), (45, "Friday night at 3:30 am")] {
+    tab.point_at(css(".bars"), chart.width * (F64(slot) + 0.5) / 48.0, 20.0)
+    tab.pointer_down()
+    tab.pointer_up()
+    expect tab.texts(css("#when-title")) == [title]
+  }
+}
+
+test "every screen fits a phone, even with the widest name" {
+  tab = open_tab("/")
+  tab.resize(360, 740)
+  tab.click("Edit Sam")
+  tab.type("Name", "W".repeat(24))
+  expect not tab.overflows_horizontally(css("dialog"))
+  tab.click("Save")
+  expect not tab.overflows_horizontally(css("html"))
+  tab.visit("/?place=forno-rosso")
+  for part in ["What to order", "Full menu", "Other times"] {
+    tab.click(part)
+    expect not tab.overflows_horizontally(css("dialog"))
+  }
+}

@@ -184,7 +184,7 @@ pub const lebanese = Cuisine {
   name: "Lebanese",
   venues: [
     venue("Cedar & Salt", "🧆", :all_day, :fair, "More small plates than table."),
-    venue("Beit Salma", "🫓", :two_sittings, :fair, "Like lunch at a generous aunt's."),
+    venue("Beit Salma", "🥗", :two_sittings, :fair, "Like lunch at a generous aunt's."),
     venue("Sumac Social", "🥙", :late_weekends, :cheap, "Counter stools and a long line."),
     venue("The Pomegranate Room", "🍆", :evenings, :dear, "Brass lamps and low sofas."),
     venue("Hamra Nights", "🧆", :night_owl, :cheap, "Backgammon until the small hours."),

@@ -5,8 +5,8 @@ import ./recipe { dessert, for_children, main_dish, starter }
 pub const indian = Cuisine {
   name: "Indian",
   venues: [
-    venue("Marigold", "🍛", :all_day, :fair, "Garlands over the door, all year."),
-    venue("The Tiffin Carrier", "🫓", :two_sittings, :cheap, "Steel trays and second helpings."),
+    venue("Marigold", "🌼", :all_day, :fair, "Garlands over the door, all year."),
+    venue("The Tiffin Carrier", "🍛", :two_sittings, :cheap, "Steel trays and second helpings."),
     venue("Monsoon House", "🦚", :evenings, :dear, "Slow fans and a long veranda."),
     venue("Night Train to Delhi", "🚂", :night_owl, :fair, "Booths from a real sleeper car."),
     venue("Chai & Chutney", "🫖", :late_weekends, :cheap, "Film posters from floor to ceiling."),

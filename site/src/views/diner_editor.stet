@@ -110,7 +110,7 @@ view AnyFoods(edit avoids: List<Food>, edit typed: Text) {
     <label for="avoids">"Everything they avoid, or just won’t touch"</label>
     <MultiSelect
       id="avoids"
-      placeholder="mushrooms, onion…"
+      placeholder="Type a food…"
       no_options="We can’t check the menus for that."
       chosen={@avoids.map(option_for)}
       options={Food.all

@@ -1,5 +1,4 @@
 .menu { margin: 0; border: 1px solid var(--line); border-radius: var(--radius); background: var(--surface) }
-.menu :global(td) { vertical-align: top; padding-block: 0.6rem }
 .menu :global(tr:has(.unserved)) { --row-background: var(--muted) }
 
 .description { display: grid; gap: 0.1rem; min-width: min(18rem, 55vw) }
@@ -11,3 +10,7 @@ small { color: var(--muted-foreground); font-size: 0.8rem; font-weight: 400 }
 .verdict :global(svg) { flex: none; height: 1lh }
 .yes { color: var(--fine); font-weight: 600 }
 .swapped { color: var(--swap); font-weight: 400 }
+
+@media (min-width: 48rem) {
+  .menu :global(td) { vertical-align: top; padding-block: 0.6rem }
+}

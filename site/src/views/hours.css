@@ -2,7 +2,7 @@ ul { margin: 0.75rem 0 0; padding: 0; list-style: none }
 
 .day { display: flex; flex-wrap: wrap; align-items: center; gap: 0.4rem; margin: 0; padding-block: 0.6rem; border-top: 1px solid var(--line) }
 .day b { width: 6.5rem; font: 700 1.1rem var(--font-heading) }
-.day div { flex: 1 1 16rem; display: grid; grid-template-columns: repeat(auto-fill, minmax(12rem, 1fr)); gap: 0.4rem }
+.day div { flex: 1 1 16rem; display: grid; grid-template-columns: repeat(auto-fill, minmax(15rem, 1fr)); gap: 0.4rem }
 
 .sitting {
   display: grid;

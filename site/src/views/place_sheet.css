@@ -5,4 +5,4 @@ header div { flex: 1; display: grid; gap: 0.15rem }
 header button { align-self: start }
 h2 { font-size: clamp(1.5rem, 5vw, 2rem); line-height: 1.15 }
 .service { font-weight: 600 }
-.part { margin: 0; padding-top: 0.25rem }
+.part { overflow-wrap: anywhere; margin: 0; padding-top: 0.25rem }

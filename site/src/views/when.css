@@ -10,13 +10,12 @@ select { width: 8rem }
 figure { flex: 1 0 100%; min-width: 0; margin: 1.4rem 0 0 }
 figcaption { margin-top: 0.3rem; color: var(--muted-foreground); font-size: 0.82rem }
 
-.bars { position: relative; display: flex; align-items: end; height: 3.5rem; container-type: inline-size }
+.bars { position: relative; display: flex; align-items: end; height: 3.5rem; border-bottom: 1px solid var(--line); container-type: inline-size }
 .bars:has(:focus-visible) { outline: 2px solid var(--ring); outline-offset: 4px; border-radius: 4px }
 
 .bar {
   position: relative;
   flex: 1;
-  min-height: 1px;
   margin-inline: 0.15cqw;
   border-radius: 3px 3px 0 0;
   background: var(--wood-edge);

@@ -67,7 +67,7 @@ view DayChart() {
     </div>
     <Ticks/>
     <figcaption>
-      "Places where everyone can eat, through the day. Drag to try another time."
+      "Places where everyone can eat, all over town. Drag to try another time."
     </figcaption>
   </figure>
 }
