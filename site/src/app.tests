@@ -123,3 +123,8 @@ test "every screen fits a phone, even with the widest name" {
     expect not tab.overflows_horizontally(css("dialog"))
   }
 }
+
+test "random use never breaks the page" {
+  set_time_limit(120s)
+  open_tab("/").run_random_steps(80)
+}

@@ -12,6 +12,7 @@ pub live restaurants = town.restaurants()
 live saved_party = storage.slot("party", Party.example())
 
 pub live diners = @saved_party.value.diners
+pub live is_party_unreadable = @saved_party.is_unreadable
 
 const friday_dinner = Outing.around(Time { day: :friday, minute: 19 * 60 })
 
@@ -46,4 +47,4 @@ pub fn seat(diner: Diner, in_place_of: Diner?) {
   @saved_party.change(it => it.update(before.name, diner))
 }
 
-pub fn remove(name: Str) { @saved_party.change(it => it.remove(name)) }
+pub fn remove(name: Str) -> Size? { @saved_party.change(it => it.remove(name)) }

@@ -9,6 +9,7 @@ pub type Refusal = no_name | name_taken | table_full
 
 pub type Party { pub readonly diners: List<Diner> }
   claim @diners.size <= max_diners
+  // allow(slow-guard): There are at most twelve diners.
   claim every later in 0..@diners.size {
     every earlier in 0..later { @diners[earlier].name != @diners[later].name }
   }
@@ -54,9 +55,12 @@ pub fn Party.update(edit self, name: Str, take diner: Diner) {
   @diners[place] = diner
 }
 
-pub fn Party.remove(edit self, name: Str) {
+// Returns the place that the diner had.
+pub fn Party.remove(edit self, name: Str) -> Size? {
   claim every other in @diners { other.name != name }
   claim every other in old @diners { other.name == name or @diners.has(other) }
 
-  _ = @diners.remove(@place_of(name) else return)
+  place = try @place_of(name)
+  _ = @diners.remove(place)
+  place
 }

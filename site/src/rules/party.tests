@@ -12,7 +12,7 @@ test "a name has to be given, and to be new" {
 
 test "a change to someone who has gone seats them again" {
   var party = Party.example()
-  party.remove("Maya")
+  expect party.remove("Maya") == 0
   party.update("Maya", Diner { name: "Maya" })
   expect names(party) == ["Sam", "Theo", "Maya"]
 }

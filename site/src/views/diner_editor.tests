@@ -81,3 +81,14 @@ test "a food that's typed but not picked isn't silently dropped" {
   tab.click("Save")
   expect tab.texts(css(".diner small"))[1] == "No wheat or peas"
 }
+
+test "two tabs that each have a form open keep both changes" {
+  (first, second) = (open_tab("/"), open_tab("/"))
+  first.click("Edit Sam")
+  first.click("egg")
+  second.click("Remove Maya")
+  add(second, "Ana")
+  first.click("Save")
+  expect names(second) == ["Sam", "Theo", "Ana"]
+  expect second.texts(css(".diner small"))[0] == "No wheat or egg"
+}

@@ -9,10 +9,10 @@ import ./diner_editor { DinerEditor }
 
 type Editing = nobody | newcomer | guest(Diner)
 
-action remove(diner: Diner, place: Size) {
+action remove(diner: Diner) {
   overlap if running
 
-  plan.remove(diner.name)
+  place = plan.remove(diner.name) else return
   if await toasts.show_with_button("{diner.name} has left the table.", "Undo") {
     plan.add(diner, place: place) catch refusal {
       toasts.show(words.refusal(refusal), kind: :error)
@@ -26,6 +26,11 @@ pub view PartyPanel() {
 
   <section class="panel" aria-labelledby="party-title" tabindex="-1">
     <h2 id="party-title">"Who’s coming?"</h2>
+    if plan.is_party_unreadable {
+      <p class="alert warning" role="alert">
+        "Your saved party couldn’t be read, so this is the example."
+      </p>
+    }
     <ul>
       for place, diner in plan.diners key diner.name {
         <li class="diner" data-seat={place}>
@@ -44,7 +49,7 @@ pub view PartyPanel() {
           <button
             class="ghost icon small"
             aria-label="Remove {diner.name}"
-            on.click={remove(diner, place)}
+            on.click={remove(diner)}
           >
             <Icon name={icons.x}/>
           </button>

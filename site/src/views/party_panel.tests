@@ -25,3 +25,16 @@ test "an empty table has no results, and says what to do" {
   expect tab.count(css(".match")) == 0
   expect tab.is_visible("Add someone to the table, and we’ll start reading menus.")
 }
+
+test "a damaged party is reported, and is never read with a restriction missing" {
+  tab = open_tab("/")
+  for damaged in [
+    `{"diners":[{"name":"Al","avoids":["kiwi"]}]}`,
+    `{"diners":[{"name":"Al"},{"name":"Al"}]}`,
+  ] {
+    tab.store(:local, "party", damaged)
+    tab.reload()
+    expect tab.is_visible("Your saved party couldn’t be read, so this is the example.")
+    expect tab.texts(css(".diner b")) == ["Maya", "Sam", "Theo"]
+  }
+}

@@ -24,11 +24,12 @@ pub view PlaceLink(restaurant: Restaurant) {
 
 pub view OpenPlace() {
   if plan.restaurants.first_where(it => router.query("place") == it.id) is some(restaurant) {
-    <PlaceSheet key={restaurant.id} restaurant={restaurant} on.close={router.return_to("/")}/>
+    <PlaceSheet key={restaurant.id} restaurant={restaurant}/>
   }
 }
 
-view PlaceSheet(restaurant: Restaurant, on.close) {
+view PlaceSheet(restaurant: Restaurant) {
+  var opened_for = plan.when
   var part = Part.order
 
   // The name of the dish that each diner has picked, by the diner's name.
@@ -36,7 +37,12 @@ view PlaceSheet(restaurant: Restaurant, on.close) {
 
   live found = Match(restaurant, plan.diners, plan.time)
 
-  <dialog.Sheet side={:right} class="place" aria-label={restaurant.name} on.close={on.close()}>
+  // If the time has changed, so has the list, and there's no place in it to go back to.
+  fn close() {
+    if plan.when == @opened_for { router.return_to("/") } else { router.replace("/") }
+  }
+
+  <dialog.Sheet side={:right} class="place" aria-label={restaurant.name} on.close={close()}>
     <header>
       <RoundTable found={@found}/>
       <div>
@@ -46,7 +52,7 @@ view PlaceSheet(restaurant: Restaurant, on.close) {
           "{words.day_and_time(plan.when)}: {words.service(restaurant, plan.time)}"
         </p>
       </div>
-      <button class="ghost icon" aria-label="Close" on.click={on.close()}>
+      <button class="ghost icon" aria-label="Close" on.click={close()}>
         <Icon name={icons.x}/>
       </button>
     </header>

@@ -1,11 +1,21 @@
 import router
 import ../plan
 import ../rules/menu { Restaurant }
-import ../rules/outing { Outing }
+import ../rules/outing { Outing, Slot }
 import ../rules/search { Match, nearest_slot }
 import ../words
 import ./place_sheet { PlaceLink }
 import ./round_table { RoundTable }
+
+// Another time has another list, so the page goes back to its top before the restaurant opens.
+action try_at(id: Text, slot: Slot) {
+  skip if running
+
+  plan.go_at(Outing { ..plan.when, slot })
+  Window.scroll("html", 0, 0)
+  await next_draw()
+  router.step("?place={id}")
+}
 
 pub view RuledOut(restaurants: [Restaurant]) {
   <section aria-labelledby="ruled-out-title">
@@ -31,10 +41,7 @@ view Miss(restaurant: Restaurant) {
         <button
           class="link"
           aria-label="Try {words.slot(slot)} at {restaurant.name}"
-          on.click={
-            plan.go_at(Outing { ..plan.when, slot })
-            router.step("?place={restaurant.id}")
-          }
+          on.click={try_at(restaurant.id, slot)}
         >
           "Try {words.slot(slot)}"
         </button>

@@ -25,3 +25,23 @@ test "a place that's shut for the afternoon offers its nearest time" {
   expect tab.is_visible("Friday at 5:30 pm: dinner until 11 pm")
   expect tab.texts(css(".total")) == ["Total $51.80"]
 }
+
+test "after trying another time, closing the restaurant shows the new list from its top" {
+  tab = open_tab("/")
+  tab.click("Try 2:30 pm at Seoul Mates")
+  tab.click("Close")
+  expect tab.bounding_box(css("h1")).y > 0.0
+}
+
+test "the page still scrolls if the list got shorter while a restaurant was open" {
+  tab = open_tab("/")
+  tab.type("Time", "3 pm")
+  tab.click("Minuit")
+  height_before = tab.bounding_box(css("html")).height
+  tab.click("Other times")
+  tab.click(css(".day:nth-child(5) .sitting:first-child"))
+  tab.click("Close")
+  expect tab.bounding_box(css("html")).height < height_before
+  tab.click("Sunday")
+  expect tab.is_visible("Sunday at 6 pm")
+}
