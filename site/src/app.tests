@@ -33,6 +33,7 @@ test "a card shows each diner's likely order, with its swaps, and their sum" {
   card = ".match:nth-child(2)"
   expect tab.texts(css("{card} .name")) == ["Nonna Pia"]
   expect tab.texts(css("{card} figcaption")) == ["At least 5 choices each"]
+  expect tab.texts(css("{card} .plate[data-seat='1']")) == ["7"]
   expect tab.texts(css("{card} .who")) == ["Maya 5 choices", "Sam 7 choices", "Theo 5 choices"]
   expect tab.texts(css("{card} .dish"))
     == ["Margherita pizza", "Spaghetti carbonara", "Margherita pizza"]
@@ -59,7 +60,9 @@ test "one o'clock on Saturday night is on Sunday" {
   expect not tab.is_visible("That’s early on Sunday.")
   tab.type("Slide through the day", "40")
   expect tab.is_visible("Saturday night at 1 am") and tab.is_visible("That’s early on Sunday.")
+  expect tab.texts(css(`.segmented [aria-pressed="true"]`)) == ["Sat"]
   expect_ranking(tab, example, at(:sunday, 1))
+  expect tab.texts(css(".bar.chosen")) == ["{tab.count(css(".match"))}"]
 }
 
 test "each bar of the chart is as tall as its half hour has places" {

@@ -20,7 +20,7 @@ fn is_fine(ingredient: Ingredient?, diner: Diner) -> Bool {
 }
 
 // Walks through the sitting, half an hour at a time.
-pub fn passes_through(sitting: Sitting, time: Time) -> Bool {
+fn passes_through(sitting: Sitting, time: Time) -> Bool {
   var day = Int(sitting.day), minute = Int(sitting.opens)
   while minute != sitting.closes {
     if day == Int(time.day) and minute == time.minute { return true }

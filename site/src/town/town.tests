@@ -26,6 +26,20 @@ test "a recipe offers to swap only what's in it, and says so if it lists nothing
   }
 }
 
+test "a food that's in a dish's name is in its ingredients" {
+  giveaways = Food.all.map(food => (Text(food.label), food)) + [
+    ("chicken", :poultry), ("steak", :beef), ("ham", :pork), ("salmon", :fish),
+    ("shrimp", :shellfish), ("pizza", :wheat),
+  ]
+  for dish in cuisines.flat_map(it => it.recipes) {
+    for (word, food) in giveaways {
+      if " {dish.name.lower_ascii()} ".contains(" {word} ") {
+        expect dish.ingredients.any(it => it.foods.has(food))
+      }
+    }
+  }
+}
+
 test "hours change only on the half hour, and no two sittings overlap" {
   for restaurant in restaurants() {
     expect restaurant.hours.all(it => it.opens % 30 == 0 and it.closes % 30 == 0)

@@ -46,3 +46,9 @@ test "the menu says when each dish is served" {
     "dessert",
   ]
 }
+
+test "a dish lists every swap on offer, even one that nobody needs" {
+  expect open_menu().texts(css(".offers"))[0]
+    == "On request: gluten-free base instead of pizza dough (+$2.75), "
+      + "vegan cheese instead of mozzarella (+$1.85), no basil (free)"
+}

@@ -41,6 +41,7 @@ test "the bill starts as the likely one, and follows each pick" {
   expect tab.texts(css(".total")) == ["Total $51.80"]
   tab.click(css(`.chooser[data-seat="0"] label:last-of-type`))
   tab.click(css("{sam} label:first-of-type"))
+  expect tab.is_checked(css("{sam} label:first-of-type input"))
   expect tab.texts(css(".slip p")) == [
     "Porcini risotto $20.50",
     "olive oil instead of butter free",
