@@ -38,6 +38,12 @@ pub fn Seat.new(restaurant: Restaurant, diner: Diner, time: Time) -> Seat {
     restaurant.menu.has(choice.dish) and counts(choice.dish, restaurant, diner, time)
   }
 
+  claim every dish in restaurant.menu {
+    if counts(dish, restaurant, diner, time) {
+      any choice in result.choices { order_for(dish, diner) == choice }
+    }
+  }
+
   choices = restaurant.menu.filter_map(dish => as_choice(dish, restaurant, diner, time))
   Seat { diner, choices: choices.sorted_by(choice => choice.price) }
 }
