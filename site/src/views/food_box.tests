@@ -1,0 +1,54 @@
+// The box under "Everything they avoid", in diner_editor.stet.
+import test_tabs { BrowserTab, css, open_tab }
+
+with test_tabs
+
+const box = "#avoids"
+const unknown_word = "We don’t know that word. Try the kind of food, such as dairy or shellfish."
+
+fn editing_sam() -> BrowserTab {
+  tab = open_tab("/")
+  tab.click("Edit Sam")
+  tab
+}
+
+fn enter(tab: BrowserTab, text: Str) {
+  tab.type(css(box), text)
+  tab.press("enter")
+}
+
+fn suggested(tab: BrowserTab) -> List<Text> { tab.texts(css(".floating-panel [role=option]")) }
+
+fn said(tab: BrowserTab) -> Text { tab.texts(css(".floating-panel")).join("") }
+
+fn sams_needs(tab: BrowserTab) -> Text { tab.texts(css(".diner small"))[1] }
+
+test "milk is dairy" {
+  tab = editing_sam()
+  enter(tab, "Milk")
+  tab.click("Save")
+  expect sams_needs(tab) == "No wheat or dairy"
+  expect tab.is_visible("61 places where everyone can eat")
+}
+
+test "plurals and everyday words are understood" {
+  tab = editing_sam()
+  for text in ["eggs", "tomatoes", " Chicken ", "prawns"] { enter(tab, text) }
+  tab.click("Save")
+  expect sams_needs(tab) == "No wheat, egg, shellfish, poultry or tomato"
+}
+
+test "part of a food's own name comes before part of another word for one" {
+  tab = editing_sam()
+  tab.type(css(box), "mus")
+  expect suggested(tab) == ["mushrooms", "mustard", "shellfish"]
+}
+
+test "an unknown word is explained, and Save is refused" {
+  tab = editing_sam()
+  tab.type(css(box), "celery")
+  expect said(tab) == unknown_word
+  tab.click("Save")
+  expect tab.is_visible("“celery” isn’t added yet. Pick it from the list, or clear it.")
+  expect sams_needs(tab) == "No wheat"
+}
