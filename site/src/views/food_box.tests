@@ -1,5 +1,7 @@
 // The box under "Everything they avoid", in diner_editor.stet.
 import test_tabs { BrowserTab, css, open_tab }
+import ../rules/food { Food }
+import ../rules/spellings { spellings }
 
 with test_tabs
 
@@ -51,4 +53,19 @@ test "an unknown word is explained, and Save is refused" {
   tab.click("Save")
   expect tab.is_visible("“celery” isn’t added yet. Pick it from the list, or clear it.")
   expect sams_needs(tab) == "No wheat"
+}
+
+test "every word for a food suggests it, by the food's own name" {
+  set_time_limit(120s)
+  tab = open_tab("/")
+  tab.click("Add a diner")
+  var missed = List<Text>()
+  for food in Food.all {
+    for word in spellings(food) {
+      tab.type(css(box), word)
+      if not suggested(tab).has(food.label) { missed.push(word) }
+    }
+  }
+
+  expect missed == []
 }
