@@ -1,10 +1,10 @@
-import text_search
 import unicode
 import widgets/combobox { MultiSelect, Option }
 import widgets/dialog
 import ../plan
 import ../rules/diner { Diet, Diner }
 import ../rules/food { Food }
+import ../rules/food_search
 import ../rules/party { Refusal }
 import ../words
 
@@ -111,11 +111,9 @@ view AnyFoods(edit avoids: List<Food>, edit typed: Text) {
     <MultiSelect
       id="avoids"
       placeholder="Type a food…"
-      no_options="We can’t check the menus for that."
+      no_options="We don’t know that word. Try the kind of food, such as dairy or shellfish."
       chosen={@avoids.map(option_for)}
-      options={Food.all
-        .filter(food => text_search.contains(food.label, @typed.trim()))
-        .map(option_for)}
+      options={food_search.matching(@typed).map(option_for)}
       on.search={@typed = value}
       on.change={@avoids = Food.all.filter(food => value.has(option_for(food)))}
     />

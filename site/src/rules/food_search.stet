@@ -1,0 +1,41 @@
+// Which foods someone means by what they type.
+import text_search
+import unicode
+import ./food { Food }
+
+// These are singular, and in lower case.
+table other_words(food: Food) -> List<Text> {
+  :dairy        => ["milk", "lactose"]
+  :tree_nuts    => ["almond", "cashew", "walnut", "pistachio", "hazelnut", "pecan"]
+  :soy          => ["tofu"]
+  :fish         => ["salmon", "tuna", "cod"]
+  :shellfish    => ["shrimp", "prawn", "crab", "lobster", "clam", "mussel", "oyster", "squid"]
+  :pork         => ["ham", "bacon"]
+  :beef         => ["steak"]
+  :poultry      => ["chicken", "duck", "turkey"]
+  :chili        => ["chili"]
+  :beans        => ["bean or lentil", "bean", "lentil", "chickpea"]
+  :leafy_greens => ["spinach", "lettuce", "kale"]
+  :squash       => ["zucchini"]
+  else          => []
+}
+
+fn plurals(word: Str) -> List<Text> {
+  if word.ends_with("sh") or word.ends_with("ch") { return ["{word}es"] }
+  if word.ends_with("o") or word.ends_with("i") { return ["{word}s", "{word}es"] }
+  if word.strip_suffix("ry") is some(stem) { return ["{stem}ries"] }
+  ["{word}s"]
+}
+
+fn words_for(food: Food) -> List<Text> {
+  singular = Text(food.label.strip_suffix("s") else food.label)
+  (other_words(food) + [singular]).flat_map(word => plurals(word) + [word])
+}
+
+// The foods that have the text in one of their words. Those with it in their own name come first.
+pub fn matching(typed: Str) -> List<Food> {
+  text = text_search.fold(unicode.trim(typed))
+  Food.all
+    .filter(food => words_for(food).any(word => word.contains(text)))
+    .sorted_by(food => not food.label.contains(text))
+}

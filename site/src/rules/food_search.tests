@@ -1,0 +1,15 @@
+import ./spellings { spellings }
+
+test "any part of a word finds its food, whatever the capitals and outer spaces" {
+  for food in Food.all {
+    for word in spellings(food) {
+      for cut in 0..word.size {
+        expect matching(word[..cut]).has(food)
+        expect matching(" {word[cut..].upper_ascii()}\u{a0}").has(food)
+      }
+    }
+  }
+}
+
+expect matching("") == Food.all
+expect matching("celery") == []
