@@ -1,5 +1,5 @@
 // The box under "Everything they avoid", in diner_editor.stet.
-import test_tabs { BrowserTab, css, open_tab }
+import test_tabs { BrowserTab, css, open_tab, role }
 import ../rules/food { Food }
 import ../rules/spellings { spellings }
 
@@ -24,6 +24,57 @@ fn suggested(tab: BrowserTab) -> List<Text> { tab.texts(css(".floating-panel [ro
 fn said(tab: BrowserTab) -> Text { tab.texts(css(".floating-panel")).join("") }
 
 fn sams_needs(tab: BrowserTab) -> Text { tab.texts(css(".diner small"))[1] }
+
+test "nuts means peanuts and tree nuts, so the cashews come out of the biryani" {
+  tab = editing_sam()
+  enter(tab, "nuts")
+  tab.click("Save")
+  expect sams_needs(tab) == "No wheat, peanuts or tree nuts"
+  expect tab.texts(css(".match:first-child .name")) == ["Nonna Pia"]
+
+  tab.visit("/?place=the-tiffin-carrier")
+  sam = `.chooser[data-seat="1"]`
+  dishes = tab.texts(css("{sam} .dish"))
+  expect dishes.size == 6 and not dishes.has("Butter chicken")
+  biryani = css("{sam} label", text: "Vegetable biryani")
+  expect tab.has_text(biryani, "$13.50") and tab.has_text(biryani, "no cashews (free)")
+}
+
+test "nuts adds tree nuts to peanuts" {
+  tab = editing_sam()
+  tab.click("peanuts")
+  enter(tab, "nuts")
+  tab.click("Save")
+  expect sams_needs(tab) == "No wheat, peanuts or tree nuts"
+}
+
+test "each kind of nut can still be picked alone" {
+  kind = each("peanuts", "tree nuts")
+  tab = editing_sam()
+  tab.type(css(box), "nut")
+  expect suggested(tab) == ["peanuts and tree nuts", "peanuts", "tree nuts", "coconut"]
+  tab.click(role(:option, kind))
+  tab.click("Save")
+  expect sams_needs(tab) == "No wheat or {kind}"
+}
+
+test "a food that's named in full comes before one that matches in part" {
+  tab = editing_sam()
+  for text in ["p", "pe", "pea"] { tab.type(css(box), text) }
+  expect suggested(tab) == ["peas", "peanuts", "beans or lentils"]
+  tab.press("enter")
+  tab.click("Save")
+  expect sams_needs(tab) == "No wheat or peas"
+}
+
+test "Enter adds a named food even after the suggestions have been closed" {
+  tab = editing_sam()
+  tab.type(css(box), "nuts")
+  tab.press("escape")
+  tab.press("enter")
+  tab.click("Save")
+  expect sams_needs(tab) == "No wheat, peanuts or tree nuts"
+}
 
 test "milk is dairy" {
   tab = editing_sam()
