@@ -6,10 +6,10 @@ pub table spellings(food: Food) -> List<Text> {
   :gluten => ["gluten", "glutens"]
   :dairy => ["dairy", "dairies", "milk", "milks", "lactose", "lactoses"]
   :egg => ["egg", "eggs"]
-  :peanuts => ["peanut", "peanuts"]
+  :peanuts => ["peanut", "peanuts", "nut", "nuts"]
   :tree_nuts => [
     "tree nut", "tree nuts", "almond", "almonds", "cashew", "cashews", "walnut", "walnuts",
-    "pistachio", "pistachios", "hazelnut", "hazelnuts", "pecan", "pecans",
+    "pistachio", "pistachios", "hazelnut", "hazelnuts", "pecan", "pecans", "nut", "nuts",
   ]
   :soy => ["soy", "soys", "tofu", "tofus"]
   :sesame => ["sesame", "sesames"]
@@ -56,3 +56,5 @@ pub table spellings(food: Food) -> List<Text> {
   :squash => ["squash", "squashes", "zucchini", "zucchinis"]
   :tomato => ["tomato", "tomatoes"]
 }
+
+pub fn foods_spelled(word: Str) -> List<Food> { Food.all.filter(food => spellings(food).has(word)) }

@@ -1,7 +1,7 @@
 // The box under "Everything they avoid", in diner_editor.stet.
 import test_tabs { BrowserTab, css, open_tab, role }
 import ../rules/food { Food }
-import ../rules/spellings { spellings }
+import ../rules/spellings { foods_spelled, spellings }
 
 with test_tabs
 
@@ -22,6 +22,12 @@ fn enter(tab: BrowserTab, text: Str) {
 fn suggested(tab: BrowserTab) -> List<Text> { tab.texts(css(".floating-panel [role=option]")) }
 
 fn said(tab: BrowserTab) -> Text { tab.texts(css(".floating-panel")).join("") }
+
+fn listed(tab: BrowserTab) -> List<Text> {
+  tab.texts(css(".multi-select .chip")).map(chip => chip.replace(" ×", ""))
+}
+
+fn labels(foods: [Food]) -> List<Text> { foods.map(food => Text(food.label)) }
 
 fn sams_needs(tab: BrowserTab) -> Text { tab.texts(css(".diner small"))[1] }
 
@@ -119,4 +125,19 @@ test "every word for a food suggests it, by the food's own name" {
   }
 
   expect missed == []
+}
+
+test "every word, followed by Enter, adds the foods that it names and no others" {
+  set_time_limit(240s)
+  tab = open_tab("/")
+  tab.click("Add a diner")
+  var misread = List<Text>()
+  for word in Food.all.flat_map(spellings) {
+    enter(tab, word)
+    added = listed(tab)
+    if added != labels(foods_spelled(word)) { misread.push(word) }
+    for _ in added { tab.press("backspace") }
+  }
+
+  expect misread == []
 }
