@@ -17,6 +17,7 @@ A restaurant finder that reads eighty made-up menus dish by dish, and keeps the 
 ## Typing a food
 
 - A food is found by its name, or by an everyday word for it such as "milk" or "shrimp", singular or plural. Capitals and outer spaces don't matter, and part of a word will do. A suggestion shows the food's own name, so "chicken" offers poultry, and means all of it.
+- A food that's named in full is suggested first, and Enter adds it. Next come foods that have the text in their own name, and then the rest. "Nut" and "nuts" name both peanuts and tree nuts, and each can still be picked alone.
 - **No list knows every word.** The box knows those in site/src/rules/food_search.stet. When nothing matches, it says so and suggests trying the kind of food, and Save is refused until the word is changed or cleared. "Yogurt" has to be entered as dairy, and a food that's of none of the page's kinds, such as celery, can't be entered at all.
 
 ## The rules it keeps

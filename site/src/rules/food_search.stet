@@ -3,10 +3,11 @@ import text_search
 import unicode
 import ./food { Food }
 
-// These are singular, and in lower case.
+// These are singular, and in lower case. A word that's given for two foods names them both.
 table other_words(food: Food) -> List<Text> {
   :dairy        => ["milk", "lactose"]
-  :tree_nuts    => ["almond", "cashew", "walnut", "pistachio", "hazelnut", "pecan"]
+  :peanuts      => ["nut"]
+  :tree_nuts    => ["nut", "almond", "cashew", "walnut", "pistachio", "hazelnut", "pecan"]
   :soy          => ["tofu"]
   :fish         => ["salmon", "tuna", "cod"]
   :shellfish    => ["shrimp", "prawn", "crab", "lobster", "clam", "mussel", "oyster", "squid"]
@@ -32,10 +33,33 @@ fn words_for(food: Food) -> List<Text> {
   (other_words(food) + [singular]).flat_map(word => plurals(word) + [word])
 }
 
+fn normalized(typed: Str) -> Text { text_search.fold(unicode.trim(typed)) }
+
+// The foods that the text names in full.
+pub fn named(typed: Str) -> List<Food> {
+  text = normalized(typed)
+  Food.all.filter(food => words_for(food).has(text))
+}
+
 // The foods that have the text in one of their words. Those with it in their own name come first.
-pub fn matching(typed: Str) -> List<Food> {
-  text = text_search.fold(unicode.trim(typed))
+fn matching(typed: Str) -> List<Food> {
+  text = normalized(typed)
   Food.all
     .filter(food => words_for(food).any(word => word.contains(text)))
     .sorted_by(food => not food.label.contains(text))
+}
+
+// Each suggestion is the foods that picking it adds. Enter picks the first.
+pub fn suggestions(typed: Str) -> List<List<Food>> {
+  claim if not named(typed).is_empty() { result.first() == named(typed) }
+
+  meant = named(typed)
+  singles: List<List<Food>> = matching(typed).map(food => [food])
+  if meant.is_empty() { singles } else { [meant] + singles.filter(single => single != meant) }
+}
+
+pub fn with_added(avoids: [Food], added: [Food]) -> List<Food> {
+  claim every food: Food { result.has(food) == (avoids.has(food) or added.has(food)) }
+
+  Food.all.filter(food => avoids.has(food) or added.has(food))
 }

@@ -1,4 +1,10 @@
-import ./spellings { spellings }
+import ./spellings { foods_spelled, spellings }
+
+test "a word names just its foods, whatever the capitals and outer spaces" {
+  for word in Food.all.flat_map(spellings) {
+    expect named(" {word.upper_ascii()}\u{a0}") == foods_spelled(word)
+  }
+}
 
 test "any part of a word finds its food, whatever the capitals and outer spaces" {
   for food in Food.all {
@@ -13,3 +19,4 @@ test "any part of a word finds its food, whatever the capitals and outer spaces"
 
 expect matching("") == Food.all
 expect matching("celery") == []
+expect named("") == [] and named("chick") == []

@@ -103,19 +103,45 @@ view CommonFoods(edit avoids: List<Food>) {
   </fieldset>
 }
 
-fn option_for(food: Food) -> Option { Option { value: food.name, label: food.label } }
+fn option_for(foods: [Food]) -> Option {
+  Option {
+    value: foods.map(food => food.name).join(" "),
+    label: words.series(foods.map(food => Text(food.label)), "and"),
+  }
+}
+
+fn foods_in(options: [Option]) -> List<Food> {
+  Food.all.filter(food => options.any(option => option.value.words().list().has(food.name)))
+}
 
 view AnyFoods(edit avoids: List<Food>, edit typed: Text) {
-  <div class="any-foods">
+  // MultiSelect keeps its own text, so it's cleared by giving it a new key.
+  var times_cleared = 0
+
+  // MultiSelect hears Enter first, and clears the text if it picks. It doesn't pick while no
+  // suggestions are showing, as after Escape, and a named food has to be added then too.
+  fn enter_named(key: KeyEvent) {
+    foods = food_search.named(@typed)
+    if foods.is_empty() or not key.in_text_field { return }
+
+    key.prevent_default()
+    @avoids = food_search.with_added(@avoids, foods)
+    @typed = ""
+    @times_cleared += 1
+    Window.focus("avoids")
+  }
+
+  <div class="any-foods" on.keydown.enter={enter_named(event)}>
     <label for="avoids">"Everything they avoid, or just won’t touch"</label>
     <MultiSelect
+      key={@times_cleared}
       id="avoids"
       placeholder="Type a food…"
       no_options="We don’t know that word. Try the kind of food, such as dairy or shellfish."
-      chosen={@avoids.map(option_for)}
-      options={food_search.matching(@typed).map(option_for)}
+      chosen={@avoids.map(food => option_for([food]))}
+      options={food_search.suggestions(@typed).map(foods => option_for(foods))}
       on.search={@typed = value}
-      on.change={@avoids = Food.all.filter(food => value.has(option_for(food)))}
+      on.change={@avoids = foods_in(value)}
     />
   </div>
 }

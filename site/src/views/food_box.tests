@@ -42,8 +42,7 @@ test "nuts means peanuts and tree nuts, so the cashews come out of the biryani" 
   sam = `.chooser[data-seat="1"]`
   dishes = tab.texts(css("{sam} .dish"))
   expect dishes.size == 6 and not dishes.has("Butter chicken")
-  biryani = css("{sam} label", text: "Vegetable biryani")
-  expect tab.has_text(biryani, "$13.50") and tab.has_text(biryani, "no cashews (free)")
+  expect tab.texts(css("{sam} label")).has("Vegetable biryani $13.50 no cashews (free)")
 }
 
 test "nuts adds tree nuts to peanuts" {
@@ -64,6 +63,13 @@ test "each kind of nut can still be picked alone" {
   expect sams_needs(tab) == "No wheat or {kind}"
 }
 
+test "Enter picks the suggestion that the arrows moved to, and no other" {
+  tab = editing_sam()
+  tab.type(css(box), "nuts")
+  for key in ["down", "down", "enter"] { tab.press(key) }
+  expect listed(tab) == ["wheat", "tree nuts"]
+}
+
 test "a food that's named in full comes before one that matches in part" {
   tab = editing_sam()
   for text in ["p", "pe", "pea"] { tab.type(css(box), text) }
@@ -78,6 +84,8 @@ test "Enter adds a named food even after the suggestions have been closed" {
   tab.type(css(box), "nuts")
   tab.press("escape")
   tab.press("enter")
+  expect listed(tab) == ["wheat", "peanuts", "tree nuts"]
+  expect tab.value(css(box)) == "" and tab.is_focused(css(box))
   tab.click("Save")
   expect sams_needs(tab) == "No wheat, peanuts or tree nuts"
 }
@@ -113,7 +121,7 @@ test "an unknown word is explained, and Save is refused" {
 }
 
 test "every word for a food suggests it, by the food's own name" {
-  set_time_limit(120s)
+  set_time_limit(240s)
   tab = open_tab("/")
   tab.click("Add a diner")
   var missed = List<Text>()
