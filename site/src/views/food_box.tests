@@ -7,6 +7,7 @@ with test_tabs
 
 const box = "#avoids"
 const unknown_word = "We don’t know that word. Try the kind of food, such as dairy or shellfish."
+const already_listed = "Already on the list."
 
 fn editing_sam() -> BrowserTab {
   tab = open_tab("/")
@@ -28,6 +29,8 @@ fn listed(tab: BrowserTab) -> List<Text> {
 }
 
 fn labels(foods: [Food]) -> List<Text> { foods.map(food => Text(food.label)) }
+
+fn is_open(tab: BrowserTab) -> Bool { tab.count(css("dialog")) == 1 }
 
 fn sams_needs(tab: BrowserTab) -> Text { tab.texts(css(".diner small"))[1] }
 
@@ -148,4 +151,45 @@ test "every word, followed by Enter, adds the foods that it names and no others"
   }
 
   expect misread == []
+}
+
+test "a food that's on the list is said to be, and doesn't hold up Save" {
+  tab = editing_sam()
+  tab.type(css(box), "wheat")
+  expect said(tab) == already_listed
+  tab.click("Save")
+  expect not is_open(tab) and sams_needs(tab) == "No wheat"
+}
+
+test "typing fish a second time doesn't add shellfish" {
+  tab = editing_sam()
+  tab.click("fish")
+  tab.type(css(box), "fish")
+  expect said(tab) == already_listed
+  tab.press("enter")
+  tab.click("Save")
+  expect sams_needs(tab) == "No wheat or fish"
+}
+
+test "a typed food holds up Save just while it's unticked" {
+  warning = "“wheat” isn’t added yet. Pick it from the list, or clear it."
+  tab = editing_sam()
+  tab.type(css(box), "wheat")
+  tab.click(role(:checkbox, "wheat"))
+  tab.click("Save")
+  expect tab.is_visible(warning)
+  tab.click(role(:checkbox, "wheat"))
+  expect not tab.is_visible(warning)
+  tab.click("Save")
+  expect not is_open(tab)
+}
+
+// "Tea" is part of "steak".
+test "part of a word for a listed food isn't taken for that food" {
+  tab = editing_sam()
+  tab.click("beef")
+  tab.type(css(box), "tea")
+  expect said(tab) == "That’s only part of a word for a food on the list. Finish it, or clear it."
+  tab.click("Save")
+  expect is_open(tab)
 }
