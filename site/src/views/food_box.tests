@@ -1,4 +1,5 @@
 // The box under "Everything they avoid", in diner_editor.stet.
+import json
 import test_tabs { BrowserTab, css, open_tab, role }
 import ../rules/food { Food }
 import ../rules/spellings { foods_spelled, spellings }
@@ -192,4 +193,27 @@ test "part of a word for a listed food isn't taken for that food" {
   expect said(tab) == "That’s only part of a word for a food on the list. Finish it, or clear it."
   tab.click("Save")
   expect is_open(tab)
+}
+
+test "whatever the list, a word is said to be on it just when it is, and is never lost" (
+  others: List<Food>,
+  food: Food,
+  is_ticked: Bool,
+  spelling: u8,
+) {
+  set_time_limit(240s)
+  word = spellings(food)[Int(spelling) % spellings(food).size]
+  before = Food.all.filter(it => if it == food { is_ticked } else { others.has(it) })
+  after = Food.all.filter(it => before.has(it) or foods_spelled(word).has(it))
+  tab = open_tab("/")
+  tab.store(:local, "party", `{"diners":[{"name":"Al","avoids":` + json.encode(before) + "}]}")
+  tab.click("Edit Al")
+  tab.type(css(box), word)
+  expect (said(tab) == already_listed) == (after == before)
+  tab.press_in("Save", "enter")
+  expect is_open(tab) == (after != before)
+
+  if not is_open(tab) { tab.click("Edit Al") }
+  enter(tab, word)
+  expect listed(tab) == labels(after)
 }
