@@ -18,6 +18,7 @@ A restaurant finder that reads eighty made-up menus dish by dish, and keeps the 
 
 - A food is found by its name, or by an everyday word for it such as "milk" or "shrimp", singular or plural. Capitals and outer spaces don't matter, and part of a word will do. A suggestion shows the food's own name, so "chicken" offers poultry, and means all of it.
 - A food that's named in full is suggested first, and Enter adds it. Next come foods that have the text in their own name, and then the rest. "Nut" and "nuts" name both peanuts and tree nuts, and each can still be picked alone.
+- If all that a word names is on the list, the box says "Already on the list.", Enter only clears it, and Save works. Part of a word isn't enough for that, since "tea" doesn't mean steak, so the box asks for it to be finished or cleared.
 - **No list knows every word.** The box knows those in site/src/rules/food_search.stet. When nothing matches, it says so and suggests trying the kind of food, and Save is refused until the word is changed or cleared. "Yogurt" has to be entered as dairy, and a food that's of none of the page's kinds, such as celery, can't be entered at all.
 
 ## The rules it keeps
@@ -30,9 +31,15 @@ These are proved, for any menus, party and time. The claims are in site/src/rule
 - **Surcharges are included exactly.** An order costs its menu price plus each of its surcharges, once, in whole cents. A bill is the sum of its orders.
 - **Places are ranked by the diner with the fewest choices,** and no main that a diner could have is left off their choices.
 
+These are proved of the food box, for any text and any list.
+
+- **If the text names foods in full, and one isn't on the list, the first suggestion is just those foods.** No other food ever comes first for such a text.
+- **The check that Save makes refuses** text that names a food that isn't on the list, and any text that names no food, unless it's blank.
+
 These are only tested.
 
 - Which foods each diet rules out. Which foods are in each ingredient is a table written by hand, and is only spot-checked. The proofs take both as given.
+- Which foods a word names or matches, and that the form keeps the food box's three rules: a food's full word and Enter leaves it on the list, and adds no food that the word doesn't name; typing or picking a suggestion never takes a food off; and a typed food that isn't on the list is never dropped in silence. Page tests type every word, and try generated lists.
 - How ties are broken, which orders go on the bill, the filters, and that the time offered for a ruled-out place is the nearest.
 - All that the page draws, including that it names each substitution, and the forms and saving. Page tests read the figures back, and compare them with answers worked out by hand, or by a separate plain model (site/src/model.tests). The search is also compared with that model for generated parties and times.
 

@@ -49,9 +49,27 @@ fn matching(typed: Str) -> List<Food> {
     .sorted_by(food => not food.label.contains(text))
 }
 
+pub fn is_already_listed(typed: Str, avoids: [Food]) -> Bool {
+  meant = named(typed)
+  not meant.is_empty() and meant.all(food => avoids.has(food))
+}
+
+// Whether saving would drop something that the person typed, and so meant to avoid.
+pub fn would_be_lost(typed: Str, avoids: [Food]) -> Bool {
+  claim every food in named(typed) { result or avoids.has(food) }
+  claim if named(typed).is_empty() { result == not typed.is_blank() }
+
+  if named(typed).is_empty() { not typed.is_blank() } else { not is_already_listed(typed, avoids) }
+}
+
 // Each suggestion is the foods that picking it adds. Enter picks the first.
-pub fn suggestions(typed: Str) -> List<List<Food>> {
-  claim if not named(typed).is_empty() { result.first() == named(typed) }
+pub fn suggestions(typed: Str, avoids: [Food]) -> List<List<Food>> {
+  claim every food in named(typed) { avoids.has(food) or result.first() == named(typed) }
+
+  // A word that names a food never puts another one under Enter.
+  claim named(typed).is_empty() or result.is_empty() or result.first() == named(typed)
+
+  if is_already_listed(typed, avoids) { return [] }
 
   meant = named(typed)
   singles: List<List<Food>> = matching(typed).map(food => [food])

@@ -19,10 +19,10 @@ pub view DinerEditor(original: Diner?, on.close) {
   var problem: Refusal? = none
   var typed_food = ""
   var is_food_unpicked = false
+  live would_lose_food = food_search.would_be_lost(@typed_food, @draft.avoids)
 
   fn save() {
-    // A food that's typed but not picked would be dropped, though the person meant to avoid it.
-    @is_food_unpicked = not @typed_food.is_blank()
+    @is_food_unpicked = @would_lose_food
     if @is_food_unpicked { return }
 
     plan.seat(Diner { ..@draft, name: unicode.trim(@draft.name) }, original) catch refusal {
@@ -70,7 +70,7 @@ pub view DinerEditor(original: Diner?, on.close) {
       </fieldset>
       <CommonFoods avoids={edit @draft.avoids}/>
       <AnyFoods avoids={edit @draft.avoids} typed={edit @typed_food}/>
-      if @is_food_unpicked and not @typed_food.is_blank() {
+      if @is_food_unpicked and @would_lose_food {
         <p class="danger" role="alert">
           "“{@typed_food}” isn’t added yet. Pick it from the list, or clear it."
         </p>
@@ -114,6 +114,17 @@ fn foods_in(options: [Option]) -> List<Food> {
   Food.all.filter(food => options.any(option => option.value.words().list().has(food.name)))
 }
 
+// MultiSelect hides the suggestions that are on the list, so there may be some though none shows.
+fn why_nothing_to_pick(typed: Str, avoids: [Food]) -> Text {
+  if food_search.is_already_listed(typed, avoids) {
+    "Already on the list."
+  } else if food_search.suggestions(typed, avoids).is_empty() {
+    "We don’t know that word. Try the kind of food, such as dairy or shellfish."
+  } else {
+    "That’s only part of a word for a food on the list. Finish it, or clear it."
+  }
+}
+
 view AnyFoods(edit avoids: List<Food>, edit typed: Text) {
   // MultiSelect keeps its own text, so it's cleared by giving it a new key.
   var times_cleared = 0
@@ -137,9 +148,9 @@ view AnyFoods(edit avoids: List<Food>, edit typed: Text) {
       key={@times_cleared}
       id="avoids"
       placeholder="Type a food…"
-      no_options="We don’t know that word. Try the kind of food, such as dairy or shellfish."
+      no_options={why_nothing_to_pick(@typed, @avoids)}
       chosen={@avoids.map(food => option_for([food]))}
-      options={food_search.suggestions(@typed).map(foods => option_for(foods))}
+      options={food_search.suggestions(@typed, @avoids).map(foods => option_for(foods))}
       on.search={@typed = value}
       on.change={@avoids = foods_in(value)}
     />
