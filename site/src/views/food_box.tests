@@ -1,5 +1,6 @@
 // The box under "Everything they avoid", in diner_editor.stet.
 import json
+import random
 import test_tabs { BrowserTab, css, open_tab, role }
 import ../rules/food { Food }
 import ../rules/spellings { foods_spelled, spellings }
@@ -195,17 +196,8 @@ test "part of a word for a listed food isn't taken for that food" {
   expect is_open(tab)
 }
 
-test "whatever the list, a word is said to be on it just when it is, and is never lost" (
-  others: List<Food>,
-  food: Food,
-  is_ticked: Bool,
-  spelling: u8,
-) {
-  set_time_limit(240s)
-  word = spellings(food)[Int(spelling) % spellings(food).size]
-  before = Food.all.filter(it => if it == food { is_ticked } else { others.has(it) })
+fn expect_word_is_kept(tab: BrowserTab, word: Str, before: List<Food>) {
   after = Food.all.filter(it => before.has(it) or foods_spelled(word).has(it))
-  tab = open_tab("/")
   tab.store(:local, "party", `{"diners":[{"name":"Al","avoids":` + json.encode(before) + "}]}")
   tab.click("Edit Al")
   tab.type(css(box), word)
@@ -216,4 +208,18 @@ test "whatever the list, a word is said to be on it just when it is, and is neve
   if not is_open(tab) { tab.click("Edit Al") }
   enter(tab, word)
   expect listed(tab) == labels(after)
+  tab.click("Cancel")
+}
+
+// The cases share a tab, since opening one takes longer than all their steps.
+test "whatever the list, a word is said to be on it just when it is, and is never lost" {
+  set_time_limit(300s)
+  is_ticked = each(false, true)
+  var rng = random.new(1)
+  tab = open_tab("/")
+  for food in Food.all {
+    word = spellings(food)[rng.below(spellings(food).size)]
+    before = Food.all.filter(it => if it == food { is_ticked } else { rng.below(6) == 0 })
+    expect_word_is_kept(tab, word, before)
+  }
 }
