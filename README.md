@@ -34,7 +34,7 @@ These are proved, for any menus, party and time. The claims are in site/src/rule
 These are proved of the food box, for any text and any list.
 
 - **If the text names foods in full, and one isn't on the list, the first suggestion is just those foods.** No other food ever comes first for such a text.
-- **The check that Save makes refuses** text that names a food that isn't on the list, and any text that names no food, unless it's blank.
+- **The check that Save makes refuses** text that names a food that isn't on the list, and any text that names no food, unless it's blank. It refuses nothing else.
 
 These are only tested.
 

@@ -58,6 +58,9 @@ pub fn is_already_listed(typed: Str, avoids: [Food]) -> Bool {
 pub fn would_be_lost(typed: Str, avoids: [Food]) -> Bool {
   claim every food in named(typed) { result or avoids.has(food) }
   claim if named(typed).is_empty() { result == not typed.is_blank() }
+  claim if result and not named(typed).is_empty() {
+    any food in named(typed) { not avoids.has(food) }
+  }
 
   if named(typed).is_empty() { not typed.is_blank() } else { not is_already_listed(typed, avoids) }
 }
