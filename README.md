@@ -45,7 +45,7 @@ These are only tested.
 
 ## Where the spec is silent
 
-- A dislike is a restriction, and is kept as strictly as an allergy. Being a child isn't one. Shared fryers and other traces aren't modeled.
+- A dislike is a restriction, and is kept as strictly as an allergy. So olive oil counts as olives. Being a child isn't a restriction. Shared fryers and other traces aren't modeled.
 - A main from the kids' menu counts only for a child, who may also order from the rest. Starters and desserts never count.
 - The likely bill has each diner's middle-priced choice, or the dearer of two in the middle. It has no tax, drinks or tip. The budget filter splits it evenly.
 - A tie goes to the diner with the next fewest choices, and so on, and then to the lower bill.

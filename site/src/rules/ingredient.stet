@@ -171,7 +171,7 @@ pub table Ingredient | label: Str          | foods: [Food] {
   mild_spices        | "mild spices"       | []
   miso               | "miso"              | [:soy, :rice, :gluten]
   mustard            | "mustard"           | [:mustard]
-  olive_oil          | "olive oil"         | []
+  olive_oil          | "olive oil"         | [:olives]
   peanut_sauce       | "peanut sauce"      | [:peanuts, :coconut, :soy, :wheat, :gluten]
   pesto              | "pesto"             | [:tree_nuts, :dairy, :cheese, :garlic]
   romesco            | "romesco"           | [:tree_nuts, :peppers, :tomato, :garlic]

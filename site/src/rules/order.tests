@@ -39,6 +39,13 @@ test "a swap is no use if it brings something else that the diner avoids" {
   expect obstacles(pizza([vegan_cheese]), diner) == [:mozzarella]
 }
 
+test "olive oil isn't asked for in place of butter by someone who avoids olives" {
+  oil = Swap { out: :butter, into: :olive_oil, surcharge: 0 }
+  dish = Dish { ..pizza([oil]), ingredients: [:pizza_dough, :butter] }
+  expect order_for(dish, vegan) is not none
+  expect order_for(dish, Diner { ..vegan, avoids: [:olives] }) is none
+}
+
 test "the cheaper of two swaps is used" {
   expect order_for(pizza([vegan_cheese, no_cheese]), vegan)?.price == 1450
 }
