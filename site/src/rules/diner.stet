@@ -18,6 +18,15 @@ pub table rules_out(diet: Diet, food: Food) -> Bool {
   _                     | _                                   => false
 }
 
+// Each diet gives up all that the one before it does, and one more group of foods.
+claim every food: Food {
+  not rules_out(:omnivore, food)
+    and rules_out(:pescatarian, food) == (food is :beef | :pork | :lamb | :poultry)
+    and rules_out(:vegetarian, food)
+      == (rules_out(:pescatarian, food) or food is :fish | :shellfish)
+    and rules_out(:vegan, food) == (rules_out(:vegetarian, food) or food is :dairy | :egg | :honey)
+}
+
 // Allergies and dislikes are both in `avoids`, and are kept just as strictly.
 pub data Diner {
   name: Text,

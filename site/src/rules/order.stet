@@ -18,19 +18,39 @@ fn cheapest_swap(dish: Dish, ingredient: Ingredient, diner: Diner) -> Swap? {
 
 // The ingredients that the diner refuses, and that the kitchen offers no way round.
 pub fn obstacles(dish: Dish, diner: Diner) -> List<Ingredient> {
+  claim every it: Ingredient {
+    result.has(it) == (dish.ingredients.has(it) and not can_get_round(it, dish, diner))
+  }
+
   dish.ingredients.filter(it => not diner.eats(it) and cheapest_swap(dish, it, diner) is none)
+}
+
+// The claims use these in place of `mends` and `is_fully_listed`, so that a slip in the code
+// doesn't change them too.
+spec fn would_do(swap: Swap, ingredient: Ingredient, diner: Diner) -> Bool {
+  match swap.into {
+    none => swap.out == ingredient
+    some(substitute) => swap.out == ingredient and diner.eats(substitute)
+  }
+}
+
+spec fn is_known_enough(dish: Dish, diner: Diner) -> Bool {
+  (dish.unlisted is none and dish.ingredients.size > 0)
+    or (diner.diet == :omnivore and diner.avoids.is_empty())
+}
+
+spec fn can_get_round(ingredient: Ingredient, dish: Dish, diner: Diner) -> Bool {
+  diner.eats(ingredient) or dish.swaps.any(swap => would_do(swap, ingredient, diner))
 }
 
 // Whether there's any way for the diner to have this dish.
 pub spec fn suits(dish: Dish, diner: Diner) -> Bool {
-  (dish.is_fully_listed() or not diner.has_restriction())
-    and dish.ingredients.all(it => diner.eats(it) or dish.swaps.any(swap => mends(swap, it, diner)))
+  is_known_enough(dish, diner) and dish.ingredients.all(it => can_get_round(it, dish, diner))
 }
 
 // Whether asking for just the order's swaps keeps all that the diner refuses off their plate.
 pub spec fn is_safe(order: Order, diner: Diner) -> Bool {
-  is_known = order.dish.unlisted is none and order.dish.ingredients.size > 0
-  (is_known or (diner.diet == :omnivore and diner.avoids.is_empty()))
+  is_known_enough(order.dish, diner)
     and order.dish.ingredients.all(it => diner.eats(it) or order.swaps.any(swap => swap.out == it))
     and order.swaps.all(swap => if swap.into is some(other) { diner.eats(other) } else { true })
 }
@@ -46,7 +66,7 @@ pub fn order_for(dish: Dish, diner: Diner) -> Order? {
         and dish.ingredients.has(swap.out)
         and not diner.eats(swap.out)
         and dish.swaps.all(
-          other => not mends(other, swap.out, diner) or swap.surcharge <= other.surcharge
+          other => not would_do(other, swap.out, diner) or swap.surcharge <= other.surcharge
         )
     }
   }

@@ -21,79 +21,78 @@ const made_with_cheese: List<Ingredient> = [
 ]
 
 pub table sources(food: Food) -> List<Ingredient> {
-  :wheat => made_with_wheat + made_with_soy_sauce + [:gochujang]
-  :gluten => made_with_wheat + made_with_soy_sauce + [:gochujang, :barley, :miso, :oat_milk]
-  :dairy => made_with_cheese + [
+  :wheat        => made_with_wheat + made_with_soy_sauce + [:gochujang]
+  :gluten       => made_with_wheat + made_with_soy_sauce + [:gochujang, :barley, :miso, :oat_milk]
+  :dairy        => made_with_cheese + [
     :milk, :butter, :cream, :sour_cream, :yogurt, :tzatziki, :brioche_bun, :naan, :pastry,
     :chocolate,
   ]
-  :egg => [
+  :egg          => [
     :egg, :egg_noodles, :egg_pasta, :batter, :brioche_bun, :gluten_free_bread, :meatballs,
     :mayonnaise, :aioli, :coleslaw,
   ]
-  :peanuts => [:peanuts, :peanut_sauce]
-  :tree_nuts => [
+  :peanuts      => [:peanuts, :peanut_sauce]
+  :tree_nuts    => [
     :almonds, :cashews, :pistachios, :walnuts, :pesto, :romesco, :cashew_cream, :vegan_cheese,
   ]
-  :soy => made_with_soy_sauce + [
-    :tofu, :edamame, :miso, :tamari, :gochujang, :vegan_mayonnaise, :chocolate,
-  ]
-  :sesame => [:sesame_seeds, :tahini, :hummus, :hoisin, :bagel, :brioche_bun]
-  :fish => [:anchovies, :cod, :salmon, :sea_bass, :tuna, :fish_sauce, :dashi, :kimchi, :beef_broth]
-  :shellfish => [:clams, :crab, :mussels, :shrimp, :squid, :oyster_sauce, :curry_paste, :kimchi]
-  :pork => [:pork, :bacon, :ham, :sausage, :chorizo, :pepperoni, :meatballs, :pork_broth]
-  :beef => [
+  :soy          => made_with_soy_sauce
+    + [:tofu, :edamame, :miso, :tamari, :gochujang, :vegan_mayonnaise, :chocolate]
+  :sesame       => [:sesame_seeds, :tahini, :hummus, :hoisin, :bagel, :brioche_bun]
+  :fish         => [:anchovies, :cod, :salmon, :sea_bass, :tuna, :fish_sauce, :dashi, :kimchi, :beef_broth]
+  :shellfish    => [:clams, :crab, :mussels, :shrimp, :squid, :oyster_sauce, :curry_paste, :kimchi]
+  :pork         => [:pork, :bacon, :ham, :sausage, :chorizo, :pepperoni, :meatballs, :pork_broth]
+  :beef         => [
     :beef, :steak, :brisket, :pastrami, :beef_patty, :pepperoni, :meatballs, :beef_broth, :gravy,
   ]
-  :lamb => [:lamb]
-  :poultry => [:chicken, :duck, :chicken_broth]
-  :honey => [:honey]
-  :alcohol => [:wine, :beer_batter, :teriyaki_sauce]
-  :chili => [
+  :lamb         => [:lamb]
+  :poultry      => [:chicken, :duck, :chicken_broth]
+  :honey        => [:honey]
+  :alcohol      => [:wine, :beer_batter, :teriyaki_sauce]
+  :chili        => [
     :chili, :berbere, :harissa, :gochujang, :salsa, :curry_paste, :vegan_curry_paste, :kimchi,
     :vegan_kimchi, :chorizo, :pepperoni,
   ]
-  :avocado => [:avocado, :guacamole]
-  :beans => [
+  :avocado      => [:avocado, :guacamole]
+  :beans        => [
     :black_beans, :white_beans, :green_beans, :bean_sprouts, :bean_patty, :edamame, :lentils,
     :split_peas, :chickpeas, :falafel, :hummus,
   ]
-  :broccoli => [:broccoli]
-  :cabbage => [:cabbage, :bok_choy, :coleslaw, :kimchi, :vegan_kimchi]
-  :carrot => [:carrot, :coleslaw, :curry_sauce, :chicken_broth, :vegetable_broth]
-  :cauliflower => [:cauliflower]
-  :cheese => made_with_cheese + [:vegan_cheese]
-  :cilantro => [:cilantro, :salsa, :guacamole, :falafel, :curry_paste, :vegan_curry_paste]
-  :coconut => [:coconut_milk, :coconut_yogurt, :peanut_sauce, :vegan_cheese]
-  :corn => [:corn, :corn_tortillas, :polenta, :gluten_free_base, :gluten_free_pasta]
-  :cucumber => [:cucumber, :pickles, :tzatziki]
-  :eggplant => [:eggplant]
-  :garlic => [
+  :broccoli     => [:broccoli]
+  :cabbage      => [:cabbage, :bok_choy, :coleslaw, :kimchi, :vegan_kimchi]
+  :carrot       => [:carrot, :coleslaw, :curry_sauce, :chicken_broth, :vegetable_broth]
+  :cauliflower  => [:cauliflower]
+  :cheese       => made_with_cheese + [:vegan_cheese]
+  :cilantro     => [:cilantro, :salsa, :guacamole, :falafel, :curry_paste, :vegan_curry_paste]
+  :coconut      => [:coconut_milk, :coconut_yogurt, :peanut_sauce, :vegan_cheese]
+  :corn         => [:corn, :corn_tortillas, :polenta, :gluten_free_base, :gluten_free_pasta]
+  :cucumber     => [:cucumber, :pickles, :tzatziki]
+  :eggplant     => [:eggplant]
+  :garlic       => [
     :garlic, :aioli, :pesto, :romesco, :tzatziki, :hummus, :falafel, :tomato_sauce, :barbecue_sauce,
     :hoisin, :curry_sauce, :curry_paste, :vegan_curry_paste, :berbere, :harissa, :kimchi,
     :vegan_kimchi, :chorizo, :pepperoni, :pastrami, :pork_broth,
   ]
   :leafy_greens => [:arugula, :bok_choy, :collard_greens, :kale, :lettuce, :lettuce_wrap, :spinach]
-  :mushrooms => [:mushrooms]
-  :mustard => [
+  :mushrooms    => [:mushrooms]
+  :mustard      => [
     :mustard, :vinaigrette, :mayonnaise, :vegan_mayonnaise, :coleslaw, :barbecue_sauce, :pastrami,
   ]
-  :olives => [:olives, :olive_oil]
-  :onion => [
+  :olives       => [:olives, :olive_oil]
+  :onion        => [
     :onion, :scallions, :beef_broth, :chicken_broth, :pork_broth, :vegetable_broth, :gravy,
     :barbecue_sauce, :curry_sauce, :curry_paste, :vegan_curry_paste, :salsa, :guacamole, :kimchi,
     :vegan_kimchi, :meatballs, :bean_patty, :falafel,
   ]
-  :peas => [:peas, :split_peas]
-  :peppers => [:peppers, :harissa, :romesco, :chorizo]
-  :pickles => [:pickles, :kimchi, :vegan_kimchi]
-  :potato => [:potato, :sweet_potato, :fries, :gluten_free_base, :gluten_free_bread]
-  :rice => [
+  :peas         => [:peas, :split_peas]
+  :peppers      => [:peppers, :harissa, :romesco, :chorizo]
+  :pickles      => [:pickles, :kimchi, :vegan_kimchi]
+  :potato       => [:potato, :sweet_potato, :fries, :gluten_free_base, :gluten_free_bread]
+  :rice         => [
     :rice, :rice_noodles, :rice_paper, :miso, :gochujang, :teriyaki_sauce, :gluten_free_base,
     :gluten_free_bread, :gluten_free_pasta,
   ]
-  :squash => [:squash, :zucchini]
-  :tomato => [:tomato, :tomato_sauce, :salsa, :romesco, :barbecue_sauce]
+  :squash       => [:squash, :zucchini]
+  :tomato       => [:tomato, :tomato_sauce, :salsa, :romesco, :barbecue_sauce]
 }
 
 // The ingredients that anyone can have.
