@@ -2,7 +2,7 @@
 import ./diner { Diner }
 import ./menu { Restaurant }
 import ./outing { Outing, Slot, slots_a_day }
-import ./seat { Seat, as_choice, bill, counts, likely_orders }
+import ./seat { Seat, as_choice, bill, counts, is_seat_for, likely_orders }
 import ./week { Time }
 
 // The seats are in the order of the party.
@@ -15,16 +15,10 @@ pub fn Match.new(restaurant: Restaurant, party: [Diner], time: Time) -> Match {
   Match { restaurant, seats: party.map(diner => Seat(restaurant, diner, time)) }
 }
 
-// Each diner has a seat, which has as many choices as the menu has dishes that count for them.
+// Each diner has their own seat, with just the orders that are open to them.
 pub spec fn is_laid_for(found: Match, party: [Diner], time: Time) -> Bool {
   found.seats.size == party.size and every i in 0..party.size {
-    found.seats[i].diner == party[i]
-      and found.seats[i].choices.size
-        == found.restaurant.menu.count(dish => counts(dish, found.restaurant, party[i], time))
-      and found.seats[i].choices.all(
-        it => found.restaurant.menu.has(it.dish)
-          and counts(it.dish, found.restaurant, party[i], time)
-      )
+    is_seat_for(found.seats[i], found.restaurant, party[i], time)
   }
 }
 

@@ -31,18 +31,29 @@ pub fn as_choice(dish: Dish, restaurant: Restaurant, diner: Diner, time: Time) -
   order_for(dish, diner)
 }
 
-pub fn Seat.new(restaurant: Restaurant, diner: Diner, time: Time) -> Seat {
-  claim result.diner == diner
-  claim result.choices.size == restaurant.menu.count(dish => counts(dish, restaurant, diner, time))
-  claim every choice in result.choices {
-    restaurant.menu.has(choice.dish) and counts(choice.dish, restaurant, diner, time)
+// The seat is this diner's. Its choices are the orders that `order_for` gives for the dishes that
+// count for them, with none added, changed or left out.
+pub spec fn is_seat_for(seat: Seat, restaurant: Restaurant, diner: Diner, time: Time) -> Bool {
+  has_no_other = every choice in seat.choices {
+    restaurant.menu.has(choice.dish)
+      and counts(choice.dish, restaurant, diner, time)
+      and order_for(choice.dish, diner) == choice
   }
 
-  claim every dish in restaurant.menu {
+  has_each = every dish in restaurant.menu {
     if counts(dish, restaurant, diner, time) {
-      any choice in result.choices { order_for(dish, diner) == choice }
+      any choice in seat.choices { order_for(dish, diner) == choice }
     }
   }
+
+  seat.diner == diner
+    and seat.choices.size == restaurant.menu.count(dish => counts(dish, restaurant, diner, time))
+    and has_no_other
+    and has_each
+}
+
+pub fn Seat.new(restaurant: Restaurant, diner: Diner, time: Time) -> Seat {
+  claim is_seat_for(result, restaurant, diner, time)
 
   choices = restaurant.menu.filter_map(dish => as_choice(dish, restaurant, diner, time))
   Seat { diner, choices: choices.sorted_by(choice => choice.price) }
