@@ -30,7 +30,11 @@ pub fn Match.fewest(self) -> Size {
   @seats.min_by(seat => seat.choices.size)?.choices.size else 0
 }
 
-pub fn Match.likely_bill(self) -> Int { bill(likely_orders(@seats)) }
+pub fn Match.likely_bill(self) -> Int {
+  claim result == @seats.sum(seat => seat.likely()?.price else 0)
+
+  bill(likely_orders(@seats))
+}
 
 // A tie goes to the diner with the next fewest choices, and so on, and last to the lower bill.
 fn Match.tie_break(self) -> (List<Int>, Int) {
@@ -71,6 +75,12 @@ pub fn search(restaurants: [Restaurant], party: [Diner], time: Time) -> List<Mat
   // Nobody sits down to find that there's nothing for them.
   claim every found in result {
     every seat in found.seats { seat.choices.size > 0 }
+  }
+
+  // The likely bill has one order for each diner, and it's one of their own choices.
+  claim every found in result {
+    orders = likely_orders(found.seats)
+    orders.size == party.size and every i in 0..party.size { found.seats[i].choices.has(orders[i]) }
   }
 
   // Sorts are stable, so the first one settles the second one's ties.

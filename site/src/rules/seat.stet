@@ -62,6 +62,13 @@ pub fn Seat.new(restaurant: Restaurant, diner: Diner, time: Time) -> Seat {
 // The middle-priced choice. Of two in the middle it's the dearer, so that the guess errs high.
 pub fn Seat.likely(self) -> read Order? {
   claim (result is none) == @choices.is_empty()
+  claim if result is some(likely) { @choices.has(likely) }
+
+  // At most half of the choices cost less, and fewer than half cost more.
+  claim if result is some(likely) {
+    2 * @choices.count(it => it.price < likely.price) <= @choices.size
+      and 2 * @choices.count(it => it.price > likely.price) < @choices.size
+  }
 
   @choices.get(@choices.size / 2)
 }
@@ -70,13 +77,25 @@ pub fn Seat.likely(self) -> read Order? {
 pub fn Seat.pick(self, dish_name: Str?) -> read Order? {
   claim (result is none) == @choices.is_empty()
   claim if result is some(picked) { @choices.has(picked) }
+  claim if @choices.any(it => dish_name == it.dish.name) {
+    result is some(picked) and dish_name == picked.dish.name
+  } else {
+    result == @likely()
+  }
 
   if @choices.first_where(choice => dish_name == choice.dish.name) is some(picked) { return picked }
   @likely()
 }
 
 // A diner who has no choice orders nothing.
-pub fn likely_orders(seats: [Seat]) -> List<Order> { seats.filter_map(seat => seat.likely()) }
+pub fn likely_orders(seats: [Seat]) -> List<Order> {
+  claim result.size == seats.count(seat => seat.choices.size > 0)
+  claim if seats.all(seat => seat.choices.size > 0) {
+    result.size == seats.size and every i in 0..seats.size { seats[i].likely() == result[i] }
+  }
+
+  seats.filter_map(seat => seat.likely())
+}
 
 pub fn bill(orders: [Order]) -> Int {
   claim result == orders.sum(it => it.dish.price + it.swaps.sum(swap => swap.surcharge))
