@@ -1,13 +1,12 @@
 import ../plan
 import ../rules/search { Match }
-import ../rules/seat { Seat }
+import ../rules/seat { Seat, picked_orders }
 import ../words
 import ./order_line { OrderLine }
 import ./receipt { Receipt }
 
 pub view Ordering(found: Match, edit picks: Map<Text, Text>) {
-  live orders =
-    found.seats.filter_map(seat => (seat.diner.name, try seat.pick(@picks.get(seat.diner.name))))
+  live orders = picked_orders(found.seats, @picks)
 
   if found.fewest() == 0 {
     <p class="alert warning">{words.why_ruled_out(found, plan.time)}</p>
