@@ -51,5 +51,8 @@ pub data Restaurant {
 }
 
 pub fn Restaurant.sitting_at(self, time: Time) -> Sitting? {
+  claim (result is none) == @hours.all(sitting => not sitting.covers(time))
+  claim if result is some(sitting) { @hours.has(sitting) and sitting.covers(time) }
+
   @hours.first_where(sitting => sitting.covers(time))
 }

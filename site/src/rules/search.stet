@@ -97,6 +97,13 @@ pub fn nearest_slot(restaurant: Restaurant, party: [Diner], wanted: Outing) -> S
     qualifies(restaurant, party, Outing { ..wanted, slot }.time())
   }
 
+  claim every other: Slot {
+    if qualifies(restaurant, party, Outing { ..wanted, slot: other }.time()) {
+      result is some(slot)
+        and ((slot - wanted.slot).abs(), slot) <= ((other - wanted.slot).abs(), other)
+    }
+  }
+
   for distance in 0..slots_a_day {
     for candidate in [wanted.slot - distance, wanted.slot + distance] {
       slot = Slot.of(candidate) else continue
