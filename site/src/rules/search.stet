@@ -2,6 +2,7 @@
 import ./diner { Diner }
 import ./menu { Restaurant }
 import ./outing { Outing, Slot, slots_a_day }
+import ./ranking { best_first, may_precede }
 import ./seat { Seat, as_choice, bill, counts, is_seat_for, likely_orders }
 import ./week { Time }
 
@@ -36,11 +37,6 @@ pub fn Match.likely_bill(self) -> Int {
   bill(likely_orders(@seats))
 }
 
-// A tie goes to the diner with the next fewest choices, and so on, and last to the lower bill.
-fn Match.tie_break(self) -> (List<Int>, Int) {
-  (@seats.map(seat => seat.choices.size).sorted().map(size => -size), @likely_bill())
-}
-
 pub fn qualifies(restaurant: Restaurant, party: [Diner], time: Time) -> Bool {
   claim result
     == (party.size > 0 and every diner in party {
@@ -71,6 +67,7 @@ pub fn search(restaurants: [Restaurant], party: [Diner], time: Time) -> List<Mat
   }
 
   claim every i in 1..result.size { result[i - 1].fewest() >= result[i].fewest() }
+  claim every i in 1..result.size { may_precede(result[i - 1], result[i]) }
 
   // Nobody sits down to find that there's nothing for them.
   claim every found in result {
@@ -83,12 +80,7 @@ pub fn search(restaurants: [Restaurant], party: [Diner], time: Time) -> List<Mat
     orders.size == party.size and every i in 0..party.size { found.seats[i].choices.has(orders[i]) }
   }
 
-  // Sorts are stable, so the first one settles the second one's ties.
-  restaurants
-    .filter(it => qualifies(it, party, time))
-    .map(it => Match(it, party, time))
-    .sorted_by(found => found.tie_break())
-    .sorted_by(found => -found.fewest())
+  best_first(restaurants.filter(it => qualifies(it, party, time)).map(it => Match(it, party, time)))
 }
 
 // The nearest time on the same day at which the restaurant qualifies. Of two, it's the earlier.
