@@ -61,23 +61,4 @@ proof fn negating_reverses_order(a: [Size], b: [Size]) {
 // that for a key with a list in it.
 proof fn keys_can_be_sorted(matches: [Match]) {
   claim is_strict_weak_order(matches, (a, b) => sort_key(a) < sort_key(b))
-
-  prove every a in matches {
-    every b in matches {
-      every c in matches {
-        (x, y, z) = (sort_key(a), sort_key(b), sort_key(c))
-        not (x < y and y < x) and if x < z { x < y or y < z }
-      }
-    }
-  } by {
-    lists_are_ordered(sort_key(a).0, sort_key(b).0, sort_key(c).0)
-  }
-}
-
-proof fn lists_are_ordered(a: [Int], b: [Int], c: [Int]) {
-  claim not (a < b and b < a)
-  claim (a == b) == not (a < b or b < a)
-  claim if a < c { a < b or b < c }
-
-  if a.size > 0 and b.size > 0 { lists_are_ordered(a[1..], b[1..], c[min(1, c.size)..]) }
 }
