@@ -38,6 +38,12 @@ pub fn Party.add(edit self, take diner: Diner, place: Size = max_diners) {
   claim if fails { identical(self, old self) } else { @diners.has(old diner) }
   claim every other in old @diners { @diners.has(other) }
 
+  spec seated = old @diners
+  spec is_new = every other in seated { other.name != old diner.name }
+  spec at = min(place, seated.size)
+  claim succeeds == (is_new and not old diner.name.is_blank() and seated.size < max_diners)
+  claim if succeeds { @diners == seated[..at] + [old diner] + seated[at..] }
+
   if diner.name.is_blank() { fail Refusal.no_name }
   if @place_of(diner.name) is not none { fail Refusal.name_taken }
   if @diners.size == max_diners { fail Refusal.table_full }
@@ -49,6 +55,16 @@ pub fn Party.update(edit self, name: Str, take diner: Diner) {
   claim if fails { identical(self, old self) } else { @diners.has(old diner) }
   claim every other in old @diners { other.name == name or @diners.has(other) }
 
+  spec seated = old @diners
+  spec was_here = any other in seated { other.name == name }
+  spec is_free = every other in seated { other.name == name or other.name != old diner.name }
+  claim succeeds
+    == (is_free and not old diner.name.is_blank() and (was_here or seated.size < max_diners))
+  claim if succeeds and not was_here { @diners == seated + [old diner] }
+  claim if succeeds and was_here {
+    @diners == seated.map(other => if other.name == name { old diner } else { other })
+  }
+
   place = @place_of(name) else return @add(diner)
   if diner.name.is_blank() { fail Refusal.no_name }
   if diner.name != name and @place_of(diner.name) is not none { fail Refusal.name_taken }
@@ -59,6 +75,13 @@ pub fn Party.update(edit self, name: Str, take diner: Diner) {
 pub fn Party.remove(edit self, name: Str) -> Size? {
   claim every other in @diners { other.name != name }
   claim every other in old @diners { other.name == name or @diners.has(other) }
+
+  spec seated = old @diners
+  claim if result is some(at) {
+    seated[at].name == name and @diners == seated[..at] + seated[at + 1..]
+  } else {
+    @diners == seated
+  }
 
   place = try @place_of(name)
   _ = @diners.remove(place)

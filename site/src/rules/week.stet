@@ -33,6 +33,9 @@ pub data Time { day: Day, minute: Minute }
 
 // Counts from the start of 1970, which was a Thursday.
 pub fn Time.after_epoch(minutes: Int) -> Time {
+  claim Int(result.day) * minutes_a_day + result.minute
+    == (minutes + 3 * minutes_a_day).floor_mod(minutes_a_week)
+
   days = Int(Day.thursday) + minutes.floor_div(minutes_a_day)
   Time { day: Day.all[days.floor_mod(7)], minute: minutes.floor_mod(minutes_a_day) }
 }
