@@ -6,7 +6,6 @@ import ./rules/party { Party }
 import ./rules/samples { at }
 import ./rules/week { Time }
 import ./town/town
-import ./words
 
 with test_tabs
 
@@ -16,8 +15,8 @@ fn expect_ranking(tab: BrowserTab, diners: [Diner], time: Time) {
   expected = model.ranking(town.restaurants(), diners, time)
   if tab.is_visible("Show all {expected.size}") { tab.click("Show all {expected.size}") }
   expect tab.texts(css(".match .name")) == expected.map(it => it.name)
-  expect tab.texts(css(".match .plate")) == expected.flat_map(it => it.counts.map(n => "{n}"))
-  expect tab.texts(css(".likely-bill strong")) == expected.map(it => words.dollars(it.bill))
+  expect tab.texts(css(".match .plate")) == expected.flat_map(it => it.counts().map(n => "{n}"))
+  expect tab.texts(css(".likely-bill strong")) == expected.map(it => model.money(it.bill))
 }
 
 test "the first visit ranks the town for the example party, on Friday at seven" {

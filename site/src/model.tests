@@ -1,10 +1,13 @@
-// A second, plain reading of the spec, which the page is compared with. It shares the town's data
-// with the page, and on purpose none of its rules.
+// A second, plain reading of the spec, which the page is compared with. It shares the town's menus
+// with the page, and on purpose none of its rules, its wording or its table of foods.
 import ./rules/diner { Diner }
 import ./rules/food { Food }
 import ./rules/ingredient { Ingredient }
-import ./rules/menu { Dish, Restaurant }
+import ./rules/menu { Dish, Restaurant, Swap }
+import ./rules/sources { sources }
 import ./rules/week { Sitting, Time }
+
+const sources_by_food = Food.all.map(sources)
 
 fn is_fine(ingredient: Ingredient?, diner: Diner) -> Bool {
   meat: List<Food> = [:beef, :pork, :lamb, :poultry]
@@ -16,7 +19,7 @@ fn is_fine(ingredient: Ingredient?, diner: Diner) -> Bool {
   }
 
   present = ingredient else return true
-  (banned + diner.avoids).all(food => not present.foods.has(food))
+  (banned + diner.avoids).all(food => not sources_by_food[Int(food)].has(present))
 }
 
 // Walks through the sitting, half an hour at a time.
@@ -31,40 +34,51 @@ fn passes_through(sitting: Sitting, time: Time) -> Bool {
   false
 }
 
-fn price_for(dish: Dish, diner: Diner) -> Int? {
+pub data Plate { dish: Dish, swaps: List<Swap>, price: Int }
+
+pub fn plate_for(dish: Dish, diner: Diner) -> Plate? {
   is_careful = diner.diet != :omnivore or diner.avoids.size > 0
   if is_careful and dish.unlisted is not none { return none }
 
-  var price = Int(dish.price)
+  var swaps = List<Swap>(), price = Int(dish.price)
   for ingredient in dish.ingredients {
     if is_fine(ingredient, diner) { continue }
     offers = dish.swaps.filter(swap => swap.out == ingredient and is_fine(swap.into, diner))
-    price += try offers.map(swap => swap.surcharge).min()
+    cheapest = try offers.sorted_by(swap => swap.surcharge).first()
+    swaps.push(cheapest)
+    price += cheapest.surcharge
   }
 
-  price
+  Plate { dish, swaps, price }
 }
 
-fn prices_for(restaurant: Restaurant, diner: Diner, time: Time) -> List<Int> {
+pub fn choices(restaurant: Restaurant, diner: Diner, time: Time) -> List<Plate> {
   sitting = restaurant.hours.first_where(it => passes_through(it, time)) else return []
   restaurant.menu
     .filter(dish => dish.course == :main or (dish.course == :childrens_main and diner.is_child))
     .filter(dish => dish.meals.has(sitting.meal) and dish.days.has(sitting.day))
-    .filter_map(dish => price_for(dish, diner))
-    .sorted()
+    .filter_map(dish => plate_for(dish, diner))
+    .sorted_by(plate => plate.price)
 }
 
-pub data Expected { name: Text, counts: List<Int>, bill: Int }
+// Each list has an item for each diner.
+pub data Expected { name: Text, choices: List<List<Plate>>, likely: List<Plate>, bill: Int }
+
+pub fn Expected.counts(self) -> List<Int> { @choices.map(it => Int(it.size)) }
 
 pub fn ranking(restaurants: [Restaurant], diners: [Diner], time: Time) -> List<Expected> {
   var found = List<Expected>()
   for restaurant in restaurants {
-    prices = diners.map(diner => prices_for(restaurant, diner, time))
-    if diners.is_empty() or prices.any(it => it.is_empty()) { continue }
-    counts = prices.map(it => Int(it.size))
-    found.push(Expected { name: restaurant.name, counts, bill: prices.sum(it => it[it.size / 2]) })
+    plates = diners.map(diner => choices(restaurant, diner, time))
+    if diners.is_empty() or plates.any(it => it.is_empty()) { continue }
+    likely = plates.map(it => it[it.size / 2])
+    bill = likely.sum(plate => plate.price)
+    found.push(Expected { name: restaurant.name, choices: plates, likely, bill })
   }
 
-  found.sort_with((a, b) => (b.counts.sorted(), a.bill) < (a.counts.sorted(), b.bill))
+  found.sort_with((a, b) => (b.counts().sorted(), a.bill) < (a.counts().sorted(), b.bill))
   found
 }
+
+// No bill in this town comes to $1,000, so none needs a comma.
+pub fn money(cents: Int) -> Text { "${cents / 100}.{cents / 10 % 10}{cents % 10}" }

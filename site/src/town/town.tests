@@ -1,8 +1,10 @@
 import ../model
 import ../rules/diner { Diet, Diner }
 import ../rules/food { Food }
+import ../rules/order { Order }
 import ../rules/outing { Outing }
 import ../rules/search { search }
+import ../rules/seat { likely_orders }
 import ../rules/week { Day, Time }
 
 test "each restaurant has its own id, and a real menu" {
@@ -53,7 +55,11 @@ test "hours change only on the half hour, and no two sittings overlap" {
 
 expect restaurants().size == 80
 
-test "any party at any time gets the model's ranking" (
+fn as_plate(order: Order) -> model.Plate {
+  model.Plate { dish: order.dish, swaps: order.swaps, price: order.price }
+}
+
+test "any party at any time gets the model's ranking, orders and swaps" (
   people: List<(Diet, Food?, Food?, Bool)>,
   when: Outing,
 ) {
@@ -64,7 +70,8 @@ test "any party at any time gets the model's ranking" (
   all = restaurants()
   ranking = search(all, diners, when.time()).map(found => model.Expected {
     name: found.restaurant.name,
-    counts: found.seats.map(seat => Int(seat.choices.size)),
+    choices: found.seats.map(seat => seat.choices.map(as_plate)),
+    likely: likely_orders(found.seats).map(as_plate),
     bill: found.likely_bill(),
   })
 
