@@ -84,3 +84,15 @@ test "the copied plan names each swap" {
     Total: $44.80
     """
 }
+
+test "a bill for twelve keeps its total in sight, and can be copied" {
+  guests = List.filled_by(12, number => `{"diet":"vegan","name":"Guest ` + "{number}" + `"}`)
+  tab = open_tab("/?place=nonna-pia")
+  tab.resize(1280, 800)
+  tab.store(:local, "party", `{"diners":[` + guests.join(",") + "]}")
+  tab.scroll_by(css(".part"), 0.0, 900.0)
+  total = tab.bounding_box(css(".total"))
+  expect 0.0 < total.y and total.y + total.height < 800.0
+  tab.click("Copy the plan")
+  expect (tab.copied() else "").ends_with("Total: $202.20")
+}

@@ -9,6 +9,13 @@
   mask: conic-gradient(from -45deg at bottom, #0000, #000 1deg 89deg, #0000 90deg) 50% / 14px 100%;
 }
 
+.items { display: grid; gap: inherit }
+
+/* Beside the choices the receipt stays put, so a long one has to scroll by itself. */
+@media (min-width: 47rem) {
+  .items { max-height: max(8rem, 100dvh - 20rem); overflow-y: auto }
+}
+
 h3 { font-size: 1.25rem; font-style: italic; text-align: center }
 b { color: var(--ink); font-size: 0.75rem; letter-spacing: 0.06em; text-transform: uppercase }
 p { display: flex; justify-content: space-between; gap: 1rem }

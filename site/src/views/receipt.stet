@@ -25,15 +25,17 @@ pub view Receipt(restaurant: Restaurant, orders: [(Text, Order)]) {
   <section class="receipt" aria-labelledby="receipt-title">
     <div class="slip">
       <h3 id="receipt-title">"The bill"</h3>
-      for place, (name, order) in orders key name {
-        <div class="item" data-seat={place}>
-          <b>{name}</b>
-          <Line label={order.dish.name} amount={words.dollars(order.dish.price)}/>
-          for swap in order.swaps key swap.out {
-            <Line class="swap" label={words.request(swap)} amount={words.surcharge(swap)}/>
-          }
-        </div>
-      }
+      <div class="items">
+        for place, (name, order) in orders key name {
+          <div class="item" data-seat={place}>
+            <b>{name}</b>
+            <Line label={order.dish.name} amount={words.dollars(order.dish.price)}/>
+            for swap in order.swaps key swap.out {
+              <Line class="swap" label={words.request(swap)} amount={words.surcharge(swap)}/>
+            }
+          </div>
+        }
+      </div>
       <Line class="total" role="status" label="Total" amount={@total}/>
       <small>"One main each, before drinks and tip."</small>
     </div>
