@@ -1,6 +1,7 @@
 import test_tabs { BrowserTab, css, open_blank_tab, open_tab, wait }
 import time
 import ./model
+import ./readback { expect_cards }
 import ./rules/diner { Diner }
 import ./rules/party { Party }
 import ./rules/samples { at }
@@ -14,9 +15,7 @@ const example = Party.example().diners
 fn expect_ranking(tab: BrowserTab, diners: [Diner], time: Time) {
   expected = model.ranking(town.restaurants(), diners, time)
   if tab.is_visible("Show all {expected.size}") { tab.click("Show all {expected.size}") }
-  expect tab.texts(css(".match .name")) == expected.map(it => it.name)
-  expect tab.texts(css(".match .plate")) == expected.flat_map(it => it.counts().map(n => "{n}"))
-  expect tab.texts(css(".likely-bill strong")) == expected.map(it => model.money(it.bill))
+  expect_cards(tab, diners, expected)
 }
 
 test "the first visit ranks the town for the example party, on Friday at seven" {

@@ -23,7 +23,7 @@ fn is_fine(ingredient: Ingredient?, diner: Diner) -> Bool {
 }
 
 // Walks through the sitting, half an hour at a time.
-fn passes_through(sitting: Sitting, time: Time) -> Bool {
+pub fn passes_through(sitting: Sitting, time: Time) -> Bool {
   var day = Int(sitting.day), minute = Int(sitting.opens)
   while minute != sitting.closes {
     if day == Int(time.day) and minute == time.minute { return true }
@@ -52,11 +52,20 @@ pub fn plate_for(dish: Dish, diner: Diner) -> Plate? {
   Plate { dish, swaps, price }
 }
 
-pub fn choices(restaurant: Restaurant, diner: Diner, time: Time) -> List<Plate> {
+pub fn culprits(dish: Dish, diner: Diner) -> List<Ingredient> {
+  dish.ingredients.filter(it => {
+    plate_for(Dish { ..dish, ingredients: [it], unlisted: none }, diner) is none
+  })
+}
+
+pub fn served(restaurant: Restaurant, time: Time) -> List<Dish> {
   sitting = restaurant.hours.first_where(it => passes_through(it, time)) else return []
-  restaurant.menu
+  restaurant.menu.filter(dish => dish.meals.has(sitting.meal) and dish.days.has(sitting.day))
+}
+
+pub fn choices(restaurant: Restaurant, diner: Diner, time: Time) -> List<Plate> {
+  served(restaurant, time)
     .filter(dish => dish.course == :main or (dish.course == :childrens_main and diner.is_child))
-    .filter(dish => dish.meals.has(sitting.meal) and dish.days.has(sitting.day))
     .filter_map(dish => plate_for(dish, diner))
     .sorted_by(plate => plate.price)
 }

@@ -1,11 +1,12 @@
-// Reads back each part of the page that shows an order, and compares it with the model's plates.
+// Reads back what the page says about places and orders, and compares it with the model.
 // The wording is written out again here, so that a slip in words.stet shows.
 import json
-import test_tabs { BrowserTab, css }
+import test_tabs { BrowserTab, css, wait }
 import ./model { Expected, Plate, money }
 import ./rules/diner { Diner }
-import ./rules/menu { Swap }
+import ./rules/menu { Dish, Restaurant, Swap }
 import ./rules/outing { Outing }
+import ./rules/week { Time }
 
 pub fn set_plan(tab: BrowserTab, diners: List<Diner>, when: Outing) {
   tab.store(:local, "party", `{"diners":` + json.encode(diners) + "}")
@@ -58,7 +59,93 @@ pub fn expect_bill(tab: BrowserTab, diners: [Diner], plates: [Plate]) {
 
   total = money(plates.sum(it => it.price))
   expect tab.texts(css(".slip b")) == diners.map(it => it.name)
+  expect tab.texts(css(".chooser :checked + .order")) == plates.map(order_line)
   expect tab.texts(css(".total")) == ["Total {total}"]
   tab.click("Copy the plan")
   expect (tab.copied() else "").lines()[1..].map(it => Text(it)) == copied + ["Total: {total}"]
+
+  // The toast can cover the button, and only fades while the pointer is elsewhere.
+  tab.hover(css(".total"))
+  wait(10s)
+}
+
+fn series(items: [Text], conjunction: Str) -> Text {
+  var text = ""
+  for i, item in items {
+    if i > 0 { text.add(if i == items.size - 1 { " {conjunction} " } else { ", " }) }
+    text.add(item)
+  }
+
+  text
+}
+
+fn verdict(dish: Dish, diner: Diner) -> Text {
+  if dish.course == :childrens_main and not diner.is_child { return "Children only" }
+
+  culprits = model.culprits(dish, diner).map(it => Text(it.label))
+  if not culprits.is_empty() { return "Has {series(culprits, "and")}" }
+
+  plate = model.plate_for(dish, diner) else return "Can’t be sure"
+  if plate.swaps.is_empty() { "Yes" } else { "With {requests(plate.swaps)}" }
+}
+
+fn contents(dish: Dish) -> Text {
+  mystery = [dish.unlisted].filter_map(it => "“{try it}” (ingredients not listed)")
+  (dish.ingredients.map(it => Text(it.label)) + mystery).join(", ")
+}
+
+pub fn expect_menu(tab: BrowserTab, restaurant: Restaurant, diners: [Diner], time: Time) {
+  menu = restaurant.menu
+  expect tab.texts(css(".menu thead th"))[2..] == diners.map(it => it.name)
+  expect tab.texts(css(".title b")) == menu.map(dish => dish.name)
+  expect tab.texts(css(".menu .money")) == menu.map(dish => money(dish.price))
+  expect tab.texts(css(".contents")) == menu.map(contents)
+  expect tab.texts(css(".verdict")) == menu.flat_map(dish => diners.map(it => verdict(dish, it)))
+  expect tab.texts(css(".offers"))
+    == menu.filter(it => not it.swaps.is_empty()).map(it => "On request: {requests(it.swaps)}")
+
+  served = model.served(restaurant, time)
+  expect tab.texts(css(".description .title")).map(it => it.contains("not served at this time"))
+    == menu.map(dish => not served.has(dish))
+}
+
+// This is none if the restaurant qualifies.
+pub fn objection(restaurant: Restaurant, diners: [Diner], time: Time) -> Text? {
+  is_open = restaurant.hours.any(it => model.passes_through(it, time))
+  if not is_open { return "The kitchen is closed." }
+
+  hungry = diners.filter(it => model.choices(restaurant, it, time).is_empty())
+  if hungry.is_empty() { return none }
+  "There’s no main for {series(hungry.map(it => it.name), "or")}."
+}
+
+pub fn expect_sittings(tab: BrowserTab, restaurant: Restaurant, diners: [Diner]) {
+  expected = restaurant.hours.map(sitting => {
+    time = Time { day: sitting.day, minute: sitting.opens }
+    fewest = diners.map(it => model.choices(restaurant, it, time).size).sorted()[0]
+    objection(restaurant, diners, time) else "At least {fewest.with_noun("choice", "choices")} each"
+  })
+
+  expect tab.texts(css(".sitting small")) == expected
+}
+
+fn clock(minute: Int) -> Text {
+  if minute % 720 == 0 { return ["midnight", "noon"][minute / 720] }
+
+  hour = [12, 1, 2, 3, 4, 5, 6, 7, 8, 9, 10, 11][minute / 60 % 12]
+  "{hour}{["", ":30"][minute / 30 % 2]} {["am", "pm"][minute / 720]}"
+}
+
+pub fn expect_ruled_out(tab: BrowserTab, among: [Restaurant], diners: [Diner], when: Outing) {
+  whole_day = List.filled_by(48, slot => Outing { ..when, slot })
+  expected = among.filter_map(restaurant => {
+    reason = try objection(restaurant, diners, when.time())
+    nearest = whole_day
+      .sorted_by(it => (it.slot - when.slot).abs())
+      .first_where(it => objection(restaurant, diners, it.time()) is none)
+    offer = nearest.map(it => " Try {clock(it.time().minute)}") else ""
+    "{restaurant.name} {reason}{offer}"
+  })
+
+  expect tab.texts(css(".miss > div")).sorted() == expected.sorted()
 }

@@ -1,13 +1,17 @@
 // Tours of the whole town, which compare all that the page says with the model.
+import random { Rng }
 import test_tabs { BrowserTab, css, open_tab }
 import ./model { Plate }
-import ./readback { expect_bill, expect_cards, expect_choices, set_plan }
-import ./rules/diner { Diner }
+import ./readback {
+  expect_bill, expect_cards, expect_choices, expect_menu, expect_ruled_out, expect_sittings,
+  objection, set_plan,
+}
+import ./rules/diner { Diet, Diner }
 import ./rules/food { Food }
 import ./rules/menu { Dish, Restaurant, Swap }
-import ./rules/outing { Outing }
+import ./rules/outing { Outing, slots_a_day }
 import ./rules/sources { sources }
-import ./rules/week { Time }
+import ./rules/week { Day, Time }
 import ./town/town
 
 with test_tabs
@@ -69,4 +73,81 @@ test "every substitution that someone could need is named, with its surcharge" {
   offered = town.restaurants().flat_map(it => it.menu.flat_map(dish => dish.swaps))
   unseen = offered.filter(swap => not seen.has(swap)).map(swap => swap.out.label)
   expect Set.of(unseen) == Set.of(["basil", "anchovies", "bagel"])
+}
+
+// Most diners avoid something that this kitchen can swap, so that swaps are common.
+fn draw_party(restaurant: Restaurant, edit rng: Rng) -> List<Diner> {
+  swappable = restaurant.menu.flat_map(dish => dish.swaps.flat_map(swap => swap.out.foods.list()))
+  foods = swappable.repeat(3) + Food.all.list()
+  var diners = List<Diner>()
+  for number in 1..=[1, 2, 2, 3, 3, 4, 5, 12][rng.below(8)] {
+    drawn = List.filled_by(rng.below(4), _ => foods[rng.below(foods.size)])
+    diners.push(Diner {
+      name: "Guest {number}",
+      diet: if rng.chance(0.5) { :omnivore } else { Diet.all[rng.below(Diet.all.size)] },
+      avoids: Food.all.filter(food => drawn.has(food)),
+      is_child: rng.chance(0.3),
+    })
+  }
+
+  diners
+}
+
+// It's usually a time at which the kitchen is open.
+fn draw_outing(restaurant: Restaurant, edit rng: Rng) -> Outing {
+  loop {
+    when = Outing { day: Day.all[rng.below(7)], slot: rng.below(slots_a_day) }
+    if rng.chance(0.03) or not model.served(restaurant, when.time()).is_empty() { return when }
+  }
+}
+
+fn expect_ordering(
+  tab: BrowserTab,
+  restaurant: Restaurant,
+  diners: [Diner],
+  time: Time,
+  edit rng: Rng,
+) {
+  choices = diners.map(diner => model.choices(restaurant, diner, time))
+  expect_choices(tab, diners, choices)
+  if objection(restaurant, diners, time) is some(reason) {
+    expect tab.texts(css(".part .alert")) == [reason] and tab.count(css(".receipt")) == 0
+    return
+  }
+
+  var plates = copy model.ranking([restaurant], diners, time)[0].likely
+  expect_bill(tab, diners, plates)
+  for _ in 0..2 {
+    place = rng.below(diners.size)
+    choice = rng.below(choices[place].size)
+    pick(tab, place, choice)
+    plates[place] = choices[place][choice]
+  }
+
+  expect_bill(tab, diners, plates)
+}
+
+// The restaurants share a tab, since opening one takes longer than all their steps.
+test "every restaurant says what the model does, for a drawn party and time" {
+  set_time_limit(600s)
+  var rng = random.new(1)
+  all = town.restaurants()
+  tab = open_tab("/")
+  for restaurant in all {
+    diners = draw_party(restaurant, edit rng)
+    when = draw_outing(restaurant, edit rng)
+    set_plan(tab, diners, when)
+    tab.type("Cuisine", restaurant.cuisine)
+    rivals = all.filter(it => it.cuisine == restaurant.cuisine)
+    expect_cards(tab, diners, model.ranking(rivals, diners, when.time()))
+    expect_ruled_out(tab, rivals, diners, when)
+
+    tab.click(restaurant.name)
+    expect_ordering(tab, restaurant, diners, when.time(), edit rng)
+    tab.click("Full menu")
+    expect_menu(tab, restaurant, diners, when.time())
+    tab.click("Other times")
+    expect_sittings(tab, restaurant, diners)
+    tab.click("Close")
+  }
 }
