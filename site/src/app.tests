@@ -99,6 +99,13 @@ test "the list follows a party that's changed in another tab" {
   expect_ranking(tab, example[1..], at(:friday, 19))
 }
 
+test "each tab keeps its own time" {
+  tab = open_tab("/")
+  open_tab("/").click("Monday")
+  tab.reload()
+  expect tab.texts(css("#when-title")) == ["Friday at 7 pm"]
+}
+
 test "pressing a bar of the chart picks that bar's time" {
   tab = open_tab("/")
   chart = tab.bounding_box(css(".bars"))

@@ -1,4 +1,6 @@
+import json
 import test_tabs { BrowserTab, css, open_tab, role }
+import ../rules/party { Party }
 
 with test_tabs
 
@@ -91,4 +93,43 @@ test "two tabs that each have a form open keep both changes" {
   first.click("Save")
   expect names(second) == ["Sam", "Theo", "Ana"]
   expect second.texts(css(".diner small"))[0] == "No wheat or egg"
+}
+
+fn seat_alone(tab: BrowserTab, diner: Diner) {
+  tab.store(:local, "party", `{"diners":[` + json.encode(diner) + "]}")
+}
+
+fn saved_diners(tab: BrowserTab) -> List<Diner> {
+  json.decode<Party>(tab.stored(:local, "party") else "").diners
+}
+
+test "each checkbox changes its own food, and keeps every other restriction" {
+  al = Diner { name: "Al", diet: :vegan, avoids: Food.all.list(), is_child: true }
+  tab = open_tab("/")
+  seat_alone(tab, al)
+  for food in common_foods {
+    for avoids in [al.avoids.filter(it => it != food), al.avoids] {
+      tab.click("Edit Al")
+      tab.click(role(:checkbox, food.label))
+      tab.click("Save")
+      expect saved_diners(tab) == [Diner { ..al, avoids }]
+    }
+  }
+}
+
+test "each diet's button saves that diet, and keeps the foods" {
+  al = Diner { name: "Al", avoids: [:wheat, :onion] }
+  tab = open_tab("/")
+  seat_alone(tab, al)
+  for (label, diet) in [
+    ("Vegan", Diet.vegan),
+    ("Vegetarian", :vegetarian),
+    ("Pescatarian", :pescatarian),
+    ("Omnivore", :omnivore),
+  ] {
+    tab.click("Edit Al")
+    tab.click(role(:radio, label))
+    tab.click("Save")
+    expect saved_diners(tab) == [Diner { ..al, diet }]
+  }
 }
