@@ -5,6 +5,7 @@ import ../rules/order { Order }
 import ../rules/outing { Outing }
 import ../rules/search { search }
 import ../rules/seat { likely_orders }
+import ../rules/spellings { spellings }
 import ../rules/week { Day, Time }
 
 test "each restaurant has its own id, and a real menu" {
@@ -29,15 +30,29 @@ test "a recipe offers to swap only what's in it, and says so if it lists nothing
 }
 
 test "a food that's in a dish's name is in its ingredients" {
-  giveaways = Food.all.map(food => (Text(food.label), food)) + [
-    ("chicken", :poultry), ("steak", :beef), ("ham", :pork), ("salmon", :fish),
-    ("shrimp", :shellfish), ("pizza", :wheat),
-  ]
+  giveaways = Food.all.flat_map(food => spellings(food).map(word => (word, food)))
+    + ["pizza", "pasta", "bread", "toast", "sandwich", "burger"].map(
+      word => (Text(word), Food.wheat)
+    )
   for dish in cuisines.flat_map(it => it.recipes) {
     for (word, food) in giveaways {
       if " {dish.name.lower_ascii()} ".contains(" {word} ") {
         expect dish.ingredients.any(it => it.foods.has(food))
       }
+    }
+  }
+}
+
+// The model reads the same menus as the page, so it can't see a slip in drawing them.
+test "a drawn dish hides nothing that's in its recipe, and promises nothing more" {
+  for cuisine in cuisines {
+    for dish in cuisine.restaurants().flat_map(it => it.menu) {
+      recipe = cuisine.recipes.first_where(it => it.name == dish.name) else panic("it has one")
+      expect dish.ingredients == recipe.ingredients
+      expect recipe.unlisted is none or dish.unlisted == recipe.unlisted
+      expect dish.course == recipe.course and dish.days == recipe.days
+      expect dish.meals.all(meal => recipe.meals.has(meal))
+      expect dish.swaps.all(swap => recipe.swaps.has(swap))
     }
   }
 }
