@@ -29,19 +29,32 @@ These are proved, for any menus, party and time. The claims are in site/src/rule
 - **A dish with unlisted ingredients never counts for someone with a restriction.**
 - **Every substitution that's relied on is in the order.** With just those made, nothing that the diner avoids is on their plate, even in a substitute. Each is one that the kitchen offers and the diner needs, and is the cheapest that would do.
 - **Surcharges are included exactly.** An order costs its menu price plus each of its surcharges, once, in whole cents. A bill is the sum of its orders.
-- **Places are ranked by the diner with the fewest choices,** and no main that a diner could have is left off their choices.
+- **A diner's choices are just those orders,** one for each main that they could have, with none added or left off.
+- **A ranked place's bill has one order for each diner,** from their own choices. It's the dish that they picked, while that's a choice, and otherwise their middle-priced one.
+- **Places are ranked by the diner with the fewest choices,** then by the next fewest and so on, and then by the lower likely bill.
+- **A ruled-out place's time is the nearest that day at which it qualifies,** or the earlier of two. There's none only if no time would do.
+- **The ingredients that a dish is refused for** are just those that the diner won't eat and that no swap gets round.
+- **Each diet rules out just its foods.** That's meat and poultry for a pescatarian, fish and shellfish too for a vegetarian, and dairy, egg and honey too for a vegan. Anything that has wheat has gluten.
+- **The filters keep a place** exactly when it fits the cuisine, the district and the budget.
+- **A change to the party touches only that diner.** It's refused just for a blank name, a name that's taken or a thirteenth diner, and then changes nothing.
 
 These are proved of the food box, for any text and any list.
 
 - **If the text names foods in full, and one isn't on the list, the first suggestion is just those foods.** No other food ever comes first for such a text.
 - **The check that Save makes refuses** text that names a food that isn't on the list, and any text that names no food, unless it's blank. It refuses nothing else.
 
-These are only tested.
+The proofs stop at what the rules return. They take the menus, the foods in each ingredient and the foods that a word names as given, and say nothing of what the page passes to a rule, or draws from its answer. So these are only tested.
 
-- Which foods each diet rules out. Which foods are in each ingredient is a table written by hand, and is only spot-checked. The proofs take both as given.
+- Which foods are in each ingredient. Every row is compared with a second list, by food (site/src/rules/sources.tests), and with the ingredient's own name. So a change has to be made in both. Both are kept by hand, and haven't been checked against an outside source, so a food that both leave out would be missed.
+- That each restaurant's dishes keep their recipes' ingredients and unlisted parts, and that its sittings don't overlap.
 - Which foods a word names or matches, and that the form keeps the food box's three rules: a food's full word and Enter leaves it on the list, and adds no food that the word doesn't name; typing or picking a suggestion never takes a food off; and a typed food that isn't on the list is never dropped in silence. Page tests type every word, and try generated lists.
-- How ties are broken, which orders go on the bill, the filters, and that the time offered for a ruled-out place is the nearest.
-- All that the page draws, including that it names each substitution, and the forms and saving. Page tests read the figures back, and compare them with answers worked out by hand, or by a separate plain model (site/src/model.tests). The search is also compared with that model for generated parties and times.
+- That the page names each substitution, with its surcharge. A page test orders every one that a diner in this town could need, and compares the choices, the receipt and the copied plan with a separate plain model (site/src/model.tests).
+- All else that the page draws. Each of the eighty restaurants is opened for one seeded party and time, and its card or the reason it's ruled out, its picks, bill, full menu and sittings are compared with the model (site/src/tour.tests). So is the search, order by order, for generated parties and times. The forms, saving and the rest have cases worked out by hand.
+
+These are checked as the page runs.
+
+- A saved party is checked as it's read. If it has an unknown food, a repeated name or more than twelve diners, the page says so and shows the example.
+- Sums of money are checked for overflow, and a few indexes and ranges for their bounds. A failure would stop that step with a panic, and not give a wrong answer. The proofs are about calls that return.
 
 ## Where the spec is silent
 
