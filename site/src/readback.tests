@@ -19,7 +19,9 @@ fn request(swap: Swap) -> Text {
   "{substitute.label} instead of {swap.out.label}"
 }
 
-fn extra(swap: Swap) -> Text { if swap.surcharge > 0 { "+{money(swap.surcharge)}" } else { "free" } }
+fn extra(swap: Swap) -> Text {
+  if swap.surcharge > 0 { "+{money(swap.surcharge)}" } else { "free" }
+}
 
 fn requests(swaps: [Swap]) -> Text { swaps.map(it => "{request(it)} ({extra(it)})").join(", ") }
 
@@ -41,7 +43,9 @@ pub fn expect_choices(tab: BrowserTab, diners: [Diner], choices: [List<Plate>]) 
   for place, plates in choices {
     chooser = ".chooser[data-seat='{place}']"
     expect tab.texts(css("{chooser} .order")) == plates.map(order_line)
-    if not plates.is_empty() { expect tab.texts(css("{chooser} legend b")) == [diners[place].name] }
+    if not plates.is_empty() {
+      expect tab.texts(css("{chooser} legend b")) == [diners[place].name]
+    }
   }
 }
 
@@ -72,7 +76,10 @@ pub fn expect_bill(tab: BrowserTab, diners: [Diner], plates: [Plate]) {
 fn series(items: [Text], conjunction: Str) -> Text {
   var text = ""
   for i, item in items {
-    if i > 0 { text.add(if i == items.size - 1 { " {conjunction} " } else { ", " }) }
+    if i > 0 {
+      text.add(if i == items.size - 1 { " {conjunction} " } else { ", " })
+    }
+
     text.add(item)
   }
 
