@@ -133,3 +133,14 @@ test "each diet's button saves that diet, and keeps the foods" {
     expect saved_diners(tab) == [Diner { ..al, diet }]
   }
 }
+
+test "saving a form keeps an allergy that another tab added while it was open" {
+  (first, second) = (open_tab("/"), open_tab("/"))
+  first.click("Edit Sam")
+  second.click("Edit Sam")
+  second.click("peanuts")
+  second.click("Save")
+  first.click("egg")
+  first.click("Save")
+  expect second.texts(css(".diner small"))[1] == "No wheat, egg or peanuts"
+}
