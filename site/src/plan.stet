@@ -44,7 +44,7 @@ pub fn add(diner: Diner, place: Size = max_diners) {
 
 pub fn seat(diner: Diner, in_place_of: Diner?) {
   before = in_place_of else return add(diner)
-  @saved_party.change(it => it.update(before.name, diner))
+  @saved_party.change(it => it.update(before, diner))
 }
 
 pub fn remove(name: Str) -> Size? { @saved_party.change(it => it.remove(name)) }

@@ -1,6 +1,7 @@
 // The people who are coming. The page tells them apart by name, so no two share one.
 import json { Json }
 import ./diner { Diner }
+import ./food { Food }
 
 // As many plates as fit round the table that the page draws.
 pub const max_diners = 12
@@ -50,25 +51,52 @@ pub fn Party.add(edit self, take diner: Diner, place: Size = max_diners) {
   @diners.insert(min(place, @diners.size), diner)
 }
 
-// If the diner has been removed meanwhile, as from another tab, they're seated again.
-pub fn Party.update(edit self, name: Str, take diner: Diner) {
-  claim if fails { identical(self, old self) } else { @diners.has(old diner) }
-  claim every other in old @diners { other.name == name or @diners.has(other) }
-
-  spec seated = old @diners
-  spec was_here = any other in seated { other.name == name }
-  spec is_free = every other in seated { other.name == name or other.name != old diner.name }
-  claim succeeds
-    == (is_free and not old diner.name.is_blank() and (was_here or seated.size < max_diners))
-  claim if succeeds and not was_here { @diners == seated + [old diner] }
-  claim if succeeds and was_here {
-    @diners == seated.map(other => if other.name == name { old diner } else { other })
+// `saved` has each thing that was changed from `before` to `after`, and is otherwise `latest`.
+spec fn has_just_the_changes(saved: Diner, latest: Diner, before: Diner, after: Diner) -> Bool {
+  has_right_foods = every food: Food {
+    is_changed = after.avoids.has(food) != before.avoids.has(food)
+    saved.avoids.has(food) == (if is_changed { after } else { latest }).avoids.has(food)
   }
 
-  place = @place_of(name) else return @add(diner)
-  if diner.name.is_blank() { fail Refusal.no_name }
-  if diner.name != name and @place_of(diner.name) is not none { fail Refusal.name_taken }
-  @diners[place] = diner
+  has_right_foods
+    and saved.name == after.name
+    and saved.diet == (if after.diet != before.diet { after } else { latest }).diet
+    and saved.is_child == (if after.is_child != before.is_child { after } else { latest }).is_child
+}
+
+// Saves a form that opened with `before` and now has `after`. Another tab may have changed the
+// diner meanwhile. If it has removed or renamed them, they're seated again.
+pub fn Party.update(edit self, before: Diner, after: Diner) {
+  claim if fails { identical(self, old self) }
+  claim every other in old @diners { other.name == before.name or @diners.has(other) }
+
+  spec seated = old @diners
+  spec was_here = any other in seated { other.name == before.name }
+  spec is_free = every other in seated { other.name == before.name or other.name != after.name }
+  claim succeeds
+    == (is_free and not after.name.is_blank() and (was_here or seated.size < max_diners))
+  claim if succeeds and not was_here { @diners == seated + [after] }
+  claim if succeeds and was_here {
+    @diners.size == seated.size and every i, other in seated {
+      if other.name == before.name {
+        has_just_the_changes(@diners[i], other, before, after)
+      } else {
+        @diners[i] == other
+      }
+    }
+  }
+
+  // Nobody loses a food from their list, unless this form showed it and it was taken off there.
+  claim every i, other in seated {
+    every food in other.avoids {
+      @diners[i].avoids.has(food) or (before.avoids.has(food) and not after.avoids.has(food))
+    }
+  }
+
+  place = @place_of(before.name) else return @add(after)
+  if after.name.is_blank() { fail Refusal.no_name }
+  if after.name != before.name and @place_of(after.name) is not none { fail Refusal.name_taken }
+  @diners[place] = after
 }
 
 // Returns the place that the diner had.

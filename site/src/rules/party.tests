@@ -1,19 +1,22 @@
+const maya = Party.example().diners[0]
+const sam = Party.example().diners[1]
+
 fn names(party: Party) -> List<Text> { party.diners.map(diner => diner.name) }
 
 test "a name has to be given, and to be new" {
   var party = Party.example()
   expect party.add(Diner { name: " " }) fails Refusal.no_name
   expect party.add(Diner { name: "Sam" }) fails Refusal.name_taken
-  expect party.update("Maya", Diner { name: "Sam" }) fails Refusal.name_taken
-  party.update("Sam", Diner { name: "Sam", diet: :vegan })
-  party.update("Maya", Diner { name: "May" })
+  expect party.update(maya, Diner { name: "Sam" }) fails Refusal.name_taken
+  party.update(sam, Diner { name: "Sam", diet: :vegan })
+  party.update(maya, Diner { name: "May" })
   expect names(party) == ["May", "Sam", "Theo"]
 }
 
 test "a change to someone who has gone seats them again" {
   var party = Party.example()
   expect party.remove("Maya") == 0
-  party.update("Maya", Diner { name: "Maya" })
+  party.update(maya, Diner { name: "Maya" })
   expect names(party) == ["Sam", "Theo", "Maya"]
 }
 
