@@ -37,6 +37,7 @@ These are proved, for any menus, party and time. The claims are in site/src/rule
 - **Each diet rules out just its foods.** That's meat and poultry for a pescatarian, fish and shellfish too for a vegetarian, and dairy, egg and honey too for a vegan. Anything that has wheat has gluten.
 - **The filters keep a place** exactly when it fits the cuisine, the district and the budget.
 - **A change to the party touches only that diner.** It's refused just for a blank name, a name that's taken or a thirteenth diner, and then changes nothing.
+- **Saving a diner applies just what was changed in their form.** What another tab changed meanwhile is kept, unless the form changed that too. Nobody loses a food that wasn't taken off in that form.
 
 These are proved of the food box, for any text and any list.
 
@@ -65,6 +66,7 @@ These are checked as the page runs.
 - A day runs from 5 am to 5 am, so Friday at 1 am means Friday night, as the page says. Friday's special is served until Friday's last sitting ends.
 - A kitchen serves at its opening minute, and not at its closing one. Times go in half hours, as all the town's hours do.
 - A party has at most twelve diners, each with their own name. It's saved in the browser and shared between tabs, and each tab has its own time. Picks last while their restaurant is open, and filters until a reload.
+- If another tab removes or renames a diner while their form is open, Save seats them again, under the form's name.
 
 ## The code
 

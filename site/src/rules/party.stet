@@ -96,7 +96,16 @@ pub fn Party.update(edit self, before: Diner, after: Diner) {
   place = @place_of(before.name) else return @add(after)
   if after.name.is_blank() { fail Refusal.no_name }
   if after.name != before.name and @place_of(after.name) is not none { fail Refusal.name_taken }
-  @diners[place] = after
+
+  latest = @diners[place]
+  added = after.avoids.filter(food => not before.avoids.has(food))
+  kept = latest.avoids.filter(food => after.avoids.has(food) or not before.avoids.has(food))
+  @diners[place] = Diner {
+    name: after.name,
+    diet: if after.diet == before.diet { latest.diet } else { after.diet },
+    avoids: Food.all.filter(food => kept.has(food) or added.has(food)),
+    is_child: if after.is_child == before.is_child { latest.is_child } else { after.is_child },
+  }
 }
 
 // Returns the place that the diner had.

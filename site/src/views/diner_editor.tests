@@ -144,3 +144,16 @@ test "saving a form keeps an allergy that another tab added while it was open" {
   first.click("Save")
   expect second.texts(css(".diner small"))[1] == "No wheat, egg or peanuts"
 }
+
+test "a form that takes a food off keeps another tab's diet and child switch" {
+  (first, second) = (open_tab("/"), open_tab("/"))
+  first.click("Edit Sam")
+  second.click("Edit Sam")
+  for choice in ["Vegan", "A child, who can order from the kids’ menu", "Save"] {
+    second.click(choice)
+  }
+
+  first.click(role(:checkbox, "wheat"))
+  first.click("Save")
+  expect saved_diners(first)[1] == Diner { name: "Sam", diet: :vegan, is_child: true }
+}
