@@ -223,3 +223,11 @@ test "whatever the list, a word is said to be on it just when it is, and is neve
     expect_word_is_kept(tab, word, before)
   }
 }
+
+test "one Backspace too many, in clearing an unknown word, leaves wheat on the list" {
+  tab = editing_sam()
+  tab.type(css(box), "celery")
+  for _ in 0..7 { tab.press("backspace") }
+  tab.press_in("Save", "enter")
+  expect not is_open(tab) and sams_needs(tab) == "No wheat"
+}
