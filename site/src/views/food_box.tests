@@ -231,3 +231,26 @@ test "one Backspace too many, in clearing an unknown word, leaves wheat on the l
   tab.press_in("Save", "enter")
   expect not is_open(tab) and sams_needs(tab) == "No wheat"
 }
+
+test "nothing that's typed, pressed or picked in the box takes a food off the list" {
+  set_time_limit(240s)
+  keys = [
+    "a", "space", "backspace", "shift+backspace", "ctrl+backspace", "delete", "left", "right", "up",
+    "down", "home", "end", "tab", "ctrl+z",
+  ]
+  texts = ["", "", "p", "nuts", "fish", "celery"]
+  var rng = random.new(1)
+  tab = open_tab("/")
+  tab.click("Edit Theo")
+  for _ in 0..300 {
+    before = listed(tab)
+    match rng.below(10) {
+      0..=2 => tab.type(css(box), texts[rng.below(texts.size)])
+      3 if not suggested(tab).is_empty() => tab.press_in(css(box), "enter")
+      else => tab.press_in(css(box), keys[rng.below(keys.size)])
+    }
+
+    after = listed(tab)
+    expect before.filter(food => not after.has(food)) == []
+  }
+}
