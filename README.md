@@ -19,6 +19,7 @@ A restaurant finder that reads eighty made-up menus dish by dish, and keeps the 
 - A food is found by its name, or by an everyday word for it such as "milk" or "shrimp", singular or plural. Capitals and outer spaces don't matter, and part of a word will do. A suggestion shows the food's own name, so "chicken" offers poultry, and means all of it.
 - A food that's named in full is suggested first, and Enter adds it. Next come foods that have the text in their own name, and then the rest. "Nut" and "nuts" name both peanuts and tree nuts, and each can still be picked alone.
 - If all that a word names is on the list, the box says "Already on the list.", Enter only clears it, and Save works. Part of a word isn't enough for that, since "tea" doesn't mean steak, so the box asks for it to be finished or cleared.
+- Backspace in the box only erases text. A food comes off by its checkbox or its ×, which the Left key reaches.
 - **No list knows every word.** The box knows those in site/src/rules/food_search.stet. When nothing matches, it says so and suggests trying the kind of food, and Save is refused until the word is changed or cleared. "Yogurt" has to be entered as dairy, and a food that's of none of the page's kinds, such as celery, can't be entered at all.
 
 ## The rules it keeps
@@ -48,7 +49,7 @@ The proofs stop at what the rules return. They take the menus, the foods in each
 
 - Which foods are in each ingredient. Every row is compared with a second list, by food (site/src/rules/sources.tests), and with the ingredient's own name. So a change has to be made in both. Both are kept by hand, and haven't been checked against an outside source, so a food that both leave out would be missed.
 - That each restaurant's dishes keep their recipes' ingredients and unlisted parts, and that its sittings don't overlap.
-- Which foods a word names or matches, and that the form keeps the food box's three rules: a food's full word and Enter leaves it on the list, and adds no food that the word doesn't name; typing or picking a suggestion never takes a food off; and a typed food that isn't on the list is never dropped in silence. Page tests type every word, and try generated lists.
+- Which foods a word names or matches, and that the form keeps the food box's three rules: a food's full word and Enter leaves it on the list, and adds no food that the word doesn't name; typing or picking a suggestion never takes a food off; and a typed food that isn't on the list is never dropped in silence. Page tests type every word, and try generated lists and keys.
 - That the page names each substitution, with its surcharge. A page test orders every one that a diner in this town could need, and compares the choices, the receipt and the copied plan with a separate plain model (site/src/model.tests).
 - All else that the page draws. Each of the eighty restaurants is opened for one seeded party and time, and its card or the reason it's ruled out, its picks, bill, full menu and sittings are compared with the model (site/src/tour.tests). So is the search, order by order, for generated parties and times. The forms, saving and the rest have cases worked out by hand.
 

@@ -128,6 +128,20 @@ fn why_nothing_to_pick(typed: Str, avoids: [Food]) -> Text {
 view AnyFoods(edit avoids: List<Food>, edit typed: Text) {
   // MultiSelect keeps its own text, so it's cleared by giving it a new key.
   var times_cleared = 0
+  var has_focus = false
+
+  fn clear() {
+    @typed = ""
+    @times_cleared += 1
+    Window.focus("avoids")
+  }
+
+  // Backspace in the empty field drops the last chip, so one press too many would lose an allergy.
+  // That change is refused, and MultiSelect is cleared so that it doesn't announce a removal.
+  fn change(foods: [Food]) {
+    is_backspace = @has_focus and @typed.is_empty() and @avoids.any(food => not foods.has(food))
+    if is_backspace { clear() } else { @avoids = foods }
+  }
 
   // MultiSelect hears Enter first, and clears the text if it picks. It doesn't pick while no
   // suggestions are showing, as after Escape, and a named food has to be added then too.
@@ -137,9 +151,7 @@ view AnyFoods(edit avoids: List<Food>, edit typed: Text) {
 
     key.prevent_default()
     @avoids = food_search.with_added(@avoids, foods)
-    @typed = ""
-    @times_cleared += 1
-    Window.focus("avoids")
+    clear()
   }
 
   <div class="any-foods" on.keydown.enter={enter_named(event)}>
@@ -152,7 +164,9 @@ view AnyFoods(edit avoids: List<Food>, edit typed: Text) {
       chosen={@avoids.map(food => option_for([food]))}
       options={food_search.suggestions(@typed, @avoids).map(foods => option_for(foods))}
       on.search={@typed = value}
-      on.change={@avoids = foods_in(value)}
+      on.focus={@has_focus = true}
+      on.blur={@has_focus = false}
+      on.change={change(foods_in(value))}
     />
   </div>
 }

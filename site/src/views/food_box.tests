@@ -1,7 +1,7 @@
 // The box under "Everything they avoid", in diner_editor.stet.
 import json
 import random
-import test_tabs { BrowserTab, css, open_tab, role }
+import test_tabs { BrowserTab, css, open_blank_tab, open_tab, role }
 import ../rules/food { Food }
 import ../rules/spellings { foods_spelled, spellings }
 
@@ -28,6 +28,10 @@ fn said(tab: BrowserTab) -> Text { tab.texts(css(".floating-panel")).join("") }
 
 fn listed(tab: BrowserTab) -> List<Text> {
   tab.texts(css(".multi-select .chip")).map(chip => chip.replace(" ×", ""))
+}
+
+fn announced(tab: BrowserTab) -> Text {
+  tab.texts(css("dialog [aria-live], dialog [role=status]")).join("")
 }
 
 fn labels(foods: [Food]) -> List<Text> { foods.map(food => Text(food.label)) }
@@ -149,7 +153,7 @@ test "every word, followed by Enter, adds the foods that it names and no others"
     enter(tab, word)
     added = listed(tab)
     if added != labels(foods_spelled(word)) { misread.push(word) }
-    for _ in added { tab.press("backspace") }
+    for food in added { tab.press_in("Remove: {food}", "enter") }
   }
 
   expect misread == []
@@ -253,4 +257,26 @@ test "nothing that's typed, pressed or picked in the box takes a food off the li
     after = listed(tab)
     expect before.filter(food => not after.has(food)) == []
   }
+}
+
+test "a chip can be removed from the box by a click, a tap or the keys" {
+  tab = open_blank_tab()
+  tab.add_touch_screen()
+  tab.visit("/")
+  tab.click("Edit Theo")
+  tab.focus(css(box))
+  tab.click("Remove: fish")
+  expect listed(tab) == ["shellfish", "spicy food", "eggplant", "mushrooms", "onion"]
+  tab.focus(css(box))
+  tab.tap("Remove: eggplant")
+  expect listed(tab) == ["shellfish", "spicy food", "mushrooms", "onion"]
+  tab.press_in(css(box), "left")
+  tab.press("backspace")
+  expect listed(tab) == ["shellfish", "spicy food", "mushrooms"]
+  expect announced(tab) == "Removed: onion"
+
+  // The focus is back in the box, where Backspace removes nothing.
+  tab.press("backspace")
+  expect listed(tab) == ["shellfish", "spicy food", "mushrooms"]
+  expect announced(tab) == "" and tab.is_focused(css(box))
 }
