@@ -280,3 +280,10 @@ test "a chip can be removed from the box by a click, a tap or the keys" {
   expect listed(tab) == ["shellfish", "spicy food", "mushrooms"]
   expect announced(tab) == "" and tab.is_focused(css(box))
 }
+
+test "roe isn't taken for cilantro" {
+  tab = editing_sam()
+  enter(tab, "roe")
+  expect listed(tab) == ["wheat"]
+  expect tab.is_visible("“roe” isn’t added yet. Pick it from the list, or clear it.")
+}
