@@ -27,7 +27,7 @@ pub table spellings(food: Food) -> List<Text> {
   :chili        => ["spicy food", "spicy foods", "chili", "chilis", "chilies"]
   :avocado      => ["avocado", "avocados", "avocadoes"]
   :beans        => [
-    "bean or lentil", "beans or lentils", "bean", "beans", "lentil", "lentils", "chickpea",
+    "bean or lentil", "bean or lentils", "beans or lentil", "beans or lentils", "bean", "beans", "lentil", "lentils", "chickpea",
     "chickpeas",
   ]
   :broccoli     => ["broccoli", "broccolis"]
@@ -51,10 +51,10 @@ pub table spellings(food: Food) -> List<Text> {
   :peas         => ["pea", "peas"]
   :peppers      => ["pepper", "peppers"]
   :pickles      => ["pickle", "pickles"]
-  :potato       => ["potato", "potatoes"]
+  :potato       => ["potato", "potatos", "potatoes"]
   :rice         => ["rice", "rices"]
   :squash       => ["squash", "squashes", "zucchini", "zucchinis"]
-  :tomato       => ["tomato", "tomatoes"]
+  :tomato       => ["tomato", "tomatos", "tomatoes"]
 }
 
 pub fn foods_spelled(word: Str) -> List<Food> { Food.all.filter(food => spellings(food).has(word)) }
