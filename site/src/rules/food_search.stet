@@ -23,7 +23,7 @@ table other_words(food: Food) -> List<Text> {
 
 fn plurals(word: Str) -> List<Text> {
   if word.ends_with("sh") or word.ends_with("ch") { return ["{word}es"] }
-  if word.ends_with("o") or word.ends_with("i") { return ["{word}s", "{word}es"] }
+  if word is "avocado" | "chili" | "potato" | "tomato" { return ["{word}s", "{word}es"] }
   if word.strip_suffix("ry") is some(stem) { return ["{stem}ries"] }
   ["{word}s"]
 }
