@@ -1,7 +1,7 @@
 import ../model
 import ../rules/diner { Diet, Diner }
 import ../rules/food { Food }
-import ../rules/order { Order }
+import ../rules/order { Order, order_for }
 import ../rules/outing { Outing }
 import ../rules/search { search }
 import ../rules/seat { likely_orders }
@@ -41,6 +41,20 @@ test "a food that's in a dish's name is in its ingredients" {
       }
     }
   }
+}
+
+test "a dish isn't offered to someone who avoids what's in its sauce or seasoning" {
+  recipes = cuisines.flat_map(it => it.recipes)
+  offered = [
+    ("Pesto pasta", Food.olives),
+    ("Summer rolls", :cilantro),
+    ("Aloo gobi", :mustard),
+  ].filter(((name, food)) => {
+    dish = recipes.first_where(it => it.name == name) else panic("it's a recipe")
+    order_for(dish, Diner { name: "Al", avoids: [food] }) is not none
+  })
+
+  expect offered == []
 }
 
 // The model reads the same menus as the page, so it can't see a slip in drawing them.
