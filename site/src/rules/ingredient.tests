@@ -1,3 +1,4 @@
+import ./components { components }
 import ./diner { Diner }
 import ./sources { free_of_all, sources }
 import ./spellings { foods_spelled }
@@ -23,6 +24,17 @@ test "a food that's in an ingredient's name is in its row" {
   }
 
   expect missing == [(:coconut_milk, :dairy), (:oat_milk, :dairy)]
+}
+
+test "a prepared ingredient has every food of all that goes into it" {
+  var missing = List<(Ingredient, Food)>()
+  for ingredient in Ingredient.all {
+    for food in components(ingredient).flat_map(it => it.foods.list()) {
+      if not ingredient.foods.has(food) { missing.push((ingredient, food)) }
+    }
+  }
+
+  expect missing == []
 }
 
 test "what's called vegan or gluten-free is" {
