@@ -47,7 +47,7 @@ These are proved of the food box, for any text and any list.
 
 The proofs stop at what the rules return. They take the menus, the foods in each ingredient and the foods that a word names as given, and say nothing of what the page passes to a rule, or draws from its answer. So these are only tested.
 
-- Which foods are in each ingredient. Every row is compared with a second list, by food (site/src/rules/sources.tests), and with the ingredient's own name. So a change has to be made in both. Both are kept by hand, and haven't been checked against an outside source, so a food that both leave out would be missed.
+- Which foods are in each ingredient. Every row is compared with a second list, by food (site/src/rules/sources.tests), and with the ingredient's own name. So a change has to be made in both. Most broths, sauces and the like are also compared with what goes into them (components.tests, beside it). All three are kept by hand, and haven't been checked against an outside source, so a food that they all leave out would be missed.
 - That each restaurant's dishes keep their recipes' ingredients and unlisted parts, and that its sittings don't overlap.
 - Which foods a word names or matches, and that the form keeps the food box's three rules: a food's full word and Enter leaves it on the list, and adds no food that the word doesn't name; typing or picking a suggestion never takes a food off; and a typed food that isn't on the list is never dropped in silence. Page tests type every word, and try generated lists and keys.
 - That the page names each substitution, with its surcharge. A page test orders every one that a diner in this town could need, and compares the choices, the receipt and the copied plan with a separate plain model (site/src/model.tests).
@@ -60,7 +60,8 @@ These are checked as the page runs.
 
 ## Where the spec is silent
 
-- A dislike is a restriction, and is kept as strictly as an allergy. So olive oil counts as olives. Being a child isn't a restriction. Shared fryers and other traces aren't modeled.
+- A dislike is a restriction, and is kept as strictly as an allergy. So olive oil counts as olives, as do the sauces that are made from it. Being a child isn't a restriction. Shared fryers and other traces aren't modeled.
+- "Herbs" count as cilantro, and "mild spices" as mustard, since they could have them. Neither makes a dish unlisted.
 - A main from the kids' menu counts only for a child, who may also order from the rest. Starters and desserts never count.
 - The likely bill has each diner's middle-priced choice, or the dearer of two in the middle. It has no tax, drinks or tip. The budget filter splits it evenly.
 - A tie goes to the diner with the next fewest choices, and so on, and then to the lower bill.

@@ -4,52 +4,52 @@ import ./ingredient { Ingredient }
 
 pub table components(ingredient: Ingredient) -> List<Ingredient> {
   // These don't say which, so they have any that a diner could avoid.
-  :herbs => [:basil, :cilantro]
-  :mild_spices => [:ginger, :mustard]
+  :herbs                                => [:basil, :cilantro]
+  :mild_spices                          => [:ginger, :mustard]
 
-  :beef_broth => [:beef, :onion, :ginger, :fish_sauce]
-  :chicken_broth => [:chicken, :vegetable_broth]
-  :pork_broth => [:pork, :soy_sauce, :garlic, :scallions]
-  :vegetable_broth => [:onion, :carrot]
-  :dashi => [:tuna, :seaweed, :soy_sauce]
-  :gravy => [:beef, :flour, :onion]
+  :beef_broth                           => [:beef, :onion, :ginger, :fish_sauce]
+  :chicken_broth                        => [:chicken, :vegetable_broth]
+  :pork_broth                           => [:pork, :soy_sauce, :garlic, :scallions]
+  :vegetable_broth                      => [:onion, :carrot]
+  :dashi                                => [:tuna, :seaweed, :soy_sauce]
+  :gravy                                => [:beef, :flour, :onion]
 
-  :bean_patty => [:black_beans, :breadcrumbs, :onion]
-  :chorizo => [:pork, :peppers, :chili, :garlic]
-  :falafel => [:chickpeas, :onion, :garlic, :herbs]
-  :meatballs => [:beef, :pork, :breadcrumbs, :egg, :onion]
-  :pastrami => [:brisket, :garlic, :mustard]
-  :pepperoni => [:pork, :beef, :chili, :garlic]
-  :sausage => [:pork, :breadcrumbs]
+  :bean_patty                           => [:black_beans, :breadcrumbs, :onion]
+  :chorizo                              => [:pork, :peppers, :chili, :garlic]
+  :falafel                              => [:chickpeas, :onion, :garlic, :herbs]
+  :meatballs                            => [:beef, :pork, :breadcrumbs, :egg, :onion]
+  :pastrami                             => [:brisket, :garlic, :mustard]
+  :pepperoni                            => [:pork, :beef, :chili, :garlic]
+  :sausage                              => [:pork, :breadcrumbs]
 
-  :bagel => [:flour, :sesame_seeds]
+  :bagel                                => [:flour, :sesame_seeds]
   :batter or :egg_noodles or :egg_pasta => [:flour, :egg]
-  :brioche_bun => [:flour, :butter, :egg, :sesame_seeds]
-  :naan => [:flour, :yogurt]
-  :pastry => [:flour, :butter]
+  :brioche_bun                          => [:flour, :butter, :egg, :sesame_seeds]
+  :naan                                 => [:flour, :yogurt]
+  :pastry                               => [:flour, :butter]
 
-  :aioli => [:garlic, :olive_oil, :egg]
-  :barbecue_sauce => [:tomato, :onion, :garlic, :mustard, :sugar]
-  :berbere => [:chili, :garlic, :ginger]
-  :coleslaw => [:cabbage, :carrot, :mayonnaise]
-  :curry_paste => [:vegan_curry_paste, :shrimp]
-  :curry_sauce => [:flour, :mild_spices, :vegetable_broth, :garlic, :soy_sauce]
-  :guacamole => [:avocado, :onion, :cilantro, :lime]
-  :harissa => [:chili, :peppers, :garlic, :olive_oil]
-  :hoisin => [:soy_sauce, :sesame_seeds, :garlic, :sugar]
-  :hummus => [:chickpeas, :tahini, :garlic, :lemon, :olive_oil]
-  :kimchi => [:vegan_kimchi, :fish_sauce, :shrimp]
-  :mayonnaise => [:egg, :mustard]
-  :miso => [:rice, :barley]
-  :peanut_sauce => [:peanuts, :coconut_milk, :soy_sauce]
-  :pesto => [:basil, :cashews, :aged_cheese, :garlic, :olive_oil]
-  :romesco => [:almonds, :peppers, :tomato, :garlic, :olive_oil]
-  :salsa => [:tomato, :onion, :chili, :cilantro]
-  :teriyaki_sauce => [:soy_sauce, :rice, :wine, :sugar]
-  :tzatziki => [:yogurt, :cucumber, :garlic]
-  :vegan_cheese => [:cashews, :coconut_milk]
-  :vegan_curry_paste => [:chili, :garlic, :onion, :cilantro, :lemongrass]
-  :vegan_kimchi => [:cabbage, :chili, :garlic, :scallions]
-  :vinaigrette => [:olive_oil, :mustard]
-  else => []
+  :aioli                                => [:garlic, :olive_oil, :egg]
+  :barbecue_sauce                       => [:tomato, :onion, :garlic, :mustard, :sugar]
+  :berbere                              => [:chili, :garlic, :ginger]
+  :coleslaw                             => [:cabbage, :carrot, :mayonnaise]
+  :curry_paste                          => [:vegan_curry_paste, :shrimp]
+  :curry_sauce                          => [:flour, :mild_spices, :vegetable_broth, :garlic, :soy_sauce]
+  :guacamole                            => [:avocado, :onion, :cilantro, :lime]
+  :harissa                              => [:chili, :peppers, :garlic, :olive_oil]
+  :hoisin                               => [:soy_sauce, :sesame_seeds, :garlic, :sugar]
+  :hummus                               => [:chickpeas, :tahini, :garlic, :lemon, :olive_oil]
+  :kimchi                               => [:vegan_kimchi, :fish_sauce, :shrimp]
+  :mayonnaise                           => [:egg, :mustard]
+  :miso                                 => [:rice, :barley]
+  :peanut_sauce                         => [:peanuts, :coconut_milk, :soy_sauce]
+  :pesto                                => [:basil, :cashews, :aged_cheese, :garlic, :olive_oil]
+  :romesco                              => [:almonds, :peppers, :tomato, :garlic, :olive_oil]
+  :salsa                                => [:tomato, :onion, :chili, :cilantro]
+  :teriyaki_sauce                       => [:soy_sauce, :rice, :wine, :sugar]
+  :tzatziki                             => [:yogurt, :cucumber, :garlic]
+  :vegan_cheese                         => [:cashews, :coconut_milk]
+  :vegan_curry_paste                    => [:chili, :garlic, :onion, :cilantro, :lemongrass]
+  :vegan_kimchi                         => [:cabbage, :chili, :garlic, :scallions]
+  :vinaigrette                          => [:olive_oil, :mustard]
+  else                                  => []
 }

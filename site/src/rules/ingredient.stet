@@ -127,7 +127,7 @@ pub table Ingredient | label: Str          | foods: [Food] {
   garlic             | "garlic"            | [:garlic]
   ginger             | "ginger"            | []
   green_beans        | "green beans"       | [:beans]
-  herbs              | "herbs"             | []
+  herbs              | "herbs"             | [:cilantro]
   kale               | "kale"              | [:leafy_greens]
   lemon              | "lemon"             | []
   lemongrass         | "lemongrass"        | []
@@ -151,30 +151,30 @@ pub table Ingredient | label: Str          | foods: [Food] {
   zucchini           | "zucchini"          | [:squash]
 
   // Sauces and seasonings
-  aioli              | "aioli"             | [:egg, :garlic]
+  aioli              | "aioli"             | [:egg, :garlic, :olives]
   barbecue_sauce     | "barbecue sauce"    | [:tomato, :onion, :garlic, :mustard]
   berbere            | "berbere"           | [:chili, :garlic]
   chocolate          | "chocolate"         | [:dairy, :soy]
   coconut_milk       | "coconut milk"      | [:coconut]
   coleslaw           | "coleslaw"          | [:cabbage, :carrot, :egg, :mustard]
   curry_paste        | "curry paste"       | [:chili, :shellfish, :garlic, :onion, :cilantro]
-  curry_sauce        | "curry sauce"       | [:wheat, :gluten, :onion, :carrot, :garlic, :soy]
+  curry_sauce        | "curry sauce"       | [:wheat, :gluten, :onion, :carrot, :garlic, :soy, :mustard]
   gochujang          | "gochujang"         | [:chili, :soy, :wheat, :gluten, :rice]
   guacamole          | "guacamole"         | [:avocado, :onion, :cilantro]
-  harissa            | "harissa"           | [:chili, :peppers, :garlic]
+  harissa            | "harissa"           | [:chili, :peppers, :garlic, :olives]
   hoisin             | "hoisin"            | [:soy, :wheat, :gluten, :sesame, :garlic]
   honey              | "honey"             | [:honey]
-  hummus             | "hummus"            | [:beans, :sesame, :garlic]
+  hummus             | "hummus"            | [:beans, :sesame, :garlic, :olives]
   kimchi             | "kimchi"            | [:cabbage, :chili, :garlic, :onion, :fish, :shellfish, :pickles]
   maple_syrup        | "maple syrup"       | []
   mayonnaise         | "mayonnaise"        | [:egg, :mustard]
-  mild_spices        | "mild spices"       | []
+  mild_spices        | "mild spices"       | [:mustard]
   miso               | "miso"              | [:soy, :rice, :gluten]
   mustard            | "mustard"           | [:mustard]
   olive_oil          | "olive oil"         | [:olives]
   peanut_sauce       | "peanut sauce"      | [:peanuts, :coconut, :soy, :wheat, :gluten]
-  pesto              | "pesto"             | [:tree_nuts, :dairy, :cheese, :garlic]
-  romesco            | "romesco"           | [:tree_nuts, :peppers, :tomato, :garlic]
+  pesto              | "pesto"             | [:tree_nuts, :dairy, :cheese, :garlic, :olives]
+  romesco            | "romesco"           | [:tree_nuts, :peppers, :tomato, :garlic, :olives]
   saffron            | "saffron"           | []
   salsa              | "salsa"             | [:tomato, :onion, :chili, :cilantro]
   soy_sauce          | "soy sauce"         | [:soy, :wheat, :gluten]
@@ -185,7 +185,7 @@ pub table Ingredient | label: Str          | foods: [Food] {
   tomato_sauce       | "tomato sauce"      | [:tomato, :garlic]
   tzatziki           | "tzatziki"          | [:dairy, :cucumber, :garlic]
   vegetable_broth    | "vegetable broth"   | [:onion, :carrot]
-  vinaigrette        | "vinaigrette"       | [:mustard]
+  vinaigrette        | "vinaigrette"       | [:mustard, :olives]
   wine               | "wine"              | [:alcohol]
 
   // What kitchens offer in place of something else

@@ -62,7 +62,7 @@ pub table sources(food: Food) -> List<Ingredient> {
   :carrot       => [:carrot, :coleslaw, :curry_sauce, :chicken_broth, :vegetable_broth]
   :cauliflower  => [:cauliflower]
   :cheese       => made_with_cheese + [:vegan_cheese]
-  :cilantro     => [:cilantro, :salsa, :guacamole, :falafel, :curry_paste, :vegan_curry_paste]
+  :cilantro     => [:cilantro, :herbs, :salsa, :guacamole, :falafel, :curry_paste, :vegan_curry_paste]
   :coconut      => [:coconut_milk, :coconut_yogurt, :peanut_sauce, :vegan_cheese]
   :corn         => [:corn, :corn_tortillas, :polenta, :gluten_free_base, :gluten_free_pasta]
   :cucumber     => [:cucumber, :pickles, :tzatziki]
@@ -76,8 +76,9 @@ pub table sources(food: Food) -> List<Ingredient> {
   :mushrooms    => [:mushrooms]
   :mustard      => [
     :mustard, :vinaigrette, :mayonnaise, :vegan_mayonnaise, :coleslaw, :barbecue_sauce, :pastrami,
+    :mild_spices, :curry_sauce,
   ]
-  :olives       => [:olives, :olive_oil]
+  :olives       => [:olives, :olive_oil, :aioli, :harissa, :hummus, :pesto, :romesco, :vinaigrette]
   :onion        => [
     :onion, :scallions, :beef_broth, :chicken_broth, :pork_broth, :vegetable_broth, :gravy,
     :barbecue_sauce, :curry_sauce, :curry_paste, :vegan_curry_paste, :salsa, :guacamole, :kimchi,
@@ -98,6 +99,6 @@ pub table sources(food: Food) -> List<Ingredient> {
 // The ingredients that anyone can have.
 pub const free_of_all: List<Ingredient> = [
   :buckwheat, :quinoa, :teff_injera, :apple, :banana, :berries, :lemon, :lime, :mango, :pineapple,
-  :tamarind, :beets, :seaweed, :basil, :herbs, :ginger, :lemongrass, :mild_spices, :saffron,
+  :tamarind, :beets, :seaweed, :basil, :ginger, :lemongrass, :saffron,
   :maple_syrup, :sugar,
 ]

@@ -27,8 +27,8 @@ pub table spellings(food: Food) -> List<Text> {
   :chili        => ["spicy food", "spicy foods", "chili", "chilis", "chilies"]
   :avocado      => ["avocado", "avocados", "avocadoes"]
   :beans        => [
-    "bean or lentil", "bean or lentils", "beans or lentil", "beans or lentils", "bean", "beans", "lentil", "lentils", "chickpea",
-    "chickpeas",
+    "bean or lentil", "bean or lentils", "beans or lentil", "beans or lentils", "bean", "beans",
+    "lentil", "lentils", "chickpea", "chickpeas",
   ]
   :broccoli     => ["broccoli", "broccolis"]
   :cabbage      => ["cabbage", "cabbages"]
