@@ -25,3 +25,14 @@ test "the table seats twelve" {
   for number in 4..=12 { party.add(Diner { name: "Guest {number}" }) }
   expect party.add(Diner { name: "Guest 13" }) fails Refusal.table_full
 }
+
+test "a name that the bill would show just like another is taken" {
+  name = each("zoë ann", "ZOË ANN", "Zoe\u{308} Ann", "Zoë  Ann")
+  var party = Party.example()
+  party.add(Diner { name: "Zoë Ann" })
+  expect party.add(Diner { name }) fails Refusal.name_taken
+  expect party.update(sam, Diner { ..sam, name }) fails Refusal.name_taken
+  expect party.update(Diner { name: "Zoë Ann" }, Diner { name }) succeeds
+  expect party.add(Diner { name: "Zoe Ann" }) succeeds
+  expect party.add(Diner { name: "Zoëann" }) succeeds
+}
