@@ -49,13 +49,14 @@ The proofs stop at what the rules return. They take the menus, the foods in each
 
 - Which foods are in each ingredient. Every row is compared with a second list, by food (site/src/rules/sources.tests), and with the ingredient's own name. So a change has to be made in both. Most broths, sauces and the like are also compared with what goes into them (components.tests, beside it). All three are kept by hand, and haven't been checked against an outside source, so a food that they all leave out would be missed.
 - That each restaurant's dishes keep their recipes' ingredients and unlisted parts, and that its sittings don't overlap.
+- Which names count as the same one.
 - Which foods a word names or matches, and that the form keeps the food box's three rules: a food's full word and Enter leaves it on the list, and adds no food that the word doesn't name; typing or picking a suggestion never takes a food off; and a typed food that isn't on the list is never dropped in silence. Page tests type every word, and try generated lists and keys.
 - That the page names each substitution, with its surcharge. A page test orders every one that a diner in this town could need, and compares the choices, the receipt and the copied plan with a separate plain model (site/src/model.tests).
 - All else that the page draws. Each of the eighty restaurants is opened for one seeded party and time, and its card or the reason it's ruled out, its picks, bill, full menu and sittings are compared with the model (site/src/tour.tests). So is the search, order by order, for generated parties and times. The forms, saving and the rest have cases worked out by hand.
 
 These are checked as the page runs.
 
-- A saved party is checked as it's read. If it has an unknown food, a repeated name or more than twelve diners, the page says so and shows the example.
+- A saved party is checked as it's read. If it has an unknown food, a name that's repeated exactly or more than twelve diners, the page says so and shows the example.
 - Sums of money are checked for overflow, and a few indexes and ranges for their bounds. A failure would stop that step with a panic, and not give a wrong answer. The proofs are about calls that return.
 
 ## Where the spec is silent
@@ -67,7 +68,7 @@ These are checked as the page runs.
 - A tie goes to the diner with the next fewest choices, and so on, and then to the lower bill.
 - A day runs from 5 am to 5 am, so Friday at 1 am means Friday night, as the page says. Friday's special is served until Friday's last sitting ends.
 - A kitchen serves at its opening minute, and not at its closing one. Times go in half hours, as all the town's hours do.
-- A party has at most twelve diners, each with their own name. It's saved in the browser and shared between tabs, and each tab has its own time. Picks last while their restaurant is open, and filters until a reload.
+- A party has at most twelve diners, each with their own name, whatever its capitals or extra spaces. It's saved in the browser and shared between tabs, and each tab has its own time. Picks last while their restaurant is open, and filters until a reload.
 - If another tab removes or renames a diner while their form is open, Save seats them again, under the form's name.
 
 ## The code

@@ -1,5 +1,6 @@
 // The people who are coming. The page tells them apart by name, so no two share one.
 import json { Json }
+import unicode
 import ./diner { Diner }
 import ./food { Food }
 
@@ -34,19 +35,22 @@ pub fn Party.example() -> Party {
 
 pub fn Party.place_of(self, name: Str) -> Size? { @diners.find_where(it => it.name == name) }
 
+// The bill shows names in capitals, and a browser shows several spaces as one.
+fn name_key(name: Str) -> Text { unicode.name_key(name).words().list().join(" ") }
+
 // A place that's past the end puts the diner last.
 pub fn Party.add(edit self, take diner: Diner, place: Size = max_diners) {
   claim if fails { identical(self, old self) } else { @diners.has(old diner) }
   claim every other in old @diners { @diners.has(other) }
 
   spec seated = old @diners
-  spec is_new = every other in seated { other.name != old diner.name }
+  spec is_new = every other in seated { name_key(other.name) != name_key(old diner.name) }
   spec at = min(place, seated.size)
   claim succeeds == (is_new and not old diner.name.is_blank() and seated.size < max_diners)
   claim if succeeds { @diners == seated[..at] + [old diner] + seated[at..] }
 
   if diner.name.is_blank() { fail Refusal.no_name }
-  if @place_of(diner.name) is not none { fail Refusal.name_taken }
+  if @diners.any(it => name_key(it.name) == name_key(diner.name)) { fail Refusal.name_taken }
   if @diners.size == max_diners { fail Refusal.table_full }
   @diners.insert(min(place, @diners.size), diner)
 }
@@ -72,7 +76,10 @@ pub fn Party.update(edit self, before: Diner, after: Diner) {
 
   spec seated = old @diners
   spec was_here = any other in seated { other.name == before.name }
-  spec is_free = every other in seated { other.name == before.name or other.name != after.name }
+  spec is_free = (was_here and after.name == before.name) or every other in seated {
+    other.name == before.name or name_key(other.name) != name_key(after.name)
+  }
+
   claim succeeds
     == (is_free and not after.name.is_blank() and (was_here or seated.size < max_diners))
   claim if succeeds and not was_here { @diners == seated + [after] }
@@ -95,7 +102,8 @@ pub fn Party.update(edit self, before: Diner, after: Diner) {
 
   place = @place_of(before.name) else return @add(after)
   if after.name.is_blank() { fail Refusal.no_name }
-  if after.name != before.name and @place_of(after.name) is not none { fail Refusal.name_taken }
+  is_taken = @diners.any(it => it.name != before.name and name_key(it.name) == name_key(after.name))
+  if after.name != before.name and is_taken { fail Refusal.name_taken }
 
   latest = @diners[place]
   added = after.avoids.filter(food => not before.avoids.has(food))

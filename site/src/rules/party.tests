@@ -36,3 +36,9 @@ test "a name that the bill would show just like another is taken" {
   expect party.add(Diner { name: "Zoe Ann" }) succeeds
   expect party.add(Diner { name: "Zoëann" }) succeeds
 }
+
+test "a saved party with names that look alike can still be read and changed" {
+  var party = json.decode<Party>(`{"diners":[{"name":"Al"},{"name":"al"}]}`)
+  party.update(Diner { name: "al" }, Diner { name: "al", avoids: [:egg] })
+  expect party.diners == [Diner { name: "Al" }, Diner { name: "al", avoids: [:egg] }]
+}
