@@ -7,6 +7,15 @@ A restaurant finder that reads eighty made-up menus dish by dish, and keeps the 
     stet test           # needs Node 22.15 or later, and Chromium
     stet release        # writes the site to site/dist
 
+## Open questions
+
+- **Should a food of none of the page's kinds count as a restriction?** Celery can't be entered, and nor can ginger or mango, which the menus list. Someone who avoids only those is saved as "Eats anything", and is offered dishes with unlisted ingredients. More foods could be added, or a switch for "something else".
+- **Should "herbs" and "mild spices" make a dish unlisted?** They only rule it out for cilantro or mustard. Calling them unlisted would affect 37 mains, for everyone with a restriction.
+- **Should an ingredient have the foods that only some cooks put in it?** Here romesco and falafel have no wheat, naan no egg, meatballs no dairy and hoisin no chili, and aged cheese is vegetarian. Counting those would be safer, and leave fewer choices.
+- **Should Enter take a match from the middle of a word?** "Tea" adds beef, by way of steak, and "ale" leafy greens, by way of kale. The suggestion shows first, but the typed word is then gone. Such a match could wait for a click or an arrow key.
+- **Should picks outlast their restaurant being closed?** Escape, Back or a reload loses them, with no warning. They could be kept for each restaurant until the tab closes.
+- **Should a restaurant's link carry the time?** Opened in a fresh tab, it shows Friday at 7 pm, and that hour's dishes and bill.
+
 ## Using it
 
 1. **Say who's coming.** Each diner has a diet and any foods that they avoid, and may be a child. The first visit has an example party to change.
@@ -49,7 +58,7 @@ The proofs stop at what the rules return. They take the menus, the foods in each
 
 - Which foods are in each ingredient. Every row is compared with a second list, by food (site/src/rules/sources.tests), and with the ingredient's own name. So a change has to be made in both. Most broths, sauces and the like are also compared with what goes into them (components.tests, beside it). All three are kept by hand, and haven't been checked against an outside source, so a food that they all leave out would be missed.
 - That each restaurant's dishes keep their recipes' ingredients and unlisted parts, and that its sittings don't overlap.
-- Which names count as the same one.
+- Which names count as the same one, that the table seats twelve and that a day starts at 5 am. The claims share those with the code.
 - Which foods a word names or matches, and that the form keeps the food box's three rules: a food's full word and Enter leaves it on the list, and adds no food that the word doesn't name; typing or picking a suggestion never takes a food off; and a typed food that isn't on the list is never dropped in silence. Page tests type every word, and try generated lists and keys.
 - That the page names each substitution, with its surcharge. A page test orders every one that a diner in this town could need, and compares the choices, the receipt and the copied plan with a separate plain model (site/src/model.tests).
 - All else that the page draws. Each of the eighty restaurants is opened for one seeded party and time, and its card or the reason it's ruled out, its picks, bill, full menu and sittings are compared with the model (site/src/tour.tests). So is the search, order by order, for generated parties and times. The forms, saving and the rest have cases worked out by hand.
