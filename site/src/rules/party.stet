@@ -3,6 +3,7 @@ import json { Json }
 import unicode
 import ./diner { Diner }
 import ./food { Food }
+import ./food_search { with_added }
 
 // As many plates as fit round the table that the page draws.
 pub const max_diners = 12
@@ -59,13 +60,27 @@ pub fn Party.add(edit self, take diner: Diner, place: Size = max_diners) {
 spec fn has_just_the_changes(saved: Diner, latest: Diner, before: Diner, after: Diner) -> Bool {
   has_right_foods = every food: Food {
     is_changed = after.avoids.has(food) != before.avoids.has(food)
-    saved.avoids.has(food) == (if is_changed { after } else { latest }).avoids.has(food)
+    saved.avoids.has(food)
+      == (if is_changed { after.avoids.has(food) } else { latest.avoids.has(food) })
   }
 
   has_right_foods
     and saved.name == after.name
     and saved.diet == (if after.diet != before.diet { after } else { latest }).diet
     and saved.is_child == (if after.is_child != before.is_child { after } else { latest }).is_child
+}
+
+fn with_changes(latest: Diner, before: Diner, after: Diner) -> Diner {
+  claim has_just_the_changes(result, latest, before, after)
+
+  added = after.avoids.filter(food => not before.avoids.has(food))
+  kept = latest.avoids.filter(food => after.avoids.has(food) or not before.avoids.has(food))
+  Diner {
+    name: after.name,
+    diet: if after.diet == before.diet { latest.diet } else { after.diet },
+    avoids: with_added(kept, added),
+    is_child: if after.is_child == before.is_child { latest.is_child } else { after.is_child },
+  }
 }
 
 // Saves a form that opened with `before` and now has `after`. Another tab may have changed the
@@ -104,16 +119,7 @@ pub fn Party.update(edit self, before: Diner, after: Diner) {
   if after.name.is_blank() { fail Refusal.no_name }
   is_taken = @diners.any(it => it.name != before.name and name_key(it.name) == name_key(after.name))
   if after.name != before.name and is_taken { fail Refusal.name_taken }
-
-  latest = @diners[place]
-  added = after.avoids.filter(food => not before.avoids.has(food))
-  kept = latest.avoids.filter(food => after.avoids.has(food) or not before.avoids.has(food))
-  @diners[place] = Diner {
-    name: after.name,
-    diet: if after.diet == before.diet { latest.diet } else { after.diet },
-    avoids: Food.all.filter(food => kept.has(food) or added.has(food)),
-    is_child: if after.is_child == before.is_child { latest.is_child } else { after.is_child },
-  }
+  @diners[place] = with_changes(@diners[place], before, after)
 }
 
 // Returns the place that the diner had.
