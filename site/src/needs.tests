@@ -1,0 +1,54 @@
+// From a diner's form to the dishes that they're offered. The answers were worked out by hand.
+import test_tabs { BrowserTab, css, open_tab }
+
+with test_tabs
+
+const ana = 3
+
+// The example party, and Ana, who eats anything.
+fn with_ana() -> BrowserTab {
+  tab = open_tab("/")
+  tab.click("Add a diner")
+  tab.type("Name", "Ana")
+  tab.click("Save")
+  tab
+}
+
+fn have_ana_avoid(tab: BrowserTab, word: Str) {
+  tab.visit("/")
+  tab.click("Edit Ana")
+  tab.type(css("#avoids"), word)
+  tab.press("enter")
+  tab.press_in("Save", "enter")
+}
+
+fn needs(tab: BrowserTab, seat: Int) -> Text { tab.texts(css(".diner small"))[seat] }
+
+fn dishes(tab: BrowserTab, place: Str, seat: Int) -> List<Text> {
+  tab.visit("/?place={place}")
+  tab.texts(css(".chooser[data-seat='{seat}'] .dish"))
+}
+
+fn orders(tab: BrowserTab, place: Str, seat: Int) -> List<Text> {
+  tab.visit("/?place={place}")
+  tab.texts(css(".chooser[data-seat='{seat}'] .order"))
+}
+
+test "ginger can be avoided, which rules out what lists it and what might have it" {
+  tab = with_ana()
+  before = dishes(tab, "golden-carp", ana)
+  have_ana_avoid(tab, "Ginger")
+  expect needs(tab, ana) == "No ginger"
+
+  after = dishes(tab, "golden-carp", ana)
+  expect (before.size, after.size) == (7, 5)
+  expect before.filter(it => not after.has(it)) == ["Eggplant clay pot", "Steamed sea bass"]
+}
+
+test "basil is left off a pizza, and rules out pesto" {
+  tab = with_ana()
+  expect dishes(tab, "sprout", ana).has("Pesto pasta")
+  have_ana_avoid(tab, "basil")
+  expect orders(tab, "nonna-pia", ana).has("Margherita pizza $15.00 no basil (free)")
+  expect not dishes(tab, "sprout", ana).has("Pesto pasta")
+}
