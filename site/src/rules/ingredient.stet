@@ -208,3 +208,8 @@ pub table Ingredient | label: Str          | foods: [Food] {
 claim every ingredient: Ingredient {
   if ingredient.foods.has(:wheat) { ingredient.foods.has(:gluten) }
 }
+
+// Whatever else a menu lists, a diner can avoid it.
+claim every ingredient: Ingredient {
+  ingredient.foods.is_empty() == (ingredient is :sugar | :teff_injera)
+}
