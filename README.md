@@ -45,6 +45,7 @@ These are proved, for any menus, party and time. The claims are in site/src/rule
 - **A ruled-out place's time is the nearest that day at which it qualifies,** or the earlier of two. There's none only if no time would do.
 - **The ingredients that a dish is refused for** are just those that the diner won't eat and that no swap gets round.
 - **Each diet rules out just its foods.** That's meat and poultry for a pescatarian, fish and shellfish too for a vegetarian, and dairy, egg and honey too for a vegan. Anything that has wheat has gluten.
+- **Every ingredient but sugar and teff injera has a food that a diner can avoid.**
 - **The filters keep a place** exactly when it fits the cuisine, the district and the budget.
 - **A change to the party touches only that diner.** It's refused just for a blank name, a name that's taken or a thirteenth diner, and then changes nothing.
 - **Saving a diner applies just what was changed in their form.** What another tab changed meanwhile is kept, unless the form changed that too. Nobody loses a food that wasn't taken off in that form.
@@ -71,7 +72,8 @@ These are checked as the page runs.
 ## Where the spec is silent
 
 - A dislike is a restriction, and is kept as strictly as an allergy. So olive oil counts as olives, as do the sauces that are made from it. Being a child isn't a restriction. Shared fryers and other traces aren't modeled.
-- "Herbs" count as cilantro, and "mild spices" as mustard, since they could have them. Neither makes a dish unlisted.
+- "Herbs" count as basil and cilantro, and "mild spices" as ginger and mustard, since they could have them. Neither makes a dish unlisted.
+- A food counts in whatever is usually made with it, such as ginger in kimchi, lemon in mayonnaise, seaweed in dashi and apple in katsu's curry sauce. Tomato sauce has no basil.
 - A main from the kids' menu counts only for a child, who may also order from the rest. Starters and desserts never count.
 - The likely bill has each diner's middle-priced choice, or the dearer of two in the middle. It has no tax, drinks or tip. The budget filter splits it evenly.
 - A tie goes to the diner with the next fewest choices, and so on, and then to the lower bill.

@@ -68,11 +68,11 @@ test "every substitution that someone could need is named, with its surcharge" {
     }
   }
 
-  // Nobody can need these. Basil has none of the foods, the anchovies come with tuna, and the only
-  // bagel that can be swapped has an unlisted seasoning.
+  // Nobody can need these. The anchovies come with tuna, and the only bagel that can be swapped has
+  // an unlisted seasoning.
   offered = town.restaurants().flat_map(it => it.menu.flat_map(dish => dish.swaps))
   unseen = offered.filter(swap => not seen.has(swap)).map(swap => swap.out.label)
-  expect Set.of(unseen) == Set.of(["basil", "anchovies", "bagel"])
+  expect Set.of(unseen) == Set.of(["anchovies", "bagel"])
 }
 
 // Most diners avoid something that this kitchen can swap, so that swaps are common.

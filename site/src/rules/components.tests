@@ -9,7 +9,7 @@ pub table components(ingredient: Ingredient) -> List<Ingredient> {
 
   :beef_broth                           => [:beef, :onion, :ginger, :fish_sauce]
   :chicken_broth                        => [:chicken, :vegetable_broth]
-  :pork_broth                           => [:pork, :soy_sauce, :garlic, :scallions]
+  :pork_broth                           => [:pork, :soy_sauce, :garlic, :scallions, :ginger]
   :vegetable_broth                      => [:onion, :carrot]
   :dashi                                => [:tuna, :seaweed, :soy_sauce]
   :gravy                                => [:beef, :flour, :onion]
@@ -28,28 +28,29 @@ pub table components(ingredient: Ingredient) -> List<Ingredient> {
   :naan                                 => [:flour, :yogurt]
   :pastry                               => [:flour, :butter]
 
-  :aioli                                => [:garlic, :olive_oil, :egg]
+  :aioli                                => [:garlic, :olive_oil, :egg, :lemon]
   :barbecue_sauce                       => [:tomato, :onion, :garlic, :mustard, :sugar]
   :berbere                              => [:chili, :garlic, :ginger]
   :coleslaw                             => [:cabbage, :carrot, :mayonnaise]
   :curry_paste                          => [:vegan_curry_paste, :shrimp]
-  :curry_sauce                          => [:flour, :mild_spices, :vegetable_broth, :garlic, :soy_sauce]
+  :curry_sauce                          => [:flour, :mild_spices, :vegetable_broth, :garlic, :soy_sauce, :apple]
   :guacamole                            => [:avocado, :onion, :cilantro, :lime]
   :harissa                              => [:chili, :peppers, :garlic, :olive_oil]
   :hoisin                               => [:soy_sauce, :sesame_seeds, :garlic, :sugar]
   :hummus                               => [:chickpeas, :tahini, :garlic, :lemon, :olive_oil]
   :kimchi                               => [:vegan_kimchi, :fish_sauce, :shrimp]
-  :mayonnaise                           => [:egg, :mustard]
+  :mayonnaise                           => [:egg, :mustard, :lemon]
   :miso                                 => [:rice, :barley]
-  :peanut_sauce                         => [:peanuts, :coconut_milk, :soy_sauce]
+  :peanut_sauce                         => [:peanuts, :coconut_milk, :soy_sauce, :lime, :tamarind]
   :pesto                                => [:basil, :cashews, :aged_cheese, :garlic, :olive_oil]
   :romesco                              => [:almonds, :peppers, :tomato, :garlic, :olive_oil]
-  :salsa                                => [:tomato, :onion, :chili, :cilantro]
-  :teriyaki_sauce                       => [:soy_sauce, :rice, :wine, :sugar]
-  :tzatziki                             => [:yogurt, :cucumber, :garlic]
+  :salsa                                => [:tomato, :onion, :chili, :cilantro, :lime]
+  :teriyaki_sauce                       => [:soy_sauce, :rice, :wine, :sugar, :ginger]
+  :tzatziki                             => [:yogurt, :cucumber, :garlic, :lemon]
   :vegan_cheese                         => [:cashews, :coconut_milk]
-  :vegan_curry_paste                    => [:chili, :garlic, :onion, :cilantro, :lemongrass]
-  :vegan_kimchi                         => [:cabbage, :chili, :garlic, :scallions]
+  :vegan_curry_paste                    => [:chili, :garlic, :onion, :cilantro, :lemongrass, :ginger, :lime]
+  :vegan_kimchi                         => [:cabbage, :chili, :garlic, :scallions, :ginger]
+  :vegan_mayonnaise                     => [:tofu, :mustard, :lemon]
   :vinaigrette                          => [:olive_oil, :mustard]
   else                                  => []
 }

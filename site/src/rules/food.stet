@@ -19,9 +19,15 @@ pub table Food | label: Str {
   honey        | "honey"
   alcohol      | "alcohol"
   chili        | "spicy food"
+  apple        | "apple"
   avocado      | "avocado"
+  banana       | "banana"
+  basil        | "basil"
   beans        | "beans or lentils"
+  beets        | "beets"
+  berries      | "berries"
   broccoli     | "broccoli"
+  buckwheat    | "buckwheat"
   cabbage      | "cabbage"
   carrot       | "carrot"
   cauliflower  | "cauliflower"
@@ -32,7 +38,13 @@ pub table Food | label: Str {
   cucumber     | "cucumber"
   eggplant     | "eggplant"
   garlic       | "garlic"
+  ginger       | "ginger"
   leafy_greens | "leafy greens"
+  lemon        | "lemon"
+  lemongrass   | "lemongrass"
+  lime         | "lime"
+  mango        | "mango"
+  maple_syrup  | "maple syrup"
   mushrooms    | "mushrooms"
   mustard      | "mustard"
   olives       | "olives"
@@ -40,9 +52,14 @@ pub table Food | label: Str {
   peas         | "peas"
   peppers      | "peppers"
   pickles      | "pickles"
+  pineapple    | "pineapple"
   potato       | "potato"
+  quinoa       | "quinoa"
   rice         | "rice"
+  saffron      | "saffron"
+  seaweed      | "seaweed"
   squash       | "squash"
+  tamarind     | "tamarind"
   tomato       | "tomato"
 }
 

@@ -22,15 +22,20 @@ table other_words(food: Food) -> List<Text> {
 }
 
 fn plurals(word: Str) -> List<Text> {
-  if word.ends_with("sh") or word.ends_with("ch") { return ["{word}es"] }
-  if word is "avocado" | "chili" | "potato" | "tomato" { return ["{word}s", "{word}es"] }
+  if word.ends_with("sh") or word.ends_with("ch") or word.ends_with("ss") { return ["{word}es"] }
+  if word is "avocado" | "chili" | "mango" | "potato" | "tomato" { return ["{word}s", "{word}es"] }
   if word.strip_suffix("ry") is some(stem) { return ["{stem}ries"] }
   ["{word}s"]
 }
 
+fn singular(word: Str) -> Text {
+  if word.ends_with("ss") { return word }
+  if word.strip_suffix("ries") is some(stem) { return "{stem}ry" }
+  word.strip_suffix("s") else word
+}
+
 fn words_for(food: Food) -> List<Text> {
-  singular = Text(food.label.strip_suffix("s") else food.label)
-  (other_words(food) + [singular]).flat_map(word => plurals(word) + [word])
+  (other_words(food) + [singular(food.label)]).flat_map(word => plurals(word) + [word])
 }
 
 fn normalized(typed: Str) -> Text { text_search.fold(unicode.trim(typed)) }

@@ -5,7 +5,7 @@ import ./food { Food }
 pub table Ingredient | label: Str          | foods: [Food] {
   // Meat
   bacon              | "bacon"             | [:pork]
-  beef_broth         | "beef broth"        | [:beef, :onion, :fish]
+  beef_broth         | "beef broth"        | [:beef, :onion, :fish, :ginger]
   beef_patty         | "beef patty"        | [:beef]
   beef               | "beef"              | [:beef]
   brisket            | "brisket"           | [:beef]
@@ -19,7 +19,7 @@ pub table Ingredient | label: Str          | foods: [Food] {
   meatballs          | "meatballs"         | [:beef, :pork, :wheat, :gluten, :egg, :onion]
   pastrami           | "pastrami"          | [:beef, :garlic, :mustard]
   pepperoni          | "pepperoni"         | [:pork, :beef, :chili, :garlic]
-  pork_broth         | "pork broth"        | [:pork, :soy, :wheat, :gluten, :garlic, :onion]
+  pork_broth         | "pork broth"        | [:pork, :soy, :wheat, :gluten, :garlic, :onion, :ginger]
   pork               | "pork"              | [:pork]
   sausage            | "sausage"           | [:pork, :wheat, :gluten]
   steak              | "steak"             | [:beef]
@@ -29,7 +29,7 @@ pub table Ingredient | label: Str          | foods: [Food] {
   clams              | "clams"             | [:shellfish]
   cod                | "cod"               | [:fish]
   crab               | "crab"              | [:shellfish]
-  dashi              | "dashi"             | [:fish, :soy, :wheat, :gluten]
+  dashi              | "dashi"             | [:fish, :soy, :wheat, :gluten, :seaweed]
   fish_sauce         | "fish sauce"        | [:fish]
   mussels            | "mussels"           | [:shellfish]
   oyster_sauce       | "oyster sauce"      | [:shellfish, :wheat, :gluten, :soy]
@@ -62,7 +62,7 @@ pub table Ingredient | label: Str          | foods: [Food] {
   beer_batter        | "beer batter"       | [:wheat, :gluten, :alcohol]
   breadcrumbs        | "breadcrumbs"       | [:wheat, :gluten]
   brioche_bun        | "brioche bun"       | [:wheat, :gluten, :dairy, :egg, :sesame]
-  buckwheat          | "buckwheat"         | []
+  buckwheat          | "buckwheat"         | [:buckwheat]
   bulgur             | "bulgur"            | [:wheat, :gluten]
   corn_tortillas     | "corn tortillas"    | [:corn]
   couscous           | "couscous"          | [:wheat, :gluten]
@@ -78,7 +78,7 @@ pub table Ingredient | label: Str          | foods: [Food] {
   pita               | "pita"              | [:wheat, :gluten]
   pizza_dough        | "pizza dough"       | [:wheat, :gluten]
   polenta            | "polenta"           | [:corn]
-  quinoa             | "quinoa"            | []
+  quinoa             | "quinoa"            | [:quinoa]
   rice_noodles       | "rice noodles"      | [:rice]
   rice_paper         | "rice paper"        | [:rice]
   rice               | "rice"              | [:rice]
@@ -93,7 +93,7 @@ pub table Ingredient | label: Str          | foods: [Food] {
   cashews            | "cashews"           | [:tree_nuts]
   chickpeas          | "chickpeas"         | [:beans]
   edamame            | "edamame"           | [:soy, :beans]
-  falafel            | "falafel"           | [:beans, :onion, :garlic, :cilantro]
+  falafel            | "falafel"           | [:beans, :onion, :garlic, :cilantro, :basil]
   lentils            | "lentils"           | [:beans]
   peanuts            | "peanuts"           | [:peanuts]
   pistachios         | "pistachios"        | [:tree_nuts]
@@ -104,14 +104,14 @@ pub table Ingredient | label: Str          | foods: [Food] {
   white_beans        | "white beans"       | [:beans]
 
   // Vegetables, herbs and fruit
-  apple              | "apple"             | []
+  apple              | "apple"             | [:apple]
   arugula            | "arugula"           | [:leafy_greens]
   avocado            | "avocado"           | [:avocado]
-  banana             | "banana"            | []
-  basil              | "basil"             | []
+  banana             | "banana"            | [:banana]
+  basil              | "basil"             | [:basil]
   bean_sprouts       | "bean sprouts"      | [:beans]
-  beets              | "beets"             | []
-  berries            | "berries"           | []
+  beets              | "beets"             | [:beets]
+  berries            | "berries"           | [:berries]
   bok_choy           | "bok choy"          | [:leafy_greens, :cabbage]
   broccoli           | "broccoli"          | [:broccoli]
   cabbage            | "cabbage"           | [:cabbage]
@@ -125,25 +125,25 @@ pub table Ingredient | label: Str          | foods: [Food] {
   eggplant           | "eggplant"          | [:eggplant]
   fries              | "fries"             | [:potato]
   garlic             | "garlic"            | [:garlic]
-  ginger             | "ginger"            | []
+  ginger             | "ginger"            | [:ginger]
   green_beans        | "green beans"       | [:beans]
-  herbs              | "herbs"             | [:cilantro]
+  herbs              | "herbs"             | [:cilantro, :basil]
   kale               | "kale"              | [:leafy_greens]
-  lemon              | "lemon"             | []
-  lemongrass         | "lemongrass"        | []
+  lemon              | "lemon"             | [:lemon]
+  lemongrass         | "lemongrass"        | [:lemongrass]
   lettuce            | "lettuce"           | [:leafy_greens]
-  lime               | "lime"              | []
-  mango              | "mango"             | []
+  lime               | "lime"              | [:lime]
+  mango              | "mango"             | [:mango]
   mushrooms          | "mushrooms"         | [:mushrooms]
   olives             | "olives"            | [:olives]
   onion              | "onion"             | [:onion]
   peas               | "peas"              | [:peas]
   peppers            | "peppers"           | [:peppers]
   pickles            | "pickles"           | [:pickles, :cucumber]
-  pineapple          | "pineapple"         | []
+  pineapple          | "pineapple"         | [:pineapple]
   potato             | "potato"            | [:potato]
   scallions          | "scallions"         | [:onion]
-  seaweed            | "seaweed"           | []
+  seaweed            | "seaweed"           | [:seaweed]
   spinach            | "spinach"           | [:leafy_greens]
   squash             | "squash"            | [:squash]
   sweet_potato       | "sweet potato"      | [:potato]
@@ -151,39 +151,39 @@ pub table Ingredient | label: Str          | foods: [Food] {
   zucchini           | "zucchini"          | [:squash]
 
   // Sauces and seasonings
-  aioli              | "aioli"             | [:egg, :garlic, :olives]
+  aioli              | "aioli"             | [:egg, :garlic, :olives, :lemon]
   barbecue_sauce     | "barbecue sauce"    | [:tomato, :onion, :garlic, :mustard]
-  berbere            | "berbere"           | [:chili, :garlic]
+  berbere            | "berbere"           | [:chili, :garlic, :ginger]
   chocolate          | "chocolate"         | [:dairy, :soy]
   coconut_milk       | "coconut milk"      | [:coconut]
-  coleslaw           | "coleslaw"          | [:cabbage, :carrot, :egg, :mustard]
-  curry_paste        | "curry paste"       | [:chili, :shellfish, :garlic, :onion, :cilantro]
-  curry_sauce        | "curry sauce"       | [:wheat, :gluten, :onion, :carrot, :garlic, :soy, :mustard]
+  coleslaw           | "coleslaw"          | [:cabbage, :carrot, :egg, :mustard, :lemon]
+  curry_paste        | "curry paste"       | [:chili, :shellfish, :garlic, :onion, :cilantro, :ginger, :lemongrass, :lime]
+  curry_sauce        | "curry sauce"       | [:wheat, :gluten, :onion, :carrot, :garlic, :soy, :mustard, :ginger, :apple]
   gochujang          | "gochujang"         | [:chili, :soy, :wheat, :gluten, :rice]
-  guacamole          | "guacamole"         | [:avocado, :onion, :cilantro]
+  guacamole          | "guacamole"         | [:avocado, :onion, :cilantro, :lime]
   harissa            | "harissa"           | [:chili, :peppers, :garlic, :olives]
   hoisin             | "hoisin"            | [:soy, :wheat, :gluten, :sesame, :garlic]
   honey              | "honey"             | [:honey]
-  hummus             | "hummus"            | [:beans, :sesame, :garlic, :olives]
-  kimchi             | "kimchi"            | [:cabbage, :chili, :garlic, :onion, :fish, :shellfish, :pickles]
-  maple_syrup        | "maple syrup"       | []
-  mayonnaise         | "mayonnaise"        | [:egg, :mustard]
-  mild_spices        | "mild spices"       | [:mustard]
+  hummus             | "hummus"            | [:beans, :sesame, :garlic, :olives, :lemon]
+  kimchi             | "kimchi"            | [:cabbage, :chili, :garlic, :onion, :fish, :shellfish, :pickles, :ginger]
+  maple_syrup        | "maple syrup"       | [:maple_syrup]
+  mayonnaise         | "mayonnaise"        | [:egg, :mustard, :lemon]
+  mild_spices        | "mild spices"       | [:mustard, :ginger]
   miso               | "miso"              | [:soy, :rice, :gluten]
   mustard            | "mustard"           | [:mustard]
   olive_oil          | "olive oil"         | [:olives]
-  peanut_sauce       | "peanut sauce"      | [:peanuts, :coconut, :soy, :wheat, :gluten]
-  pesto              | "pesto"             | [:tree_nuts, :dairy, :cheese, :garlic, :olives]
+  peanut_sauce       | "peanut sauce"      | [:peanuts, :coconut, :soy, :wheat, :gluten, :lime, :tamarind]
+  pesto              | "pesto"             | [:tree_nuts, :dairy, :cheese, :garlic, :olives, :basil]
   romesco            | "romesco"           | [:tree_nuts, :peppers, :tomato, :garlic, :olives]
-  saffron            | "saffron"           | []
-  salsa              | "salsa"             | [:tomato, :onion, :chili, :cilantro]
+  saffron            | "saffron"           | [:saffron]
+  salsa              | "salsa"             | [:tomato, :onion, :chili, :cilantro, :lime]
   soy_sauce          | "soy sauce"         | [:soy, :wheat, :gluten]
   sugar              | "sugar"             | []
   tahini             | "tahini"            | [:sesame]
-  tamarind           | "tamarind"          | []
-  teriyaki_sauce     | "teriyaki sauce"    | [:soy, :wheat, :gluten, :alcohol, :rice]
+  tamarind           | "tamarind"          | [:tamarind]
+  teriyaki_sauce     | "teriyaki sauce"    | [:soy, :wheat, :gluten, :alcohol, :rice, :ginger]
   tomato_sauce       | "tomato sauce"      | [:tomato, :garlic]
-  tzatziki           | "tzatziki"          | [:dairy, :cucumber, :garlic]
+  tzatziki           | "tzatziki"          | [:dairy, :cucumber, :garlic, :lemon]
   vegetable_broth    | "vegetable broth"   | [:onion, :carrot]
   vinaigrette        | "vinaigrette"       | [:mustard, :olives]
   wine               | "wine"              | [:alcohol]
@@ -199,9 +199,9 @@ pub table Ingredient | label: Str          | foods: [Food] {
   tamari             | "tamari"            | [:soy]
   teff_injera        | "teff injera"       | []
   vegan_cheese       | "vegan cheese"      | [:cheese, :tree_nuts, :coconut]
-  vegan_curry_paste  | "vegan curry paste" | [:chili, :garlic, :onion, :cilantro]
-  vegan_kimchi       | "vegan kimchi"      | [:cabbage, :chili, :garlic, :onion, :pickles]
-  vegan_mayonnaise   | "vegan mayonnaise"  | [:soy, :mustard]
+  vegan_curry_paste  | "vegan curry paste" | [:chili, :garlic, :onion, :cilantro, :ginger, :lemongrass, :lime]
+  vegan_kimchi       | "vegan kimchi"      | [:cabbage, :chili, :garlic, :onion, :pickles, :ginger]
+  vegan_mayonnaise   | "vegan mayonnaise"  | [:soy, :mustard, :lemon]
 }
 
 // Someone who avoids gluten doesn't have to think of ticking wheat as well.

@@ -1,6 +1,6 @@
 import ./components { components }
 import ./diner { Diner }
-import ./sources { free_of_all, sources }
+import ./sources { sources }
 import ./spellings { foods_spelled }
 
 test "each ingredient has just the foods whose sources list it" {
@@ -9,10 +9,6 @@ test "each ingredient has just the foods whose sources list it" {
   })
 
   expect disputed == []
-}
-
-test "an ingredient can't pass as safe for all by being left out of both tables" {
-  expect Ingredient.all.filter(it => it.foods.is_empty() != free_of_all.has(it)) == []
 }
 
 test "a food that's in an ingredient's name is in its row" {

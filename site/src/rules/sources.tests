@@ -52,12 +52,18 @@ pub table sources(food: Food) -> List<Ingredient> {
     :chili, :berbere, :harissa, :gochujang, :salsa, :curry_paste, :vegan_curry_paste, :kimchi,
     :vegan_kimchi, :chorizo, :pepperoni,
   ]
+  :apple        => [:apple, :curry_sauce]
   :avocado      => [:avocado, :guacamole]
+  :banana       => [:banana]
+  :basil        => [:basil, :herbs, :pesto, :falafel]
   :beans        => [
     :black_beans, :white_beans, :green_beans, :bean_sprouts, :bean_patty, :edamame, :lentils,
     :split_peas, :chickpeas, :falafel, :hummus,
   ]
+  :beets        => [:beets]
+  :berries      => [:berries]
   :broccoli     => [:broccoli]
+  :buckwheat    => [:buckwheat]
   :cabbage      => [:cabbage, :bok_choy, :coleslaw, :kimchi, :vegan_kimchi]
   :carrot       => [:carrot, :coleslaw, :curry_sauce, :chicken_broth, :vegetable_broth]
   :cauliflower  => [:cauliflower]
@@ -72,7 +78,13 @@ pub table sources(food: Food) -> List<Ingredient> {
     :hoisin, :curry_sauce, :curry_paste, :vegan_curry_paste, :berbere, :harissa, :kimchi,
     :vegan_kimchi, :chorizo, :pepperoni, :pastrami, :pork_broth,
   ]
+  :ginger       => [:ginger, :mild_spices, :berbere, :curry_sauce, :curry_paste, :vegan_curry_paste, :kimchi, :vegan_kimchi, :teriyaki_sauce, :beef_broth, :pork_broth]
   :leafy_greens => [:arugula, :bok_choy, :collard_greens, :kale, :lettuce, :lettuce_wrap, :spinach]
+  :lemon        => [:lemon, :hummus, :tzatziki, :aioli, :mayonnaise, :vegan_mayonnaise, :coleslaw]
+  :lemongrass   => [:lemongrass, :curry_paste, :vegan_curry_paste]
+  :lime         => [:lime, :guacamole, :salsa, :peanut_sauce, :curry_paste, :vegan_curry_paste]
+  :mango        => [:mango]
+  :maple_syrup  => [:maple_syrup]
   :mushrooms    => [:mushrooms]
   :mustard      => [
     :mustard, :vinaigrette, :mayonnaise, :vegan_mayonnaise, :coleslaw, :barbecue_sauce, :pastrami,
@@ -87,18 +99,16 @@ pub table sources(food: Food) -> List<Ingredient> {
   :peas         => [:peas, :split_peas]
   :peppers      => [:peppers, :harissa, :romesco, :chorizo]
   :pickles      => [:pickles, :kimchi, :vegan_kimchi]
+  :pineapple    => [:pineapple]
   :potato       => [:potato, :sweet_potato, :fries, :gluten_free_base, :gluten_free_bread]
+  :quinoa       => [:quinoa]
   :rice         => [
     :rice, :rice_noodles, :rice_paper, :miso, :gochujang, :teriyaki_sauce, :gluten_free_base,
     :gluten_free_bread, :gluten_free_pasta,
   ]
+  :saffron      => [:saffron]
+  :seaweed      => [:seaweed, :dashi]
   :squash       => [:squash, :zucchini]
+  :tamarind     => [:tamarind, :peanut_sauce]
   :tomato       => [:tomato, :tomato_sauce, :salsa, :romesco, :barbecue_sauce]
 }
-
-// The ingredients that anyone can have.
-pub const free_of_all: List<Ingredient> = [
-  :buckwheat, :quinoa, :teff_injera, :apple, :banana, :berries, :lemon, :lime, :mango, :pineapple,
-  :tamarind, :beets, :seaweed, :basil, :ginger, :lemongrass, :saffron,
-  :maple_syrup, :sugar,
-]

@@ -25,12 +25,18 @@ pub table spellings(food: Food) -> List<Text> {
   :honey        => ["honey", "honeys"]
   :alcohol      => ["alcohol", "alcohols"]
   :chili        => ["spicy food", "spicy foods", "chili", "chilis", "chilies"]
+  :apple        => ["apple", "apples"]
   :avocado      => ["avocado", "avocados", "avocadoes"]
+  :banana       => ["banana", "bananas"]
+  :basil        => ["basil", "basils"]
   :beans        => [
     "bean or lentil", "bean or lentils", "beans or lentil", "beans or lentils", "bean", "beans",
     "lentil", "lentils", "chickpea", "chickpeas",
   ]
+  :beets        => ["beet", "beets"]
+  :berries      => ["berry", "berries"]
   :broccoli     => ["broccoli", "broccolis"]
+  :buckwheat    => ["buckwheat", "buckwheats"]
   :cabbage      => ["cabbage", "cabbages"]
   :carrot       => ["carrot", "carrots"]
   :cauliflower  => ["cauliflower", "cauliflowers"]
@@ -41,9 +47,15 @@ pub table spellings(food: Food) -> List<Text> {
   :cucumber     => ["cucumber", "cucumbers"]
   :eggplant     => ["eggplant", "eggplants"]
   :garlic       => ["garlic", "garlics"]
+  :ginger       => ["ginger", "gingers"]
   :leafy_greens => [
     "leafy green", "leafy greens", "spinach", "spinaches", "lettuce", "lettuces", "kale", "kales",
   ]
+  :lemon        => ["lemon", "lemons"]
+  :lemongrass   => ["lemongrass", "lemongrasses"]
+  :lime         => ["lime", "limes"]
+  :mango        => ["mango", "mangos", "mangoes"]
+  :maple_syrup  => ["maple syrup", "maple syrups"]
   :mushrooms    => ["mushroom", "mushrooms"]
   :mustard      => ["mustard", "mustards"]
   :olives       => ["olive", "olives"]
@@ -51,9 +63,14 @@ pub table spellings(food: Food) -> List<Text> {
   :peas         => ["pea", "peas"]
   :peppers      => ["pepper", "peppers"]
   :pickles      => ["pickle", "pickles"]
+  :pineapple    => ["pineapple", "pineapples"]
   :potato       => ["potato", "potatos", "potatoes"]
+  :quinoa       => ["quinoa", "quinoas"]
   :rice         => ["rice", "rices"]
+  :saffron      => ["saffron", "saffrons"]
+  :seaweed      => ["seaweed", "seaweeds"]
   :squash       => ["squash", "squashes", "zucchini", "zucchinis"]
+  :tamarind     => ["tamarind", "tamarinds"]
   :tomato       => ["tomato", "tomatos", "tomatoes"]
 }
 
