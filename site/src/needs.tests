@@ -3,6 +3,7 @@ import test_tabs { BrowserTab, css, open_tab }
 
 with test_tabs
 
+const sam = 1
 const ana = 3
 
 // The example party, and Ana, who eats anything.
@@ -51,4 +52,39 @@ test "basil is left off a pizza, and rules out pesto" {
   have_ana_avoid(tab, "basil")
   expect orders(tab, "nonna-pia", ana).has("Margherita pizza $15.00 no basil (free)")
   expect not dishes(tab, "sprout", ana).has("Pesto pasta")
+}
+
+fn switch_something_else(tab: BrowserTab, name: Str) {
+  tab.visit("/")
+  for control in ["Edit {name}", "Avoids something else", "Save"] { tab.click(control) }
+}
+
+test "someone who avoids something else loses just the dish with an unlisted stock" {
+  tab = with_ana()
+  before = dishes(tab, "golden-carp", ana)
+  switch_something_else(tab, "Ana")
+  expect needs(tab, ana) == "Other needs: ask the kitchen"
+  tab.reload()
+  expect needs(tab, ana) == "Other needs: ask the kitchen"
+
+  after = dishes(tab, "golden-carp", ana)
+  expect after.size == 6 and after == before.filter(it => it != "Eggplant clay pot")
+
+  switch_something_else(tab, "Ana")
+  expect needs(tab, ana) == "Eats anything"
+}
+
+test "other needs come last in a diner's description, and in their line of the plan" {
+  tab = open_tab("/")
+  switch_something_else(tab, "Sam")
+  expect needs(tab, sam) == "No wheat · Other needs: ask the kitchen"
+  tab.click("Nonna Pia")
+  tab.click("Copy the plan")
+  expect tab.copied() == """
+    Nonna Pia, Harborside: Friday at 7 pm
+    Maya: Margherita pizza with vegan cheese instead of mozzarella (+$1.85), $16.85
+    Sam: Spaghetti carbonara with gluten-free pasta instead of wheat pasta (+$1.95), $19.95 (other needs: ask the kitchen)
+    Theo: Margherita pizza, $15.00
+    Total: $51.80
+    """
 }
