@@ -32,6 +32,8 @@ pub data Diner {
   name: Text,
   diet: Diet = :omnivore,
   avoids: List<Food> = [],
+  // A food that the page doesn't know, and so can't look for on a menu.
+  avoids_something_else: Bool = false,
   is_child: Bool = false,
 }
 
@@ -40,7 +42,7 @@ Diner is Json
 pub fn Diner.refuses(self, food: Food) -> Bool { rules_out(@diet, food) or @avoids.has(food) }
 
 pub fn Diner.has_restriction(self) -> Bool {
-  claim result == (any food: Food { @refuses(food) })
+  claim result == (@avoids_something_else or any food: Food { @refuses(food) })
 
   @diet != :omnivore or not @avoids.is_empty()
 }

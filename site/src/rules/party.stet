@@ -64,7 +64,11 @@ spec fn has_just_the_changes(saved: Diner, latest: Diner, before: Diner, after: 
       == (if is_changed { after.avoids.has(food) } else { latest.avoids.has(food) })
   }
 
+  is_switched = after.avoids_something_else != before.avoids_something_else
+
   has_right_foods
+    and saved.avoids_something_else
+      == (if is_switched { after } else { latest }).avoids_something_else
     and saved.name == after.name
     and saved.diet == (if after.diet != before.diet { after } else { latest }).diet
     and saved.is_child == (if after.is_child != before.is_child { after } else { latest }).is_child

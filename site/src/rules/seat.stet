@@ -55,6 +55,13 @@ pub spec fn is_seat_for(seat: Seat, restaurant: Restaurant, diner: Diner, time: 
 pub fn Seat.new(restaurant: Restaurant, diner: Diner, time: Time) -> Seat {
   claim is_seat_for(result, restaurant, diner, time)
 
+  // A food that the page doesn't know could be in any part of a dish that isn't listed.
+  claim if diner.avoids_something_else {
+    every choice in result.choices {
+      choice.dish.unlisted is none and choice.dish.ingredients.size > 0
+    }
+  }
+
   choices = restaurant.menu.filter_map(dish => as_choice(dish, restaurant, diner, time))
   Seat { diner, choices: choices.sorted_by(choice => choice.price) }
 }
