@@ -9,8 +9,6 @@ A restaurant finder that reads eighty made-up menus dish by dish, and keeps the 
 
 ## Open questions
 
-- **Should a food of none of the page's kinds count as a restriction?** Celery can't be entered, and nor can ginger or mango, which the menus list. Someone who avoids only those is saved as "Eats anything", and is offered dishes with unlisted ingredients. More foods could be added, or a switch for "something else".
-- **Should "herbs" and "mild spices" make a dish unlisted?** They only rule it out for cilantro or mustard. Calling them unlisted would affect 37 mains, for everyone with a restriction.
 - **Should an ingredient have the foods that only some cooks put in it?** Here romesco and falafel have no wheat, naan no egg, meatballs no dairy and hoisin no chili, and aged cheese is vegetarian. Counting those would be safer, and leave fewer choices.
 - **Should Enter take a match from the middle of a word?** "Tea" adds beef, by way of steak, and "ale" leafy greens, by way of kale. The suggestion shows first, but the typed word is then gone. Such a match could wait for a click or an arrow key.
 - **Should picks outlast their restaurant being closed?** Escape, Back or a reload loses them, with no warning. They could be kept for each restaurant until the tab closes.
@@ -18,7 +16,7 @@ A restaurant finder that reads eighty made-up menus dish by dish, and keeps the 
 
 ## Using it
 
-1. **Say who's coming.** Each diner has a diet and any foods that they avoid, and may be a child. The first visit has an example party to change.
+1. **Say who's coming.** Each diner has a diet and any foods that they avoid, and may be a child. For a food that the page doesn't know, turn on "Avoids something else". That rules out dishes with unlisted ingredients, and nothing more, so their description and the copied plan say to ask the kitchen. The first visit has an example party to change.
 2. **Pick a day and a time,** or drag along the chart, which shows how many places work at each half hour.
 3. **Read the ranking.** The number on each plate is how many mains that person could order. Below it, each place that's ruled out says why, and offers the nearest time that day at which it would work, if there is one.
 4. **Open a restaurant** to pick dishes and see the bill, read the whole menu with a verdict for each diner, compare its other sittings, or copy the plan for your friends.
@@ -29,14 +27,14 @@ A restaurant finder that reads eighty made-up menus dish by dish, and keeps the 
 - A food that's named in full is suggested first, and Enter adds it. Next come foods that have the text in their own name, and then the rest. "Nut" and "nuts" name both peanuts and tree nuts, and each can still be picked alone.
 - If all that a word names is on the list, the box says "Already on the list.", Enter only clears it, and Save works. Part of a word isn't enough for that, since "tea" doesn't mean steak, so the box asks for it to be finished or cleared.
 - Backspace in the box only erases text. A food comes off by its checkbox or its ×, which the Left key reaches.
-- **No list knows every word.** The box knows those in site/src/rules/food_search.stet. When nothing matches, it says so and suggests trying the kind of food, and Save is refused until the word is changed or cleared. "Yogurt" has to be entered as dairy, and a food that's of none of the page's kinds, such as celery, can't be entered at all.
+- **No list knows every word.** The box knows those in site/src/rules/food_search.stet. When nothing matches, it says so and suggests the kind of food or "Avoids something else". Save is refused until the word is changed or cleared, even with that switch on. "Yogurt" has to be entered as dairy, and a food that's of none of the page's kinds, such as celery, needs the switch.
 
 ## The rules it keeps
 
 These are proved, for any menus, party and time. The claims are in site/src/rules.
 
 - **A restaurant qualifies exactly when every diner has a main that they can eat, and that's being served at that time.** That covers dishes kept for certain meals or days, and sittings that run past midnight, including Sunday's into Monday. Nothing qualifies for an empty party.
-- **A dish with unlisted ingredients never counts for someone with a restriction.**
+- **A dish with unlisted ingredients never counts for someone with a restriction.** That includes someone who only avoids something else.
 - **Every substitution that's relied on is in the order.** With just those made, nothing that the diner avoids is on their plate, even in a substitute. Each is one that the kitchen offers and the diner needs, and is the cheapest that would do.
 - **Surcharges are included exactly.** An order costs its menu price plus each of its surcharges, once, in whole cents. A bill is the sum of its orders.
 - **A diner's choices are just those orders,** one for each main that they could have, with none added or left off.

@@ -37,7 +37,7 @@ pub fn passes_through(sitting: Sitting, time: Time) -> Bool {
 pub data Plate { dish: Dish, swaps: List<Swap>, price: Int }
 
 pub fn plate_for(dish: Dish, diner: Diner) -> Plate? {
-  is_careful = diner.diet != :omnivore or diner.avoids.size > 0
+  is_careful = diner.diet != :omnivore or diner.avoids.size > 0 or diner.avoids_something_else
   if is_careful and dish.unlisted is not none { return none }
 
   var swaps = List<Swap>(), price = Int(dish.price)

@@ -58,7 +58,8 @@ pub fn expect_bill(tab: BrowserTab, diners: [Diner], plates: [Plate]) {
         + plate.swaps.map(it => "{request(it)} {extra(it)}")
 
     changes = if plate.swaps.is_empty() { "" } else { " with {requests(plate.swaps)}" }
-    copied.push("{diners[place].name}: {plate.dish.name}{changes}, {money(plate.price)}")
+    note = if diners[place].avoids_something_else { " (other needs: ask the kitchen)" } else { "" }
+    copied.push("{diners[place].name}: {plate.dish.name}{changes}, {money(plate.price)}{note}")
   }
 
   total = money(plates.sum(it => it.price))

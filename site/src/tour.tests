@@ -86,6 +86,7 @@ fn draw_party(restaurant: Restaurant, edit rng: Rng) -> List<Diner> {
       name: "Guest {number}",
       diet: if rng.chance(0.5) { :omnivore } else { Diet.all[rng.below(Diet.all.size)] },
       avoids: Food.all.filter(food => drawn.has(food)),
+      avoids_something_else: rng.chance(0.2),
       is_child: rng.chance(0.3),
     })
   }

@@ -79,9 +79,10 @@ pub fn requests(swaps: [Swap]) -> Text {
   swaps.map(swap => "{request(swap)} ({surcharge(swap)})").join(", ")
 }
 
-pub fn ordered(order: Order) -> Text {
+pub fn plan_line(diner: Diner, order: Order) -> Text {
   changes = if order.swaps.is_empty() { "" } else { " with {requests(order.swaps)}" }
-  "{order.dish.name}{changes}, {dollars(order.price)}"
+  reminder = if diner.avoids_something_else { " (other needs: ask the kitchen)" } else { "" }
+  "{diner.name}: {order.dish.name}{changes}, {dollars(order.price)}{reminder}"
 }
 
 // Joins as in "wheat, egg or soy".
@@ -98,6 +99,7 @@ pub fn needs(diner: Diner) -> Text {
     parts.push("No {series(diner.avoids.map(food => Text(food.label)), "or")}")
   }
 
+  if diner.avoids_something_else { parts.push("Other needs: ask the kitchen") }
   if not diner.has_restriction() { parts.push("Eats anything") }
   parts.join(" · ")
 }

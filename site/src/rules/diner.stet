@@ -44,7 +44,7 @@ pub fn Diner.refuses(self, food: Food) -> Bool { rules_out(@diet, food) or @avoi
 pub fn Diner.has_restriction(self) -> Bool {
   claim result == (@avoids_something_else or any food: Food { @refuses(food) })
 
-  @diet != :omnivore or not @avoids.is_empty()
+  @diet != :omnivore or not @avoids.is_empty() or @avoids_something_else
 }
 
 pub fn Diner.eats(self, ingredient: Ingredient) -> Bool {

@@ -83,6 +83,11 @@ fn with_changes(latest: Diner, before: Diner, after: Diner) -> Diner {
     name: after.name,
     diet: if after.diet == before.diet { latest.diet } else { after.diet },
     avoids: with_added(kept, added),
+    avoids_something_else: if after.avoids_something_else == before.avoids_something_else {
+      latest.avoids_something_else
+    } else {
+      after.avoids_something_else
+    },
     is_child: if after.is_child == before.is_child { latest.is_child } else { after.is_child },
   }
 }

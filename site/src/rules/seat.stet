@@ -104,17 +104,17 @@ pub fn likely_orders(seats: [Seat]) -> List<Order> {
   seats.filter_map(seat => seat.likely())
 }
 
-// `picks` has dishes' names by diners' names, and each order comes with the name of its diner.
-pub fn picked_orders(seats: [Seat], picks: Map<Text, Text>) -> List<(Text, Order)> {
+// `picks` has dishes' names by diners' names, and each order comes with its diner.
+pub fn picked_orders(seats: [Seat], picks: Map<Text, Text>) -> List<(Diner, Order)> {
   claim result.size == seats.count(seat => seat.choices.size > 0)
   claim if seats.all(seat => seat.choices.size > 0) {
     result.size == seats.size and every i, seat in seats {
-      (name, order) = result[i]
-      name == seat.diner.name and seat.pick(picks.get(name)) == order
+      (diner, order) = result[i]
+      diner == seat.diner and seat.pick(picks.get(diner.name)) == order
     }
   }
 
-  seats.filter_map(seat => (seat.diner.name, try seat.pick(picks.get(seat.diner.name))))
+  seats.filter_map(seat => (seat.diner, try seat.pick(picks.get(seat.diner.name))))
 }
 
 pub fn bill(orders: [Order]) -> Int {

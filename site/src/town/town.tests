@@ -89,11 +89,12 @@ fn as_plate(order: Order) -> model.Plate {
 }
 
 test "any party at any time gets the model's ranking, orders and swaps" (
-  people: List<(Diet, Food?, Food?, Bool)>,
+  people: List<(Diet, Food?, Food?, Bool, Bool)>,
   when: Outing,
 ) {
-  diners = people.map(((diet, first, second, is_child)) => {
-    Diner { name: "Guest", diet, avoids: [first, second].filter_map(food => food), is_child }
+  diners = people.map(((diet, first, second, avoids_something_else, is_child)) => {
+    avoids = [first, second].filter_map(food => food)
+    Diner { name: "Guest", diet, avoids, avoids_something_else, is_child }
   })
 
   all = restaurants()

@@ -3,6 +3,7 @@ form { max-width: none }
 h2 { font-size: 1.45rem; overflow-wrap: anywhere }
 
 .any-foods { display: grid; gap: 0.4rem }
+.any-foods :global(.floating-panel > *) { max-width: 32rem }
 
 .pills { display: flex; flex-flow: row wrap; gap: 0.35rem }
 .pills label {

@@ -75,6 +75,15 @@ pub view DinerEditor(original: Diner?, on.close) {
           "“{@typed_food}” isn’t added yet. Pick it from the list, or clear it."
         </p>
       }
+      // The box's message opens over this note, which keeps it off the switch that it points to.
+      <p class="muted">
+        "We can’t look for a food that we don’t know, such as celery. "
+        "This switch only rules out dishes with unlisted ingredients, so ask the kitchen too."
+      </p>
+      <label>
+        <input type="checkbox" role="switch" checked={edit @draft.avoids_something_else}/>
+        "Avoids something else"
+      </label>
       <label>
         <input type="checkbox" role="switch" checked={edit @draft.is_child}/>
         "A child, who can order from the kids’ menu"
@@ -119,7 +128,8 @@ fn why_nothing_to_pick(typed: Str, avoids: [Food]) -> Text {
   if food_search.is_already_listed(typed, avoids) {
     "Already on the list."
   } else if food_search.suggestions(typed, avoids).is_empty() {
-    "We don’t know that word. Try the kind of food, such as dairy or shellfish."
+    "We don’t know that word. Try the kind of food, such as dairy or shellfish. "
+      + "Or clear it, and turn on “Avoids something else”."
   } else {
     "That’s only part of a word for a food on the list. Finish it, or clear it."
   }

@@ -145,15 +145,34 @@ test "saving a form keeps an allergy that another tab added while it was open" {
   expect second.texts(css(".diner small"))[1] == "No wheat, egg or peanuts"
 }
 
-test "a form that takes a food off keeps another tab's diet and child switch" {
+test "a form that takes a food off keeps another tab's diet and switches" {
   (first, second) = (open_tab("/"), open_tab("/"))
   first.click("Edit Sam")
   second.click("Edit Sam")
-  for choice in ["Vegan", "A child, who can order from the kids’ menu", "Save"] {
+  for choice in [
+    "Vegan",
+    "Avoids something else",
+    "A child, who can order from the kids’ menu",
+    "Save",
+  ] {
     second.click(choice)
   }
 
   first.click(role(:checkbox, "wheat"))
   first.click("Save")
-  expect saved_diners(first)[1] == Diner { name: "Sam", diet: :vegan, is_child: true }
+  expect saved_diners(first)[1]
+    == Diner { name: "Sam", diet: :vegan, avoids_something_else: true, is_child: true }
+}
+
+test "a party that was saved without the switch for something else opens with it off" {
+  tab = open_tab("/")
+  tab.store(
+    :local,
+    "party",
+    `{"diners":[{"name":"Al","diet":"vegan","avoids":["tomato"],"is_child":true}]}`,
+  )
+  tab.reload()
+  expect tab.texts(css(".diner small")) == ["Child · Vegan · No tomato"]
+  tab.click("Edit Al")
+  expect not tab.is_checked("Avoids something else")
 }

@@ -8,7 +8,10 @@ import ../rules/spellings { foods_spelled, spellings }
 with test_tabs
 
 const box = "#avoids"
-const unknown_word = "We don’t know that word. Try the kind of food, such as dairy or shellfish."
+
+const unknown_word = "We don’t know that word. Try the kind of food, such as dairy or shellfish. "
+  + "Or clear it, and turn on “Avoids something else”."
+
 const already_listed = "Already on the list."
 
 fn editing_sam() -> BrowserTab {
@@ -127,6 +130,19 @@ test "an unknown word is explained, and Save is refused" {
   tab.click("Save")
   expect tab.is_visible("“celery” isn’t added yet. Pick it from the list, or clear it.")
   expect sams_needs(tab) == "No wheat"
+}
+
+test "an unknown word holds up Save until it's cleared, even with the switch on" {
+  tab = editing_sam()
+  tab.type(css(box), "celery")
+  switch = css("label", text: "Avoids something else")
+  expect not tab.bounding_box(css(".floating-panel")).overlaps(tab.bounding_box(switch))
+  tab.click(switch)
+  tab.click("Save")
+  expect is_open(tab) and sams_needs(tab) == "No wheat"
+  tab.type(css(box), "")
+  tab.press_in("Save", "enter")
+  expect sams_needs(tab) == "No wheat · Other needs: ask the kitchen"
 }
 
 test "every word for a food suggests it, by the food's own name" {

@@ -1,20 +1,20 @@
 import icons { Icon }
 import widgets/toasts
 import ../plan
+import ../rules/diner { Diner }
 import ../rules/menu { Restaurant }
 import ../rules/order { Order }
 import ../rules/seat { bill }
 import ../words
 
-// Each order comes with the name of its diner.
-pub view Receipt(restaurant: Restaurant, orders: [(Text, Order)]) {
+pub view Receipt(restaurant: Restaurant, orders: [(Diner, Order)]) {
   live total = words.dollars(bill(orders.map(it => it.1)))
 
   action copy_plan() {
     skip if running
 
     heading = "{restaurant.name}, {restaurant.district}: {words.day_and_time(plan.when)}"
-    lines = orders.map(((name, order)) => "{name}: {words.ordered(order)}")
+    lines = orders.map(((diner, order)) => words.plan_line(diner, order))
     if await Clipboard.write("{heading}\n{lines.join("\n")}\nTotal: {@total}") {
       toasts.show("Copied, and ready for the group chat.", kind: :success)
     } else {
@@ -26,9 +26,9 @@ pub view Receipt(restaurant: Restaurant, orders: [(Text, Order)]) {
     <div class="slip">
       <h3 id="receipt-title">"The bill"</h3>
       <div class="items">
-        for place, (name, order) in orders key name {
+        for place, (diner, order) in orders key diner.name {
           <div class="item" data-seat={place}>
-            <b>{name}</b>
+            <b>{diner.name}</b>
             <Line label={order.dish.name} amount={words.dollars(order.dish.price)}/>
             for swap in order.swaps key swap.out {
               <Line class="swap" label={words.request(swap)} amount={words.surcharge(swap)}/>
