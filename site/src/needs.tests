@@ -88,3 +88,26 @@ test "other needs come last in a diner's description, and in their line of the p
     Total: $51.80
     """
 }
+
+test "Sam isn't offered falafel or romesco, which may have wheat" {
+  tab = open_tab("/")
+  expect tab.is_visible("63 places where everyone can eat")
+  lebanese = dishes(tab, "sumac-social", sam)
+  expect lebanese.size == 6 and not lebanese.has("Falafel plate")
+  spanish = dishes(tab, "sal-y-humo", sam)
+  expect spanish.size == 5 and not spanish.has("Charred cauliflower with romesco")
+}
+
+test "naan may have egg, so it's swapped for rice" {
+  tab = with_ana()
+  have_ana_avoid(tab, "egg")
+  expect orders(tab, "the-tiffin-carrier", ana)
+    .has("Butter chicken $15.75 rice instead of naan (+$0.75)")
+}
+
+test "meatballs may have dairy" {
+  tab = with_ana()
+  expect dishes(tab, "sal-y-humo", ana).has("Albóndigas")
+  have_ana_avoid(tab, "dairy")
+  expect not dishes(tab, "sal-y-humo", ana).has("Albóndigas")
+}
