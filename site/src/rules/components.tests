@@ -16,8 +16,8 @@ pub table components(ingredient: Ingredient) -> List<Ingredient> {
 
   :bean_patty                           => [:black_beans, :breadcrumbs, :onion]
   :chorizo                              => [:pork, :peppers, :chili, :garlic]
-  :falafel                              => [:chickpeas, :onion, :garlic, :herbs]
-  :meatballs                            => [:beef, :pork, :breadcrumbs, :egg, :onion]
+  :falafel                              => [:chickpeas, :onion, :garlic, :herbs, :flour]
+  :meatballs                            => [:beef, :pork, :breadcrumbs, :egg, :onion, :milk]
   :pastrami                             => [:brisket, :garlic, :mustard]
   :pepperoni                            => [:pork, :beef, :chili, :garlic]
   :sausage                              => [:pork, :breadcrumbs]
@@ -25,7 +25,7 @@ pub table components(ingredient: Ingredient) -> List<Ingredient> {
   :bagel                                => [:flour, :sesame_seeds]
   :batter or :egg_noodles or :egg_pasta => [:flour, :egg]
   :brioche_bun                          => [:flour, :butter, :egg, :sesame_seeds]
-  :naan                                 => [:flour, :yogurt]
+  :naan                                 => [:flour, :yogurt, :egg]
   :pastry                               => [:flour, :butter]
 
   :aioli                                => [:garlic, :olive_oil, :egg, :lemon]
@@ -43,7 +43,7 @@ pub table components(ingredient: Ingredient) -> List<Ingredient> {
   :miso                                 => [:rice, :barley]
   :peanut_sauce                         => [:peanuts, :coconut_milk, :soy_sauce, :lime, :tamarind]
   :pesto                                => [:basil, :cashews, :aged_cheese, :garlic, :olive_oil]
-  :romesco                              => [:almonds, :peppers, :tomato, :garlic, :olive_oil]
+  :romesco                              => [:almonds, :peppers, :tomato, :garlic, :olive_oil, :breadcrumbs]
   :salsa                                => [:tomato, :onion, :chili, :cilantro, :lime]
   :teriyaki_sauce                       => [:soy_sauce, :rice, :wine, :sugar, :ginger]
   :tzatziki                             => [:yogurt, :cucumber, :garlic, :lemon]
