@@ -2,6 +2,8 @@
 
 A restaurant finder that reads eighty made-up menus dish by dish, and keeps the places where everyone in your party has a real choice at that hour. It's a web page with no server, written in Stet. Stet's pages are experimental, and this one has only been tried in Chromium.
 
+Recipes vary, so an allergy should still be told to the kitchen.
+
     stet run --watch    # serves it at http://127.0.0.1:8080
     stet prove
     stet test           # needs Node 22.15 or later, and Chromium
@@ -9,7 +11,6 @@ A restaurant finder that reads eighty made-up menus dish by dish, and keeps the 
 
 ## Open questions
 
-- **Should an ingredient have the foods that only some cooks put in it?** Here romesco and falafel have no wheat, naan no egg, meatballs no dairy and hoisin no chili, and aged cheese is vegetarian. Counting those would be safer, and leave fewer choices.
 - **Should Enter take a match from the middle of a word?** "Tea" adds beef, by way of steak, and "ale" leafy greens, by way of kale. The suggestion shows first, but the typed word is then gone. Such a match could wait for a click or an arrow key.
 - **Should picks outlast their restaurant being closed?** Escape, Back or a reload loses them, with no warning. They could be kept for each restaurant until the tab closes.
 - **Should a restaurant's link carry the time?** Opened in a fresh tab, it shows Friday at 7 pm, and that hour's dishes and bill.
@@ -72,6 +73,7 @@ These are checked as the page runs.
 - A dislike is a restriction, and is kept as strictly as an allergy. So olive oil counts as olives, as do the sauces that are made from it. Being a child isn't a restriction. Shared fryers and other traces aren't modeled.
 - "Herbs" count as basil and cilantro, and "mild spices" as ginger and mustard, since they could have them. Neither makes a dish unlisted.
 - A food counts in whatever is usually made with it, such as ginger in kimchi, lemon in mayonnaise, seaweed in dashi and apple in katsu's curry sauce. Tomato sauce has no basil.
+- Falafel and romesco count as wheat, naan as egg and meatballs as dairy, since many cooks use those. Hoisin has no chili, and aged cheese is vegetarian.
 - A main from the kids' menu counts only for a child, who may also order from the rest. Starters and desserts never count.
 - The likely bill has each diner's middle-priced choice, or the dearer of two in the middle. It has no tax, drinks or tip. The budget filter splits it evenly.
 - A tie goes to the diner with the next fewest choices, and so on, and then to the lower bill.

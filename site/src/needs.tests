@@ -111,3 +111,7 @@ test "meatballs may have dairy" {
   have_ana_avoid(tab, "dairy")
   expect not dishes(tab, "sal-y-humo", ana).has("Albóndigas")
 }
+
+test "the page says that recipes vary" {
+  expect open_tab("/").is_visible("Recipes vary, so still tell the kitchen about any allergy.")
+}

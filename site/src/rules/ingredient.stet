@@ -16,7 +16,7 @@ pub table Ingredient | label: Str          | foods: [Food] {
   gravy              | "gravy"             | [:beef, :wheat, :gluten, :onion]
   ham                | "ham"               | [:pork]
   lamb               | "lamb"              | [:lamb]
-  meatballs          | "meatballs"         | [:beef, :pork, :wheat, :gluten, :egg, :onion]
+  meatballs          | "meatballs"         | [:beef, :pork, :wheat, :gluten, :egg, :onion, :dairy]
   pastrami           | "pastrami"          | [:beef, :garlic, :mustard]
   pepperoni          | "pepperoni"         | [:pork, :beef, :chili, :garlic]
   pork_broth         | "pork broth"        | [:pork, :soy, :wheat, :gluten, :garlic, :onion, :ginger]
@@ -72,7 +72,7 @@ pub table Ingredient | label: Str          | foods: [Food] {
   flour_tortilla     | "flour tortilla"    | [:wheat, :gluten]
   flour              | "flour"             | [:wheat, :gluten]
   injera             | "injera"            | [:wheat, :gluten]
-  naan               | "naan"              | [:wheat, :gluten, :dairy]
+  naan               | "naan"              | [:wheat, :gluten, :dairy, :egg]
   pasta              | "wheat pasta"       | [:wheat, :gluten]
   pastry             | "pastry"            | [:wheat, :gluten, :dairy]
   pita               | "pita"              | [:wheat, :gluten]
@@ -93,7 +93,7 @@ pub table Ingredient | label: Str          | foods: [Food] {
   cashews            | "cashews"           | [:tree_nuts]
   chickpeas          | "chickpeas"         | [:beans]
   edamame            | "edamame"           | [:soy, :beans]
-  falafel            | "falafel"           | [:beans, :onion, :garlic, :cilantro, :basil]
+  falafel            | "falafel"           | [:beans, :onion, :garlic, :cilantro, :basil, :wheat, :gluten]
   lentils            | "lentils"           | [:beans]
   peanuts            | "peanuts"           | [:peanuts]
   pistachios         | "pistachios"        | [:tree_nuts]
@@ -174,7 +174,7 @@ pub table Ingredient | label: Str          | foods: [Food] {
   olive_oil          | "olive oil"         | [:olives]
   peanut_sauce       | "peanut sauce"      | [:peanuts, :coconut, :soy, :wheat, :gluten, :lime, :tamarind]
   pesto              | "pesto"             | [:tree_nuts, :dairy, :cheese, :garlic, :olives, :basil]
-  romesco            | "romesco"           | [:tree_nuts, :peppers, :tomato, :garlic, :olives]
+  romesco            | "romesco"           | [:tree_nuts, :peppers, :tomato, :garlic, :olives, :wheat, :gluten]
   saffron            | "saffron"           | [:saffron]
   salsa              | "salsa"             | [:tomato, :onion, :chili, :cilantro, :lime]
   soy_sauce          | "soy sauce"         | [:soy, :wheat, :gluten]

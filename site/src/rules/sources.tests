@@ -7,6 +7,7 @@ const made_with_wheat: List<Ingredient> = [
   :flour, :bulgur, :couscous, :bagel, :brioche_bun, :rye_bread, :sourdough, :naan, :pita, :injera,
   :flour_tortilla, :pizza_dough, :pastry, :dumpling_wrappers, :pasta, :egg_pasta, :wheat_noodles,
   :egg_noodles, :batter, :beer_batter, :breadcrumbs, :meatballs, :sausage, :bean_patty, :gravy,
+  :falafel, :romesco,
 ]
 
 // Soy sauce is brewed from soy and wheat.
@@ -25,11 +26,11 @@ pub table sources(food: Food) -> List<Ingredient> {
   :gluten       => made_with_wheat + made_with_soy_sauce + [:gochujang, :barley, :miso, :oat_milk]
   :dairy        => made_with_cheese + [
     :milk, :butter, :cream, :sour_cream, :yogurt, :tzatziki, :brioche_bun, :naan, :pastry,
-    :chocolate,
+    :chocolate, :meatballs,
   ]
   :egg          => [
     :egg, :egg_noodles, :egg_pasta, :batter, :brioche_bun, :gluten_free_bread, :meatballs,
-    :mayonnaise, :aioli, :coleslaw,
+    :mayonnaise, :aioli, :coleslaw, :naan,
   ]
   :peanuts      => [:peanuts, :peanut_sauce]
   :tree_nuts    => [

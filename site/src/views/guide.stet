@@ -15,5 +15,9 @@ pub view Guide() {
       <Icon name={icons.circle_question_mark}/>
       "A secret sauce could be anything, so it never counts for someone with a restriction."
     </p>
+    <p>
+      <Icon name={icons.chef_hat}/>
+      "Recipes vary, so still tell the kitchen about any allergy."
+    </p>
   </section>
 }
