@@ -303,3 +303,19 @@ test "roe isn't taken for cilantro" {
   expect listed(tab) == ["wheat"]
   expect tab.is_visible("“roe” isn’t added yet. Pick it from the list, or clear it.")
 }
+
+test "tea isn't taken for steak, nor ale for kale" {
+  tab = editing_sam()
+  for word in ["Tea", "ale"] {
+    tab.type(css(box), word)
+    expect said(tab) == unknown_word
+    tab.press("enter")
+    expect listed(tab) == ["wheat"]
+  }
+}
+
+test "the start of any word in a food's name will do" {
+  tab = editing_sam()
+  for text in ["Mush", "greens", "Apple"] { enter(tab, text) }
+  expect listed(tab) == ["wheat", "apple", "leafy greens", "mushrooms"]
+}
