@@ -6,32 +6,33 @@ test "a word names just its foods, whatever the capitals and outer spaces" {
   }
 }
 
-test "any part of a word finds its food, whatever the capitals and outer spaces" {
-  for food in Food.all {
-    for word in spellings(food) {
-      for cut in 0..word.size {
-        expect matching(word[..cut]).has(food)
-        expect matching(" {word[cut..].upper_ascii()}\u{a0}").has(food)
-      }
+// Whether the text is in the phrase, from where one of its words begins.
+fn begins_a_word(text: Str, phrase: Str) -> Bool {
+  for start in 0..phrase.size {
+    if (start == 0 or phrase[start - 1] == ' ') and phrase[start..].starts_with(text) {
+      return true
     }
   }
+
+  false
 }
 
-// Any text that finds a food is a part of one of the box's words, so this tries them all.
-test "a food is found only by a part of a real word for it" {
-  var strays = Set<(Text, Food)>()
-  for word in Food.all.flat_map(words_for) {
+// Any text that finds a food, or should, is a part of one of these words, so this tries them all.
+test "a food is found just from the start of a real word for it, whatever the capitals and outer spaces" {
+  var parts = Set<Text>()
+  for word in Food.all.flat_map(food => words_for(food) + spellings(food)) {
     for end in 1..=word.size {
-      for start in 0..end {
-        part = word[start..end].trim()
-        for food in matching(part) {
-          if not spellings(food).any(it => it.contains(part)) { _ = strays.add((part, food)) }
-        }
-      }
+      for start in 0..end { _ = parts.add(word[start..end].trim()) }
     }
   }
 
-  expect strays == Set()
+  var misread = List<Text>()
+  for part in parts {
+    meant = Food.all.filter(food => spellings(food).any(word => begins_a_word(part, word)))
+    if Set.of(matching(" {part.upper_ascii()}\u{a0}")) != Set.of(meant) { misread.push(part) }
+  }
+
+  expect misread == []
 }
 
 expect matching("") == Food.all
