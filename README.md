@@ -11,7 +11,6 @@ Recipes vary, so an allergy should still be told to the kitchen.
 
 ## Open questions
 
-- **Should Enter take a match from the middle of a word?** "Tea" adds beef, by way of steak, and "ale" leafy greens, by way of kale. The suggestion shows first, but the typed word is then gone. Such a match could wait for a click or an arrow key.
 - **Should picks outlast their restaurant being closed?** Escape, Back or a reload loses them, with no warning. They could be kept for each restaurant until the tab closes.
 - **Should a restaurant's link carry the time?** Opened in a fresh tab, it shows Friday at 7 pm, and that hour's dishes and bill.
 
@@ -24,9 +23,9 @@ Recipes vary, so an allergy should still be told to the kitchen.
 
 ## Typing a food
 
-- A food is found by its name, or by an everyday word for it such as "milk" or "shrimp", singular or plural. Capitals and outer spaces don't matter, and part of a word will do. A suggestion shows the food's own name, so "chicken" offers poultry, and means all of it.
+- A food is found by its name, or by an everyday word for it such as "milk" or "shrimp", singular or plural. Capitals and outer spaces don't matter, and the start of a word will do, as in "mush" or "greens". The middle of one won't, so "tea" doesn't find steak. A suggestion shows the food's own name, so "chicken" offers poultry, and means all of it.
 - A food that's named in full is suggested first, and Enter adds it. Next come foods that have the text in their own name, and then the rest. "Nut" and "nuts" name both peanuts and tree nuts, and each can still be picked alone.
-- If all that a word names is on the list, the box says "Already on the list.", Enter only clears it, and Save works. Part of a word isn't enough for that, since "tea" doesn't mean steak, so the box asks for it to be finished or cleared.
+- If all that a word names is on the list, the box says "Already on the list.", Enter only clears it, and Save works. Part of a word isn't enough for that, since "ste" may not mean steak, so the box asks for it to be finished or cleared.
 - Backspace in the box only erases text. A food comes off by its checkbox or its ×, which the Left key reaches.
 - **No list knows every word.** The box knows those in site/src/rules/food_search.stet. When nothing matches, it says so and suggests the kind of food or "Avoids something else". Save is refused until the word is changed or cleared, even with that switch on. "Yogurt" has to be entered as dairy, and a food that's of none of the page's kinds, such as celery, needs the switch.
 

@@ -46,11 +46,13 @@ pub fn named(typed: Str) -> List<Food> {
   Food.all.filter(food => words_for(food).has(text))
 }
 
-// The foods that have the text in one of their words. Those with it in their own name come first.
+fn starts_a_word(text: Str, phrase: Str) -> Bool { " {phrase}".contains(" {text}") }
+
+// The foods with a word that the text starts. Those with it in their own name come first.
 fn matching(typed: Str) -> List<Food> {
   text = normalized(typed)
   Food.all
-    .filter(food => words_for(food).any(word => word.contains(text)))
+    .filter(food => words_for(food).any(word => starts_a_word(text, word)))
     .sorted_by(food => not food.label.contains(text))
 }
 

@@ -69,7 +69,7 @@ test "each kind of nut can still be picked alone" {
   kind = each("peanuts", "tree nuts")
   tab = editing_sam()
   tab.type(css(box), "nut")
-  expect suggested(tab) == ["peanuts and tree nuts", "peanuts", "tree nuts", "coconut"]
+  expect suggested(tab) == ["peanuts and tree nuts", "peanuts", "tree nuts"]
   tab.click(role(:option, kind))
   tab.click("Save")
   expect sams_needs(tab) == "No wheat or {kind}"
@@ -85,7 +85,7 @@ test "Enter picks the suggestion that the arrows moved to, and no other" {
 test "a food that's named in full comes before one that matches in part" {
   tab = editing_sam()
   for text in ["p", "pe", "pea"] { tab.type(css(box), text) }
-  expect suggested(tab) == ["peas", "peanuts", "beans or lentils"]
+  expect suggested(tab) == ["peas", "peanuts"]
   tab.press("enter")
   tab.click("Save")
   expect sams_needs(tab) == "No wheat or peas"
@@ -206,11 +206,11 @@ test "a typed food holds up Save just while it's unticked" {
   expect not is_open(tab)
 }
 
-// "Tea" is part of "steak".
+// "Ste" starts "steak", but also "stevia".
 test "part of a word for a listed food isn't taken for that food" {
   tab = editing_sam()
   tab.click("beef")
-  tab.type(css(box), "tea")
+  tab.type(css(box), "ste")
   expect said(tab) == "That’s only part of a word for a food on the list. Finish it, or clear it."
   tab.click("Save")
   expect is_open(tab)
