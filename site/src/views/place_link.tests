@@ -1,0 +1,28 @@
+// A restaurant's address, in place_sheet.stet.
+import test_tabs { BrowserTab, css, open_tab }
+
+with test_tabs
+
+fn link_of(tab: BrowserTab, name: Str) -> Text {
+  "/" + (tab.attribute(name, "href") else panic("it's a link"))
+}
+
+fn service(tab: BrowserTab) -> Text { tab.texts(css(".service")).join("") }
+
+test "a link carries its time to a fresh tab, and the address follows a change of time" {
+  tab = open_tab("/")
+  tab.click("Tuesday")
+  tab.type("Time", "12:30 pm")
+  fresh = open_tab(link_of(tab, "Nonna Pia"))
+  expect service(fresh) == "Tuesday at 12:30 pm: lunch until 2:30 pm"
+  expect fresh.count(css(".chooser[data-seat='0'] .order")) == 4
+
+  wednesday_dinner = css(".day:nth-child(3) .sitting:last-child")
+  fresh.click("Other times")
+  fresh.click(wednesday_dinner)
+  expect fresh.is_focused(wednesday_dinner)
+  expect service(open_tab(fresh.address())) == "Wednesday at 5:30 pm: dinner until 9:30 pm"
+  fresh.reload()
+  expect service(fresh) == "Wednesday at 5:30 pm: dinner until 9:30 pm"
+  expect tab.texts(css("#when-title")) == ["Tuesday at 12:30 pm"]
+}
