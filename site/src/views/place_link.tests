@@ -1,5 +1,6 @@
 // A restaurant's address, in place_sheet.stet.
 import test_tabs { BrowserTab, css, open_tab }
+import ../rules/week { Day }
 
 with test_tabs
 
@@ -25,4 +26,26 @@ test "a link carries its time to a fresh tab, and the address follows a change o
   fresh.reload()
   expect service(fresh) == "Wednesday at 5:30 pm: dinner until 9:30 pm"
   expect tab.texts(css("#when-title")) == ["Tuesday at 12:30 pm"]
+}
+
+// The slots are a day's first, its last, and those on either side of midnight.
+test "however an address was made, a friend's browser shows the time that it was made for" {
+  set_time_limit(300s)
+  tab = open_tab("/")
+  for (day, slot) in [(Day.monday, 0), (:thursday, 37), (:saturday, 38), (:sunday, 47)] {
+    for opener in [
+      ".match:first-child .name",
+      ".miss:first-child .name",
+      ".miss:last-child button",
+    ] {
+      tab.click(day.label)
+      tab.type("Slide through the day", "{slot}")
+      tab.click(css(opener))
+      friend = open_tab(tab.address(), browser: "friend")
+      shown = css("#when-title, .place h2, .service, .total")
+      expect friend.texts(shown) == tab.texts(shown)
+      friend.close()
+      tab.click("Close")
+    }
+  }
 }
