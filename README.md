@@ -12,14 +12,13 @@ Recipes vary, so an allergy should still be told to the kitchen.
 ## Open questions
 
 - **Should picks outlast their restaurant being closed?** Escape, Back or a reload loses them, with no warning. They could be kept for each restaurant until the tab closes.
-- **Should a restaurant's link carry the time?** Opened in a fresh tab, it shows Friday at 7 pm, and that hour's dishes and bill.
 
 ## Using it
 
 1. **Say who's coming.** Each diner has a diet and any foods that they avoid, and may be a child. For a food that the page doesn't know, turn on "Avoids something else". That rules out dishes with unlisted ingredients, and nothing more, so their description and the copied plan say to ask the kitchen. The first visit has an example party to change.
 2. **Pick a day and a time,** or drag along the chart, which shows how many places work at each half hour.
 3. **Read the ranking.** The number on each plate is how many mains that person could order. Below it, each place that's ruled out says why, and offers the nearest time that day at which it would work, if there is one.
-4. **Open a restaurant** to pick dishes and see the bill, read the whole menu with a verdict for each diner, compare its other sittings, or copy the plan for your friends.
+4. **Open a restaurant** to pick dishes and see the bill, read the whole menu with a verdict for each diner, compare its other sittings, or copy the plan for your friends. Its link carries the day and time, as in `?place=nonna-pia&day=tuesday&time=1230`, and sets them in the tab that opens it. A link with no time, or a bad one, keeps the tab's own. While the restaurant is open, the address follows the time.
 
 ## Typing a food
 
@@ -45,6 +44,7 @@ These are proved, for any menus, party and time. The claims are in site/src/rule
 - **Each diet rules out just its foods.** That's meat and poultry for a pescatarian, fish and shellfish too for a vegetarian, and dairy, egg and honey too for a vegan. Anything that has wheat has gluten.
 - **Every ingredient but sugar and teff injera has a food that a diner can avoid.**
 - **The filters keep a place** exactly when it fits the cuisine, the district and the budget.
+- **The day and time that are written for a link read back as the same ones,** and no other text reads as a time.
 - **A change to the party touches only that diner.** It's refused just for a blank name, a name that's taken or a thirteenth diner, and then changes nothing.
 - **Saving a diner applies just what was changed in their form.** What another tab changed meanwhile is kept, unless the form changed that too. Nobody loses a food that wasn't taken off in that form.
 
@@ -76,7 +76,7 @@ These are checked as the page runs.
 - A main from the kids' menu counts only for a child, who may also order from the rest. Starters and desserts never count.
 - The likely bill has each diner's middle-priced choice, or the dearer of two in the middle. It has no tax, drinks or tip. The budget filter splits it evenly.
 - A tie goes to the diner with the next fewest choices, and so on, and then to the lower bill.
-- A day runs from 5 am to 5 am, so Friday at 1 am means Friday night, as the page says. Friday's special is served until Friday's last sitting ends.
+- A day runs from 5 am to 5 am, so Friday at 1 am means Friday night, as the page says, and in a link too. Friday's special is served until Friday's last sitting ends.
 - A kitchen serves at its opening minute, and not at its closing one. Times go in half hours, as all the town's hours do.
 - A party has at most twelve diners, each with their own name, whatever its capitals or extra spaces. It's saved in the browser and shared between tabs, and each tab has its own time. Picks last while their restaurant is open, and filters until a reload.
 - If another tab removes or renames a diner while their form is open, Save seats them again, under the form's name.

@@ -31,3 +31,27 @@ pub fn Outing.around(time: Time) -> Outing {
   slot = (time.minute - day_starts).floor_mod(minutes_a_day) / slot_minutes
   Outing { day: if time.minute < day_starts { time.day.previous() } else { time.day }, slot }
 }
+
+// As on a 24-hour clock, so "1430" is half past two in the afternoon.
+pub fn Outing.link_time(self) -> Text {
+  minute = @time().minute
+  (minute / 60 * 100 + minute % 60).zero_pad(4)
+}
+
+pub fn Outing.from_link(day_name: Str, link_time: Str) -> Outing? {
+  // A link gives the outing that it was made for, and any other text gives none.
+  claim every day: Day {
+    every slot: Slot {
+      when = Outing { day, slot }
+      (result == when) == (day_name == day.name and link_time == when.link_time())
+    }
+  }
+
+  day = try Day.from_name(day_name)
+  for slot in 0..slots_a_day {
+    when = Outing { day, slot }
+    if when.link_time() == link_time { return when }
+  }
+
+  none
+}

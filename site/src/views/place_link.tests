@@ -1,5 +1,5 @@
 // A restaurant's address, in place_sheet.stet.
-import test_tabs { BrowserTab, css, open_tab }
+import test_tabs { BrowserTab, css, open_blank_tab, open_tab }
 import ../rules/week { Day }
 
 with test_tabs
@@ -36,7 +36,7 @@ test "however an address was made, a friend's browser shows the time that it was
     for opener in [
       ".match:first-child .name",
       ".miss:first-child .name",
-      ".miss:last-child button",
+      ".miss:nth-child(1 of :has(button)) button",
     ] {
       tab.click(day.label)
       tab.type("Slide through the day", "{slot}")
@@ -48,4 +48,47 @@ test "however an address was made, a friend's browser shows the time that it was
       tab.click("Close")
     }
   }
+}
+
+test "a link's time replaces the tab's own, and outlasts the restaurant" {
+  tab = open_tab("/")
+  tab.click("Monday")
+  tab.visit("/?place=mezzanotte&day=saturday&time=0100")
+  tab.click("Close")
+  expect tab.address() == "/"
+  tab.reload()
+  expect tab.texts(css("#when-title")) == ["Saturday night at 1 am"]
+}
+
+test "a link with no time, or a bad one, keeps the tab's own" {
+  set_time_limit(120s)
+  tab = open_tab("/")
+  tab.click("Thursday")
+  tab.type("Time", "1 pm")
+  for rest in [
+    "", "&day=tuesday", "&time=1230", "&day=someday&time=1230", "&day=tuesday&time=1215",
+    "&day=tuesday&time=2400", "&day=tuesday&time=-030", "&day=tuesday&time={"9".repeat(30)}",
+  ] {
+    tab.visit("/?place=nonna-pia{rest}")
+    expect service(tab) == "Thursday at 1 pm: lunch until 2:30 pm"
+    expect tab.address() == "/?place=nonna-pia&day=thursday&time=1300"
+  }
+}
+
+test "after a change of time, one Back still closes the restaurant, and keeps the new time" {
+  tab = open_tab("/")
+  tab.click("Nonna Pia")
+  tab.click("Other times")
+  tab.click(css(".day:nth-child(2) .sitting:first-child"))
+  tab.back()
+  expect tab.count(css("dialog")) == 0 and tab.texts(css("#when-title")) == ["Tuesday at noon"]
+  tab.forward()
+  expect service(tab) == "Tuesday at noon: lunch until 2:30 pm"
+}
+
+test "a link shows its time even in a browser that can't save it" {
+  tab = open_blank_tab()
+  tab.set_storage_full(true)
+  tab.visit("/?place=nonna-pia&day=tuesday&time=1230")
+  expect service(tab) == "Tuesday at 12:30 pm: lunch until 2:30 pm"
 }

@@ -4,6 +4,7 @@ import widgets/dialog
 import widgets/tabs
 import ../plan
 import ../rules/menu { Restaurant }
+import ../rules/outing { Outing }
 import ../rules/search { Match }
 import ../words
 import ./full_menu { FullMenu }
@@ -17,9 +18,13 @@ table Part | label: Str {
   hours    | "Other times"
 }
 
-// The open restaurant is in the address, so that Back closes it.
+// The open restaurant is in the address, so that Back closes it. So is the time, for other tabs.
+pub fn address_of(id: Str, when: Outing) -> Href {
+  "?place={id}&day={when.day.name}&time={when.link_time()}"
+}
+
 pub view PlaceLink(restaurant: Restaurant) {
-  <a class="name" href="?place={restaurant.id}">{restaurant.name}</a>
+  <a class="name" href={address_of(restaurant.id, plan.when)}>{restaurant.name}</a>
 }
 
 pub view OpenPlace() {
@@ -36,6 +41,20 @@ view PlaceSheet(restaurant: Restaurant) {
   var picks = Map<Text, Text>()
 
   live found = Match(restaurant, plan.diners, plan.time)
+  live linked = Outing.from_link(router.query("day") else "", router.query("time") else "")
+
+  // This task comes first, so that the link's time wins as the restaurant opens.
+  task take_linked_time {
+    restart on @linked
+
+    if @linked is some(when) { plan.go_at(when) }
+  }
+
+  task update_address {
+    restart on plan.when
+
+    if @linked != plan.when { router.replace(address_of(restaurant.id, plan.when)) }
+  }
 
   // If the time has changed, so has the list, and there's no place in it to go back to.
   fn close() {

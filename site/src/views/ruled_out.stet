@@ -4,7 +4,7 @@ import ../rules/menu { Restaurant }
 import ../rules/outing { Outing, Slot }
 import ../rules/search { Match, nearest_slot }
 import ../words
-import ./place_sheet { PlaceLink }
+import ./place_sheet { PlaceLink, address_of }
 import ./round_table { RoundTable }
 
 // Another time has another list, so the page goes back to its top before the restaurant opens.
@@ -14,7 +14,7 @@ action try_at(id: Text, slot: Slot) {
   plan.go_at(Outing { ..plan.when, slot })
   Window.scroll("html", 0, 0)
   await next_draw()
-  router.step("?place={id}")
+  router.step(address_of(id, plan.when))
 }
 
 pub view RuledOut(restaurants: [Restaurant]) {
