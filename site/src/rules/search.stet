@@ -1,9 +1,10 @@
 // Which restaurants qualify for a party at a time, and how they rank.
 import ./diner { Diner }
 import ./menu { Restaurant }
+import ./order { order_for }
 import ./outing { Outing, Slot, slots_a_day }
 import ./ranking { best_first, may_precede }
-import ./seat { Seat, as_choice, bill, counts, is_seat_for, likely_orders }
+import ./seat { Seat, as_choice, bill, counts, is_seat_for, likely_orders, picked_orders }
 import ./week { Time }
 
 // The seats are in the order of the party.
@@ -20,6 +21,17 @@ pub fn Match.new(restaurant: Restaurant, party: [Diner], time: Time) -> Match {
 pub spec fn is_laid_for(found: Match, party: [Diner], time: Time) -> Bool {
   found.seats.size == party.size and every i in 0..party.size {
     is_seat_for(found.seats[i], found.restaurant, party[i], time)
+  }
+}
+
+// Picks outlast the time and the needs that they were made for. Whatever they hold, each diner
+// is billed for a dish that they can have now, with the swaps and the price that it has now.
+pub proof fn picks_are_safe(restaurant: Restaurant, party: [Diner], time: Time, picks: Map<Text, Text>) {
+  claim every (diner, order) in picked_orders(Match(restaurant, party, time).seats, picks) {
+    party.has(diner)
+      and restaurant.menu.has(order.dish)
+      and counts(order.dish, restaurant, diner, time)
+      and order_for(order.dish, diner) == order
   }
 }
 

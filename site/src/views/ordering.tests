@@ -1,5 +1,13 @@
 // Picks, which outlast their restaurant being open.
-import test_tabs { BrowserTab, css, open_tab, role }
+import random { Rng }
+import test_tabs { BrowserTab, css, open_tab }
+import ../model
+import ../readback { expect_bill, expect_cards, set_plan }
+import ../rules/diner { Diet, Diner }
+import ../rules/food { Food }
+import ../rules/outing { Outing }
+import ../rules/samples { at }
+import ../town/town
 
 with test_tabs
 
@@ -48,4 +56,58 @@ test "a pick waits while it isn't served, and has the swaps that its diner needs
   expect tab.texts(css(".item[data-seat='2'] p"))
     == ["Buttered pasta $8.00", "gluten-free pasta instead of wheat pasta +$1.95"]
   expect total(tab) == "$50.40"
+}
+
+// The same three names come in any order, with needs that change their choices and their swaps.
+fn draw_party(edit rng: Rng) -> List<Diner> {
+  var diners = List<Diner>()
+  for name in ["Al", "Bo", "Cy"] {
+    diners.push(Diner {
+      name,
+      diet: Diet.all[rng.below(4)],
+      avoids: [Food.wheat, :basil, :mushrooms].filter(_ => rng.chance(0.3)),
+      is_child: rng.chance(0.5),
+    })
+  }
+
+  rng.shuffle(edit diners)
+  diners
+}
+
+// These restaurants share their dishes' names, so a pick that strayed to another would show.
+test "whatever changes between visits, a bill has each pick that's a choice, or else the likely dish" {
+  set_time_limit(300s)
+  var rng = random.new(1)
+  var picked = Map<(Text, Text), Text>()
+  italians = town.restaurants().filter(it => it.cuisine == "Italian")
+  tab = open_tab("/")
+  for _ in 0..24 {
+    diners = draw_party(edit rng)
+    time = [at(:friday, 19), at(:tuesday, 13), at(:sunday, 20)][rng.below(3)]
+    set_plan(tab, diners, Outing.around(time))
+    tab.type("Cuisine", "Italian")
+    ranking = model.ranking(italians, diners, time)
+    expect_cards(tab, diners, ranking)
+
+    place = ranking[rng.below(ranking.size)]
+    tab.click(place.name)
+    seat = rng.below(diners.size)
+    choice = place.choices[seat][rng.below(place.choices[seat].size)]
+    pick(tab, seat, choice.dish.name)
+    picked[(place.name, diners[seat].name)] = choice.dish.name
+
+    if rng.chance(0.25) { tab.reload() }
+    plates = List.filled_by(diners.size, i => {
+      wanted = picked.get((place.name, diners[i].name))
+      place.choices[i].first_where(it => wanted == it.dish.name) else place.likely[i]
+    })
+
+    expect_bill(tab, diners, plates)
+
+    match rng.below(3) {
+      0 => tab.press("escape")
+      1 => tab.back()
+      else => tab.click("Close")
+    }
+  }
 }
