@@ -9,10 +9,6 @@ Recipes vary, so an allergy should still be told to the kitchen.
     stet test           # needs Node 22.15 or later, and Chromium
     stet release        # writes the site to site/dist
 
-## Open questions
-
-- **Should picks outlast their restaurant being closed?** Escape, Back or a reload loses them, with no warning. They could be kept for each restaurant until the tab closes.
-
 ## Using it
 
 1. **Say who's coming.** Each diner has a diet and any foods that they avoid, and may be a child. For a food that the page doesn't know, turn on "Avoids something else". That rules out dishes with unlisted ingredients, and nothing more, so their description and the copied plan say to ask the kitchen. The first visit has an example party to change.
@@ -38,6 +34,8 @@ These are proved, for any menus, party and time. The claims are in site/src/rule
 - **Surcharges are included exactly.** An order costs its menu price plus each of its surcharges, once, in whole cents. A bill is the sum of its orders.
 - **A diner's choices are just those orders,** one for each main that they could have, with none added or left off.
 - **A ranked place's bill has one order for each diner,** from their own choices. It's the dish that they picked, while that's a choice, and otherwise their middle-priced one.
+- **No pick, however old, puts a dish on the bill that the diner can't have at that time.** Its substitutions and price are those that they need now.
+- **A pick changes just that diner's dish at that restaurant.** A rename moves their picks to the new name, and leaves every other name's alone.
 - **Places are ranked by the diner with the fewest choices,** then by the next fewest and so on, and then by the lower likely bill.
 - **A ruled-out place's time is the nearest that day at which it qualifies,** or the earlier of two. There's none only if no time would do.
 - **The ingredients that a dish is refused for** are just those that the diner won't eat and that no swap gets round.
@@ -78,7 +76,9 @@ These are checked as the page runs.
 - A tie goes to the diner with the next fewest choices, and so on, and then to the lower bill.
 - A day runs from 5 am to 5 am, so Friday at 1 am means Friday night, as the page says, and in a link too. Friday's special is served until Friday's last sitting ends.
 - A kitchen serves at its opening minute, and not at its closing one. Times go in half hours, as all the town's hours do.
-- A party has at most twelve diners, each with their own name, whatever its capitals or extra spaces. It's saved in the browser and shared between tabs, and each tab has its own time. Picks last while their restaurant is open, and filters until a reload.
+- A party has at most twelve diners, each with their own name, whatever its capitals or extra spaces. It's saved in the browser and shared between tabs, and each tab has its own time. Filters last until a reload.
+- Picks are kept for each restaurant until the tab closes, and aren't in its link. While a pick isn't one of that diner's choices, the likely dish stands in. Cards, the ranking and the budget filter always use the likely bill.
+- Picks go by the diner's name, and follow a rename that's made in the same tab. Someone who's seated under a name that has left gets that name's picks.
 - If another tab removes or renames a diner while their form is open, Save seats them again, under the form's name.
 
 ## The code

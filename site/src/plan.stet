@@ -1,8 +1,9 @@
-// The page's state: who's coming and when, and what follows from that.
+// The page's state: who's coming, when and what they've picked, and what follows from that.
 import storage
 import ./rules/diner { Diner }
 import ./rules/outing { Outing, slots_a_day }
 import ./rules/party { Party, max_diners }
+import ./rules/picks { Picks }
 import ./rules/search { qualifies, search }
 import ./rules/week { Time }
 import ./town/town
@@ -31,6 +32,14 @@ pub live places_by_slot = List.filled_by(slots_a_day, slot => {
   @restaurants.count(it => qualifies(it, @diners, Outing { day: @day, slot }.time()))
 })
 
+live saved_picks = storage.slot("picks", Picks(), area: :session)
+
+pub live picks = @saved_picks.value
+
+pub fn pick(place: Str, diner: Str, dish: Str) {
+  @saved_picks.change(it => it.set(place, diner, dish))
+}
+
 pub fn go_at(chosen: Outing) { @saved_outing.set(chosen) }
 
 pub fn go_now() {
@@ -45,6 +54,9 @@ pub fn add(diner: Diner, place: Size = max_diners) {
 pub fn seat(diner: Diner, in_place_of: Diner?) {
   before = in_place_of else return add(diner)
   @saved_party.change(it => it.update(before, diner))
+  if diner.name != before.name {
+    @saved_picks.change(it => it.rename(before.name, diner.name))
+  }
 }
 
 pub fn remove(name: Str) -> Size? { @saved_party.change(it => it.remove(name)) }

@@ -26,7 +26,12 @@ pub spec fn is_laid_for(found: Match, party: [Diner], time: Time) -> Bool {
 
 // Picks outlast the time and the needs that they were made for. Whatever they hold, each diner
 // is billed for a dish that they can have now, with the swaps and the price that it has now.
-pub proof fn picks_are_safe(restaurant: Restaurant, party: [Diner], time: Time, picks: Map<Text, Text>) {
+pub proof fn picks_are_safe(
+  restaurant: Restaurant,
+  party: [Diner],
+  time: Time,
+  picks: Map<Text, Text>,
+) {
   claim every (diner, order) in picked_orders(Match(restaurant, party, time).seats, picks) {
     party.has(diner)
       and restaurant.menu.has(order.dish)

@@ -5,7 +5,8 @@ import ../words
 import ./order_line { OrderLine }
 import ./receipt { Receipt }
 
-pub view Ordering(found: Match, edit picks: Map<Text, Text>) {
+pub view Ordering(found: Match) {
+  live picks = plan.picks.at(found.restaurant.id)
   live orders = picked_orders(found.seats, @picks)
 
   if found.fewest() == 0 {
@@ -18,7 +19,7 @@ pub view Ordering(found: Match, edit picks: Map<Text, Text>) {
           seat={seat}
           place={place}
           picked={@picks.get(seat.diner.name)}
-          on.pick={@picks[seat.diner.name] = value}
+          on.pick={plan.pick(found.restaurant.id, seat.diner.name, value)}
         />
       }
     </div>
@@ -37,11 +38,12 @@ view Chooser(seat: Seat, place: Int, picked: Text?, on.pick: Text) {
     </legend>
     for choice in seat.choices key choice.dish.name {
       <label>
+        // The dish that stands in is already checked, so picking it is a click and not a change.
         <input
           type="radio"
           name="seat-{place}"
           checked={seat.pick(picked)?.dish.name == choice.dish.name}
-          on.change={on.pick(choice.dish.name)}
+          on.click={on.pick(choice.dish.name)}
         />
         <OrderLine order={choice}/>
       </label>

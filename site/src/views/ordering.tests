@@ -58,6 +58,31 @@ test "a pick waits while it isn't served, and has the swaps that its diner needs
   expect total(tab) == "$50.40"
 }
 
+test "the dish that stands in can be picked in its turn, and so can another by the keys" {
+  tab = picked_at_nonna_pia()
+  reopen_at(tab, "Tuesday", "12:30 pm")
+  pick(tab, 0, "Margherita pizza")
+  reopen_at(tab, "Friday", "7 pm")
+  expect total(tab) == "$44.80"
+  tab.press_in(css(".chooser[data-seat='0'] :checked"), "down")
+  tab.reload()
+  expect tab.texts(css(".slip p"))[0] == "Ortolana pizza $17.50"
+}
+
+test "a diner keeps their pick through Undo and a new name, and doesn't get another's" {
+  tab = picked_at_nonna_pia()
+  for control in ["Close", "Remove Theo", "Undo", "Remove Maya"] { tab.click(control) }
+  for (before, after) in [("Theo", "Teddy"), ("Sam", "Maya")] {
+    tab.click("Edit {before}")
+    tab.type("Name", after)
+    tab.click("Save")
+  }
+
+  tab.visit("/?place=nonna-pia")
+  expect tab.texts(css(".chooser :checked + .order .dish"))
+    == ["Spaghetti carbonara", "Buttered pasta"]
+}
+
 // The same three names come in any order, with needs that change their choices and their swaps.
 fn draw_party(edit rng: Rng) -> List<Diner> {
   var diners = List<Diner>()

@@ -37,9 +37,6 @@ view PlaceSheet(restaurant: Restaurant) {
   var opened_for = plan.when
   var part = Part.order
 
-  // The name of the dish that each diner has picked, by the diner's name.
-  var picks = Map<Text, Text>()
-
   live found = Match(restaurant, plan.diners, plan.time)
   live linked = Outing.from_link(router.query("day") else "", router.query("time") else "")
 
@@ -86,7 +83,7 @@ view PlaceSheet(restaurant: Restaurant) {
     </tabs.Tabs>
     <tabs.Panel id="parts" class="part">
       match @part {
-        :order => <Ordering found={@found} picks={edit @picks}/>
+        :order => <Ordering found={@found}/>
         :menu => <FullMenu restaurant={restaurant}/>
         :hours => <Hours restaurant={restaurant}/>
       }
