@@ -1,4 +1,6 @@
+import json
 import test_tabs { BrowserTab, css, open_tab, wait }
+import ../rules/diner { Diet }
 
 with test_tabs
 
@@ -22,4 +24,39 @@ test "a bill for eight says that an order is out of sight" {
   expect sign(tab).ends_with("out of sight. Scroll to see all 8.")
   total = tab.bounding_box(css(".total"))
   expect tab.bounding_box(css(".out-of-sight")).y < total.y and total.y + total.height < 800.0
+}
+
+// Returns how many orders are cut off. A pixel's overlap is only rounding.
+fn expect_sign_is_right(tab: BrowserTab) -> Int {
+  said = sign(tab)
+  list = tab.bounding_box(css(".items"))
+  orders = tab.bounding_boxes(css(".item"))
+  cut_off = orders.count(it => it.y < list.y - 1.0 or it.y + it.height > list.y + list.height + 1.0)
+  expect said == match cut_off {
+    0 => ""
+    1 => "1 order is out of sight. Scroll to see all {orders.size}."
+    else => "{cut_off} orders are out of sight. Scroll to see all {orders.size}."
+  }
+
+  cut_off
+}
+
+test "for any party, window and scroll, the bill counts just the orders that are cut off" {
+  set_time_limit(300s)
+  tab = open_tab("/?place=nonna-pia")
+  var seen = Set<Int>()
+  for size in [3, 12, 5, 8, 1, 7] {
+    diners = List.filled_by(size, i => Diner { name: "Guest {i}", diet: Diet.all[(i + size) % 4] })
+    tab.store(:local, "party", `{"diners":` + json.encode(diners) + "}")
+    for (width, height) in [(1280, 800), (390, 800), (900, 600), (1280, 1400)] {
+      tab.resize(width, height)
+      _ = seen.add(expect_sign_is_right(tab))
+      for distance in [40.0, 2000.0, -2000.0] {
+        tab.scroll_by(css(".items"), 0.0, distance)
+        _ = seen.add(expect_sign_is_right(tab))
+      }
+    }
+  }
+
+  expect [0, 1, 2, 5].all(count => seen.has(count))
 }
