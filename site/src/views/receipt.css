@@ -9,11 +9,14 @@
   mask: conic-gradient(from -45deg at bottom, #0000, #000 1deg 89deg, #0000 90deg) 50% / 14px 100%;
 }
 
+.orders { display: flex; flex-direction: column; gap: inherit }
 .items { display: grid; gap: inherit }
+.out-of-sight { padding: 0.3rem; border-radius: var(--radius); background: var(--wood); font-size: 0.8rem; text-align: center }
 
 /* Beside the choices the receipt stays put, so a long one has to scroll by itself. */
 @media (min-width: 47rem) {
-  .items { max-height: max(8rem, 100dvh - 20rem); overflow-y: auto }
+  .orders { max-height: max(8rem, 100dvh - 20rem) }
+  .items { overflow-y: auto }
 }
 
 h3 { font-size: 1.25rem; font-style: italic; text-align: center }

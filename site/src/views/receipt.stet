@@ -1,3 +1,4 @@
+import browser
 import icons { Icon }
 import widgets/toasts
 import ../plan
@@ -7,8 +8,25 @@ import ../rules/order { Order }
 import ../rules/seat { bill }
 import ../words
 
+// How many of a scrolling list's items don't show in full. A pixel's overlap is only rounding.
+fn count_cut_off(list: HTMLElement) -> Int {
+  frame = list.get_bounding_client_rect()
+  list.children.list().count(item => {
+    box = item.get_bounding_client_rect()
+    box.top < frame.top - 1.0 or box.bottom > frame.bottom + 1.0
+  })
+}
+
 pub view Receipt(restaurant: Restaurant, orders: [(Diner, Order)]) {
   live total = words.dollars(bill(orders.map(it => it.1)))
+  var out_of_sight = 0
+
+  fn watch(list: HTMLElement) {
+    list.on_scroll(_ => @out_of_sight = count_cut_off(list))
+    ResizeObserver(_ => @out_of_sight = count_cut_off(list)).observe(list)
+    MutationObserver(_ => @out_of_sight = count_cut_off(list))
+      .observe(list, child_list: true, character_data: true, subtree: true)
+  }
 
   action copy_plan() {
     skip if running
@@ -25,14 +43,22 @@ pub view Receipt(restaurant: Restaurant, orders: [(Diner, Order)]) {
   <section class="receipt" aria-labelledby="receipt-title">
     <div class="slip">
       <h3 id="receipt-title">"The bill"</h3>
-      <div class="items">
-        for place, (diner, order) in orders key diner.name {
-          <div class="item" data-seat={place}>
-            <b>{diner.name}</b>
-            <Line label={order.dish.name} amount={words.dollars(order.dish.price)}/>
-            for swap in order.swaps key swap.out {
-              <Line class="swap" label={words.request(swap)} amount={words.surcharge(swap)}/>
-            }
+      <div class="orders">
+        <div class="items" on.mount={watch(element)}>
+          for place, (diner, order) in orders key diner.name {
+            <div class="item" data-seat={place}>
+              <b>{diner.name}</b>
+              <Line label={order.dish.name} amount={words.dollars(order.dish.price)}/>
+              for swap in order.swaps key swap.out {
+                <Line class="swap" label={words.request(swap)} amount={words.surcharge(swap)}/>
+              }
+            </div>
+          }
+        </div>
+        if @out_of_sight > 0 {
+          <div class="out-of-sight">
+            "{@out_of_sight.with_noun("order is", "orders are")} out of sight. "
+            "Scroll to see all {orders.size}."
           </div>
         }
       </div>
