@@ -45,3 +45,10 @@ test "the page still scrolls if the list got shorter while a restaurant was open
   tab.click("Sunday")
   expect tab.is_visible("Sunday at 6 pm")
 }
+
+test "after trying another time, closing the restaurant puts the focus on the results' heading" {
+  tab = open_tab("/")
+  tab.click("Try 2:30 pm at Seoul Mates")
+  tab.click("Close")
+  expect tab.is_focused(css("#results-title"))
+}
