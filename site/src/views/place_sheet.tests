@@ -96,3 +96,36 @@ test "a bill for twelve keeps its total in sight, and can be copied" {
   tab.click("Copy the plan")
   expect (tab.copied() else "").ends_with("Total: $202.20")
 }
+
+type Visit = by_card | by_try_button | by_address | reloaded | time_changed
+
+test "a restaurant that closes gives the focus to the link that opened it, or else to the heading" {
+  set_time_limit(300s)
+  visit = each(Visit.all)
+  tab = open_tab("/")
+  for way_out in ["Close", "escape", "back"] {
+    tab.click("Friday")
+    tab.type("Time", "7 pm")
+    match visit {
+      :by_card | :reloaded => tab.click("Nonna Pia")
+      :by_try_button => tab.click("Try 2:30 pm at Seoul Mates")
+      // Back would leave this page altogether.
+      :by_address if way_out == "back" => continue
+      :by_address => tab.visit("/?place=nonna-pia")
+      :time_changed => {
+        tab.click("Seoul Mates")
+        tab.click("Other times")
+        tab.click(css(".day:nth-child(5) .sitting:first-child"))
+      }
+    }
+
+    if visit == :reloaded { tab.reload() }
+    match way_out {
+      "Close" => tab.click("Close")
+      "escape" => tab.press("escape")
+      else => tab.back()
+    }
+
+    expect tab.is_focused(if visit == :by_card { "Nonna Pia" } else { css("#results-title") })
+  }
+}
