@@ -80,6 +80,7 @@ These are checked as the page runs.
 - Picks are kept for each restaurant until the tab closes, and aren't in its link. While a pick isn't one of that diner's choices, the likely dish stands in. Cards, the ranking and the budget filter always use the likely bill.
 - Picks go by the diner's name, and follow a rename that's made in the same tab. Someone who's seated under a name that has left gets that name's picks.
 - A bill that's too long for the window scrolls, and says above its total how many orders don't show in full.
+- When a restaurant closes, the focus goes back to the link that opened it. If there's none, as after "Try 2:30 pm", it goes to the heading of the results, and the page doesn't scroll.
 - If another tab removes or renames a diner while their form is open, Save seats them again, under the form's name.
 
 ## The code

@@ -1,3 +1,4 @@
+import browser
 import icons { Icon }
 import router
 import widgets/dialog
@@ -28,7 +29,25 @@ pub view PlaceLink(restaurant: Restaurant) {
 }
 
 pub view OpenPlace() {
-  if plan.restaurants.first_where(it => router.query("place") == it.id) is some(restaurant) {
+  var has_opened = false
+  live open = plan.restaurants.first_where(it => router.query("place") == it.id)
+
+  // A dialog gives the focus back to what opened it, but that may have gone, or been an address.
+  task catch_focus {
+    restart on @open is none
+
+    if @open is not none {
+      @has_opened = true
+    } else if @has_opened {
+      await next_draw()
+      if document.active_element?.tag_name == "BODY"
+          and document.get_element_by_id("results-title") is some(heading) {
+        heading.focus(prevent_scroll: true)
+      }
+    }
+  }
+
+  if @open is some(restaurant) {
     <PlaceSheet key={restaurant.id} restaurant={restaurant}/>
   }
 }

@@ -19,7 +19,7 @@ pub view Results() {
   }
   <section aria-labelledby="results-title">
     <header>
-      <h2 id="results-title" aria-live="polite">
+      <h2 id="results-title" aria-live="polite" tabindex="-1">
         if @kept.size < plan.matches.size { "{@kept.size} of " }
         "{plan.matches.size.with_noun("place", "places")} where everyone can eat"
       </h2>
