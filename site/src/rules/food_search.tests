@@ -1,3 +1,4 @@
+import ./ingredient { Ingredient }
 import ./spellings { foods_spelled, spellings }
 
 test "a word names just its foods, whatever the capitals and outer spaces" {
@@ -31,6 +32,14 @@ test "a food is found just from the start of a real word for it, whatever the ca
     meant = Food.all.filter(food => spellings(food).any(word => begins_a_word(part, word)))
     if Set.of(matching(" {part.upper_ascii()}\u{a0}")) != Set.of(meant) { misread.push(part) }
   }
+
+  expect misread == []
+}
+
+test "an ingredient's name never offers a food that the ingredient hasn't got" {
+  misread = Ingredient.all.filter(it => {
+    suggestions(it.label, []).first() is some(first) and first.any(food => not it.foods.has(food))
+  })
 
   expect misread == []
 }
