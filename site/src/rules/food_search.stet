@@ -8,7 +8,7 @@ table other_words(food: Food) -> List<Text> {
   :dairy        => ["milk", "lactose"]
   :peanuts      => ["nut"]
   :tree_nuts    => ["nut", "almond", "cashew", "walnut", "pistachio", "hazelnut", "pecan"]
-  :soy          => ["tofu"]
+  :soy          => ["tofu", "tamari"]
   :fish         => ["salmon", "tuna", "cod"]
   :shellfish    => ["shrimp", "prawn", "crab", "lobster", "clam", "mussel", "oyster", "squid"]
   :pork         => ["ham", "bacon"]

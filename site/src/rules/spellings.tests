@@ -11,7 +11,7 @@ pub table spellings(food: Food) -> List<Text> {
     "tree nut", "tree nuts", "almond", "almonds", "cashew", "cashews", "walnut", "walnuts",
     "pistachio", "pistachios", "hazelnut", "hazelnuts", "pecan", "pecans", "nut", "nuts",
   ]
-  :soy          => ["soy", "soys", "tofu", "tofus"]
+  :soy          => ["soy", "soys", "tofu", "tofus", "tamari", "tamaris"]
   :sesame       => ["sesame", "sesames"]
   :fish         => ["fish", "fishes", "salmon", "salmons", "tuna", "tunas", "cod", "cods"]
   :shellfish    => [
