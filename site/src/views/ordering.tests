@@ -83,6 +83,14 @@ test "a diner keeps their pick through Undo and a new name, and doesn't get anot
     == ["Spaghetti carbonara", "Buttered pasta"]
 }
 
+test "picks still add up in a browser that can't save them" {
+  tab = open_tab("/?place=nonna-pia")
+  tab.set_storage_full(true)
+  pick(tab, 0, "Porcini risotto")
+  pick(tab, 2, "Buttered pasta")
+  expect total(tab) == "$48.45"
+}
+
 // The same three names come in any order, with needs that change their choices and their swaps.
 fn draw_party(edit rng: Rng) -> List<Diner> {
   var diners = List<Diner>()
