@@ -11,7 +11,7 @@
 
 .orders { display: flex; flex-direction: column; gap: inherit }
 .items { display: grid; gap: inherit }
-.out-of-sight { padding: 0.3rem; border-radius: var(--radius); background: var(--wood); font-size: 0.8rem; text-align: center }
+.out-of-sight { padding: 0.3rem; border-radius: var(--radius); background: var(--wood); font-size: 0.8rem; text-align: center; text-wrap: balance }
 
 /* Beside the choices the receipt stays put, so a long one has to scroll by itself. */
 @media (min-width: 47rem) {
