@@ -58,6 +58,8 @@ The proofs stop at what the rules return. They take the menus, the foods in each
 - Which names count as the same one, that the table seats twelve and that a day starts at 5 am. The claims share those with the code.
 - Which foods a word names or matches, and that the form keeps the food box's three rules: a food's full word and Enter leaves it on the list, and adds no food that the word doesn't name; typing or picking a suggestion never takes a food off; and a typed food that isn't on the list is never dropped in silence. Page tests type every word, and try generated lists and keys.
 - That the page names each substitution, with its surcharge. A page test orders every one that a diner in this town could need, and compares the choices, the receipt and the copied plan with a separate plain model (site/src/model.tests).
+- That the page keeps picks between visits, and bills them for the present party and time. A test changes both between drawn visits, and compares each bill with the model (site/src/views/ordering.tests).
+- That a restaurant's address gets the chosen time, and that a fresh tab takes it from there (site/src/views/place_link.tests).
 - All else that the page draws. Each of the eighty restaurants is opened for one seeded party and time, and its card or the reason it's ruled out, its picks, bill, full menu and sittings are compared with the model (site/src/tour.tests). So is the search, order by order, for generated parties and times. The forms, saving and the rest have cases worked out by hand.
 
 These are checked as the page runs.
@@ -78,7 +80,7 @@ These are checked as the page runs.
 - A kitchen serves at its opening minute, and not at its closing one. Times go in half hours, as all the town's hours do.
 - A party has at most twelve diners, each with their own name, whatever its capitals or extra spaces. It's saved in the browser and shared between tabs, and each tab has its own time. Filters last until a reload.
 - Picks are kept for each restaurant until the tab closes, and aren't in its link. While a pick isn't one of that diner's choices, the likely dish stands in. Cards, the ranking and the budget filter always use the likely bill.
-- Picks go by the diner's name, and follow a rename that's made in the same tab. Someone who's seated under a name that has left gets that name's picks.
+- Picks go by the diner's name, and follow a rename that's made in the same tab. A newcomer who takes the name of someone who left gets their picks.
 - A bill that's too long for the window scrolls, and says above its total how many orders don't show in full.
 - When a restaurant closes, the focus goes back to the link that opened it. If there's none, as after "Try 2:30 pm", it goes to the heading of the results, and the page doesn't scroll.
 - If another tab removes or renames a diner while their form is open, Save seats them again, under the form's name.
