@@ -7,10 +7,10 @@ test "each sitting has its hours, and its own count of choices" {
   tab = open_tab("/?place=nonna-pia")
   tab.click("Other times")
   expect tab.texts(css(".day:nth-child(1) div")) == ["Closed"]
-  expect tab.texts(css(`.sitting[aria-pressed="true"] span`)) == ["dinner, 5:30 pm to 11 pm"]
+  expect tab.texts(css(`.sitting[aria-pressed="true"] span`)) == ["Dinner, 5:30 pm to 11 pm"]
   expect tab.texts(css(".day:nth-child(5) .sitting")) == [
-    "lunch, noon to 2:30 pm At least 4 choices each",
-    "dinner, 5:30 pm to 11 pm At least 5 choices each",
+    "Lunch, noon to 2:30 pm At least 4 choices each",
+    "Dinner, 5:30 pm to 11 pm At least 5 choices each",
   ]
 }
 
