@@ -11,12 +11,30 @@ Recipes vary, so an allergy should still be told to the kitchen.
 
 ## Using it
 
-1. **Say who's coming.** Each diner has a diet and any foods that they avoid, and may be a child. For a food that the page doesn't know, turn on "Avoids something else". That rules out dishes with unlisted ingredients, and nothing more, so their description and the copied plan say to ask the kitchen. The first visit has an example party to change.
+1. **Say who's coming.** Each diner has a diet, any foods that they can't have and any tastes, and may be a child. For a food that the page doesn't know, turn on "Avoids something else". That rules out dishes with unlisted ingredients, and nothing more, so their description and the copied plan say to ask the kitchen. The first visit has an example party to change.
 2. **Pick a day and a time,** or drag along the chart, which shows how many places work at each half hour.
 3. **Read the ranking.** The number on each plate is how many mains that person could order. Below it, each place that's ruled out says why, and offers the nearest time that day at which it would work, if there is one.
 4. **Open a restaurant** to pick dishes and see the bill, read the whole menu with a verdict for each diner, compare its other sittings, or copy the plan for your friends. Its link carries the day and time, as in `?place=nonna-pia&day=tuesday&time=1230`, and sets them in the tab that opens it. A link with no time, or a bad one, keeps the tab's own. While the restaurant is open, the address follows the time.
 
+## Tastes
+
+- **Dislikes.** A disliked food is swapped out or rules the dish out, and no substitute may bring it. But it passes in any broth, dashi, gravy, fish sauce, oyster sauce, soy sauce, tamari and mild spices, and disliked olives count only in olives themselves. **So an allergy never belongs under Dislikes alone.** A food may be on both lists, and is then kept strictly. Changing one list never changes the other.
+- **Favorites** are pizza (dough or a gluten-free base), pasta (wheat, egg or gluten-free), noodles (egg, rice or wheat), burgers (a beef or bean patty), fries, chicken and rice (just that ingredient). An order is a favorite if its plate has the thing after its swaps, and is marked on the cards and among the choices. No swap is made or changed to get one.
+- **"Only eats these"** leaves just a diner's favorites as their choices, everywhere. With no favorite ticked, it does nothing.
+- A dislike is a restriction, and so is that switch while it does something, so each rules out dishes with unlisted ingredients. Favorites alone aren't one.
+- **The likely order.** A diner's choices are narrowed to their favorites, if there are any, and then to kids' mains, if there are any. It's the middle-priced one of what's left, or the dearer of two in the middle.
+- The full menu says "Dislikes onion" in place of "Has onion" when every ingredient in the way is only disliked, and "Not a favorite" when nothing else is in the way.
+- Tastes are saved, and merged between tabs, like the rest of a diner. A party that was saved before there were tastes opens with none, and its foods stay strict.
+
+Three things must always hold.
+
+- No taste ever gets a diner a dish or a substitute with a food that they can't have, or that their diet rules out.
+- Someone who only eats their favorites is never offered or billed anything else, even by a kept pick.
+- Favorites without that switch never change anyone's choices, swaps or prices, or which places qualify.
+
 ## Typing a food
+
+The form has two food boxes, "Everything they can't have" and "Dislikes". Each has its own list, and both keep these rules.
 
 - A food is found by its name, or by an everyday word for it such as "milk" or "shrimp", singular or plural. Capitals and outer spaces don't matter, and the start of a word will do, as in "mush" or "greens". The middle of one won't, so "tea" doesn't find steak. A suggestion shows the food's own name, so "chicken" offers poultry, and means all of it.
 - A food that's named in full is suggested first, and Enter adds it. Next come foods that have the text in their own name, and then the rest. "Nut" and "nuts" name both peanuts and tree nuts, and each can still be picked alone.
@@ -69,18 +87,19 @@ These are checked as the page runs.
 
 ## Where the spec is silent
 
-- A dislike is a restriction, and is kept as strictly as an allergy. So olive oil counts as olives, as do the sauces that are made from it. Being a child isn't a restriction. Shared fryers and other traces aren't modeled.
+- For someone who can't have olives, olive oil counts, as do the sauces that are made from it. Being a child isn't a restriction. Shared fryers and other traces aren't modeled.
 - "Herbs" count as basil and cilantro, and "mild spices" as ginger and mustard, since they could have them. Neither makes a dish unlisted.
 - A food counts in whatever is usually made with it, such as ginger in kimchi, lemon in mayonnaise, seaweed in dashi and apple in katsu's curry sauce. Tomato sauce has no basil.
 - Falafel and romesco count as wheat, naan as egg and meatballs as dairy, since many cooks use those. Hoisin has no chili, and aged cheese is vegetarian.
 - A main from the kids' menu counts only for a child, who may also order from the rest. Starters and desserts never count.
-- The likely bill has each diner's middle-priced choice, or the dearer of two in the middle. It has no tax, drinks or tip. The budget filter splits it evenly.
+- The likely bill has each diner's likely order. It has no tax, drinks or tip. The budget filter splits it evenly.
 - A tie goes to the diner with the next fewest choices, and so on, and then to the lower bill.
 - A day runs from 5 am to 5 am, so Friday at 1 am means Friday night, as the page says, and in a link too. Friday's special is served until Friday's last sitting ends.
 - A kitchen serves at its opening minute, and not at its closing one. Times go in half hours, as all the town's hours do.
 - A party has at most twelve diners, each with their own name, whatever its capitals or extra spaces. It's saved in the browser and shared between tabs, and each tab has its own time. Filters last until a reload.
 - Picks are kept for each restaurant until the tab closes, and aren't in its link. While a pick isn't one of that diner's choices, the likely dish stands in. Cards, the ranking and the budget filter always use the likely bill.
 - Picks go by the diner's name, and follow a rename that's made in the same tab. A newcomer who takes the name of someone who left gets their picks.
+- A diner's form keeps Save in sight at any height. On a phone, the first screen names the best place.
 - A bill that's too long for the window scrolls, and says above its total how many orders don't show in full.
 - When a restaurant closes, the focus goes back to the link that opened it. If there's none, as after "Try 2:30 pm", it goes to the heading of the results, and the page doesn't scroll.
 - If another tab removes or renames a diner while their form is open, Save seats them again, under the form's name.
