@@ -70,6 +70,12 @@ pub fn choices(restaurant: Restaurant, diner: Diner, time: Time) -> List<Plate> 
     .sorted_by(plate => plate.price)
 }
 
+fn likely_among(plates: [Plate]) -> Plate {
+  var left = plates.list()
+  if left.any(it => it.dish.course != :main) { left.retain(it => it.dish.course != :main) }
+  left[left.size / 2]
+}
+
 // Each list has an item for each diner.
 pub data Expected { name: Text, choices: List<List<Plate>>, likely: List<Plate>, bill: Int }
 
@@ -80,7 +86,7 @@ pub fn ranking(restaurants: [Restaurant], diners: [Diner], time: Time) -> List<E
   for restaurant in restaurants {
     plates = diners.map(diner => choices(restaurant, diner, time))
     if diners.is_empty() or plates.any(it => it.is_empty()) { continue }
-    likely = plates.map(it => it[it.size / 2])
+    likely = plates.map(it => likely_among(it))
     bill = likely.sum(plate => plate.price)
     found.push(Expected { name: restaurant.name, choices: plates, likely, bill })
   }

@@ -84,8 +84,8 @@ test "other needs come last in a diner's description, and in their line of the p
     Nonna Pia, Harborside: Friday at 7 pm
     Maya: Margherita pizza with vegan cheese instead of mozzarella (+$1.85), $16.85
     Sam: Spaghetti carbonara with gluten-free pasta instead of wheat pasta (+$1.95), $19.95 (other needs: ask the kitchen)
-    Theo: Margherita pizza, $15.00
-    Total: $51.80
+    Theo: Buttered pasta, $8.00
+    Total: $44.80
     """
 }
 

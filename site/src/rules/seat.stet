@@ -66,22 +66,36 @@ pub fn Seat.new(restaurant: Restaurant, diner: Diner, time: Time) -> Seat {
   Seat { diner, choices: choices.sorted_by(choice => choice.price) }
 }
 
-// The middle-priced choice. Of two in the middle it's the dearer, so that the guess errs high.
-pub fn Seat.likely(self) -> read Order? {
-  claim (result is none) == @choices.is_empty()
-  claim if result is some(likely) { @choices.has(likely) }
+// The orders that are wanted, or all of them if none is.
+fn narrowed(orders: [Order], is_wanted: fn(Order) -> Bool) -> List<Order> {
+  if orders.any(is_wanted) { orders.filter(is_wanted) } else { orders.list() }
+}
 
-  // At most half of the choices cost less, and fewer than half cost more.
+// A choice is in the running unless a kids' main beats it.
+spec fn is_in_the_running(choice: Order, seat: Seat) -> Bool {
+  choice.dish.course == :childrens_main
+    or seat.choices.all(other => other.dish.course != :childrens_main)
+}
+
+// The middle-priced choice of those in the running. Of two in the middle it's the dearer, so that
+// the guess errs high.
+pub fn Seat.likely(self) -> Order? {
+  claim (result is none) == @choices.is_empty()
+  claim if result is some(likely) { @choices.has(likely) and is_in_the_running(likely, self) }
+
+  // At most half of those in the running cost less, and fewer than half cost more.
   claim if result is some(likely) {
-    2 * @choices.count(it => it.price < likely.price) <= @choices.size
-      and 2 * @choices.count(it => it.price > likely.price) < @choices.size
+    running = @choices.filter(it => is_in_the_running(it, self))
+    2 * running.count(it => it.price < likely.price) <= running.size
+      and 2 * running.count(it => it.price > likely.price) < running.size
   }
 
-  @choices.get(@choices.size / 2)
+  shortlist = narrowed(@choices, it => it.dish.course == :childrens_main)
+  shortlist.get(shortlist.size / 2)
 }
 
 // The dish that the diner picked, for as long as it's one of their choices, or else the likely one.
-pub fn Seat.pick(self, dish_name: Str?) -> read Order? {
+pub fn Seat.pick(self, dish_name: Str?) -> Order? {
   claim (result is none) == @choices.is_empty()
   claim if result is some(picked) { @choices.has(picked) }
   claim if @choices.any(it => dish_name == it.dish.name) {

@@ -1,3 +1,5 @@
+import ./food { Food }
+import ./ingredient { Ingredient }
 import ./menu { Swap }
 import ./samples { at, dish_of, serving }
 
@@ -40,6 +42,23 @@ test "the likely order is the middle one by its price with surcharges" {
   seats = [jo, Diner { name: "Maya", diet: :vegan }].map(it => Seat(cafe, it, at(:friday, 19)))
   expect likely_orders(seats).map(it => it.dish.name) == ["rice", "beef"]
   expect bill(likely_orders(seats)) == 2505
+}
+
+test "a child's likely order is the middle one of the kids' mains that they can have" {
+  childrens = [(Ingredient.pasta, 500), (:fries, 600), (:chicken, 700)].map(((it, price)) => Dish {
+    ..dish_of(it, price: price),
+    course: :childrens_main,
+  })
+
+  cafe = serving("Cafe", childrens + [dish_of(:rice), dish_of(:cod), dish_of(:duck, price: 3000)])
+  for (avoids, likely) in [
+    (List<Food>(), "fries"),
+    ([:wheat], "chicken"),
+    ([:wheat, :potato, :poultry], "cod"),
+  ] {
+    seat = Seat(cafe, Diner { name: "Theo", avoids, is_child: true }, at(:friday, 19))
+    expect seat.likely()?.dish.name == likely
+  }
 }
 
 test "a pick that isn't a choice gives way to the likely order" {

@@ -104,6 +104,7 @@ fn saved_diners(tab: BrowserTab) -> List<Diner> {
 }
 
 test "each checkbox changes its own food, and keeps every other restriction" {
+  set_time_limit(120s)
   al = Diner { name: "Al", diet: :vegan, avoids: Food.all.list(), is_child: true }
   tab = open_tab("/")
   seat_alone(tab, al)

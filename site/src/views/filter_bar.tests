@@ -11,10 +11,10 @@ test "filters narrow both lists, and can be cleared" {
   tab.type("District", "Harborside")
   expect tab.texts(css(".about")) == ["Italian · Harborside · dinner until 11 pm"]
 
-  // Nonna Pia's $51.80 is a little over $17 a head.
-  tab.type("Budget", "Up to $18 a head")
-  expect tab.texts(css(".match .name")) == ["Nonna Pia"]
+  // Nonna Pia's $44.80 is a little under $15 a head.
   tab.type("Budget", "Up to $15 a head")
+  expect tab.texts(css(".match .name")) == ["Nonna Pia"]
+  tab.type("Budget", "Up to $12 a head")
   expect tab.is_visible("None of them fits these filters.")
   tab.click("Clear filters")
   expect tab.is_visible("63 places where everyone can eat")

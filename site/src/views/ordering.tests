@@ -21,8 +21,8 @@ fn picked_at_nonna_pia() -> BrowserTab {
   tab = open_tab("/")
   tab.click("Nonna Pia")
   pick(tab, 0, "Porcini risotto")
-  pick(tab, 2, "Buttered pasta")
-  expect total(tab) == "$48.45"
+  pick(tab, 2, "Margherita pizza")
+  expect total(tab) == "$55.45"
   tab
 }
 
@@ -39,23 +39,23 @@ test "picks outlast Escape, another restaurant and a reload, and leave the card 
   tab.visit("/?place=golden-carp")
   tab.click("Close")
   tab.reload()
-  expect tab.texts(css(".match:nth-child(2) :is(.name, strong)")) == ["Nonna Pia", "$51.80"]
+  expect tab.texts(css(".match:nth-child(2) :is(.name, strong)")) == ["Nonna Pia", "$44.80"]
   tab.click("Nonna Pia")
-  expect total(tab) == "$48.45"
-  expect total(open_tab(tab.address())) == "$51.80"
+  expect total(tab) == "$55.45"
+  expect total(open_tab(tab.address())) == "$44.80"
 }
 
 test "a pick waits while it isn't served, and has the swaps that its diner needs now" {
   tab = picked_at_nonna_pia()
   reopen_at(tab, "Tuesday", "12:30 pm")
-  expect tab.texts(css(".slip p"))[0] == "Margherita pizza $15.00" and total(tab) == "$44.80"
+  expect tab.texts(css(".slip p"))[0] == "Margherita pizza $15.00" and total(tab) == "$51.80"
   reopen_at(tab, "Friday", "7 pm")
-  expect total(tab) == "$48.45"
+  expect total(tab) == "$55.45"
 
   for control in ["Close", "Edit Theo", "wheat", "Save", "Nonna Pia"] { tab.click(control) }
   expect tab.texts(css(".item[data-seat='2'] p"))
-    == ["Buttered pasta $8.00", "gluten-free pasta instead of wheat pasta +$1.95"]
-  expect total(tab) == "$50.40"
+    == ["Margherita pizza $15.00", "gluten-free base instead of pizza dough +$2.75"]
+  expect total(tab) == "$58.20"
 }
 
 test "the dish that stands in can be picked in its turn, and so can another by the keys" {
@@ -63,7 +63,7 @@ test "the dish that stands in can be picked in its turn, and so can another by t
   reopen_at(tab, "Tuesday", "12:30 pm")
   pick(tab, 0, "Margherita pizza")
   reopen_at(tab, "Friday", "7 pm")
-  expect total(tab) == "$44.80"
+  expect total(tab) == "$51.80"
   tab.press_in(css(".chooser[data-seat='0'] :checked"), "down")
   tab.reload()
   expect tab.texts(css(".slip p"))[0] == "Ortolana pizza $17.50"
@@ -80,15 +80,15 @@ test "a diner keeps their pick through Undo and a new name, and doesn't get anot
 
   tab.visit("/?place=nonna-pia")
   expect tab.texts(css(".chooser :checked + .order .dish"))
-    == ["Spaghetti carbonara", "Buttered pasta"]
+    == ["Spaghetti carbonara", "Margherita pizza"]
 }
 
 test "picks still add up in a browser that can't save them" {
   tab = open_tab("/?place=nonna-pia")
   tab.set_storage_full(true)
   pick(tab, 0, "Porcini risotto")
-  pick(tab, 2, "Buttered pasta")
-  expect total(tab) == "$48.45"
+  pick(tab, 2, "Margherita pizza")
+  expect total(tab) == "$55.45"
 }
 
 // The same three names come in any order, with needs that change their choices and their swaps.

@@ -38,7 +38,7 @@ test "a diner's choices are all listed, cheapest first, with surcharges included
 
 test "the bill starts as the likely one, and follows each pick" {
   tab = open_tab("/?place=nonna-pia")
-  expect tab.texts(css(".total")) == ["Total $51.80"]
+  expect tab.texts(css(".total")) == ["Total $44.80"]
   tab.click(css(`.chooser[data-seat="0"] label:last-of-type`))
   tab.click(css("{sam} label:first-of-type"))
   expect tab.is_checked(css("{sam} label:first-of-type input"))
@@ -48,8 +48,8 @@ test "the bill starts as the likely one, and follows each pick" {
     "no aged cheese free",
     "Marinara pizza $13.50",
     "gluten-free base instead of pizza dough +$2.75",
-    "Margherita pizza $15.00",
-    "Total $51.75",
+    "Buttered pasta $8.00",
+    "Total $44.75",
   ]
 }
 
@@ -74,14 +74,14 @@ test "the list stays where it was while a restaurant is open" {
 
 test "the copied plan names each swap" {
   tab = open_tab("/?place=nonna-pia")
-  tab.click(css(`.chooser[data-seat="2"] label:first-of-type`))
+  tab.click(css(`.chooser[data-seat="2"] .dish`, text: "Margherita pizza"))
   tab.click("Copy the plan")
   expect tab.copied() == """
     Nonna Pia, Harborside: Friday at 7 pm
     Maya: Margherita pizza with vegan cheese instead of mozzarella (+$1.85), $16.85
     Sam: Spaghetti carbonara with gluten-free pasta instead of wheat pasta (+$1.95), $19.95
-    Theo: Buttered pasta, $8.00
-    Total: $44.80
+    Theo: Margherita pizza, $15.00
+    Total: $51.80
     """
 }
 

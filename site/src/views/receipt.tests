@@ -20,7 +20,7 @@ test "a bill for eight says that an order is out of sight" {
   }
 
   tab.click("Nonna Pia")
-  expect tab.texts(css(".total")) == ["Total $133.50"]
+  expect tab.texts(css(".total")) == ["Total $126.50"]
   expect sign(tab).ends_with("out of sight. Scroll to see all 8.")
   total = tab.bounding_box(css(".total"))
   expect tab.bounding_box(css(".out-of-sight")).y < total.y and total.y + total.height < 800.0

@@ -24,7 +24,8 @@ pub view Results() {
         "{plan.matches.size.with_noun("place", "places")} where everyone can eat"
       </h2>
       <p class="muted">
-        "Ranked by the diner with the fewest choices. The likely bill has each person’s middle-priced main, with its swaps included."
+        "Ranked by the diner with the fewest choices. The likely bill has each person’s middle-priced main, with its swaps included. "
+        "Kids’ mains come first."
       </p>
     </header>
     <FilterBar filters={edit @filters}/>
