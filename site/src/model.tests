@@ -9,7 +9,7 @@ import ./rules/week { Sitting, Time }
 
 const sources_by_food = Food.all.map(sources)
 
-fn is_fine(ingredient: Ingredient?, diner: Diner) -> Bool {
+pub fn is_allowed(ingredient: Ingredient, diner: Diner) -> Bool {
   meat: List<Food> = [:beef, :pork, :lamb, :poultry]
   banned = match diner.diet {
     :omnivore => List<Food>()
@@ -18,8 +18,20 @@ fn is_fine(ingredient: Ingredient?, diner: Diner) -> Bool {
     :vegan => meat + [:fish, :shellfish, :dairy, :egg, :honey]
   }
 
+  (banned + diner.avoids).all(food => not sources_by_food[Int(food)].has(ingredient))
+}
+
+fn is_disliked(ingredient: Ingredient, food: Food) -> Bool {
+  if not sources_by_food[Int(food)].has(ingredient) { return false }
+  if food == :olives { return ingredient.label == "olives" }
+
+  mild = ["dashi", "gravy", "fish sauce", "oyster sauce", "soy sauce", "tamari", "mild spices"]
+  not ingredient.label.ends_with("broth") and not mild.has(ingredient.label)
+}
+
+fn is_fine(ingredient: Ingredient?, diner: Diner) -> Bool {
   present = ingredient else return true
-  (banned + diner.avoids).all(food => not sources_by_food[Int(food)].has(present))
+  is_allowed(present, diner) and not diner.dislikes.any(food => is_disliked(present, food))
 }
 
 // Walks through the sitting, half an hour at a time.
@@ -38,6 +50,7 @@ pub data Plate { dish: Dish, swaps: List<Swap>, price: Int }
 
 pub fn plate_for(dish: Dish, diner: Diner) -> Plate? {
   is_careful = diner.diet != :omnivore or diner.avoids.size > 0 or diner.avoids_something_else
+    or diner.dislikes.size > 0
   if is_careful and dish.unlisted is not none { return none }
 
   var swaps = List<Swap>(), price = Int(dish.price)

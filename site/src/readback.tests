@@ -90,8 +90,10 @@ fn series(items: [Text], conjunction: Str) -> Text {
 fn verdict(dish: Dish, diner: Diner) -> Text {
   if dish.course == :childrens_main and not diner.is_child { return "Children only" }
 
-  culprits = model.culprits(dish, diner).map(it => Text(it.label))
-  if not culprits.is_empty() { return "Has {series(culprits, "and")}" }
+  culprits = model.culprits(dish, diner)
+  names = series(culprits.map(it => Text(it.label)), "and")
+  if culprits.any(it => not model.is_allowed(it, diner)) { return "Has {names}" }
+  if not culprits.is_empty() { return "Dislikes {names}" }
 
   plate = model.plate_for(dish, diner) else return "Can’t be sure"
   if plate.swaps.is_empty() { "Yes" } else { "With {requests(plate.swaps)}" }

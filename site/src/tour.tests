@@ -82,12 +82,14 @@ fn draw_party(restaurant: Restaurant, edit rng: Rng) -> List<Diner> {
   var diners = List<Diner>()
   for number in 1..=[1, 2, 2, 3, 3, 4, 5, 12][rng.below(8)] {
     drawn = List.filled_by(rng.below(4), _ => foods[rng.below(foods.size)])
+    disliked = List.filled_by(rng.below(3), _ => foods[rng.below(foods.size)])
     diners.push(Diner {
       name: "Guest {number}",
       diet: if rng.chance(0.5) { :omnivore } else { Diet.all[rng.below(Diet.all.size)] },
       avoids: Food.all.filter(food => drawn.has(food)),
       avoids_something_else: rng.chance(0.2),
       is_child: rng.chance(0.3),
+      dislikes: Food.all.filter(food => disliked.has(food)),
     })
   }
 

@@ -1,5 +1,6 @@
 // How the page puts sums, times, orders and diners into words.
 import ./rules/diner { Diner }
+import ./rules/ingredient { Ingredient }
 import ./rules/menu { Dish, Restaurant, Swap }
 import ./rules/order { Order }
 import ./rules/outing { Outing, Slot }
@@ -62,6 +63,11 @@ pub fn contents(dish: Dish) -> Text {
   parts.join(", ")
 }
 
+pub fn in_the_way(obstacles: [Ingredient], diner: Diner) -> Text {
+  verb = if obstacles.all(it => diner.can_have(it)) { "Dislikes" } else { "Has" }
+  "{verb} {series(obstacles.map(it => Text(it.label)), "and")}"
+}
+
 // What to ask the kitchen for.
 pub fn request(swap: Swap) -> Text {
   if swap.into is some(other) {
@@ -97,6 +103,10 @@ pub fn needs(diner: Diner) -> Text {
   if diner.diet != :omnivore { parts.push(diner.diet.label) }
   if not diner.avoids.is_empty() {
     parts.push("No {series(diner.avoids.map(food => Text(food.label)), "or")}")
+  }
+
+  if not diner.dislikes.is_empty() {
+    parts.push("Dislikes {series(diner.dislikes.map(food => Text(food.label)), "and")}")
   }
 
   if diner.avoids_something_else { parts.push("Other needs: ask the kitchen") }

@@ -13,3 +13,17 @@ test "each swap is named with its surcharge" {
   ]
   expect requests(swaps) == "tamari instead of soy sauce (+$0.45), no egg (free)"
 }
+
+test "a dish is only disliked if they could have all that's in the way" {
+  al = Diner { name: "Al", diet: :vegetarian, avoids: [:peas], dislikes: [:peas, :onion, :beef] }
+  expect in_the_way([:scallions, :onion], al) == "Dislikes scallions and onion"
+  expect in_the_way([:onion, :peas], al) == "Has onion and peas"
+  expect in_the_way([:beef], al) == "Has beef"
+}
+
+test "dislikes follow the foods that a diner can't have" {
+  al = Diner { name: "Al", dislikes: [:mushrooms, :onion] }
+  expect needs(al) == "Dislikes mushrooms and onion"
+  expect needs(Diner { ..al, avoids: [:egg, :soy], avoids_something_else: true })
+    == "No egg or soy · Dislikes mushrooms and onion · Other needs: ask the kitchen"
+}

@@ -27,14 +27,25 @@ claim every food: Food {
     and rules_out(:vegan, food) == (rules_out(:vegetarian, food) or food is :dairy | :egg | :honey)
 }
 
-// Allergies and dislikes are both in `avoids`, and are kept just as strictly.
+// Whether a food that's in this ingredient would bother someone who only dislikes it.
+table is_noticed(food: Food, ingredient: Ingredient) -> Bool {
+  _       | :beef_broth or :chicken_broth or :pork_broth or :vegetable_broth => false
+  _       | :dashi or :gravy or :mild_spices => false
+  _       | :fish_sauce or :oyster_sauce or :soy_sauce or :tamari => false
+  :olives | :olives                          => true
+  :olives | _                                => false
+  _       | _                                => true
+}
+
 pub data Diner {
   name: Text,
   diet: Diet = :omnivore,
+  // What they can't have, which is kept strictly, even if they dislike it too.
   avoids: List<Food> = [],
   // A food that the page doesn't know, and so can't look for on a menu.
   avoids_something_else: Bool = false,
   is_child: Bool = false,
+  dislikes: List<Food> = [],
 }
 
 Diner is Json
@@ -42,14 +53,28 @@ Diner is Json
 pub fn Diner.refuses(self, food: Food) -> Bool { rules_out(@diet, food) or @avoids.has(food) }
 
 pub fn Diner.has_restriction(self) -> Bool {
-  claim result == (@avoids_something_else or any food: Food { @refuses(food) })
+  claim result
+    == (@avoids_something_else or any food: Food { @refuses(food) or @dislikes.has(food) })
 
-  @diet != :omnivore or not @avoids.is_empty() or @avoids_something_else
+  @diet != :omnivore or not @avoids.is_empty() or @avoids_something_else or not @dislikes.is_empty()
 }
 
-pub fn Diner.eats(self, ingredient: Ingredient) -> Bool {
+pub fn Diner.can_have(self, ingredient: Ingredient) -> Bool {
   claim result
     == (every food in ingredient.foods { not rules_out(@diet, food) and not @avoids.has(food) })
 
   not ingredient.foods.any(food => @refuses(food))
+}
+
+pub fn Diner.eats(self, ingredient: Ingredient) -> Bool {
+  spec hides_tastes = ingredient is :beef_broth | :chicken_broth | :pork_broth | :vegetable_broth
+    | :dashi | :gravy | :fish_sauce | :oyster_sauce | :soy_sauce | :tamari | :mild_spices
+  spec is_disliked = not hides_tastes and any food in @dislikes {
+    if food == :olives { ingredient == :olives } else { ingredient.foods.has(food) }
+  }
+
+  claim result == (@can_have(ingredient) and not is_disliked)
+
+  @can_have(ingredient)
+    and not @dislikes.any(food => ingredient.foods.has(food) and is_noticed(food, ingredient))
 }

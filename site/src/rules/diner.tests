@@ -23,7 +23,25 @@ test "avoiding wheat isn't avoiding gluten" {
   expect not Diner { name: "Sam", avoids: [:gluten] }.eats(:barley)
 }
 
+test "a dislike passes in just the broths, thin sauces and mild spices, and olives in all but olives" {
+  passing = Ingredient.all
+    .filter(it => not it.foods.is_empty())
+    .filter(it => Diner { name: "Theo", dislikes: Food.all.list() }.eats(it))
+  expect passing.map(it => it.label) == [
+    "beef broth", "chicken broth", "gravy", "pork broth", "dashi", "fish sauce", "oyster sauce",
+    "mild spices", "olive oil", "soy sauce", "vegetable broth", "tamari",
+  ]
+  expect Ingredient.all.filter(it => not Diner { name: "Al", dislikes: [:olives] }.eats(it))
+    == [:olives]
+}
+
+test "a food that's on both lists is kept strictly" {
+  theo = Diner { name: "Theo", avoids: [:fish, :olives], dislikes: [:fish, :olives] }
+  expect not theo.eats(:fish_sauce) and not theo.eats(:olive_oil)
+}
+
 test "a dislike is a restriction, and being a child isn't" {
+  expect Diner { name: "Theo", dislikes: [:peas] }.has_restriction()
   expect Diner { name: "Theo", avoids: [:peas] }.has_restriction()
   expect not Diner { name: "Theo", is_child: true }.has_restriction()
 }

@@ -36,7 +36,10 @@ spec fn would_do(swap: Swap, ingredient: Ingredient, diner: Diner) -> Bool {
 
 spec fn is_known_enough(dish: Dish, diner: Diner) -> Bool {
   (dish.unlisted is none and dish.ingredients.size > 0)
-    or (diner.diet == :omnivore and diner.avoids.is_empty() and not diner.avoids_something_else)
+    or (diner.diet == :omnivore
+      and diner.avoids.is_empty()
+      and not diner.avoids_something_else
+      and diner.dislikes.is_empty())
 }
 
 spec fn can_get_round(ingredient: Ingredient, dish: Dish, diner: Diner) -> Bool {

@@ -39,6 +39,14 @@ test "a swap is no use if it brings something else that the diner avoids" {
   expect obstacles(pizza([vegan_cheese]), diner) == [:mozzarella]
 }
 
+test "a disliked food is swapped out, but never for something else that's disliked" {
+  diner = Diner { ..anyone, dislikes: [:dairy] }
+  expect order_for(pizza([vegan_cheese]), diner)?.swaps == [vegan_cheese]
+  expect order_for(pizza([]), diner) is none
+  expect order_for(pizza([vegan_cheese]), Diner { ..vegan, dislikes: [:coconut] }) is none
+  expect order_for(pizza([vegan_cheese]), Diner { ..diner, avoids: [:tree_nuts] }) is none
+}
+
 test "olive oil isn't asked for in place of butter by someone who avoids olives" {
   oil = Swap { out: :butter, into: :olive_oil, surcharge: 0 }
   dish = Dish { ..pizza([oil]), ingredients: [:pizza_dough, :butter] }

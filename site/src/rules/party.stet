@@ -3,7 +3,6 @@ import json { Json }
 import unicode
 import ./diner { Diner }
 import ./food { Food }
-import ./food_search { with_added }
 
 // As many plates as fit round the table that the page draws.
 pub const max_diners = 12
@@ -56,17 +55,18 @@ pub fn Party.add(edit self, take diner: Diner, place: Size = max_diners) {
   @diners.insert(min(place, @diners.size), diner)
 }
 
+spec fn has_right_items<T: Equal>(saved: [T], latest: [T], before: [T], after: [T]) -> Bool {
+  every item: T {
+    saved.has(item) == (if after.has(item) != before.has(item) { after } else { latest }).has(item)
+  }
+}
+
 // `saved` has each thing that was changed from `before` to `after`, and is otherwise `latest`.
 spec fn has_just_the_changes(saved: Diner, latest: Diner, before: Diner, after: Diner) -> Bool {
-  has_right_foods = every food: Food {
-    is_changed = after.avoids.has(food) != before.avoids.has(food)
-    saved.avoids.has(food)
-      == (if is_changed { after.avoids.has(food) } else { latest.avoids.has(food) })
-  }
-
   is_switched = after.avoids_something_else != before.avoids_something_else
 
-  has_right_foods
+  has_right_items(saved.avoids, latest.avoids, before.avoids, after.avoids)
+    and has_right_items(saved.dislikes, latest.dislikes, before.dislikes, after.dislikes)
     and saved.avoids_something_else
       == (if is_switched { after } else { latest }).avoids_something_else
     and saved.name == after.name
@@ -74,21 +74,29 @@ spec fn has_just_the_changes(saved: Diner, latest: Diner, before: Diner, after: 
     and saved.is_child == (if after.is_child != before.is_child { after } else { latest }).is_child
 }
 
+// The result is in the order of `all`.
+fn merged<T: Copy + Equal>(all: [T], latest: [T], before: [T], after: [T]) -> List<T> {
+  all.filter(it => if before.has(it) {
+    after.has(it) and latest.has(it)
+  } else {
+    after.has(it) or latest.has(it)
+  })
+}
+
 fn with_changes(latest: Diner, before: Diner, after: Diner) -> Diner {
   claim has_just_the_changes(result, latest, before, after)
 
-  added = after.avoids.filter(food => not before.avoids.has(food))
-  kept = latest.avoids.filter(food => after.avoids.has(food) or not before.avoids.has(food))
   Diner {
     name: after.name,
     diet: if after.diet == before.diet { latest.diet } else { after.diet },
-    avoids: with_added(kept, added),
+    avoids: merged(Food.all, latest.avoids, before.avoids, after.avoids),
     avoids_something_else: if after.avoids_something_else == before.avoids_something_else {
       latest.avoids_something_else
     } else {
       after.avoids_something_else
     },
     is_child: if after.is_child == before.is_child { latest.is_child } else { after.is_child },
+    dislikes: merged(Food.all, latest.dislikes, before.dislikes, after.dislikes),
   }
 }
 

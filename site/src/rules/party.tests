@@ -42,3 +42,10 @@ test "a saved party with names that look alike can still be read and changed" {
   party.update(Diner { name: "al" }, Diner { name: "al", avoids: [:egg] })
   expect party.diners == [Diner { name: "Al" }, Diner { name: "al", avoids: [:egg] }]
 }
+
+test "each list is merged on its own" {
+  var party = Party.example()
+  party.update(sam, Diner { ..sam, avoids: [:wheat, :fish], dislikes: [:wheat, :peas] })
+  party.update(sam, Diner { ..sam, avoids: [], dislikes: [:fish] })
+  expect party.diners[1] == Diner { ..sam, avoids: [:fish], dislikes: [:wheat, :fish, :peas] }
+}

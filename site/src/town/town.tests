@@ -97,6 +97,18 @@ test "any party at any time gets the model's ranking, orders and swaps" (
     Diner { name: "Guest", diet, avoids, avoids_something_else, is_child }
   })
 
+  expect_search_is_the_models(diners, when)
+}
+
+test "each dislike gets the model's orders, alone, with a diet and on both lists" {
+  food = each(Food.all)
+  al = Diner { name: "Al", dislikes: [food], is_child: true }
+  for diner in [al, Diner { ..al, diet: :vegan }, Diner { ..al, avoids: [food] }] {
+    expect_search_is_the_models([diner], Outing.around(Time { day: :friday, minute: 13 * 60 }))
+  }
+}
+
+fn expect_search_is_the_models(diners: [Diner], when: Outing) {
   all = restaurants()
   ranking = search(all, diners, when.time()).map(found => model.Expected {
     name: found.restaurant.name,

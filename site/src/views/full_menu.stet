@@ -72,7 +72,8 @@ view Verdict(dish: Dish, diner: Diner) {
     // Nothing that's listed is in the way, so it's what isn't listed.
     <span class="verdict"><Icon name={icons.circle_question_mark}/>"Can’t be sure"</span>
   } else {
-    culprits = obstacles(dish, diner).map(it => Text(it.label))
-    <span class="verdict"><Icon name={icons.x}/>"Has {words.series(culprits, "and")}"</span>
+    <span class="verdict">
+      <Icon name={icons.x}/>{words.in_the_way(obstacles(dish, diner), diner)}
+    </span>
   }
 }
