@@ -18,12 +18,14 @@ pub view DinerEditor(original: Diner?, on.close) {
   var draft = original else Diner { name: "" }
   var problem: Refusal? = none
   var typed_food = ""
+  var typed_dislike = ""
   var is_food_unpicked = false
-  live would_lose_food = food_search.would_be_lost(@typed_food, @draft.avoids)
+  var is_dislike_unpicked = false
 
   fn save() {
-    @is_food_unpicked = @would_lose_food
-    if @is_food_unpicked { return }
+    @is_food_unpicked = food_search.would_be_lost(@typed_food, @draft.avoids)
+    @is_dislike_unpicked = food_search.would_be_lost(@typed_dislike, @draft.dislikes)
+    if @is_food_unpicked or @is_dislike_unpicked { return }
 
     plan.seat(Diner { ..@draft, name: unicode.trim(@draft.name) }, original) catch refusal {
       @problem = refusal
@@ -69,12 +71,13 @@ pub view DinerEditor(original: Diner?, on.close) {
         }
       </fieldset>
       <CommonFoods avoids={edit @draft.avoids}/>
-      <AnyFoods avoids={edit @draft.avoids} typed={edit @typed_food}/>
-      if @is_food_unpicked and @would_lose_food {
-        <p class="danger" role="alert">
-          "“{@typed_food}” isn’t added yet. Pick it from the list, or clear it."
-        </p>
-      }
+      <FoodBox
+        id="avoids"
+        label="Everything they can’t have"
+        listed={edit @draft.avoids}
+        typed={edit @typed_food}
+        has_held_up_save={@is_food_unpicked}
+      />
       // The box's message opens over this note, which keeps it off the switch that it points to.
       <p class="muted">
         "We can’t look for a food that we don’t know, such as celery. "
@@ -84,6 +87,18 @@ pub view DinerEditor(original: Diner?, on.close) {
         <input type="checkbox" role="switch" checked={edit @draft.avoids_something_else}/>
         "Avoids something else"
       </label>
+      <FoodBox
+        id="dislikes"
+        label="Dislikes"
+        aria-describedby="about-dislikes"
+        listed={edit @draft.dislikes}
+        typed={edit @typed_dislike}
+        has_held_up_save={@is_dislike_unpicked}
+      />
+      <p id="about-dislikes" class="muted">
+        "A dislike passes in broths, mild spices and some sauces, "
+        "so an allergy never belongs under Dislikes alone."
+      </p>
       <label>
         <input type="checkbox" role="switch" checked={edit @draft.is_child}/>
         "A child, who can order from the kids’ menu"
@@ -124,10 +139,10 @@ fn foods_in(options: [Option]) -> List<Food> {
 }
 
 // MultiSelect hides the suggestions that are on the list, so there may be some though none shows.
-fn why_nothing_to_pick(typed: Str, avoids: [Food]) -> Text {
-  if food_search.is_already_listed(typed, avoids) {
+fn why_nothing_to_pick(typed: Str, listed: [Food]) -> Text {
+  if food_search.is_already_listed(typed, listed) {
     "Already on the list."
-  } else if food_search.suggestions(typed, avoids).is_empty() {
+  } else if food_search.suggestions(typed, listed).is_empty() {
     "We don’t know that word. Try the kind of food, such as dairy or shellfish. "
       + "Or clear it, and turn on “Avoids something else”."
   } else {
@@ -135,7 +150,14 @@ fn why_nothing_to_pick(typed: Str, avoids: [Food]) -> Text {
   }
 }
 
-view AnyFoods(edit avoids: List<Food>, edit typed: Text) {
+view FoodBox(
+  id: HtmlName,
+  label: Str,
+  edit listed: List<Food>,
+  edit typed: Text,
+  has_held_up_save: Bool,
+  ...MultiSelect,
+) {
   // MultiSelect keeps its own text, so it's cleared by giving it a new key.
   var times_cleared = 0
   var has_focus = false
@@ -143,14 +165,14 @@ view AnyFoods(edit avoids: List<Food>, edit typed: Text) {
   fn clear() {
     @typed = ""
     @times_cleared += 1
-    Window.focus("avoids")
+    Window.focus(id)
   }
 
   // Backspace in the empty field drops the last chip, so one press too many would lose an allergy.
   // That change is refused, and MultiSelect is cleared so that it doesn't announce a removal.
   fn change(foods: [Food]) {
-    is_backspace = @has_focus and @typed.is_empty() and @avoids.any(food => not foods.has(food))
-    if is_backspace { clear() } else { @avoids = foods }
+    is_backspace = @has_focus and @typed.is_empty() and @listed.any(food => not foods.has(food))
+    if is_backspace { clear() } else { @listed = foods }
   }
 
   // MultiSelect hears Enter first, and clears the text if it picks. It doesn't pick while no
@@ -160,23 +182,29 @@ view AnyFoods(edit avoids: List<Food>, edit typed: Text) {
     if foods.is_empty() or not key.in_text_field { return }
 
     key.prevent_default()
-    @avoids = food_search.with_added(@avoids, foods)
+    @listed = food_search.with_added(@listed, foods)
     clear()
   }
 
   <div class="any-foods" on.keydown.enter={enter_named(event)}>
-    <label for="avoids">"Everything they avoid, or just won’t touch"</label>
+    <label for={id}>{label}</label>
     <MultiSelect
       key={@times_cleared}
-      id="avoids"
+      id={id}
       placeholder="Type a food…"
-      no_options={why_nothing_to_pick(@typed, @avoids)}
-      chosen={@avoids.map(food => option_for([food]))}
-      options={food_search.suggestions(@typed, @avoids).map(foods => option_for(foods))}
+      no_options={why_nothing_to_pick(@typed, @listed)}
+      chosen={@listed.map(food => option_for([food]))}
+      options={food_search.suggestions(@typed, @listed).map(foods => option_for(foods))}
       on.search={@typed = value}
       on.focus={@has_focus = true}
       on.blur={@has_focus = false}
       on.change={change(foods_in(value))}
+      ...
     />
   </div>
+  if has_held_up_save and food_search.would_be_lost(@typed, @listed) {
+    <p class="danger" role="alert">
+      "“{@typed}” isn’t added yet. Pick it from the list, or clear it."
+    </p>
+  }
 }

@@ -1,4 +1,4 @@
-// The box under "Everything they avoid", in diner_editor.stet.
+// The box under "Everything they can't have", in diner_editor.stet. dislikes.tests has its twin.
 import json
 import random
 import test_tabs { BrowserTab, css, open_blank_tab, open_tab, role }

@@ -16,6 +16,11 @@ pub view Guide() {
       "A secret sauce could be anything, so it never counts for someone with a restriction."
     </p>
     <p>
+      <Icon name={icons.soup}/>
+      "A dislike passes in broths, mild spices and some sauces, "
+      "so an allergy never belongs under Dislikes alone."
+    </p>
+    <p>
       <Icon name={icons.chef_hat}/>
       "Recipes vary, so still tell the kitchen about any allergy."
     </p>

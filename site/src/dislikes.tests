@@ -1,0 +1,136 @@
+// From the Dislikes box to the dishes that a diner is offered. The answers are the owner's.
+import random
+import test_tabs { BrowserTab, css, open_tab, role }
+import ./steps {
+  ana, enter, has_dish, has_places, maya, needs, orders, start_adding_ana, theo, verdicts,
+}
+
+with test_tabs
+
+const strict_box = "Everything they can’t have"
+
+fn chips(tab: BrowserTab, box: Str) -> List<Text> {
+  tab.texts(css(".any-foods:has(#{box}) .chip")).map(chip => chip.replace(" ×", ""))
+}
+
+test "disliked olives pass in olive oil, until they can't be had either" {
+  set_time_limit(120s)
+  tab = open_tab("/")
+  tab.click("Edit Maya")
+  enter(tab, "Dislikes", ["olives"])
+  tab.click("Save")
+  expect needs(tab, maya) == "Vegan · Dislikes olives" and has_places(tab, 63)
+  lenient = orders(tab, "Nonna Pia", maya)
+  expect lenient.size == 5 and has_dish(lenient, "Marinara pizza")
+  expect lenient.has(
+    "Porcini risotto $20.50 olive oil instead of butter (free), no aged cheese (free)"
+  )
+
+  tab.click("Edit Maya")
+  enter(tab, strict_box, ["olives"])
+  tab.click("Save")
+  expect needs(tab, maya) == "Vegan · No olives · Dislikes olives" and has_places(tab, 56)
+  tab.click("Show all 56")
+  strict = orders(tab, "Nonna Pia", maya)
+  expect strict.size == 3
+  expect not has_dish(strict, "Porcini risotto") and not has_dish(strict, "Marinara pizza")
+}
+
+test "Theo's foods pass in broth and fish sauce once they're only dislikes" {
+  set_time_limit(120s)
+  foods = ["fish", "shellfish", "spicy food", "eggplant", "mushrooms", "onion"]
+  tab = open_tab("/")
+  expect orders(tab, "Saigon Scooter", theo).size == 4
+  tab.click("Edit Theo")
+  for food in foods { tab.click("Remove: {food}") }
+  enter(tab, "Dislikes", foods)
+  tab.click("Save")
+  for _ in 0..2 {
+    expect needs(tab, theo)
+      == "Child · Dislikes fish, shellfish, spicy food, eggplant, mushrooms and onion"
+    expect has_places(tab, 64)
+    tab.reload()
+  }
+
+  choices = orders(tab, "Saigon Scooter", theo)
+  expect choices.size == 5
+  expect choices.has("Chicken pho $12.50") and choices.has("Shaking beef $19.00 no onion (free)")
+
+  for control in ["Edit Theo", "fish", "Save"] { tab.click(control) }
+  expect orders(tab, "Saigon Scooter", theo)
+    .has("Chicken pho $12.95 tamari instead of fish sauce (+$0.45)")
+}
+
+test "the full menu tells a dislike from a food that can't be had" {
+  set_time_limit(120s)
+  tab = open_tab("/")
+  start_adding_ana(tab)
+  enter(tab, "Dislikes", ["mushrooms", "onion"])
+  tab.click("Save")
+  tab.click("Nonna Pia")
+  expect verdicts(tab, ana, ["Porcini risotto", "Lasagne", "Sunday ragù"])
+    == ["Dislikes mushrooms", "Dislikes onion", "Can’t be sure"]
+
+  for control in ["Close", "Edit Ana", "wheat", "Save", "Nonna Pia"] { tab.click(control) }
+  expect verdicts(tab, ana, ["Lasagne"]) == ["Has egg pasta and onion"]
+}
+
+test "the Dislikes box knows the same words, and goes by its own list" {
+  set_time_limit(120s)
+  tab = open_tab("/")
+  tab.click("Edit Sam")
+  enter(tab, "Dislikes", ["Nuts", "mush", "milk"])
+  tab.type("Dislikes", "peanuts")
+  expect tab.texts(css(".floating-panel")) == ["Already on the list."]
+
+  // Sam can't have wheat, but that doesn't put it on this list.
+  tab.type("Dislikes", "wheat")
+  tab.press_in("Save", "enter")
+  expect tab.texts(role(:alert)) == ["“wheat” isn’t added yet. Pick it from the list, or clear it."]
+  tab.press_in("Dislikes", "enter")
+  tab.click("Save")
+  expect needs(tab, 1) == "No wheat · Dislikes wheat, dairy, peanuts, tree nuts and mushrooms"
+}
+
+test "a food comes off one list and stays on the other" {
+  tab = open_tab("/")
+  tab.click("Edit Theo")
+  enter(tab, "Dislikes", ["fish", "onion"])
+  tab.click(role(:checkbox, "fish"))
+  tab.click(css(".any-foods:has(#dislikes) [aria-label='Remove: onion']"))
+  tab.click("Save")
+  expect needs(tab, theo)
+    == "Child · No shellfish, spicy food, eggplant, mushrooms or onion · Dislikes fish"
+}
+
+test "no key in one box takes a food off its list, or changes the other's" {
+  set_time_limit(240s)
+  keys = ["backspace", "backspace", "delete", "left", "up", "down", "tab"]
+  texts = ["", "", "p", "nuts", "fish", "celery"]
+  var rng = random.new(1)
+  tab = open_tab("/")
+  tab.click("Edit Theo")
+  for _ in 0..150 {
+    (box, other) = if rng.chance(0.7) { ("dislikes", "avoids") } else { ("avoids", "dislikes") }
+    (before, untouched) = (chips(tab, box), chips(tab, other))
+    match rng.below(10) {
+      0..=2 => tab.type(css("#{box}"), texts[rng.below(texts.size)])
+      3 | 4 if tab.value(css("#{box}")) is "p" | "nuts" | "fish" =>
+        tab.press_in(css("#{box}"), "enter")
+      else => tab.press_in(css("#{box}"), keys[rng.below(keys.size)])
+    }
+
+    after = chips(tab, box)
+    expect before.all(food => after.has(food)) and chips(tab, other) == untouched
+  }
+
+  expect not chips(tab, "dislikes").is_empty()
+}
+
+test "the form and the guide say that an allergy isn't just a dislike" {
+  warning = "an allergy never belongs under Dislikes alone"
+  tab = open_tab("/")
+  expect tab.has_text(css(".guide"), warning)
+  tab.click("Add a diner")
+  expect tab.has_text(css("form"), warning)
+}
