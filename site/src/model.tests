@@ -1,6 +1,7 @@
 // A second, plain reading of the spec, which the page is compared with. It shares the town's menus
 // with the page, and on purpose none of its rules, its wording or its table of foods.
 import ./rules/diner { Diner }
+import ./rules/favorite { Favorite }
 import ./rules/food { Food }
 import ./rules/ingredient { Ingredient }
 import ./rules/menu { Dish, Restaurant, Swap }
@@ -46,23 +47,39 @@ pub fn passes_through(sitting: Sitting, time: Time) -> Bool {
   false
 }
 
-pub data Plate { dish: Dish, swaps: List<Swap>, price: Int }
+fn is_kind_of(favorite: Favorite, name: Str) -> Bool {
+  match favorite {
+    :pizza => name is "pizza dough" | "gluten-free base"
+    :pasta => name.ends_with(" pasta")
+    :noodles => name.ends_with(" noodles")
+    :burgers => name.ends_with(" patty")
+    :fries | :chicken | :rice => name == favorite.name
+  }
+}
+
+pub data Plate { dish: Dish, swaps: List<Swap>, price: Int, is_favorite: Bool }
 
 pub fn plate_for(dish: Dish, diner: Diner) -> Plate? {
   is_careful = diner.diet != :omnivore or diner.avoids.size > 0 or diner.avoids_something_else
     or diner.dislikes.size > 0
   if is_careful and dish.unlisted is not none { return none }
 
-  var swaps = List<Swap>(), price = Int(dish.price)
+  var swaps = List<Swap>(), price = Int(dish.price), eaten = List<Ingredient>()
   for ingredient in dish.ingredients {
-    if is_fine(ingredient, diner) { continue }
+    if is_fine(ingredient, diner) {
+      eaten.push(ingredient)
+      continue
+    }
+
     offers = dish.swaps.filter(swap => swap.out == ingredient and is_fine(swap.into, diner))
     cheapest = try offers.sorted_by(swap => swap.surcharge).first()
     swaps.push(cheapest)
     price += cheapest.surcharge
+    if cheapest.into is some(substitute) { eaten.push(substitute) }
   }
 
-  Plate { dish, swaps, price }
+  is_favorite = eaten.any(it => diner.favorites.any(favorite => is_kind_of(favorite, it.label)))
+  Plate { dish, swaps, price, is_favorite }
 }
 
 pub fn culprits(dish: Dish, diner: Diner) -> List<Ingredient> {
@@ -85,6 +102,7 @@ pub fn choices(restaurant: Restaurant, diner: Diner, time: Time) -> List<Plate> 
 
 fn likely_among(plates: [Plate]) -> Plate {
   var left = plates.list()
+  if left.any(it => it.is_favorite) { left.retain(it => it.is_favorite) }
   if left.any(it => it.dish.course != :main) { left.retain(it => it.dish.course != :main) }
   left[left.size / 2]
 }

@@ -28,7 +28,8 @@ fn requests(swaps: [Swap]) -> Text { swaps.map(it => "{request(it)} ({extra(it)}
 // All the text of an order, in which only the layout sets the dish, price and swaps apart.
 fn order_line(plate: Plate) -> Text {
   badge = if plate.dish.course == :childrens_main { " kids’ menu" } else { "" }
-  "{plate.dish.name}{badge} {money(plate.price)} {requests(plate.swaps)}".trim()
+  mark = if plate.is_favorite { " favorite" } else { "" }
+  "{plate.dish.name}{badge}{mark} {money(plate.price)} {requests(plate.swaps)}".trim()
 }
 
 pub fn expect_cards(tab: BrowserTab, diners: [Diner], ranking: [Expected]) {

@@ -7,6 +7,7 @@ import ./readback {
   objection, set_plan,
 }
 import ./rules/diner { Diet, Diner }
+import ./rules/favorite { Favorite }
 import ./rules/food { Food }
 import ./rules/menu { Dish, Restaurant, Swap }
 import ./rules/outing { Outing, slots_a_day }
@@ -90,6 +91,7 @@ fn draw_party(restaurant: Restaurant, edit rng: Rng) -> List<Diner> {
       avoids_something_else: rng.chance(0.2),
       is_child: rng.chance(0.3),
       dislikes: Food.all.filter(food => disliked.has(food)),
+      favorites: Favorite.all.filter(_ => rng.chance(0.2)),
     })
   }
 

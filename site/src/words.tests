@@ -27,3 +27,9 @@ test "dislikes follow the foods that a diner can't have" {
   expect needs(Diner { ..al, avoids: [:egg, :soy], avoids_something_else: true })
     == "No egg or soy · Dislikes mushrooms and onion · Other needs: ask the kitchen"
 }
+
+test "favorites follow dislikes, and stand in for eating anything" {
+  al = Diner { name: "Al", favorites: [:pizza, :fries] }
+  expect needs(al) == "Loves pizza and fries"
+  expect needs(Diner { ..al, dislikes: [:peas] }) == "Dislikes peas · Loves pizza and fries"
+}

@@ -1,5 +1,6 @@
 // A person at the table, and what they'll eat.
 import json { Json }
+import ./favorite { Favorite }
 import ./food { Food }
 import ./ingredient { Ingredient }
 
@@ -46,6 +47,7 @@ pub data Diner {
   avoids_something_else: Bool = false,
   is_child: Bool = false,
   dislikes: List<Food> = [],
+  favorites: List<Favorite> = [],
 }
 
 Diner is Json

@@ -7,6 +7,24 @@ import ./menu { Dish, Swap }
 pub type Order { pub readonly dish: Dish, pub readonly swaps: List<Swap>, pub readonly price: Int }
   claim @price == @dish.price + @swaps.sum(swap => swap.surcharge)
 
+// Whether the ingredient comes to the table, once the swaps are made.
+pub fn Order.has(self, ingredient: Ingredient) -> Bool {
+  spec plate = @dish.ingredients.filter(it => @swaps.all(swap => swap.out != it))
+    + @swaps.filter_map(swap => swap.into)
+  claim result == plate.has(ingredient)
+
+  (@dish.ingredients.has(ingredient) and not @swaps.any(swap => swap.out == ingredient))
+    or @swaps.any(swap => swap.into == ingredient)
+}
+
+pub fn Order.is_favorite_of(self, diner: Diner) -> Bool {
+  claim result == (any favorite in diner.favorites {
+    any ingredient in favorite.ingredients { @has(ingredient) }
+  })
+
+  diner.favorites.any(favorite => favorite.ingredients.any(it => @has(it)))
+}
+
 // Whether the swap takes this ingredient away, and brings nothing else that the diner refuses.
 fn mends(swap: Swap, ingredient: Ingredient, diner: Diner) -> Bool {
   swap.out == ingredient and (if swap.into is some(other) { diner.eats(other) } else { true })

@@ -1,3 +1,6 @@
+import ./favorite { Favorite }
+import ./samples { dish_of }
+
 const free_base = Swap { out: :pizza_dough, into: :gluten_free_base, surcharge: 275 }
 const vegan_cheese = Swap { out: :mozzarella, into: :vegan_cheese, surcharge: 195 }
 const no_cheese = Swap { out: :mozzarella, into: none, surcharge: 0 }
@@ -52,6 +55,34 @@ test "olive oil isn't asked for in place of butter by someone who avoids olives"
   dish = Dish { ..pizza([oil]), ingredients: [:pizza_dough, :butter] }
   expect order_for(dish, vegan) is not none
   expect order_for(dish, Diner { ..vegan, avoids: [:olives] }) is none
+}
+
+test "just these ingredients make each favorite" {
+  counted = Favorite.all.map(favorite => {
+    diner = Diner { ..anyone, favorites: [favorite] }
+    found =
+      Ingredient.all.filter(it => order_for(dish_of(it), diner)?.is_favorite_of(diner) == true)
+    "{favorite.label}: {found.map(it => it.label).sorted().join(", ")}"
+  })
+
+  expect counted == [
+    "pizza: gluten-free base, pizza dough",
+    "pasta: egg pasta, gluten-free pasta, wheat pasta",
+    "noodles: egg noodles, rice noodles, wheat noodles",
+    "burgers: bean patty, beef patty",
+    "fries: fries",
+    "chicken: chicken",
+    "rice: rice",
+  ]
+}
+
+test "no swap is made or changed to get a favorite" {
+  rice = Swap { out: :naan, into: :rice, surcharge: 75 }
+  no_naan = Swap { out: :naan, into: none, surcharge: 0 }
+  curry = Dish { ..pizza([rice, no_naan]), ingredients: [:lentils, :naan] }
+  diner = Diner { ..anyone, favorites: [:rice] }
+  expect order_for(curry, diner)?.swaps == []
+  expect order_for(curry, Diner { ..diner, avoids: [:wheat] })?.swaps == [no_naan]
 }
 
 test "the cheaper of two swaps is used" {

@@ -2,6 +2,7 @@
 import json { Json }
 import unicode
 import ./diner { Diner }
+import ./favorite { Favorite }
 import ./food { Food }
 
 // As many plates as fit round the table that the page draws.
@@ -67,6 +68,7 @@ spec fn has_just_the_changes(saved: Diner, latest: Diner, before: Diner, after: 
 
   has_right_items(saved.avoids, latest.avoids, before.avoids, after.avoids)
     and has_right_items(saved.dislikes, latest.dislikes, before.dislikes, after.dislikes)
+    and has_right_items(saved.favorites, latest.favorites, before.favorites, after.favorites)
     and saved.avoids_something_else
       == (if is_switched { after } else { latest }).avoids_something_else
     and saved.name == after.name
@@ -97,6 +99,7 @@ fn with_changes(latest: Diner, before: Diner, after: Diner) -> Diner {
     },
     is_child: if after.is_child == before.is_child { latest.is_child } else { after.is_child },
     dislikes: merged(Food.all, latest.dislikes, before.dislikes, after.dislikes),
+    favorites: merged(Favorite.all, latest.favorites, before.favorites, after.favorites),
   }
 }
 

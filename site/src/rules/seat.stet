@@ -71,10 +71,14 @@ fn narrowed(orders: [Order], is_wanted: fn(Order) -> Bool) -> List<Order> {
   if orders.any(is_wanted) { orders.filter(is_wanted) } else { orders.list() }
 }
 
-// A choice is in the running unless a kids' main beats it.
+// A favorite beats any other choice, and apart from that, a kids' main does.
+spec fn standing(choice: Order, diner: Diner) -> Int {
+  (if choice.is_favorite_of(diner) { 2 } else { 0 })
+    + (if choice.dish.course == :childrens_main { 1 } else { 0 })
+}
+
 spec fn is_in_the_running(choice: Order, seat: Seat) -> Bool {
-  choice.dish.course == :childrens_main
-    or seat.choices.all(other => other.dish.course != :childrens_main)
+  seat.choices.all(other => standing(other, seat.diner) <= standing(choice, seat.diner))
 }
 
 // The middle-priced choice of those in the running. Of two in the middle it's the dearer, so that
@@ -90,7 +94,8 @@ pub fn Seat.likely(self) -> Order? {
       and 2 * running.count(it => it.price > likely.price) < running.size
   }
 
-  shortlist = narrowed(@choices, it => it.dish.course == :childrens_main)
+  favorites = narrowed(@choices, it => it.is_favorite_of(@diner))
+  shortlist = narrowed(favorites, it => it.dish.course == :childrens_main)
   shortlist.get(shortlist.size / 2)
 }
 

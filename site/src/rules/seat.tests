@@ -1,3 +1,4 @@
+import ./favorite { Favorite }
 import ./food { Food }
 import ./ingredient { Ingredient }
 import ./menu { Swap }
@@ -57,6 +58,25 @@ test "a child's likely order is the middle one of the kids' mains that they can 
     ([:wheat, :potato, :poultry], "cod"),
   ] {
     seat = Seat(cafe, Diner { name: "Theo", avoids, is_child: true }, at(:friday, 19))
+    expect seat.likely()?.dish.name == likely
+  }
+}
+
+test "favorites come before kids' mains, and a kids' main before other favorites" {
+  cafe = serving("Cafe", [
+    Dish { ..dish_of(:pasta, price: 500), course: :childrens_main },
+    Dish { ..dish_of(:fries, price: 600), course: :childrens_main },
+    dish_of(:rice),
+    dish_of(:chicken, price: 2000),
+  ])
+  for (favorites, likely) in [
+    (List<Favorite>(), "fries"),
+    ([:pizza], "fries"),
+    ([:rice], "rice"),
+    ([:chicken, :rice], "chicken"),
+    ([:pasta, :chicken, :rice], "wheat pasta"),
+  ] {
+    seat = Seat(cafe, Diner { name: "Theo", is_child: true, favorites }, at(:friday, 19))
     expect seat.likely()?.dish.name == likely
   }
 }

@@ -1,5 +1,6 @@
 import ../model
 import ../rules/diner { Diet, Diner }
+import ../rules/favorite { Favorite }
 import ../rules/food { Food }
 import ../rules/order { Order, order_for }
 import ../rules/outing { Outing }
@@ -84,8 +85,9 @@ test "hours change only on the half hour, and no two sittings overlap" {
 
 expect restaurants().size == 80
 
-fn as_plate(order: Order) -> model.Plate {
-  model.Plate { dish: order.dish, swaps: order.swaps, price: order.price }
+fn as_plate(order: Order, diner: Diner) -> model.Plate {
+  is_favorite = order.is_favorite_of(diner)
+  model.Plate { dish: order.dish, swaps: order.swaps, price: order.price, is_favorite }
 }
 
 test "any party at any time gets the model's ranking, orders and swaps" (
@@ -100,6 +102,31 @@ test "any party at any time gets the model's ranking, orders and swaps" (
   expect_search_is_the_models(diners, when)
 }
 
+type Tastes {
+  diet: Diet,
+  avoids: Food?,
+  dislikes: Food?,
+  favorites: List<Favorite>,
+  is_child: Bool,
+}
+
+test "any tastes get the model's ranking, orders and favorites" (
+  first: Tastes,
+  second: Tastes?,
+  day: Day,
+) {
+  diners = [some(first), second].filter_map(it => it).map(it => Diner {
+    name: "Guest",
+    diet: it.diet,
+    avoids: [it.avoids].filter_map(food => food),
+    is_child: it.is_child,
+    dislikes: [it.dislikes].filter_map(food => food),
+    favorites: it.favorites,
+  })
+
+  expect_search_is_the_models(diners, Outing.around(Time { day, minute: 19 * 60 }))
+}
+
 test "each dislike gets the model's orders, alone, with a diet and on both lists" {
   food = each(Food.all)
   al = Diner { name: "Al", dislikes: [food], is_child: true }
@@ -112,8 +139,8 @@ fn expect_search_is_the_models(diners: [Diner], when: Outing) {
   all = restaurants()
   ranking = search(all, diners, when.time()).map(found => model.Expected {
     name: found.restaurant.name,
-    choices: found.seats.map(seat => seat.choices.map(as_plate)),
-    likely: likely_orders(found.seats).map(as_plate),
+    choices: found.seats.map(seat => seat.choices.map(it => as_plate(it, seat.diner))),
+    likely: List.filled_by(diners.size, i => as_plate(likely_orders(found.seats)[i], diners[i])),
     bill: found.likely_bill(),
   })
 

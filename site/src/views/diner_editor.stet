@@ -3,6 +3,7 @@ import widgets/combobox { MultiSelect, Option }
 import widgets/dialog
 import ../plan
 import ../rules/diner { Diet, Diner }
+import ../rules/favorite { Favorite }
 import ../rules/food { Food }
 import ../rules/food_search
 import ../rules/party { Refusal }
@@ -99,6 +100,7 @@ pub view DinerEditor(original: Diner?, on.close) {
         "A dislike passes in broths, mild spices and some sauces, "
         "so an allergy never belongs under Dislikes alone."
       </p>
+      <Favorites favorites={edit @draft.favorites}/>
       <label>
         <input type="checkbox" role="switch" checked={edit @draft.is_child}/>
         "A child, who can order from the kids’ menu"
@@ -122,6 +124,22 @@ view CommonFoods(edit avoids: List<Food>) {
       <label>
         <input type="checkbox" checked={@avoids.has(food)} on.change={set(food, checked)}/>
         {food.label}
+      </label>
+    }
+  </fieldset>
+}
+
+view Favorites(edit favorites: List<Favorite>) {
+  fn set(favorite: Favorite, is_loved: Bool) {
+    @favorites = Favorite.all.filter(it => if it == favorite { is_loved } else { @favorites.has(it) })
+  }
+
+  <fieldset class="pills favorites">
+    <legend>"Favorites"</legend>
+    for favorite in Favorite.all {
+      <label>
+        <input type="checkbox" checked={@favorites.has(favorite)} on.change={set(favorite, checked)}/>
+        {favorite.label}
       </label>
     }
   </fieldset>

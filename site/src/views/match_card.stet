@@ -31,7 +31,7 @@ pub view MatchCard(found: Match, rank: Int) {
             " "
             <small>{seat.choices.size.with_noun("choice", "choices")}</small>
           </span>
-          if seat.likely() is some(order) { <OrderLine order={order}/> }
+          if seat.likely() is some(order) { <OrderLine order={order} diner={seat.diner}/> }
         </li>
       }
     </ul>

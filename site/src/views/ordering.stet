@@ -45,7 +45,7 @@ view Chooser(seat: Seat, place: Int, picked: Text?, on.pick: Text) {
           checked={seat.pick(picked)?.dish.name == choice.dish.name}
           on.click={on.pick(choice.dish.name)}
         />
-        <OrderLine order={choice}/>
+        <OrderLine order={choice} diner={seat.diner}/>
       </label>
     }
   </fieldset>

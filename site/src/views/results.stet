@@ -25,7 +25,7 @@ pub view Results() {
       </h2>
       <p class="muted">
         "Ranked by the diner with the fewest choices. The likely bill has each person’s middle-priced main, with its swaps included. "
-        "Kids’ mains come first."
+        "Favorites come first, and then kids’ mains."
       </p>
     </header>
     <FilterBar filters={edit @filters}/>

@@ -1,0 +1,73 @@
+// From the form's favorites to the marks, the likely order and the bill. The answers are the
+// owner's.
+import test_tabs { BrowserTab, css, open_tab, role }
+import ./steps { ana, has_places, needs, start_adding_ana, theo }
+
+with test_tabs
+
+fn change(tab: BrowserTab, name: Str, controls: [Str]) {
+  tab.click("Edit {name}")
+  for control in controls { tab.click(control) }
+  tab.click("Save")
+}
+
+// The open restaurant's choices that are marked, and the one that's checked.
+fn marked(tab: BrowserTab, seat: Int) -> List<Text> {
+  tab.texts(css(".chooser[data-seat='{seat}'] .order:has(.favorite) .dish"))
+}
+
+fn chosen(tab: BrowserTab, seat: Int) -> Text {
+  tab.texts(css(".chooser[data-seat='{seat}'] :checked + .order .dish")).join("")
+}
+
+fn count_choices(tab: BrowserTab, seat: Int) -> Int {
+  tab.count(css(".chooser[data-seat='{seat}'] .order"))
+}
+
+fn total(tab: BrowserTab) -> Text { tab.texts(css(".total .money")).join("") }
+
+test "the form has seven favorites, which are described in its order" {
+  tab = open_tab("/")
+  start_adding_ana(tab)
+  expect tab.texts(css(".favorites label"))
+    == ["pizza", "pasta", "noodles", "burgers", "fries", "chicken", "rice"]
+  for control in ["fries", "rice", "pizza", "rice", "Save"] { tab.click(control) }
+  tab.reload()
+  expect needs(tab, ana) == "Loves pizza and fries"
+}
+
+test "Theo's pizzas are marked, and the middle one is his likely order" {
+  set_time_limit(120s)
+  tab = open_tab("/")
+  change(tab, "Theo", ["pizza"])
+  expect has_places(tab, 63)
+  expect tab.texts(css(".match:nth-child(2) :is(.name, strong, [data-seat='2'] .order)"))
+    == ["Nonna Pia", "$51.80", "Margherita pizza favorite $15.00"]
+
+  tab.click("Nonna Pia")
+  expect count_choices(tab, theo) == 5 and total(tab) == "$51.80"
+  expect marked(tab, theo).size == 3 and marked(tab, theo).all(it => it.ends_with(" pizza"))
+
+  // A control is found by the name that a screen reader gives it.
+  expect tab.is_checked(role(:radio, "Margherita pizza favorite $15.00"))
+  tab.click(css(".chooser[data-seat='2'] .dish", text: "Spaghetti carbonara"))
+  expect total(tab) == "$54.80"
+}
+
+test "chicken that's swapped out isn't a favorite" {
+  set_time_limit(120s)
+  tab = open_tab("/")
+  start_adding_ana(tab)
+  for control in ["chicken", "Save"] { tab.click(control) }
+  tab.visit("/?place=golden-carp")
+  expect count_choices(tab, ana) == 7 and chosen(tab, ana) == "Kung pao stir-fry"
+  expect tab.has_text(css(".chooser[data-seat='3']"), "Eggplant clay pot")
+
+  tab.click("Close")
+  change(tab, "Ana", ["Vegetarian"])
+  tab.visit("/?place=golden-carp")
+  expect count_choices(tab, ana) == 3 and marked(tab, ana) == []
+  expect tab.texts(css(".chooser[data-seat='3'] .order"))
+    .has("Kung pao stir-fry $17.50 tofu instead of chicken (free)")
+  expect chosen(tab, ana) == "Buddha's delight"
+}
