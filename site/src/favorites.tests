@@ -1,7 +1,7 @@
 // From the form's favorites to the marks, the likely order and the bill. The answers are the
 // owner's.
 import test_tabs { BrowserTab, css, open_tab, role }
-import ./steps { ana, has_places, needs, start_adding_ana, theo }
+import ./steps { ana, has_dish, has_places, needs, start_adding_ana, theo, verdicts }
 
 with test_tabs
 
@@ -54,6 +54,65 @@ test "Theo's pizzas are marked, and the middle one is his likely order" {
   expect total(tab) == "$54.80"
 }
 
+test "a pick that isn't a favorite waits while its diner only eats those" {
+  set_time_limit(120s)
+  tab = open_tab("/")
+  change(tab, "Theo", ["pizza"])
+  tab.click("Nonna Pia")
+  tab.click(css(".chooser[data-seat='2'] .dish", text: "Spaghetti carbonara"))
+  tab.click("Close")
+  change(tab, "Theo", ["Only eats these"])
+  tab.click("Nonna Pia")
+  expect count_choices(tab, theo) == 3 and total(tab) == "$51.80"
+  expect verdicts(tab, theo, ["Spaghetti carbonara", "Sunday ragù", "Lasagne", "Margherita pizza"])
+    == ["Not a favorite", "Can’t be sure", "Has onion", "Yes"]
+
+  tab.click("Close")
+  change(tab, "Theo", ["Only eats these"])
+  tab.click("Nonna Pia")
+  expect total(tab) == "$54.80"
+}
+
+test "the switch narrows the ranking, the chart and the reasons, until no favorite is ticked" {
+  set_time_limit(120s)
+  tab = open_tab("/")
+  at_first = needs(tab, theo)
+  change(tab, "Theo", ["pizza", "pasta", "fries", "Only eats these"])
+  expect needs(tab, theo) == "{at_first} · Only eats pizza, pasta or fries"
+  expect has_places(tab, 20) and tab.texts(css(".bar.chosen")) == ["20"]
+  expect tab.texts(css(".match:nth-child(-n + 2) :is(.name, strong)"))
+    == ["Nonna Pia", "$44.80", "The Night Heron", "$41.75"]
+  expect tab.texts(css(".miss > div")).has("The Tiffin Carrier There’s no main for Theo.")
+
+  change(tab, "Theo", ["pizza", "pasta", "fries"])
+  expect has_places(tab, 63) and needs(tab, theo) == at_first
+  tab.click("Edit Theo")
+  expect tab.is_checked("Only eats these")
+}
+
+fn anas_orders(tab: BrowserTab, place: Str) -> List<Text> {
+  tab.visit("/?place={place}")
+  found = tab.texts(css(".chooser[data-seat='3'] .order"))
+  tab.click("Close")
+  found
+}
+
+test "rice that's needed in place of naan counts, and an unlisted stock doesn't" {
+  set_time_limit(120s)
+  tab = open_tab("/")
+  start_adding_ana(tab)
+  for control in ["rice", "Only eats these", "Save"] { tab.click(control) }
+  chinese = anas_orders(tab, "golden-carp")
+  expect chinese.size == 6 and not has_dish(chinese, "Eggplant clay pot")
+  with_naan = anas_orders(tab, "the-tiffin-carrier")
+  expect with_naan.size == 4 and not has_dish(with_naan, "Butter chicken")
+
+  change(tab, "Ana", ["wheat"])
+  with_rice = anas_orders(tab, "the-tiffin-carrier")
+  expect with_rice.size == 7
+  expect with_rice.has("Butter chicken favorite $15.75 rice instead of naan (+$0.75)")
+}
+
 test "chicken that's swapped out isn't a favorite" {
   set_time_limit(120s)
   tab = open_tab("/")
@@ -70,4 +129,8 @@ test "chicken that's swapped out isn't a favorite" {
   expect tab.texts(css(".chooser[data-seat='3'] .order"))
     .has("Kung pao stir-fry $17.50 tofu instead of chicken (free)")
   expect chosen(tab, ana) == "Buddha's delight"
+
+  tab.click("Close")
+  change(tab, "Ana", ["Only eats these"])
+  expect has_places(tab, 0)
 }

@@ -59,9 +59,11 @@ fn is_kind_of(favorite: Favorite, name: Str) -> Bool {
 
 pub data Plate { dish: Dish, swaps: List<Swap>, price: Int, is_favorite: Bool }
 
+pub fn is_picky(diner: Diner) -> Bool { diner.only_eats_favorites and diner.favorites.size > 0 }
+
 pub fn plate_for(dish: Dish, diner: Diner) -> Plate? {
   is_careful = diner.diet != :omnivore or diner.avoids.size > 0 or diner.avoids_something_else
-    or diner.dislikes.size > 0
+    or diner.dislikes.size > 0 or is_picky(diner)
   if is_careful and dish.unlisted is not none { return none }
 
   var swaps = List<Swap>(), price = Int(dish.price), eaten = List<Ingredient>()
@@ -97,6 +99,7 @@ pub fn choices(restaurant: Restaurant, diner: Diner, time: Time) -> List<Plate> 
   served(restaurant, time)
     .filter(dish => dish.course == :main or (dish.course == :childrens_main and diner.is_child))
     .filter_map(dish => plate_for(dish, diner))
+    .filter(plate => plate.is_favorite or not is_picky(diner))
     .sorted_by(plate => plate.price)
 }
 

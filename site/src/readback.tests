@@ -97,6 +97,7 @@ fn verdict(dish: Dish, diner: Diner) -> Text {
   if not culprits.is_empty() { return "Dislikes {names}" }
 
   plate = model.plate_for(dish, diner) else return "Can’t be sure"
+  if model.is_picky(diner) and not plate.is_favorite { return "Not a favorite" }
   if plate.swaps.is_empty() { "Yes" } else { "With {requests(plate.swaps)}" }
 }
 

@@ -91,7 +91,8 @@ fn draw_party(restaurant: Restaurant, edit rng: Rng) -> List<Diner> {
       avoids_something_else: rng.chance(0.2),
       is_child: rng.chance(0.3),
       dislikes: Food.all.filter(food => disliked.has(food)),
-      favorites: Favorite.all.filter(_ => rng.chance(0.2)),
+      favorites: Favorite.all.filter(_ => rng.chance(0.3)),
+      only_eats_favorites: rng.chance(0.1),
     })
   }
 

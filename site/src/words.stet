@@ -109,8 +109,12 @@ pub fn needs(diner: Diner) -> Text {
     parts.push("Dislikes {series(diner.dislikes.map(food => Text(food.label)), "and")}")
   }
 
-  favorites = diner.favorites.map(it => Text(it.label))
-  if not favorites.is_empty() { parts.push("Loves {series(favorites, "and")}") }
+  favorites = diner.favorites.map(it => Text(it.name))
+  if diner.sticks_to_favorites() {
+    parts.push("Only eats {series(favorites, "or")}")
+  } else if not favorites.is_empty() {
+    parts.push("Loves {series(favorites, "and")}")
+  }
 
   if diner.avoids_something_else { parts.push("Other needs: ask the kitchen") }
   if not diner.has_restriction() and favorites.is_empty() { parts.push("Eats anything") }

@@ -33,3 +33,9 @@ test "favorites follow dislikes, and stand in for eating anything" {
   expect needs(al) == "Loves pizza and fries"
   expect needs(Diner { ..al, dislikes: [:peas] }) == "Dislikes peas · Loves pizza and fries"
 }
+
+test "the switch changes a description only while there's a favorite" {
+  al = Diner { name: "Al", favorites: [:pizza, :fries], only_eats_favorites: true }
+  expect needs(al) == "Only eats pizza or fries"
+  expect needs(Diner { ..al, favorites: [] }) == "Eats anything"
+}

@@ -48,17 +48,31 @@ pub data Diner {
   is_child: Bool = false,
   dislikes: List<Food> = [],
   favorites: List<Favorite> = [],
+  // The switch, which does nothing while there are no favorites.
+  only_eats_favorites: Bool = false,
 }
 
 Diner is Json
 
 pub fn Diner.refuses(self, food: Food) -> Bool { rules_out(@diet, food) or @avoids.has(food) }
 
+pub fn Diner.sticks_to_favorites(self) -> Bool {
+  claim result == (@only_eats_favorites and any favorite: Favorite { @favorites.has(favorite) })
+
+  @only_eats_favorites and not @favorites.is_empty()
+}
+
 pub fn Diner.has_restriction(self) -> Bool {
   claim result
-    == (@avoids_something_else or any food: Food { @refuses(food) or @dislikes.has(food) })
+    == (@avoids_something_else
+      or @sticks_to_favorites()
+      or any food: Food { @refuses(food) or @dislikes.has(food) })
 
-  @diet != :omnivore or not @avoids.is_empty() or @avoids_something_else or not @dislikes.is_empty()
+  @diet != :omnivore
+    or not @avoids.is_empty()
+    or @avoids_something_else
+    or not @dislikes.is_empty()
+    or @sticks_to_favorites()
 }
 
 pub fn Diner.can_have(self, ingredient: Ingredient) -> Bool {

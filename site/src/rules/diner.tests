@@ -45,3 +45,10 @@ test "a dislike is a restriction, and being a child isn't" {
   expect Diner { name: "Theo", avoids: [:peas] }.has_restriction()
   expect not Diner { name: "Theo", is_child: true }.has_restriction()
 }
+
+test "only eating favorites is a restriction, but neither half of that is" {
+  al = Diner { name: "Al", favorites: [:rice], only_eats_favorites: true }
+  expect al.has_restriction()
+  expect not Diner { ..al, favorites: [] }.has_restriction()
+  expect not Diner { ..al, only_eats_favorites: false }.has_restriction()
+}

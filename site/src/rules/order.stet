@@ -1,5 +1,6 @@
 // Whether a diner can order a dish, what they have to ask for, and what it then costs.
 import ./diner { Diner }
+import ./favorite { ingredients_of }
 import ./ingredient { Ingredient }
 import ./menu { Dish, Swap }
 
@@ -19,10 +20,18 @@ pub fn Order.has(self, ingredient: Ingredient) -> Bool {
 
 pub fn Order.is_favorite_of(self, diner: Diner) -> Bool {
   claim result == (any favorite in diner.favorites {
-    any ingredient in favorite.ingredients { @has(ingredient) }
+    any ingredient in ingredients_of(favorite) { @has(ingredient) }
   })
 
-  diner.favorites.any(favorite => favorite.ingredients.any(it => @has(it)))
+  diner.favorites.any(favorite => ingredients_of(favorite).any(it => @has(it)))
+}
+
+// Whether the diner turns down an order that's safe for them, as not being a favorite.
+pub fn Order.is_turned_down_by(self, diner: Diner) -> Bool {
+  claim result
+    == (diner.only_eats_favorites and diner.favorites.size > 0 and not @is_favorite_of(diner))
+
+  diner.sticks_to_favorites() and not @is_favorite_of(diner)
 }
 
 // Whether the swap takes this ingredient away, and brings nothing else that the diner refuses.
@@ -57,7 +66,8 @@ spec fn is_known_enough(dish: Dish, diner: Diner) -> Bool {
     or (diner.diet == :omnivore
       and diner.avoids.is_empty()
       and not diner.avoids_something_else
-      and diner.dislikes.is_empty())
+      and diner.dislikes.is_empty()
+      and (diner.favorites.is_empty() or not diner.only_eats_favorites))
 }
 
 spec fn can_get_round(ingredient: Ingredient, dish: Dish, diner: Diner) -> Bool {

@@ -62,7 +62,7 @@ test "just these ingredients make each favorite" {
     diner = Diner { ..anyone, favorites: [favorite] }
     found =
       Ingredient.all.filter(it => order_for(dish_of(it), diner)?.is_favorite_of(diner) == true)
-    "{favorite.label}: {found.map(it => it.label).sorted().join(", ")}"
+    "{favorite.name}: {found.map(it => it.label).sorted().join(", ")}"
   })
 
   expect counted == [

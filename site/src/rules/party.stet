@@ -65,12 +65,15 @@ spec fn has_right_items<T: Equal>(saved: [T], latest: [T], before: [T], after: [
 // `saved` has each thing that was changed from `before` to `after`, and is otherwise `latest`.
 spec fn has_just_the_changes(saved: Diner, latest: Diner, before: Diner, after: Diner) -> Bool {
   is_switched = after.avoids_something_else != before.avoids_something_else
+  is_only_switched = after.only_eats_favorites != before.only_eats_favorites
 
   has_right_items(saved.avoids, latest.avoids, before.avoids, after.avoids)
     and has_right_items(saved.dislikes, latest.dislikes, before.dislikes, after.dislikes)
     and has_right_items(saved.favorites, latest.favorites, before.favorites, after.favorites)
     and saved.avoids_something_else
       == (if is_switched { after } else { latest }).avoids_something_else
+    and saved.only_eats_favorites
+      == (if is_only_switched { after } else { latest }).only_eats_favorites
     and saved.name == after.name
     and saved.diet == (if after.diet != before.diet { after } else { latest }).diet
     and saved.is_child == (if after.is_child != before.is_child { after } else { latest }).is_child
@@ -85,21 +88,26 @@ fn merged<T: Copy + Equal>(all: [T], latest: [T], before: [T], after: [T]) -> Li
   })
 }
 
+fn newest<T: Copy + Equal>(latest: T, before: T, after: T) -> T {
+  if after == before { latest } else { after }
+}
+
 fn with_changes(latest: Diner, before: Diner, after: Diner) -> Diner {
   claim has_just_the_changes(result, latest, before, after)
 
   Diner {
     name: after.name,
-    diet: if after.diet == before.diet { latest.diet } else { after.diet },
+    diet: newest(latest.diet, before.diet, after.diet),
     avoids: merged(Food.all, latest.avoids, before.avoids, after.avoids),
-    avoids_something_else: if after.avoids_something_else == before.avoids_something_else {
-      latest.avoids_something_else
-    } else {
-      after.avoids_something_else
-    },
-    is_child: if after.is_child == before.is_child { latest.is_child } else { after.is_child },
+    avoids_something_else: newest(
+      latest.avoids_something_else, before.avoids_something_else, after.avoids_something_else,
+    ),
+    is_child: newest(latest.is_child, before.is_child, after.is_child),
     dislikes: merged(Food.all, latest.dislikes, before.dislikes, after.dislikes),
     favorites: merged(Favorite.all, latest.favorites, before.favorites, after.favorites),
+    only_eats_favorites: newest(
+      latest.only_eats_favorites, before.only_eats_favorites, after.only_eats_favorites,
+    ),
   }
 }
 

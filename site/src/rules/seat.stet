@@ -5,7 +5,9 @@ import ./order { Order, is_safe, order_for, suits }
 import ./week { Time }
 
 pub type Seat { pub readonly diner: Diner, pub readonly choices: List<Order> }
-  claim every choice in @choices { is_safe(choice, @diner) }
+  claim every choice in @choices {
+    is_safe(choice, @diner) and not choice.is_turned_down_by(@diner)
+  }
   claim every later in 0..@choices.size {
     every earlier in 0..later { @choices[earlier].price <= @choices[later].price }
   }
@@ -21,14 +23,19 @@ pub fn is_main_for(dish: Dish, diner: Diner) -> Bool {
 }
 
 pub spec fn counts(dish: Dish, restaurant: Restaurant, diner: Diner, time: Time) -> Bool {
-  is_main_for(dish, diner) and dish.is_served(restaurant.hours, time) and suits(dish, diner)
+  is_main_for(dish, diner)
+    and dish.is_served(restaurant.hours, time)
+    and suits(dish, diner)
+    and not (order_for(dish, diner) is some(order) and order.is_turned_down_by(diner))
 }
 
 pub fn as_choice(dish: Dish, restaurant: Restaurant, diner: Diner, time: Time) -> Order? {
   claim (result is not none) == counts(dish, restaurant, diner, time)
 
   if not is_main_for(dish, diner) or not dish.is_served(restaurant.hours, time) { return none }
-  order_for(dish, diner)
+  order = try order_for(dish, diner)
+  if order.is_turned_down_by(diner) { return none }
+  order
 }
 
 // The seat is this diner's. Its choices are the orders that `order_for` gives for the dishes that

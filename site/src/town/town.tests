@@ -107,6 +107,7 @@ type Tastes {
   avoids: Food?,
   dislikes: Food?,
   favorites: List<Favorite>,
+  only_eats_favorites: Bool,
   is_child: Bool,
 }
 
@@ -122,6 +123,7 @@ test "any tastes get the model's ranking, orders and favorites" (
     is_child: it.is_child,
     dislikes: [it.dislikes].filter_map(food => food),
     favorites: it.favorites,
+    only_eats_favorites: it.only_eats_favorites,
   })
 
   expect_search_is_the_models(diners, Outing.around(Time { day, minute: 19 * 60 }))

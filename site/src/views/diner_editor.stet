@@ -102,6 +102,10 @@ pub view DinerEditor(original: Diner?, on.close) {
       </p>
       <Favorites favorites={edit @draft.favorites}/>
       <label>
+        <input type="checkbox" role="switch" checked={edit @draft.only_eats_favorites}/>
+        "Only eats these"
+      </label>
+      <label>
         <input type="checkbox" role="switch" checked={edit @draft.is_child}/>
         "A child, who can order from the kids’ menu"
       </label>
@@ -131,15 +135,20 @@ view CommonFoods(edit avoids: List<Food>) {
 
 view Favorites(edit favorites: List<Favorite>) {
   fn set(favorite: Favorite, is_loved: Bool) {
-    @favorites = Favorite.all.filter(it => if it == favorite { is_loved } else { @favorites.has(it) })
+    @favorites =
+      Favorite.all.filter(it => if it == favorite { is_loved } else { @favorites.has(it) })
   }
 
   <fieldset class="pills favorites">
     <legend>"Favorites"</legend>
     for favorite in Favorite.all {
       <label>
-        <input type="checkbox" checked={@favorites.has(favorite)} on.change={set(favorite, checked)}/>
-        {favorite.label}
+        <input
+          type="checkbox"
+          checked={@favorites.has(favorite)}
+          on.change={set(favorite, checked)}
+        />
+        {favorite.name}
       </label>
     }
   </fieldset>

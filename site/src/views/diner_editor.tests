@@ -177,3 +177,40 @@ test "a party that was saved without the switch for something else opens with it
   tab.click("Edit Al")
   expect not tab.is_checked("Avoids something else")
 }
+
+test "a party that was saved before tastes opens with none, and its foods stay strict" {
+  tab = open_tab("/")
+  tab.store(
+    :local,
+    "party",
+    `{"diners":[{"name":"Al","diet":"vegan","avoids":["olives"],`
+      + `"avoids_something_else":false,"is_child":false}]}`,
+  )
+  tab.reload()
+  expect tab.texts(css(".diner small")) == ["Vegan · No olives"]
+  for control in ["Edit Al", "Save"] { tab.click(control) }
+  expect saved_diners(tab) == [Diner { name: "Al", diet: :vegan, avoids: [:olives] }]
+}
+
+test "two tabs that each change a diner's tastes keep both changes" {
+  al = Diner { name: "Al", dislikes: [:olives, :peas], favorites: [:pizza, :rice] }
+  (first, second) = (open_tab("/"), open_tab("/"))
+  seat_alone(first, al)
+  first.click("Edit Al")
+  second.click("Edit Al")
+  for control in ["Remove: olives", "pizza", "fries", "Only eats these", "Save"] {
+    second.click(control)
+  }
+
+  first.type("Dislikes", "onion")
+  first.press("enter")
+  for control in ["pasta", "Save"] { first.click(control) }
+  expect saved_diners(second) == [
+    Diner {
+      name: "Al",
+      dislikes: [:onion, :peas],
+      favorites: [:pasta, :fries, :rice],
+      only_eats_favorites: true,
+    },
+  ]
+}

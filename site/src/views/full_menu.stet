@@ -64,6 +64,10 @@ view Verdict(dish: Dish, diner: Diner) {
   if dish.course == :childrens_main and not diner.is_child {
     <span class="verdict"><Icon name={icons.minus}/>"Children only"</span>
   } else if order_for(dish, diner) is some(order) {
+    if order.is_turned_down_by(diner) {
+      <span class="verdict"><Icon name={icons.heart_off}/>"Not a favorite"</span>
+      return
+    }
     <span class="verdict yes" class.swapped={not order.swaps.is_empty()}>
       <Icon name={icons.check}/>
       if order.swaps.is_empty() { "Yes" } else { "With {words.requests(order.swaps)}" }

@@ -4,6 +4,7 @@ import test_tabs { BrowserTab, css, open_tab }
 import ../model
 import ../readback { expect_bill, expect_cards, set_plan }
 import ../rules/diner { Diet, Diner }
+import ../rules/favorite { Favorite }
 import ../rules/food { Food }
 import ../rules/outing { Outing }
 import ../rules/samples { at }
@@ -100,6 +101,9 @@ fn draw_party(edit rng: Rng) -> List<Diner> {
       diet: Diet.all[rng.below(4)],
       avoids: [Food.wheat, :basil, :mushrooms].filter(_ => rng.chance(0.3)),
       is_child: rng.chance(0.5),
+      dislikes: [Food.olives, :eggplant].filter(_ => rng.chance(0.3)),
+      favorites: [Favorite.pizza, :pasta].filter(_ => rng.chance(0.5)),
+      only_eats_favorites: rng.chance(0.5),
     })
   }
 
