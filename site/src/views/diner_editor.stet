@@ -177,6 +177,11 @@ fn why_nothing_to_pick(typed: Str, listed: [Food]) -> Text {
   }
 }
 
+fn what_to_do(typed: Str, listed: [Food]) -> Text {
+  can_pick = food_search.suggestions(typed, listed).any(it => it.any(food => not listed.has(food)))
+  if can_pick { "Pick it from the list, or clear it." } else { why_nothing_to_pick(typed, listed) }
+}
+
 view FoodBox(
   id: HtmlName,
   label: Str,
@@ -230,8 +235,6 @@ view FoodBox(
     />
   </div>
   if has_held_up_save and food_search.would_be_lost(@typed, @listed) {
-    <p class="danger" role="alert">
-      "“{@typed}” isn’t added yet. Pick it from the list, or clear it."
-    </p>
+    <p class="danger" role="alert">"“{@typed}” isn’t added yet. {what_to_do(@typed, @listed)}"</p>
   }
 }

@@ -128,8 +128,18 @@ test "an unknown word is explained, and Save is refused" {
   tab.type(css(box), "celery")
   expect said(tab) == unknown_word
   tab.click("Save")
-  expect tab.is_visible("“celery” isn’t added yet. Pick it from the list, or clear it.")
+  expect tab.is_visible("“celery” isn’t added yet. {unknown_word}")
   expect sams_needs(tab) == "No wheat"
+}
+
+test "Enter after an unknown word says that it's unknown, in either box" {
+  field = css(each(box, "#dislikes"))
+  tab = editing_sam()
+  tab.type(field, "celery")
+  tab.press("enter")
+  expect tab.texts(role(:alert)) == ["“celery” isn’t added yet. {unknown_word}"]
+  tab.click("Save")
+  expect is_open(tab) and sams_needs(tab) == "No wheat"
 }
 
 test "an unknown word holds up Save until it's cleared, even with the switch on" {
@@ -214,6 +224,7 @@ test "part of a word for a listed food isn't taken for that food" {
   expect said(tab) == "That’s only part of a word for a food on the list. Finish it, or clear it."
   tab.click("Save")
   expect is_open(tab)
+  expect tab.has_text(role(:alert), "“ste” isn’t added yet. That’s only part of a word")
 }
 
 fn expect_word_is_kept(tab: BrowserTab, word: Str, before: List<Food>) {
@@ -301,7 +312,7 @@ test "roe isn't taken for cilantro" {
   tab = editing_sam()
   enter(tab, "roe")
   expect listed(tab) == ["wheat"]
-  expect tab.is_visible("“roe” isn’t added yet. Pick it from the list, or clear it.")
+  expect tab.is_visible("“roe” isn’t added yet. {unknown_word}")
 }
 
 test "tea isn't taken for steak, nor ale for kale" {
