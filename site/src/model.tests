@@ -62,8 +62,11 @@ pub data Plate { dish: Dish, swaps: List<Swap>, price: Int, is_favorite: Bool }
 pub fn is_picky(diner: Diner) -> Bool { diner.only_eats_favorites and diner.favorites.size > 0 }
 
 pub fn plate_for(dish: Dish, diner: Diner) -> Plate? {
-  is_careful = diner.diet != :omnivore or diner.avoids.size > 0 or diner.avoids_something_else
-    or diner.dislikes.size > 0 or is_picky(diner)
+  is_careful = diner.diet != :omnivore
+    or diner.avoids.size > 0
+    or diner.avoids_something_else
+    or diner.dislikes.size > 0
+    or is_picky(diner)
   if is_careful and dish.unlisted is not none { return none }
 
   var swaps = List<Swap>(), price = Int(dish.price), eaten = List<Ingredient>()

@@ -2,6 +2,10 @@
 form { max-width: none }
 h2 { font-size: 1.45rem; overflow-wrap: anywhere }
 
+/* The buttons stay at the bottom as the form scrolls, and what has the focus stays clear of them. */
+.editor { padding-bottom: 0; scroll-padding-block: 2.5rem 5rem }
+footer { position: sticky; bottom: 0; padding-block: 0.75rem; border-top: 1px solid var(--line); background: var(--surface) }
+
 .any-foods { display: grid; gap: 0.4rem }
 .any-foods :global(.floating-panel > *) { max-width: 32rem }
 

@@ -26,7 +26,11 @@ pub view DinerEditor(original: Diner?, on.close) {
   fn save() {
     @is_food_unpicked = food_search.would_be_lost(@typed_food, @draft.avoids)
     @is_dislike_unpicked = food_search.would_be_lost(@typed_dislike, @draft.dislikes)
-    if @is_food_unpicked or @is_dislike_unpicked { return }
+    if @is_food_unpicked or @is_dislike_unpicked {
+      // Save can be pressed from anywhere in the form, so the reason may be out of sight.
+      Window.scroll_into_view(if @is_food_unpicked { "avoids-problem" } else { "dislikes-problem" })
+      return
+    }
 
     plan.seat(Diner { ..@draft, name: unicode.trim(@draft.name) }, original) catch refusal {
       @problem = refusal
@@ -235,6 +239,8 @@ view FoodBox(
     />
   </div>
   if has_held_up_save and food_search.would_be_lost(@typed, @listed) {
-    <p class="danger" role="alert">"“{@typed}” isn’t added yet. {what_to_do(@typed, @listed)}"</p>
+    <p id="{id}-problem" class="danger" role="alert">
+      "“{@typed}” isn’t added yet. {what_to_do(@typed, @listed)}"
+    </p>
   }
 }

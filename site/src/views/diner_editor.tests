@@ -214,3 +214,51 @@ test "two tabs that each change a diner's tastes keep both changes" {
     },
   ]
 }
+
+// Whether it shows in full, between the top of the form's dialog and this far down the window.
+fn shows_above(tab: BrowserTab, target: Str, limit: F64) -> Bool {
+  box = tab.bounding_box(target)
+  tab.bounding_box(css("dialog")).y <= box.y and box.y + box.height <= limit
+}
+
+test "Save is in sight at any height, wherever the form is scrolled to" {
+  set_time_limit(120s)
+  tab = open_tab("/")
+  tab.click("Edit Theo")
+  for (width, height) in [
+    (390, 800), (320, 480), (844, 390), (844, 200), (1280, 720), (1280, 1400),
+  ] {
+    tab.resize(width, height)
+    for distance in [-3000.0, 200.0, 3000.0] {
+      tab.scroll_by(css("dialog"), 0.0, distance)
+      form = tab.bounding_box(css("dialog"))
+      expect shows_above(tab, "Save", min(form.y + form.height, F64(height)))
+    }
+  }
+}
+
+test "the reason for refusing Save comes into sight, clear of the buttons" {
+  set_time_limit(120s)
+  (field, text) = each(("Name", "Maya"), (css("#avoids"), "celery"), ("Dislikes", "celery"))
+  tab = open_tab("/")
+  tab.resize(390, 500)
+  tab.click("Edit Theo")
+  tab.type(field, text)
+  for distance in [3000.0, -3000.0] {
+    tab.focus("Cancel")
+    tab.scroll_by(css("dialog"), 0.0, distance)
+    tab.click("Save")
+    expect shows_above(tab, role(:alert), tab.bounding_box(css("form footer")).y)
+  }
+}
+
+test "the buttons never hide the control that Tab has reached" {
+  set_time_limit(120s)
+  tab = open_tab("/")
+  tab.resize(390, 500)
+  tab.click("Edit Theo")
+  while not tab.is_focused("Cancel") {
+    expect shows_above(tab, css(":focus"), tab.bounding_box(css("form footer")).y)
+    tab.press("tab")
+  }
+}
