@@ -2,7 +2,7 @@ import widgets/toasts
 import ./views/guide { Guide }
 import ./views/party_panel { PartyPanel }
 import ./views/place_sheet { OpenPlace }
-import ./views/results { Results }
+import ./views/results { BestPlace, Results }
 import ./views/when { WhenPanel }
 
 view Page() {
@@ -17,6 +17,7 @@ view Page() {
       </div>
     </header>
     <main>
+      <BestPlace/>
       <aside>
         <PartyPanel/>
         <div class="guide"><Guide/></div>

@@ -1,16 +1,33 @@
 import ../plan
 import ../rules/filters { Filters }
 import ../rules/search { Match }
+import ../words
 import ./filter_bar { FilterBar }
 import ./match_card { MatchCard }
+import ./place_sheet { address_of }
 import ./ruled_out { RuledOut }
 
 const first_shown = 10
 
-pub view Results() {
-  var filters = Filters {}
+var filters = Filters {}
+live kept = plan.matches.filter(found => @filters.keeps(found))
 
-  live kept = plan.matches.filter(found => @filters.keeps(found))
+// In one column the ranking starts below the first screen, so this names its first place. It's as
+// tall when there's none, so that the chart doesn't move while it's dragged.
+pub view BestPlace() {
+  <p class="best panel">
+    <small>"Best for {words.day_and_time(plan.when)}"</small>
+    if @kept.first() is some(best) {
+      <a href={address_of(best.restaurant.id, plan.when)} aria-label="Open {best.restaurant.name}">
+        {best.restaurant.name}
+      </a>
+    } else {
+      <span class="muted">"No place fits"</span>
+    }
+  </p>
+}
+
+pub view Results() {
   live misses = plan.ruled_out.filter(restaurant => @filters.allows(restaurant))
 
   if plan.diners.is_empty() {
@@ -25,7 +42,7 @@ pub view Results() {
       </h2>
       <p class="muted">
         "Ranked by the diner with the fewest choices. The likely bill has each person’s middle-priced main, with its swaps included. "
-        "Favorites come first, and then kids’ mains."
+        "That’s chosen among their favorites, and then among kids’ mains, where there are any."
       </p>
     </header>
     <FilterBar filters={edit @filters}/>
