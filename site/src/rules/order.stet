@@ -86,6 +86,14 @@ pub spec fn is_safe(order: Order, diner: Diner) -> Bool {
     and order.swaps.all(swap => if swap.into is some(other) { diner.eats(other) } else { true })
 }
 
+// Just which swaps `order_for` makes, so that two diners' orders can be compared.
+spec fn swaps_made(ingredients: [Ingredient], dish: Dish, diner: Diner) -> [Swap] {
+  last = ingredients.last() else return []
+  earlier = swaps_made(ingredients[..ingredients.size - 1], dish, diner)
+  if diner.eats(last) or earlier.any(swap => swap.out == last) { return earlier }
+  if cheapest_swap(dish, last, diner) is some(swap) { earlier + [swap] } else { earlier }
+}
+
 pub fn order_for(dish: Dish, diner: Diner) -> Order? {
   claim (result is not none) == suits(dish, diner)
   claim if result is some(order) { order.dish == dish and is_safe(order, diner) }
@@ -102,6 +110,10 @@ pub fn order_for(dish: Dish, diner: Diner) -> Order? {
     }
   }
 
+  claim if result is some(order) {
+    identical(order.swaps, swaps_made(dish.ingredients, dish, diner))
+  }
+
   // Nobody pays twice to be rid of one ingredient.
   claim if result is some(order) {
     every later in 0..order.swaps.size {
@@ -112,10 +124,30 @@ pub fn order_for(dish: Dish, diner: Diner) -> Order? {
   if diner.has_restriction() and not dish.is_fully_listed() { return none }
 
   var swaps = List<Swap>()
-  for ingredient in dish.ingredients {
+  for at, ingredient in dish.ingredients {
+    invariant identical(swaps, swaps_made(dish.ingredients[..at], dish, diner))
+
     if diner.eats(ingredient) or swaps.any(swap => swap.out == ingredient) { continue }
     swaps.push(try cheapest_swap(dish, ingredient, diner))
   }
 
   Order { dish, price: dish.price + swaps.sum(swap => swap.surcharge), swaps }
+}
+
+proof fn favorites_change_no_swap(ingredients: [Ingredient], dish: Dish, diner: Diner) {
+  spec plain = Diner { ..diner, favorites: [], only_eats_favorites: false }
+  claim identical(swaps_made(ingredients, dish, diner), swaps_made(ingredients, dish, plain))
+
+  last = ingredients.last() else return
+  favorites_change_no_swap(ingredients[..ingredients.size - 1], dish, diner)
+  filter_same(dish.swaps, swap => mends(swap, last, diner), swap => mends(swap, last, plain))
+}
+
+// No swap is made or changed to get a favorite, even for someone who eats nothing else.
+pub proof fn favorites_change_no_order(dish: Dish, diner: Diner) {
+  spec plain = Diner { ..diner, favorites: [], only_eats_favorites: false }
+  claim (diner.only_eats_favorites and order_for(dish, diner) is none)
+    or identical(order_for(dish, diner), order_for(dish, plain))
+
+  favorites_change_no_swap(dish.ingredients, dish, diner)
 }

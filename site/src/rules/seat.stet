@@ -73,37 +73,60 @@ pub fn Seat.new(restaurant: Restaurant, diner: Diner, time: Time) -> Seat {
   Seat { diner, choices: choices.sorted_by(choice => choice.price) }
 }
 
-// The orders that are wanted, or all of them if none is.
-fn narrowed(orders: [Order], is_wanted: fn(Order) -> Bool) -> List<Order> {
-  if orders.any(is_wanted) { orders.filter(is_wanted) } else { orders.list() }
+// The choices are narrowed to favorites, if there are any, and then to kids' mains, likewise.
+spec fn is_in_the_running(choice: Order, seat: Seat) -> Bool {
+  is_kids_main = choice.dish.course == :childrens_main
+  is_loved_enough(choice, seat)
+    and (is_kids_main or every other in seat.choices {
+      other.dish.course != :childrens_main or not is_loved_enough(other, seat)
+    })
 }
 
-// A favorite beats any other choice, and apart from that, a kids' main does.
-spec fn standing(choice: Order, diner: Diner) -> Int {
+spec fn is_loved_enough(choice: Order, seat: Seat) -> Bool {
+  choice.is_favorite_of(seat.diner) or not seat.choices.any(it => it.is_favorite_of(seat.diner))
+}
+
+// Being a favorite counts for more than being a kids' main.
+fn appeal(choice: Order, diner: Diner) -> Int {
   (if choice.is_favorite_of(diner) { 2 } else { 0 })
     + (if choice.dish.course == :childrens_main { 1 } else { 0 })
 }
 
-spec fn is_in_the_running(choice: Order, seat: Seat) -> Bool {
-  seat.choices.all(other => standing(other, seat.diner) <= standing(choice, seat.diner))
+fn Seat.shortlist(self) -> List<Order> {
+  claim identical(result, @choices.filter(it => is_in_the_running(it, self)))
+  claim result.is_empty() == @choices.is_empty()
+
+  best = @choices.max_by(it => appeal(it, @diner)) else return []
+  most = appeal(best, @diner)
+  proof filter_same(@choices, it => appeal(it, @diner) == most, it => is_in_the_running(it, self))
+  @choices.filter(it => appeal(it, @diner) == most)
 }
 
-// The middle-priced choice of those in the running. Of two in the middle it's the dearer, so that
-// the guess errs high.
+// Of two in the middle it's the dearer, so that the guess errs high.
+fn middle(orders: [Order]) -> Order? {
+  proved require every later in 0..orders.size {
+    every earlier in 0..later { orders[earlier].price <= orders[later].price }
+  }
+
+  claim (result is none) == orders.is_empty()
+
+  // At most half cost less, and fewer than half cost more.
+  claim if result is some(found) {
+    orders.has(found)
+      and 2 * orders.count(it => it.price < found.price) <= orders.size
+      and 2 * orders.count(it => it.price > found.price) < orders.size
+  }
+
+  orders.get(orders.size / 2)
+}
+
+// The middle-priced choice of those in the running.
 pub fn Seat.likely(self) -> Order? {
   claim (result is none) == @choices.is_empty()
   claim if result is some(likely) { @choices.has(likely) and is_in_the_running(likely, self) }
+  claim result == middle(@choices.filter(it => is_in_the_running(it, self)))
 
-  // At most half of those in the running cost less, and fewer than half cost more.
-  claim if result is some(likely) {
-    running = @choices.filter(it => is_in_the_running(it, self))
-    2 * running.count(it => it.price < likely.price) <= running.size
-      and 2 * running.count(it => it.price > likely.price) < running.size
-  }
-
-  favorites = narrowed(@choices, it => it.is_favorite_of(@diner))
-  shortlist = narrowed(favorites, it => it.dish.course == :childrens_main)
-  shortlist.get(shortlist.size / 2)
+  middle(@shortlist())
 }
 
 // The dish that the diner picked, for as long as it's one of their choices, or else the likely one.
@@ -126,6 +149,8 @@ pub fn likely_orders(seats: [Seat]) -> List<Order> {
   claim if seats.all(seat => seat.choices.size > 0) {
     result.size == seats.size and every i in 0..seats.size { seats[i].likely() == result[i] }
   }
+
+  claim result.sum(it => it.price) == seats.sum(seat => seat.likely()?.price else 0)
 
   seats.filter_map(seat => seat.likely())
 }
