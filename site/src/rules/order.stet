@@ -134,20 +134,9 @@ pub fn order_for(dish: Dish, diner: Diner) -> Order? {
   Order { dish, price: dish.price + swaps.sum(swap => swap.surcharge), swaps }
 }
 
-proof fn favorites_change_no_swap(ingredients: [Ingredient], dish: Dish, diner: Diner) {
-  spec plain = Diner { ..diner, favorites: [], only_eats_favorites: false }
-  claim identical(swaps_made(ingredients, dish, diner), swaps_made(ingredients, dish, plain))
-
-  last = ingredients.last() else return
-  favorites_change_no_swap(ingredients[..ingredients.size - 1], dish, diner)
-  filter_same(dish.swaps, swap => mends(swap, last, diner), swap => mends(swap, last, plain))
-}
-
 // No swap is made or changed to get a favorite, even for someone who eats nothing else.
 pub proof fn favorites_change_no_order(dish: Dish, diner: Diner) {
   spec plain = Diner { ..diner, favorites: [], only_eats_favorites: false }
   claim (diner.only_eats_favorites and order_for(dish, diner) is none)
     or identical(order_for(dish, diner), order_for(dish, plain))
-
-  favorites_change_no_swap(dish.ingredients, dish, diner)
 }

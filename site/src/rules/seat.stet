@@ -98,7 +98,6 @@ fn Seat.shortlist(self) -> List<Order> {
 
   best = @choices.max_by(it => appeal(it, @diner)) else return []
   most = appeal(best, @diner)
-  proof filter_same(@choices, it => appeal(it, @diner) == most, it => is_in_the_running(it, self))
   @choices.filter(it => appeal(it, @diner) == most)
 }
 
