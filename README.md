@@ -26,12 +26,6 @@ Recipes vary, so an allergy should still be told to the kitchen.
 - The full menu says "Dislikes onion" in place of "Has onion" when every ingredient in the way is only disliked, and "Not a favorite" when nothing else is in the way.
 - Tastes are saved, and merged between tabs, like the rest of a diner. A party that was saved before there were tastes opens with none, and its foods stay strict.
 
-Three things must always hold.
-
-- No taste ever gets a diner a dish or a substitute with a food that they can't have, or that their diet rules out.
-- Someone who only eats their favorites is never offered or billed anything else, even by a kept pick.
-- Favorites without that switch never change anyone's choices, swaps or prices, or which places qualify.
-
 ## Typing a food
 
 The form has two food boxes, "Everything they can't have" and "Dislikes". Each has its own list, and both keep these rules.
@@ -40,18 +34,23 @@ The form has two food boxes, "Everything they can't have" and "Dislikes". Each h
 - A food that's named in full is suggested first, and Enter adds it. Next come foods that have the text in their own name, and then the rest. "Nut" and "nuts" name both peanuts and tree nuts, and each can still be picked alone.
 - If all that a word names is on the list, the box says "Already on the list.", Enter only clears it, and Save works. Part of a word isn't enough for that, since "ste" may not mean steak, so the box asks for it to be finished or cleared.
 - Backspace in the box only erases text. A food comes off by its checkbox or its ×, which the Left key reaches.
-- **No list knows every word.** The box knows those in site/src/rules/food_search.stet. When nothing matches, it says so and suggests the kind of food or "Avoids something else". Save is refused until the word is changed or cleared, even with that switch on. "Yogurt" has to be entered as dairy, and a food that's of none of the page's kinds, such as celery, needs the switch.
+- **No list knows every word.** The box knows those in site/src/rules/food_search.stet. When nothing matches, it says so and suggests the kind of food or "Avoids something else". Save is refused until the word is changed or cleared, even with that switch on, and the form scrolls to the reason. "Yogurt" has to be entered as dairy, and a food that's of none of the page's kinds, such as celery, needs the switch.
 
 ## The rules it keeps
 
 These are proved, for any menus, party and time. The claims are in site/src/rules.
 
 - **A restaurant qualifies exactly when every diner has a main that they can eat, and that's being served at that time.** That covers dishes kept for certain meals or days, and sittings that run past midnight, including Sunday's into Monday. Nothing qualifies for an empty party.
-- **A dish with unlisted ingredients never counts for someone with a restriction.** That includes someone who only avoids something else.
-- **Every substitution that's relied on is in the order.** With just those made, nothing that the diner avoids is on their plate, even in a substitute. Each is one that the kitchen offers and the diner needs, and is the cheapest that would do.
+- **A dish with unlisted ingredients never counts for someone with a restriction.** That includes someone who only avoids something else, only has a dislike or only eats their favorites.
+- **No taste ever gets a diner a dish or a substitute with a food that they can't have, or that their diet rules out.** Nor does it get them any dish that they couldn't order without it.
+- **Someone who only eats their favorites is never offered or billed anything else,** even by a kept pick.
+- **Favorites without that switch never change anyone's choices, swaps or prices, or which places qualify.** Even with it, no swap is made or changed to get a favorite.
+- **A dislike passes in just the ingredients that are listed under Tastes,** and a food that's on both lists passes in none.
+- **An order is a favorite** exactly when its plate, after its swaps, has an ingredient that counts as one of that diner's.
+- **Every substitution that's relied on is in the order.** With just those made, nothing that the diner can't have is on their plate, even in a substitute, and nor is a dislike that doesn't pass. Each is one that the kitchen offers and the diner needs, and is the cheapest that would do.
 - **Surcharges are included exactly.** An order costs its menu price plus each of its surcharges, once, in whole cents. A bill is the sum of its orders.
-- **A diner's choices are just those orders,** one for each main that they could have, with none added or left off.
-- **A ranked place's bill has one order for each diner,** from their own choices. It's the dish that they picked, while that's a choice, and otherwise their middle-priced one.
+- **A diner's choices are just those orders,** one for each main that they could have, with none added or left off. If they only eat their favorites, it's one for each of those.
+- **A ranked place's bill has one order for each diner,** from their own choices. It's the dish that they picked, while that's a choice, and otherwise their likely order, which is narrowed and chosen as Tastes says.
 - **No pick, however old, puts a dish on the bill that the diner can't have at that time.** Its substitutions and price are those that they need now.
 - **A pick changes just that diner's dish at that restaurant.** A rename moves their picks to the new name, and leaves every other name's alone.
 - **Places are ranked by the diner with the fewest choices,** then by the next fewest and so on, and then by the lower likely bill.
@@ -62,19 +61,20 @@ These are proved, for any menus, party and time. The claims are in site/src/rule
 - **The filters keep a place** exactly when it fits the cuisine, the district and the budget.
 - **The day and time that are written for a link read back as the same ones,** and no other text reads as a time.
 - **A change to the party touches only that diner.** It's refused just for a blank name, a name that's taken or a thirteenth diner, and then changes nothing.
-- **Saving a diner applies just what was changed in their form.** What another tab changed meanwhile is kept, unless the form changed that too. Nobody loses a food that wasn't taken off in that form.
+- **Saving a diner applies just what was changed in their form.** What another tab changed meanwhile is kept, unless the form changed that too. That goes for each dislike and favorite, and no list changes another. Nobody loses a food that wasn't taken off in that form.
 
 These are proved of the food box, for any text and any list.
 
 - **If the text names foods in full, and one isn't on the list, the first suggestion is just those foods.** No other food ever comes first for such a text.
 - **The check that Save makes refuses** text that names a food that isn't on the list, and any text that names no food, unless it's blank. It refuses nothing else.
 
-The proofs stop at what the rules return. They take the menus, the foods in each ingredient and the foods that a word names as given, and say nothing of what the page passes to a rule, or draws from its answer. So these are only tested.
+The proofs stop at what the rules return. They take the menus, the foods in each ingredient, the ingredients that count as each favorite and the foods that a word names as given, and say nothing of what the page passes to a rule, or draws from its answer. So these are only tested.
 
 - Which foods are in each ingredient. Every row is compared with a second list, by food (site/src/rules/sources.tests), and with the ingredient's own name. So a change has to be made in both. Most broths, sauces and the like are also compared with what goes into them (components.tests, beside it). All three are kept by hand, and haven't been checked against an outside source, so a food that they all leave out would be missed.
+- Which ingredients count as each favorite, that the page marks favorites, and the full menu's words, including "Dislikes" and "Not a favorite". They're compared with the model, for drawn tastes.
 - That each restaurant's dishes keep their recipes' ingredients and unlisted parts, and that its sittings don't overlap.
 - Which names count as the same one, that the table seats twelve and that a day starts at 5 am. The claims share those with the code.
-- Which foods a word names or matches, and that the form keeps the food box's three rules: a food's full word and Enter leaves it on the list, and adds no food that the word doesn't name; typing or picking a suggestion never takes a food off; and a typed food that isn't on the list is never dropped in silence. Page tests type every word, and try generated lists and keys.
+- Which foods a word names or matches, and that the form keeps the food box's three rules: a food's full word and Enter leaves it on the list, and adds no food that the word doesn't name; typing or picking a suggestion never takes a food off; and a typed food that isn't on the list is never dropped in silence. Page tests type every word into the first box, and try generated lists and keys. The Dislikes box is the same view, and gets a few words and drawn keys, which never change the other list.
 - That the page names each substitution, with its surcharge. A page test orders every one that a diner in this town could need, and compares the choices, the receipt and the copied plan with a separate plain model (site/src/model.tests).
 - That the page keeps picks between visits, and bills them for the present party and time. A test changes both between drawn visits, and compares each bill with the model (site/src/views/ordering.tests).
 - That a restaurant's address gets the chosen time, and that a fresh tab takes it from there (site/src/views/place_link.tests).
@@ -82,7 +82,7 @@ The proofs stop at what the rules return. They take the menus, the foods in each
 
 These are checked as the page runs.
 
-- A saved party is checked as it's read. If it has an unknown food, a name that's repeated exactly or more than twelve diners, the page says so and shows the example.
+- A saved party is checked as it's read. If it has an unknown food or favorite, a name that's repeated exactly or more than twelve diners, the page says so and shows the example.
 - Sums of money are checked for overflow, and a few indexes and ranges for their bounds. A failure would stop that step with a panic, and not give a wrong answer. The proofs are about calls that return.
 
 ## Where the spec is silent
@@ -99,14 +99,16 @@ These are checked as the page runs.
 - A party has at most twelve diners, each with their own name, whatever its capitals or extra spaces. It's saved in the browser and shared between tabs, and each tab has its own time. Filters last until a reload.
 - Picks are kept for each restaurant until the tab closes, and aren't in its link. While a pick isn't one of that diner's choices, the likely dish stands in. Cards, the ranking and the budget filter always use the likely bill.
 - Picks go by the diner's name, and follow a rename that's made in the same tab. A newcomer who takes the name of someone who left gets their picks.
-- A diner's form keeps Save in sight at any height. On a phone, the first screen names the best place.
+- The full menu says "Not a favorite" of starters and desserts too. "Children only" and "Can't be sure" come before it. "Other needs" stays last in a description.
+- A diner's form keeps Save in sight at any height, though an open list of suggestions can lie over it.
+- When the page is in one column, as on a phone, it names the best place above the party. That's the first card, so it follows the filters.
 - A bill that's too long for the window scrolls, and says above its total how many orders don't show in full.
 - When a restaurant closes, the focus goes back to the link that opened it. If there's none, as after "Try 2:30 pm", it goes to the heading of the results, and the page doesn't scroll.
 - If another tab removes or renames a diner while their form is open, Save seats them again, under the form's name.
 
 ## The code
 
-- site/src/rules has the rules, with no vars or views.
+- site/src/rules has the rules, with no vars or views. tastes.stet there has only claims, about what tastes must never do.
 - site/src/town has the data: sixteen cuisines, each with five restaurants that draw their menus, prices and substitutions from its recipes by a fixed seed.
 - site/src/plan.stet has the state, words.stet the wording, and views/ the views, each beside its styles.
 
