@@ -14,7 +14,7 @@ Recipes vary, so an allergy should still be told to the kitchen.
 1. **Say who's coming.** Each diner has a diet, any foods that they can't have and any tastes, and may be a child. For a food that the page doesn't know, turn on "Avoids something else". That rules out dishes with unlisted ingredients, and nothing more, so their description and the copied plan say to ask the kitchen. The first visit has an example party to change.
 2. **Pick a day and a time,** or drag along the chart, which shows how many places work at each half hour.
 3. **Read the ranking.** The number on each plate is how many mains that person could order. Below it, each place that's ruled out says why, and offers the nearest time that day at which it would work, if there is one.
-4. **Open a restaurant** to pick dishes and see the bill, read the whole menu with a verdict for each diner, compare its other sittings, or copy the plan for your friends. Its link carries the day and time, as in `?place=nonna-pia&day=tuesday&time=1230`, and sets them in the tab that opens it. A link with no time, or a bad one, keeps the tab's own. While the restaurant is open, the address follows the time.
+4. **Open a restaurant** to pick dishes, tick extras and see the bill, read the whole menu with a verdict for each diner, compare its other sittings, or copy the plan for your friends. Its link carries the day and time, as in `?place=nonna-pia&day=tuesday&time=1230`, and sets them in the tab that opens it. A link with no time, or a bad one, keeps the tab's own. While the restaurant is open, the address follows the time.
 
 ## Tastes
 
@@ -25,6 +25,17 @@ Recipes vary, so an allergy should still be told to the kitchen.
 - **The likely order.** A diner's choices are narrowed to their favorites, if there are any, and then to kids' mains, if there are any. It's the middle-priced one of what's left, or the dearer of two in the middle.
 - The full menu says "Dislikes onion" in place of "Has onion" when every ingredient in the way is only disliked, and "Not a favorite" when nothing else is in the way.
 - Tastes are saved, and merged between tabs, like the rest of a diner. A party that was saved before there were tastes opens with none, and its foods stay strict.
+
+## Extras
+
+Under each diner's selected dish, "What to order" has a tick box for each of the kitchen's other swaps, worded and ordered as under "On request". A ticked one is an extra, which doesn't have to be needed or be the cheapest. A swap that the page already makes has no box.
+
+- **No extra gets round a diner's needs.** A swap has no box if it brings something that they can't have or that their diet rules out, or a dislike that doesn't pass. Nor has one that would leave someone who only eats their favorites without one. The full menu still lists those swaps.
+- An ingredient gets one swap. Ticking another for it takes the place of the first, even of one that the page made. Unticking brings the page's own back.
+- The selected line, the bill and the copied plan name every swap that's made, in the order of the dish's ingredients, and include its surcharge. The line keeps its place in the list, and is marked as a favorite by what's now on the plate.
+- Ticking a box also picks that dish. Extras are kept with the pick, so they last through a reload or a change of time or party, and follow a rename. Picking another dish clears them, and picking the same one again doesn't.
+- While the likely dish stands in for a pick, it has no extras, and they come back with the pick. An extra that no longer suits its diner waits in the same way.
+- An extra changes only that diner's order at that restaurant, and never the other choices, the full menu, anyone's number of choices, the cards or the ranking.
 
 ## Typing a food
 
