@@ -4,7 +4,7 @@ import ./favorite { ingredients_of }
 import ./ingredient { Ingredient }
 import ./menu { Dish, Swap }
 
-// Only `order_for` makes one, so its claims hold for every order that the page shows.
+// Only this file makes one, so these claims hold for every order that the page shows.
 pub type Order { pub readonly dish: Dish, pub readonly swaps: List<Swap>, pub readonly price: Int }
   claim @price == @dish.price + @swaps.sum(swap => swap.surcharge)
 
@@ -132,6 +132,37 @@ pub fn order_for(dish: Dish, diner: Diner) -> Order? {
   }
 
   Order { dish, price: dish.price + swaps.sum(swap => swap.surcharge), swaps }
+}
+
+// The order with one more swap, in place of any other for that ingredient. It's none if the kitchen
+// doesn't offer the swap, or the diner wouldn't eat what comes of it.
+fn Order.with_extra(self, extra: Swap, diner: Diner) -> Order? {
+  is_offered = @dish.swaps.has(extra) and @dish.ingredients.has(extra.out)
+  if not is_offered or not mends(extra, extra.out, diner) { return none }
+
+  var swaps = @swaps.filter(swap => swap.out != extra.out) + [extra]
+  swaps.sort_by(swap => @dish.ingredients.find(swap.out) else panic("it's in the dish"))
+  order = Order { dish: @dish, price: @dish.price + swaps.sum(swap => swap.surcharge), swaps }
+  if order.is_turned_down_by(diner) { return none }
+  order
+}
+
+// Extras outlast the needs that they were ticked for, so any that won't do now is passed over.
+pub fn Order.with_extras(self, extras: [Swap], diner: Diner) -> Order {
+  var order = self
+  for extra in extras {
+    if order.with_extra(extra, diner) is some(changed) { order = changed }
+  }
+
+  order
+}
+
+// The swaps that get a tick box. `choice` is the dish as the page offers it, and `order` is the
+// same with the extras that are ticked.
+pub fn other_swaps(choice: Order, order: Order, diner: Diner) -> List<Swap> {
+  choice.dish.swaps.filter(
+    swap => not choice.swaps.has(swap) and order.with_extra(swap, diner) is not none
+  )
 }
 
 // No swap is made or changed to get a favorite, even for someone who eats nothing else.

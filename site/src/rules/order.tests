@@ -104,3 +104,52 @@ test "unlisted ingredients count only for someone with no restriction" {
     expect order_for(dish, Diner { name: "Ana", diet: :pescatarian }) is none
   }
 }
+
+fn choice_of(dish: Dish, diner: Diner) -> Order { order_for(dish, diner) else panic("it suits") }
+
+test "an extra is paid for once, and named in the order of the ingredients" {
+  choice = choice_of(pizza([vegan_cheese, free_base]), vegan)
+  order = choice.with_extras([free_base, vegan_cheese, free_base], vegan)
+  expect order.swaps == [free_base, vegan_cheese] and order.price == 1920
+}
+
+test "an extra takes the place of the page's own swap, which never gets a box" {
+  choice = choice_of(pizza([vegan_cheese, no_cheese, free_base]), vegan)
+  order = choice.with_extras([vegan_cheese], vegan)
+  expect choice.swaps == [no_cheese]
+  expect order.swaps == [vegan_cheese] and order.price == 1645
+  expect other_swaps(choice, choice, vegan) == [vegan_cheese, free_base]
+  expect other_swaps(choice, order, vegan) == [vegan_cheese, free_base]
+}
+
+test "an extra isn't made unless the kitchen offers it, at that price, for something in the dish" {
+  no_basil = Swap { out: :basil, into: none, surcharge: 0 }
+  choice = choice_of(pizza([free_base, no_basil]), anyone)
+  expect choice.with_extras([no_cheese, no_basil, Swap { ..free_base, surcharge: 0 }], anyone)
+    == choice
+}
+
+test "a swap that brings a food that the diner won't eat has no box, and isn't made" {
+  for diner in [
+    Diner { ..anyone, avoids: [:tree_nuts] },
+    Diner { ..anyone, dislikes: [:coconut] },
+    Diner { ..vegan, avoids: [:tree_nuts] },
+  ] {
+    choice = choice_of(pizza([free_base, vegan_cheese, no_cheese]), diner)
+    expect not other_swaps(choice, choice, diner).has(vegan_cheese)
+    expect choice.with_extras([vegan_cheese, free_base], diner).swaps == [free_base] + choice.swaps
+  }
+}
+
+test "extras can take any favorite but the last from someone who only eats those" {
+  tofu = Swap { out: :chicken, into: :tofu, surcharge: 0 }
+  no_rice = Swap { out: :rice, into: none, surcharge: 0 }
+  bowl = Dish { ..pizza([tofu, no_rice]), ingredients: [:chicken, :rice, :peas] }
+  keen = Diner { ..anyone, favorites: [:chicken, :rice] }
+  picky = Diner { ..keen, only_eats_favorites: true }
+  choice = choice_of(bowl, picky)
+  expect other_swaps(choice, choice, picky) == [tofu, no_rice]
+  expect other_swaps(choice, choice.with_extras([tofu], picky), picky) == [tofu]
+  expect choice.with_extras([no_rice, tofu], picky).swaps == [no_rice]
+  expect choice.with_extras([no_rice, tofu], keen).swaps == [tofu, no_rice]
+}
