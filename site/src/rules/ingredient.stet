@@ -1,5 +1,6 @@
 // What menus list, and the foods that each ingredient contains, including those that are easy to
 // overlook, such as the wheat in soy sauce and the shrimp in curry paste.
+import json { Json }
 import ./food { Food }
 
 pub table Ingredient | label: Str          | foods: [Food] {
@@ -203,6 +204,8 @@ pub table Ingredient | label: Str          | foods: [Food] {
   vegan_kimchi       | "vegan kimchi"      | [:cabbage, :chili, :garlic, :onion, :pickles, :ginger]
   vegan_mayonnaise   | "vegan mayonnaise"  | [:soy, :mustard, :lemon]
 }
+
+Ingredient is Json
 
 // Someone who avoids gluten doesn't have to think of ticking wheat as well.
 claim every ingredient: Ingredient {

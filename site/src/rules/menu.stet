@@ -1,4 +1,5 @@
 // Restaurants, their dishes, and when each dish is served.
+import json { Json }
 import ./ingredient { Ingredient }
 import ./week { Day, Meal, Sitting, Time }
 
@@ -7,6 +8,8 @@ pub type Cents = Int where 0 <= it
 
 // A substitution that the kitchen offers. If `into` is none, the ingredient is just left out.
 pub data Swap { out: Ingredient, into: Ingredient?, surcharge: Cents }
+
+Swap is Json
 
 pub table Course | label: Str {
   starter        | "starter"

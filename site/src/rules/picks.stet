@@ -1,28 +1,79 @@
-// The dishes that diners have picked. Only their names are kept, so that whether one is still a
-// choice, and its swaps and price, are always worked out afresh.
+// The dishes that diners have picked, and the extras that they've ticked. Whether a dish is still a
+// choice, which extras can still be made, and the price are always worked out afresh.
 import json { Json }
+import ./menu { Swap }
 
-pub type Picks { by_place: Map<Text, Map<Text, Text>> }
+// `dish` is the dish's name.
+pub data Pick { dish: Text, extras: List<Swap> = [] }
 
-pub Picks is Json
+Pick is Json
+
+pub type Picks { by_place: Map<Text, Map<Text, Pick>> }
+
+pub Picks is Json {
+  is_saved = true
+  version = 2
+
+  fn upgrade(take old: PicksV1) -> Picks {
+    var picks = Picks()
+    for place, dishes in old.by_place {
+      for diner, dish in dishes { picks.put(place, diner, Pick { dish }) }
+    }
+
+    picks
+  }
+}
+
+// Picks as they were saved before there were extras.
+type PicksV1 { by_place: Map<Text, Map<Text, Text>> }
+
+pub PicksV1 is Json
 
 pub fn Picks.new() -> Picks { Picks { by_place: Map() } }
 
-// Dishes' names by diners' names, at the restaurant that has this id.
-pub fn Picks.at(self, place: Str) -> Map<Text, Text> { @by_place.get(place) else Map() }
+// Picks by diners' names, at the restaurant that has this id.
+pub fn Picks.at(self, place: Str) -> Map<Text, Pick> { @by_place.get(place) else Map() }
 
-pub fn Picks.set(edit self, place: Str, diner: Str, dish: Str) {
-  claim every id: Text {
+// What the diner has ticked for this dish, which is nothing unless it's the one that they picked.
+fn Picks.extras(self, place: Str, diner: Str, dish: Str) -> List<Swap> {
+  if @at(place).get(diner) is some(pick) and pick.dish == dish { pick.extras } else { [] }
+}
+
+fn Picks.put(edit self, place: Str, diner: Str, take pick: Pick) {
+  @by_place.get_or_insert(place, Map())[diner] = pick
+}
+
+// Whether this is now the diner's pick at that restaurant, and every other pick is as it was.
+spec fn is_only_change(before: Picks, after: Picks, place: Str, diner: Str, pick: Pick) -> Bool {
+  every id: Text {
     every name: Text {
       if id == place and name == diner {
-        @at(id).get(name) == dish
+        after.at(id).get(name) == pick
       } else {
-        @at(id).get(name) == (old self).at(id).get(name)
+        after.at(id).get(name) == before.at(id).get(name)
       }
     }
   }
+}
 
-  @by_place.get_or_insert(place, Map())[diner] = dish
+pub fn Picks.set(edit self, place: Str, diner: Str, dish: Str) {
+  spec earlier = (old self).at(place).get(diner) else Pick { dish }
+  claim is_only_change(
+    old self,
+    self,
+    place,
+    diner,
+    if earlier.dish == dish { earlier } else { Pick { dish } },
+  )
+
+  @put(place, diner, Pick { dish, extras: @extras(place, diner, dish) })
+}
+
+// Ticks or unticks an extra, and picks its dish.
+pub fn Picks.set_extra(edit self, place: Str, diner: Str, dish: Str, extra: Swap, is_ticked: Bool) {
+  var extras = @extras(place, diner, dish).filter(it => it.out != extra.out)
+  if is_ticked { extras.push(extra) }
+  @put(place, diner, Pick { dish, extras })
 }
 
 pub fn Picks.rename(edit self, before: Str, after: Str) {
@@ -33,11 +84,11 @@ pub fn Picks.rename(edit self, before: Str, after: Str) {
     }
   }
 
-  for _, edit dishes in @by_place {
-    if dishes.swap_remove(before) is some(dish) {
-      dishes[after] = dish
+  for _, edit picks in @by_place {
+    if picks.swap_remove(before) is some(pick) {
+      picks[after] = pick
     } else {
-      _ = dishes.swap_remove(after)
+      _ = picks.swap_remove(after)
     }
   }
 }

@@ -3,6 +3,7 @@ import ./diner { Diner }
 import ./menu { Restaurant }
 import ./order { order_for }
 import ./outing { Outing, Slot, slots_a_day }
+import ./picks { Pick }
 import ./ranking { best_first, may_precede }
 import ./seat { Seat, as_choice, bill, counts, is_seat_for, likely_orders, picked_orders }
 import ./week { Time }
@@ -30,7 +31,7 @@ pub proof fn picks_are_safe(
   restaurant: Restaurant,
   party: [Diner],
   time: Time,
-  picks: Map<Text, Text>,
+  picks: Map<Text, Pick>,
 ) {
   claim every (diner, order) in picked_orders(Match(restaurant, party, time).seats, picks) {
     party.has(diner)

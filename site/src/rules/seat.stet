@@ -2,6 +2,7 @@
 import ./diner { Diner }
 import ./menu { Dish, Restaurant }
 import ./order { Order, is_safe, order_for, suits }
+import ./picks { Pick }
 import ./week { Time }
 
 pub type Seat { pub readonly diner: Diner, pub readonly choices: List<Order> }
@@ -142,6 +143,16 @@ pub fn Seat.pick(self, dish_name: Str?) -> Order? {
   @likely()
 }
 
+// What the diner orders. A dish that only stands in for their pick has no extras.
+pub fn Seat.order(self, pick: read Pick?) -> Order? {
+  choice = try @pick(pick?.dish)
+  if pick is some(kept) and kept.dish == choice.dish.name {
+    choice.with_extras(kept.extras, @diner)
+  } else {
+    choice
+  }
+}
+
 // A diner who has no choice orders nothing.
 pub fn likely_orders(seats: [Seat]) -> List<Order> {
   claim result.size == seats.count(seat => seat.choices.size > 0)
@@ -154,17 +165,17 @@ pub fn likely_orders(seats: [Seat]) -> List<Order> {
   seats.filter_map(seat => seat.likely())
 }
 
-// `picks` has dishes' names by diners' names, and each order comes with its diner.
-pub fn picked_orders(seats: [Seat], picks: Map<Text, Text>) -> List<(Diner, Order)> {
+// `picks` goes by diners' names, and each order comes with its diner.
+pub fn picked_orders(seats: [Seat], picks: Map<Text, Pick>) -> List<(Diner, Order)> {
   claim result.size == seats.count(seat => seat.choices.size > 0)
   claim if seats.all(seat => seat.choices.size > 0) {
     result.size == seats.size and every i, seat in seats {
       (diner, order) = result[i]
-      diner == seat.diner and seat.pick(picks.get(diner.name)) == order
+      diner == seat.diner and seat.order(picks.get(diner.name)) == order
     }
   }
 
-  seats.filter_map(seat => (seat.diner, try seat.pick(picks.get(seat.diner.name))))
+  seats.filter_map(seat => (seat.diner, try seat.order(picks.get(seat.diner.name))))
 }
 
 pub fn bill(orders: [Order]) -> Int {

@@ -88,3 +88,13 @@ test "a pick that isn't a choice gives way to the likely order" {
   expect seat.pick("beef")?.price == 2000
   expect seat.pick(none)?.price == 2000
 }
+
+test "extras go with the picked dish, and never with one that stands in for it" {
+  tofu = Swap { out: :beef, into: :tofu, surcharge: 150 }
+  beef = Dish { ..dish_of(:beef), swaps: [tofu] }
+  cafe = serving("Cafe", [beef, Dish { ..beef, name: "special", price: 700, meals: [:lunch] }])
+  pick = Pick { dish: "special", extras: [tofu] }
+  expect Seat(cafe, jo, at(:friday, 13)).order(pick)?.price == 850
+  expect Seat(cafe, jo, at(:friday, 19)).order(pick)?.price == 1000
+  expect Seat(cafe, jo, at(:friday, 16)).order(pick) is none
+}

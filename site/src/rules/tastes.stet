@@ -4,6 +4,7 @@ import ./favorite { Favorite, ingredients_of }
 import ./ingredient { Ingredient }
 import ./menu { Dish, Restaurant }
 import ./order { favorites_change_no_order, order_for }
+import ./picks { Pick }
 import ./search { Match, qualifies }
 import ./seat { Seat, counts, is_seat_for, picked_orders }
 import ./week { Time }
@@ -27,7 +28,7 @@ pub proof fn only_favorites_are_offered_or_billed(
   restaurant: Restaurant,
   party: [Diner],
   time: Time,
-  picks: Map<Text, Text>,
+  picks: Map<Text, Pick>,
 ) {
   claim every diner in party {
     if diner.only_eats_favorites and diner.favorites.size > 0 {

@@ -18,7 +18,7 @@ pub view Ordering(found: Match) {
         <Chooser
           seat={seat}
           place={place}
-          picked={@picks.get(seat.diner.name)}
+          picked={@picks.get(seat.diner.name)?.dish}
           on.pick={plan.pick(found.restaurant.id, seat.diner.name, value)}
         />
       }

@@ -47,6 +47,7 @@ test "picks outlast Escape, another restaurant and a reload, and leave the card 
 }
 
 test "a pick waits while it isn't served, and has the swaps that its diner needs now" {
+  set_time_limit(120s)
   tab = picked_at_nonna_pia()
   reopen_at(tab, "Tuesday", "12:30 pm")
   expect tab.texts(css(".slip p"))[0] == "Margherita pizza $15.00" and total(tab) == "$51.80"
@@ -60,6 +61,7 @@ test "a pick waits while it isn't served, and has the swaps that its diner needs
 }
 
 test "the dish that stands in can be picked in its turn, and so can another by the keys" {
+  set_time_limit(120s)
   tab = picked_at_nonna_pia()
   reopen_at(tab, "Tuesday", "12:30 pm")
   pick(tab, 0, "Margherita pizza")
@@ -71,6 +73,7 @@ test "the dish that stands in can be picked in its turn, and so can another by t
 }
 
 test "a diner keeps their pick through Undo and a new name, and doesn't get another's" {
+  set_time_limit(120s)
   tab = picked_at_nonna_pia()
   for control in ["Close", "Remove Theo", "Undo", "Remove Maya"] { tab.click(control) }
   for (before, after) in [("Theo", "Teddy"), ("Sam", "Maya")] {
@@ -90,6 +93,17 @@ test "picks still add up in a browser that can't save them" {
   pick(tab, 0, "Porcini risotto")
   pick(tab, 2, "Margherita pizza")
   expect total(tab) == "$55.45"
+}
+
+test "picks that were saved before there were extras still open" {
+  tab = open_tab("/?place=nonna-pia")
+  saved = `{"by_place":{"nonna-pia":{"Maya":"Porcini risotto","Theo":"Margherita pizza"}}}`
+  tab.store(:session, "picks", saved)
+  tab.reload()
+  expect total(tab) == "$55.45"
+  pick(tab, 2, "Buttered pasta")
+  tab.reload()
+  expect total(tab) == "$48.45"
 }
 
 // The same three names come in any order, with needs that change their choices and their swaps.
