@@ -1,6 +1,7 @@
 // The page's state: who's coming, when and what they've picked, and what follows from that.
 import storage
 import ./rules/diner { Diner }
+import ./rules/menu { Swap }
 import ./rules/outing { Outing, slots_a_day }
 import ./rules/party { Party, max_diners }
 import ./rules/picks { Picks }
@@ -38,6 +39,10 @@ pub live picks = @saved_picks.value
 
 pub fn pick(place: Str, diner: Str, dish: Str) {
   @saved_picks.change(it => it.set(place, diner, dish))
+}
+
+pub fn tick(place: Str, diner: Str, dish: Str, extra: Swap, is_ticked: Bool) {
+  @saved_picks.change(it => it.set_extra(place, diner, dish, extra, is_ticked))
 }
 
 pub fn go_at(chosen: Outing) { @saved_outing.set(chosen) }

@@ -26,7 +26,7 @@ fn diner_who_needs(swaps: [Swap], dish: Dish) -> Diner {
 }
 
 fn pick(tab: BrowserTab, place: Int, choice: Int) {
-  tab.click(css(".chooser[data-seat='{place}'] label:nth-of-type({choice + 1})"))
+  tab.click(css(".chooser[data-seat='{place}'] > label:nth-of-type({choice + 1})"))
 }
 
 fn expect_order_is_spelled_out(

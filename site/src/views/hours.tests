@@ -16,7 +16,7 @@ test "each sitting has its hours, and its own count of choices" {
 
 test "moving to lunch takes a dinner-only pick off the bill" {
   tab = open_tab("/?place=nonna-pia")
-  tab.click(css(`.chooser[data-seat="0"] label:last-of-type`))
+  tab.click(css(`.chooser[data-seat="0"] > label:last-of-type`))
   expect tab.texts(css(".slip p"))[0] == "Porcini risotto $20.50"
   tab.click("Other times")
   tab.click(css(".day:nth-child(2) .sitting:first-child"))

@@ -1,7 +1,9 @@
 import ../plan
+import ../rules/picks { Pick }
 import ../rules/search { Match }
 import ../rules/seat { Seat, picked_orders }
 import ../words
+import ./extras { Extras }
 import ./order_line { OrderLine }
 import ./receipt { Receipt }
 
@@ -16,10 +18,10 @@ pub view Ordering(found: Match) {
     <div class="choosers">
       for place, seat in found.seats if not seat.choices.is_empty() key seat.diner.name {
         <Chooser
+          restaurant_id={found.restaurant.id}
           seat={seat}
           place={place}
-          picked={@picks.get(seat.diner.name)?.dish}
-          on.pick={plan.pick(found.restaurant.id, seat.diner.name, value)}
+          pick={@picks.get(seat.diner.name)}
         />
       }
     </div>
@@ -29,24 +31,37 @@ pub view Ordering(found: Match) {
   </div>
 }
 
-view Chooser(seat: Seat, place: Int, picked: Text?, on.pick: Text) {
+view Chooser(restaurant_id: Str, seat: Seat, place: Int, pick: Pick?) {
+  live order = seat.order(pick)
+  diner = seat.diner
+
   <fieldset class="chooser" data-seat={place}>
     <legend>
-      <b>{seat.diner.name}</b>
+      <b>{diner.name}</b>
       " "
-      <small>{words.needs(seat.diner)}</small>
+      <small>{words.needs(diner)}</small>
     </legend>
     for choice in seat.choices key choice.dish.name {
+      dish = choice.dish.name
+      selected = if @order?.dish.name == dish { @order } else { none }
       <label>
         // The dish that stands in is already checked, so picking it is a click and not a change.
         <input
           type="radio"
           name="seat-{place}"
-          checked={seat.pick(picked)?.dish.name == choice.dish.name}
-          on.click={on.pick(choice.dish.name)}
+          checked={selected is not none}
+          on.click={plan.pick(restaurant_id, diner.name, dish)}
         />
-        <OrderLine order={choice} diner={seat.diner}/>
+        <OrderLine order={selected else choice} diner={diner}/>
       </label>
+      if selected is some(ordered) {
+        <Extras
+          choice={choice}
+          order={ordered}
+          diner={diner}
+          on.tick={plan.tick(restaurant_id, diner.name, dish, value.0, value.1)}
+        />
+      }
     }
   </fieldset>
 }

@@ -39,9 +39,9 @@ test "a diner's choices are all listed, cheapest first, with surcharges included
 test "the bill starts as the likely one, and follows each pick" {
   tab = open_tab("/?place=nonna-pia")
   expect tab.texts(css(".total")) == ["Total $44.80"]
-  tab.click(css(`.chooser[data-seat="0"] label:last-of-type`))
-  tab.click(css("{sam} label:first-of-type"))
-  expect tab.is_checked(css("{sam} label:first-of-type input"))
+  tab.click(css(`.chooser[data-seat="0"] > label:last-of-type`))
+  tab.click(css("{sam} > label:first-of-type"))
+  expect tab.is_checked(css("{sam} > label:first-of-type input"))
   expect tab.texts(css(".slip p")) == [
     "Porcini risotto $20.50",
     "olive oil instead of butter free",

@@ -1,0 +1,188 @@
+// The ticket's cases for extras, and others that were worked out by hand from the menus.
+import json
+import test_tabs { BrowserTab, css, open_tab, wait }
+import ../readback { set_plan }
+import ../rules/outing { Outing }
+import ../rules/samples { at }
+import ../steps { maya, theo }
+
+with test_tabs
+
+const sam = 1
+
+const free_base = "gluten-free base instead of pizza dough (+$2.75)"
+const vegan_cheese = "vegan cheese instead of mozzarella (+$1.85)"
+const no_basil = "no basil (free)"
+const free_pasta = "gluten-free pasta instead of wheat pasta (+$1.95)"
+const oil = "olive oil instead of butter (free)"
+const no_cheese = "no aged cheese (free)"
+const bread = "gluten-free bread instead of brioche bun (+$1.75)"
+const wrap = "lettuce wrap instead of brioche bun (free)"
+const sourdough = "sourdough instead of brioche bun (+$0.50)"
+const vegan_cheddar = "vegan cheese instead of cheddar (+$1.85)"
+
+fn within(seat: Int, selector: Str) -> Text { css(".chooser[data-seat='{seat}'] {selector}") }
+
+fn boxes(tab: BrowserTab, seat: Int) -> List<Text> { tab.texts(within(seat, ".extras label")) }
+
+fn ticked(tab: BrowserTab, seat: Int) -> List<Text> {
+  tab.texts(within(seat, ".extras label:has(:checked)"))
+}
+
+fn line(tab: BrowserTab, seat: Int) -> Text {
+  tab.texts(within(seat, ":checked + .order")).join("")
+}
+
+fn billed(tab: BrowserTab, seat: Int) -> List<Text> {
+  tab.texts(css(".item[data-seat='{seat}'] p"))
+}
+
+fn total(tab: BrowserTab) -> Text { tab.texts(css(".total .money")).join("") }
+
+fn pick(tab: BrowserTab, seat: Int, dish: Str) {
+  tab.click(css(".chooser[data-seat='{seat}'] .dish", text: dish))
+}
+
+fn open_alone(diner: Diner, place: Str) -> BrowserTab {
+  tab = open_tab("/")
+  set_plan(tab, [diner], Outing.around(at(:friday, 19)))
+  tab.visit("/?place={place}")
+  tab
+}
+
+test "just the selected dishes have boxes, for the swaps that the page doesn't make" {
+  tab = open_tab("/?place=nonna-pia")
+  expect total(tab) == "$44.80"
+  expect boxes(tab, maya) == [free_base, no_basil]
+  expect boxes(tab, sam) == [] and boxes(tab, theo) == [free_pasta, oil, no_cheese]
+  expect tab.count(css(".chooser [type=checkbox]")) == 5
+  expect tab.count(css(".chooser [type=checkbox]:checked")) == 0
+  expect tab.texts(css(".chooser > label:has(+ .extras) .dish"))
+    == ["Margherita pizza", "Buttered pasta"]
+}
+
+test "extras are on the line, the bill and the plan, outlast a reload and leave the card alone" {
+  set_time_limit(120s)
+  tab = open_tab("/?place=nonna-pia")
+  tab.click("{no_basil} for Maya")
+  tab.click("{free_base} for Maya")
+  swaps = "{free_base}, {vegan_cheese}, {no_basil}"
+  for _ in 0..2 {
+    expect tab.texts(within(maya, ".order"))[2] == "Margherita pizza $19.60 {swaps}"
+    expect ticked(tab, maya) == [free_base, no_basil] and total(tab) == "$47.55"
+    tab.reload()
+  }
+
+  expect billed(tab, maya) == [
+    "Margherita pizza $15.00",
+    "gluten-free base instead of pizza dough +$2.75",
+    "vegan cheese instead of mozzarella +$1.85",
+    "no basil free",
+  ]
+  tab.click("Copy the plan")
+  expect (tab.copied() else "").lines()[1] == "Maya: Margherita pizza with {swaps}, $19.60"
+  expect (tab.copied() else "").ends_with("Total: $47.55")
+  tab.press("escape")
+  expect tab.texts(css(".match:nth-child(2) :is(.name, strong)")) == ["Nonna Pia", "$44.80"]
+}
+
+test "picking another dish clears the extras, and picking the same one doesn't" {
+  set_time_limit(120s)
+  tab = open_tab("/?place=nonna-pia")
+  tab.click("{free_base} for Maya")
+  pick(tab, maya, "Margherita pizza")
+  expect total(tab) == "$47.55"
+  pick(tab, maya, "Marinara pizza")
+  expect boxes(tab, maya) == [free_base] and ticked(tab, maya) == [] and total(tab) == "$41.45"
+  pick(tab, maya, "Margherita pizza")
+  expect boxes(tab, maya).size == 2 and ticked(tab, maya) == [] and total(tab) == "$44.80"
+}
+
+fn toggle_wheat_for_theo(tab: BrowserTab) {
+  for control in ["Close", "Edit Theo", "wheat", "Save", "Nonna Pia"] { tab.click(control) }
+}
+
+test "an extra that the page comes to make is charged once, and is ticked again afterward" {
+  set_time_limit(120s)
+  tab = open_tab("/?place=nonna-pia")
+  tab.click("{free_pasta} for Theo")
+  expect total(tab) == "$46.75"
+  toggle_wheat_for_theo(tab)
+  expect boxes(tab, theo) == [oil, no_cheese] and total(tab) == "$46.75"
+  expect billed(tab, theo)
+    == ["Buttered pasta $8.00", "gluten-free pasta instead of wheat pasta +$1.95"]
+  toggle_wheat_for_theo(tab)
+  expect boxes(tab, theo).size == 3 and ticked(tab, theo) == [free_pasta]
+}
+
+fn reopen_at(tab: BrowserTab, time: Str) {
+  tab.type("Time", time)
+  tab.visit("/?place=nonna-pia")
+}
+
+test "extras wait with their pick while it isn't served, and follow a rename" {
+  set_time_limit(120s)
+  tab = open_tab("/?place=nonna-pia")
+  pick(tab, sam, "Porcini risotto")
+  tab.click("{no_cheese} for Sam")
+  expect total(tab) == "$45.35"
+  tab.click("Close")
+  reopen_at(tab, "noon")
+  expect line(tab, sam) == "Spaghetti carbonara $19.95 {free_pasta}" and total(tab) == "$44.80"
+  for control in ["Close", "Edit Sam"] { tab.click(control) }
+  tab.type("Name", "Samuel")
+  tab.click("Save")
+  reopen_at(tab, "7 pm")
+  expect line(tab, sam) == "Porcini risotto $20.50 {no_cheese}" and total(tab) == "$45.35"
+  expect tab.is_checked("{no_cheese} for Samuel")
+}
+
+test "a tick takes the place of the page's swap or another tick, and unticking brings the page's back" {
+  set_time_limit(120s)
+  tab = open_alone(Diner { name: "Ana", avoids: [:dairy] }, "patty-pickle")
+  pick(tab, 0, "House burger")
+  expect line(tab, 0) == "House burger $18.35 {wrap}, {vegan_cheddar}"
+  tab.click("{sourdough} for Ana")
+  expect line(tab, 0) == "House burger $18.85 {sourdough}, {vegan_cheddar}"
+  expect billed(tab, 0)[1..]
+    == ["sourdough instead of brioche bun +$0.50", "vegan cheese instead of cheddar +$1.85"]
+  tab.click("{bread} for Ana")
+  expect total(tab) == "$20.10" and ticked(tab, 0) == [bread]
+  tab.click("{bread} for Ana")
+  expect line(tab, 0) == "House burger $18.35 {wrap}, {vegan_cheddar}"
+  expect total(tab) == "$18.35" and ticked(tab, 0) == []
+}
+
+fn change_to(tab: BrowserTab, diner: Diner) {
+  tab.store(:local, "party", `{"diners":` + json.encode([diner]) + "}")
+}
+
+test "an extra waits, with no box, while its diner can't have or dislikes what it brings" {
+  set_time_limit(120s)
+  ana = Diner { name: "Ana" }
+  tab = open_alone(ana, "nonna-pia")
+  pick(tab, 0, "Margherita pizza")
+  for swap in [vegan_cheese, no_basil] { tab.click("{swap} for Ana") }
+  for wary in [Diner { ..ana, avoids: [:tree_nuts] }, Diner { ..ana, dislikes: [:coconut] }] {
+    change_to(tab, wary)
+    expect boxes(tab, 0) == [free_base, no_basil]
+    expect billed(tab, 0) == ["Margherita pizza $15.00", "no basil free"]
+    change_to(tab, ana)
+    expect ticked(tab, 0) == [vegan_cheese, no_basil] and total(tab) == "$16.85"
+  }
+}
+
+test "an extra can take a favorite away, except from someone who only eats those" {
+  set_time_limit(120s)
+  tofu = "tofu instead of chicken (free)"
+  ana = Diner { name: "Ana", is_child: true, favorites: [:chicken] }
+  tab = open_alone(ana, "saigon-scooter")
+  pick(tab, 0, "Chicken with broken rice")
+  tab.click("{tofu} for Ana")
+  expect line(tab, 0).ends_with(tofu) and not line(tab, 0).contains("favorite")
+  change_to(tab, Diner { ..ana, only_eats_favorites: true })
+  expect boxes(tab, 0) == ["no cucumber (free)"]
+  expect line(tab, 0).contains("favorite") and billed(tab, 0).size == 1
+  change_to(tab, Diner { ..ana, favorites: [:chicken, :rice], only_eats_favorites: true })
+  expect ticked(tab, 0) == [tofu] and line(tab, 0).contains("favorite")
+}
