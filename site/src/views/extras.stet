@@ -2,6 +2,7 @@ import ../rules/diner { Diner }
 import ../rules/menu { Swap }
 import ../rules/order { Order, other_swaps }
 import ../words
+import ./scrolling
 
 // The tick boxes under a diner's selected dish. `order` is `choice` with the extras that are
 // ticked.
@@ -18,7 +19,10 @@ pub view Extras(choice: Order, order: Order, diner: Diner, on.tick: (Swap, Bool)
           type="checkbox"
           aria-label="{request} for {diner.name}"
           checked={order.swaps.has(swap)}
-          on.change={on.tick((swap, checked))}
+          on.change={
+            scrolling.hold_still(event.handle)
+            on.tick((swap, checked))
+          }
         />
         <span>{request}</span>
       </label>

@@ -1,6 +1,6 @@
 // The ticket's cases for extras, and others that were worked out by hand from the menus.
 import json
-import test_tabs { BrowserTab, css, open_tab, wait }
+import test_tabs { BrowserTab, css, open_blank_tab, open_tab, role, wait }
 import ../readback { set_plan }
 import ../rules/outing { Outing }
 import ../rules/samples { at }
@@ -185,4 +185,53 @@ test "an extra can take a favorite away, except from someone who only eats those
   expect line(tab, 0).contains("favorite") and billed(tab, 0).size == 1
   change_to(tab, Diner { ..ana, favorites: [:chicken, :rice], only_eats_favorites: true })
   expect ticked(tab, 0) == [tofu] and line(tab, 0).contains("favorite")
+}
+
+test "Tab goes from the selected dish through its boxes, and Space ticks one and keeps the focus" {
+  set_time_limit(120s)
+  tab = open_tab("/?place=nonna-pia")
+  expect tab.count(role(:group, "On request for Maya’s Margherita pizza")) == 1
+  tab.press_in(within(maya, ":checked"), "tab")
+  for (swap, sum) in [(free_base, "$47.55"), (no_basil, "$47.55")] {
+    tab.press("space")
+    expect tab.is_focused("{swap} for Maya") and tab.is_checked("{swap} for Maya")
+    expect total(tab) == sum
+    tab.press("tab")
+  }
+
+  expect tab.is_focused(within(sam, ":checked"))
+  for _ in 0..3 { tab.press("shift+tab") }
+  tab.press("down")
+  expect line(tab, maya).starts_with("Ortolana pizza") and ticked(tab, maya) == []
+  expect tab.is_focused(within(maya, ":checked"))
+}
+
+// A pixel's drift is only rounding.
+fn expect_still_when_tapped(tab: BrowserTab, target: Str) {
+  before = tab.bounding_box(target)
+  tab.tap(target)
+  wait(100ms)
+  expect (tab.bounding_box(target).y - before.y).abs() <= 1.0
+}
+
+test "on a phone, each box is a row that a finger can hit, and what's tapped stays under it" {
+  set_time_limit(120s)
+  tab = open_blank_tab()
+  tab.add_touch_screen()
+  tab.resize(320, 640)
+  tab.visit("/?place=nonna-pia")
+  rows = tab.bounding_boxes(css(".extras label"))
+  expect rows.size == 5 and rows.all(it => it.height >= 44.0 and it.width >= 240.0)
+  expect not tab.overflows_horizontally(css("dialog"))
+
+  // All of Theo's rows are in sight first, since two quick taps at one spot count as a double tap.
+  tab.hover(css(".total"))
+  tab.hover(within(theo, "legend"))
+  for row in 1..=3 {
+    expect_still_when_tapped(tab, within(theo, ".extras label:nth-of-type({row})"))
+  }
+
+  expect ticked(tab, theo) == [free_pasta, oil, no_cheese]
+  expect_still_when_tapped(tab, within(theo, "> label:nth-of-type(2)"))
+  expect line(tab, theo) == "Marinara pizza $13.50"
 }

@@ -6,6 +6,7 @@ import ../words
 import ./extras { Extras }
 import ./order_line { OrderLine }
 import ./receipt { Receipt }
+import ./scrolling
 
 pub view Ordering(found: Match) {
   live picks = plan.picks.at(found.restaurant.id)
@@ -50,7 +51,10 @@ view Chooser(restaurant_id: Str, seat: Seat, place: Int, pick: Pick?) {
           type="radio"
           name="seat-{place}"
           checked={selected is not none}
-          on.click={plan.pick(restaurant_id, diner.name, dish)}
+          on.click={
+            scrolling.hold_still(event.handle)
+            plan.pick(restaurant_id, diner.name, dish)
+          }
         />
         <OrderLine order={selected else choice} diner={diner}/>
       </label>
