@@ -87,6 +87,34 @@ pub fn plate_for(dish: Dish, diner: Diner) -> Plate? {
   Plate { dish, swaps, price, is_favorite }
 }
 
+// The plate with each of these swaps, in place of the page's own for that ingredient.
+fn altered(plate: Plate, extras: [Swap], diner: Diner) -> Plate {
+  var swaps = List<Swap>(), eaten = List<Ingredient>()
+  for ingredient in plate.dish.ingredients {
+    if (extras + plate.swaps).first_where(it => it.out == ingredient) is some(swap) {
+      swaps.push(swap)
+      if swap.into is some(substitute) { eaten.push(substitute) }
+    } else {
+      eaten.push(ingredient)
+    }
+  }
+
+  is_favorite = eaten.any(it => diner.favorites.any(favorite => is_kind_of(favorite, it.label)))
+  Plate { dish: plate.dish, swaps, price: plate.dish.price + swaps.sum(it => it.surcharge), is_favorite }
+}
+
+// Each swap is judged alone, since in this town no two on a dish take or bring a favorite.
+pub fn boxes(plate: Plate, diner: Diner) -> List<Swap> {
+  plate.dish.swaps
+    .filter(swap => not plate.swaps.has(swap) and is_fine(swap.into, diner))
+    .filter(swap => not is_picky(diner) or altered(plate, [swap], diner).is_favorite)
+}
+
+// `ticks` has at most one swap for each ingredient.
+pub fn with_ticks(plate: Plate, ticks: [Swap], diner: Diner) -> Plate {
+  altered(plate, boxes(plate, diner).filter(swap => ticks.has(swap)), diner)
+}
+
 pub fn culprits(dish: Dish, diner: Diner) -> List<Ingredient> {
   dish.ingredients.filter(it => {
     plate_for(Dish { ..dish, ingredients: [it], unlisted: none }, diner) is none

@@ -50,6 +50,18 @@ pub fn expect_choices(tab: BrowserTab, diners: [Diner], choices: [List<Plate>]) 
   }
 }
 
+// `boxes` are those under the selected dish, and `plate` has the swaps that are made.
+pub fn expect_boxes(tab: BrowserTab, place: Int, boxes: [Swap], plate: Plate) {
+  rows = ".chooser[data-seat='{place}'] .extras label"
+  expect tab.texts(css(rows)) == boxes.map(it => requests([it]))
+  expect tab.texts(css("{rows}:has(:checked)"))
+    == boxes.filter(it => plate.swaps.has(it)).map(it => requests([it]))
+}
+
+pub fn click_box(tab: BrowserTab, diner: Diner, swap: Swap) {
+  tab.click("{requests([swap])} for {diner.name}")
+}
+
 // Checks the receipt and the copied plan. `plates` has one for each diner.
 pub fn expect_bill(tab: BrowserTab, diners: [Diner], plates: [Plate]) {
   var copied = List<Text>()

@@ -1,9 +1,11 @@
+import random
 import ../model
 import ../rules/diner { Diet, Diner }
 import ../rules/favorite { Favorite }
 import ../rules/food { Food }
-import ../rules/order { Order, order_for }
+import ../rules/order { Order, order_for, other_swaps }
 import ../rules/outing { Outing }
+import ../rules/party { Party }
 import ../rules/search { search }
 import ../rules/seat { likely_orders }
 import ../rules/spellings { spellings }
@@ -20,6 +22,12 @@ test "each restaurant has its own id, and a real menu" {
 test "no menu names two dishes alike, since a pick goes by the name" {
   for restaurant in restaurants() {
     expect Set.of(restaurant.menu.map(dish => dish.name)).size == restaurant.menu.size
+  }
+}
+
+test "no dish offers a swap twice, since a box goes by what's swapped for what" {
+  for dish in restaurants().flat_map(it => it.menu) {
+    expect Set.of(dish.swaps.map(swap => (swap.out, swap.into))).size == dish.swaps.size
   }
 }
 
@@ -111,20 +119,24 @@ type Tastes {
   is_child: Bool,
 }
 
+fn Tastes.diner(self) -> Diner {
+  Diner {
+    name: "Guest",
+    diet: @diet,
+    avoids: [@avoids].filter_map(food => food),
+    is_child: @is_child,
+    dislikes: [@dislikes].filter_map(food => food),
+    favorites: @favorites,
+    only_eats_favorites: @only_eats_favorites,
+  }
+}
+
 test "any tastes get the model's ranking, orders and favorites" (
   first: Tastes,
   second: Tastes?,
   day: Day,
 ) {
-  diners = [some(first), second].filter_map(it => it).map(it => Diner {
-    name: "Guest",
-    diet: it.diet,
-    avoids: [it.avoids].filter_map(food => food),
-    is_child: it.is_child,
-    dislikes: [it.dislikes].filter_map(food => food),
-    favorites: it.favorites,
-    only_eats_favorites: it.only_eats_favorites,
-  })
+  diners = [some(first), second].filter_map(it => it).map(it => it.diner())
 
   expect_search_is_the_models(diners, Outing.around(Time { day, minute: 19 * 60 }))
 }
@@ -147,4 +159,31 @@ fn expect_search_is_the_models(diners: [Diner], when: Outing) {
   })
 
   expect ranking == model.ranking(all, diners, when.time())
+}
+
+// The ticks may be any of the dish's swaps, since they could have been made for other needs.
+test "any ticks on any dish get the model's boxes, swaps and price" (tastes: Tastes, seed: u16) {
+  var rng = random.new(seed)
+  diner = tastes.diner()
+  for dish in restaurants().flat_map(it => it.menu.filter(dish => not dish.swaps.is_empty())) {
+    choice = order_for(dish, diner) else continue
+    if choice.is_turned_down_by(diner) { continue }
+    var ticks = Map.of(dish.swaps.filter(_ => rng.chance(0.5)), swap => (swap.out, swap)).values()
+    rng.shuffle(edit ticks)
+
+    plate = as_plate(choice, diner)
+    order = choice.with_extras(ticks, diner)
+    expect as_plate(order, diner) == model.with_ticks(plate, ticks, diner)
+    expect other_swaps(choice, order, diner) == model.boxes(plate, diner)
+  }
+}
+
+// The ticket counts 344. In two of those, the only other swap brings a food that's avoided.
+test "342 of the example party's 614 choices have a box" {
+  found = search(restaurants(), Party.example().diners, Time { day: :friday, minute: 19 * 60 })
+  boxes = found.flat_map(it => it.seats).flat_map(seat => {
+    seat.choices.map(choice => other_swaps(choice, choice, seat.diner).size)
+  })
+
+  expect boxes.size == 614 and boxes.count(size => size > 0) == 342
 }

@@ -1,10 +1,18 @@
 // The ticket's cases for extras, and others that were worked out by hand from the menus.
 import json
+import random { Rng }
 import test_tabs { BrowserTab, css, open_blank_tab, open_tab, role, wait }
-import ../readback { set_plan }
+import ../model
+import ../readback {
+  click_box, expect_bill, expect_boxes, expect_cards, expect_choices, expect_menu, set_plan,
+}
+import ../rules/diner { Diet }
+import ../rules/favorite { Favorite }
+import ../rules/food { Food }
 import ../rules/outing { Outing }
 import ../rules/samples { at }
 import ../steps { maya, theo }
+import ../town/town
 
 with test_tabs
 
@@ -234,4 +242,77 @@ test "on a phone, each box is a row that a finger can hit, and what's tapped sta
   expect ticked(tab, theo) == [free_pasta, oil, no_cheese]
   expect_still_when_tapped(tab, within(theo, "> label:nth-of-type(2)"))
   expect line(tab, theo) == "Marinara pizza $13.50"
+}
+
+// The same two names come in either order, with needs that change their boxes and the page's swaps.
+fn draw_party(edit rng: Rng) -> List<Diner> {
+  var diners = ["Al", "Bo"].map(name => Diner {
+    name,
+    diet: if rng.chance(0.2) { Diet.vegetarian } else { Diet.omnivore },
+    avoids: [Food.wheat, :dairy, :tree_nuts].filter(_ => rng.chance(0.3)),
+    dislikes: [Food.onion, :leafy_greens].filter(_ => rng.chance(0.2)),
+    favorites: [Favorite.burgers].filter(_ => rng.chance(0.7)),
+  })
+
+  rng.shuffle(edit diners)
+  diners
+}
+
+// These restaurants share their dishes' names, so an extra that strayed to another would show.
+test "whatever is picked, ticked or changed between visits, the page says what the model does" {
+  set_time_limit(600s)
+  var rng = random.new(1)
+  var kept = Map<(Text, Text), (Text, List<Swap>)>()
+  var most_ticks = 0, ticks_that_waited = 0
+  rivals = town.restaurants().filter(it => it.id is "patty-pickle" | "starlite")
+  americans = town.restaurants().filter(it => it.cuisine == "American")
+  tab = open_tab("/")
+  for _ in 0..20 {
+    diners = draw_party(edit rng)
+    time = at(:friday, [13, 19, 23][rng.below(3)])
+    set_plan(tab, diners, Outing.around(time))
+    tab.type("Cuisine", "American")
+    expect_cards(tab, diners, model.ranking(americans, diners, time))
+
+    restaurant = rivals[rng.below(2)]
+    place = model.ranking([restaurant], diners, time).first() else continue
+    tab.click(place.name)
+    var lines = copy place.choices, plates = List<model.Plate>()
+    for seat, diner in diners {
+      var (dish, ticks) = kept.get((place.name, diner.name)) else ("", [])
+      if rng.chance(0.2) {
+        other = lines[seat][rng.below(lines[seat].size)].dish.name
+        pick(tab, seat, other)
+        if other != dish { (dish, ticks) = (other, []) }
+      }
+
+      choice = place.choices[seat].first_where(it => it.dish.name == dish) else place.likely[seat]
+      offers = model.boxes(choice, diner)
+      for _ in 0..min(rng.below(4), offers.size) {
+        swap = offers[rng.below(offers.size)]
+        click_box(tab, diner, swap)
+        if choice.dish.name != dish { (dish, ticks) = (choice.dish.name, []) }
+        was_ticked = ticks.has(swap)
+        ticks.retain(it => it.out != swap.out)
+        if not was_ticked { ticks.push(swap) }
+      }
+
+      plate = if choice.dish.name == dish { model.with_ticks(choice, ticks, diner) } else { choice }
+      expect_boxes(tab, seat, offers, plate)
+      lines[seat] = place.choices[seat].map(it => if it == choice { plate } else { it })
+      plates.push(plate)
+      most_ticks = max(most_ticks, ticks.size)
+      ticks_that_waited += ticks.count(it => not plate.swaps.has(it))
+      kept[(place.name, diner.name)] = (dish, ticks)
+    }
+
+    if rng.chance(0.25) { tab.reload() }
+    expect_choices(tab, diners, lines)
+    expect_bill(tab, diners, plates)
+    tab.click("Full menu")
+    expect_menu(tab, restaurant, diners, time)
+    tab.click("Close")
+  }
+
+  expect most_ticks >= 3 and ticks_that_waited > 0
 }
