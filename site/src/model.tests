@@ -100,7 +100,12 @@ fn altered(plate: Plate, extras: [Swap], diner: Diner) -> Plate {
   }
 
   is_favorite = eaten.any(it => diner.favorites.any(favorite => is_kind_of(favorite, it.label)))
-  Plate { dish: plate.dish, swaps, price: plate.dish.price + swaps.sum(it => it.surcharge), is_favorite }
+  Plate {
+    dish: plate.dish,
+    swaps,
+    price: plate.dish.price + swaps.sum(it => it.surcharge),
+    is_favorite,
+  }
 }
 
 // Each swap is judged alone, since in this town no two on a dish take or bring a favorite.

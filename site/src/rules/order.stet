@@ -7,6 +7,15 @@ import ./menu { Dish, Swap }
 // Only this file makes one, so these claims hold for every order that the page shows.
 pub type Order { pub readonly dish: Dish, pub readonly swaps: List<Swap>, pub readonly price: Int }
   claim @price == @dish.price + @swaps.sum(swap => swap.surcharge)
+  claim every swap in @swaps { @dish.swaps.has(swap) and @dish.ingredients.has(swap.out) }
+  // No ingredient has two swaps, and they come in the order of the dish's ingredients.
+  claim every later in 0..@swaps.size {
+    every earlier in 0..later {
+      @swaps[earlier].out != @swaps[later].out
+        and (@dish.ingredients.find(@swaps[earlier].out) else 0)
+          <= (@dish.ingredients.find(@swaps[later].out) else 0)
+    }
+  }
 
 // Whether the ingredient comes to the table, once the swaps are made.
 pub fn Order.has(self, ingredient: Ingredient) -> Bool {
@@ -114,13 +123,6 @@ pub fn order_for(dish: Dish, diner: Diner) -> Order? {
     identical(order.swaps, swaps_made(dish.ingredients, dish, diner))
   }
 
-  // Nobody pays twice to be rid of one ingredient.
-  claim if result is some(order) {
-    every later in 0..order.swaps.size {
-      every earlier in 0..later { order.swaps[earlier].out != order.swaps[later].out }
-    }
-  }
-
   if diner.has_restriction() and not dish.is_fully_listed() { return none }
 
   var swaps = List<Swap>()
@@ -134,9 +136,22 @@ pub fn order_for(dish: Dish, diner: Diner) -> Order? {
   Order { dish, price: dish.price + swaps.sum(swap => swap.surcharge), swaps }
 }
 
+// Whether the kitchen offers this swap, and it brings nothing that the diner refuses.
+pub spec fn is_fair_extra(extra: Swap, dish: Dish, diner: Diner) -> Bool {
+  dish.swaps.has(extra) and dish.ingredients.has(extra.out) and would_do(extra, extra.out, diner)
+}
+
 // The order with one more swap, in place of any other for that ingredient. It's none if the kitchen
 // doesn't offer the swap, or the diner wouldn't eat what comes of it.
 fn Order.with_extra(self, extra: Swap, diner: Diner) -> Order? {
+  claim result is none or is_fair_extra(extra, @dish, diner)
+  claim diner.sticks_to_favorites() or (result is not none) == is_fair_extra(extra, @dish, diner)
+  claim if result is some(order) {
+    order.dish == @dish and not order.is_turned_down_by(diner) and every swap: Swap {
+      order.swaps.has(swap) == (swap == extra or (@swaps.has(swap) and swap.out != extra.out))
+    }
+  }
+
   is_offered = @dish.swaps.has(extra) and @dish.ingredients.has(extra.out)
   if not is_offered or not mends(extra, extra.out, diner) { return none }
 
@@ -149,6 +164,24 @@ fn Order.with_extra(self, extra: Swap, diner: Diner) -> Order? {
 
 // Extras outlast the needs that they were ticked for, so any that won't do now is passed over.
 pub fn Order.with_extras(self, extras: [Swap], diner: Diner) -> Order {
+  claim result.dish == @dish
+  claim if extras.is_empty() { result == self }
+  claim if is_safe(self, diner) { is_safe(result, diner) }
+  claim @is_turned_down_by(diner) or not result.is_turned_down_by(diner)
+
+  // No swap is made unasked, and one of the page's own gives way only to an extra.
+  claim every swap in result.swaps { @swaps.has(swap) or extras.has(swap) }
+  claim every own in @swaps {
+    result.swaps.has(own) or result.swaps.any(swap => swap.out == own.out and extras.has(swap))
+  }
+
+  // Each extra that would do is made, unless a later one is for the same ingredient.
+  claim diner.sticks_to_favorites() or every i, extra in extras {
+    if is_fair_extra(extra, @dish, diner) {
+      result.swaps.has(extra) or any later in i + 1..extras.size { extras[later].out == extra.out }
+    }
+  }
+
   var order = self
   for extra in extras {
     if order.with_extra(extra, diner) is some(changed) { order = changed }
@@ -160,6 +193,16 @@ pub fn Order.with_extras(self, extras: [Swap], diner: Diner) -> Order {
 // The swaps that get a tick box. `choice` is the dish as the page offers it, and `order` is the
 // same with the extras that are ticked.
 pub fn other_swaps(choice: Order, order: Order, diner: Diner) -> List<Swap> {
+  claim every swap in result {
+    not choice.swaps.has(swap) and is_fair_extra(swap, order.dish, diner)
+  }
+
+  claim if order.dish == choice.dish and not diner.sticks_to_favorites() {
+    result == choice.dish.swaps.filter(
+      swap => not choice.swaps.has(swap) and is_fair_extra(swap, choice.dish, diner)
+    )
+  }
+
   choice.dish.swaps.filter(
     swap => not choice.swaps.has(swap) and order.with_extra(swap, diner) is not none
   )

@@ -71,6 +71,19 @@ pub fn Picks.set(edit self, place: Str, diner: Str, dish: Str) {
 
 // Ticks or unticks an extra, and picks its dish.
 pub fn Picks.set_extra(edit self, place: Str, diner: Str, dish: Str, extra: Swap, is_ticked: Bool) {
+  spec earlier = (old self).at(place).get(diner) else Pick { dish }
+  claim @at(place).get(diner) is some(pick)
+    and is_only_change(old self, self, place, diner, pick)
+    and pick.dish == dish
+    and every swap: Swap {
+      pick.extras.has(swap)
+        == if swap.out == extra.out {
+          is_ticked and swap == extra
+        } else {
+          earlier.dish == dish and earlier.extras.has(swap)
+        }
+    }
+
   var extras = @extras(place, diner, dish).filter(it => it.out != extra.out)
   if is_ticked { extras.push(extra) }
   @put(place, diner, Pick { dish, extras })

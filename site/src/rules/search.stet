@@ -1,7 +1,7 @@
 // Which restaurants qualify for a party at a time, and how they rank.
 import ./diner { Diner }
 import ./menu { Restaurant }
-import ./order { order_for }
+import ./order { Order, order_for }
 import ./outing { Outing, Slot, slots_a_day }
 import ./picks { Pick }
 import ./ranking { best_first, may_precede }
@@ -25,19 +25,55 @@ pub spec fn is_laid_for(found: Match, party: [Diner], time: Time) -> Bool {
   }
 }
 
-// Picks outlast the time and the needs that they were made for. Whatever they hold, each diner
-// is billed for a dish that they can have now, with the swaps and the price that it has now.
-pub proof fn picks_are_safe(
+// The order is a dish that the diner can have now, with the swaps and the price that it has now,
+// and with no extras but those that they ticked for it.
+spec fn is_open_to(
+  order: Order,
   restaurant: Restaurant,
-  party: [Diner],
+  diner: Diner,
   time: Time,
-  picks: Map<Text, Pick>,
+  pick: read Pick?,
+) -> Bool {
+  choice = order_for(order.dish, diner) else return false
+  restaurant.menu.has(order.dish)
+    and counts(order.dish, restaurant, diner, time)
+    and if pick is some(kept) and kept.dish == order.dish.name {
+      order == choice.with_extras(kept.extras, diner)
+    } else {
+      order == choice
+    }
+}
+
+proof fn seat_orders_what_is_open(
+  seat: Seat,
+  restaurant: Restaurant,
+  time: Time,
+  pick: read Pick?,
 ) {
-  claim every (diner, order) in picked_orders(Match(restaurant, party, time).seats, picks) {
-    party.has(diner)
-      and restaurant.menu.has(order.dish)
-      and counts(order.dish, restaurant, diner, time)
-      and order_for(order.dish, diner) == order
+  require is_seat_for(seat, restaurant, seat.diner, time)
+  claim if seat.order(pick) is some(order) { is_open_to(order, restaurant, seat.diner, time, pick) }
+
+  if seat.pick(pick?.dish) is some(choice) {
+    prove seat.choices.has(choice)
+    prove order_for(choice.dish, seat.diner) == choice
+  }
+}
+
+// Picks outlast the time and the needs that they were made for, so this holds whatever's in them.
+// `Match.new` and `search` claim `is_laid_for` of each match.
+pub proof fn picks_are_safe(found: Match, party: [Diner], time: Time, picks: Map<Text, Pick>) {
+  require is_laid_for(found, party, time)
+  claim every (diner, order) in picked_orders(found.seats, picks) {
+    party.has(diner) and is_open_to(order, found.restaurant, diner, time, picks.get(diner.name))
+  }
+
+  prove every seat in found.seats {
+    party.has(seat.diner)
+      and if seat.order(picks.get(seat.diner.name)) is some(order) {
+        is_open_to(order, found.restaurant, seat.diner, time, picks.get(seat.diner.name))
+      }
+  } by {
+    seat_orders_what_is_open(seat, found.restaurant, time, picks.get(seat.diner.name))
   }
 }
 

@@ -1,5 +1,6 @@
 // The main dishes that one diner can choose from at one restaurant, and the likely bill.
 import ./diner { Diner }
+import ./ingredient { Ingredient }
 import ./menu { Dish, Restaurant }
 import ./order { Order, is_safe, order_for, suits }
 import ./picks { Pick }
@@ -145,6 +146,23 @@ pub fn Seat.pick(self, dish_name: Str?) -> Order? {
 
 // What the diner orders. A dish that only stands in for their pick has no extras.
 pub fn Seat.order(self, pick: read Pick?) -> Order? {
+  claim (result is none) == @choices.is_empty()
+  claim if result is some(order) {
+    is_safe(order, @diner) and not order.is_turned_down_by(@diner)
+  }
+
+  claim if result is some(order) {
+    every ingredient: Ingredient { not order.has(ingredient) or @diner.eats(ingredient) }
+  }
+
+  claim if @pick(pick?.dish) is some(choice) {
+    if pick is some(kept) and @choices.any(it => it.dish.name == kept.dish) {
+      result == choice.with_extras(kept.extras, @diner)
+    } else {
+      result == @likely()
+    }
+  }
+
   choice = try @pick(pick?.dish)
   if pick is some(kept) and kept.dish == choice.dish.name {
     choice.with_extras(kept.extras, @diner)
