@@ -44,21 +44,6 @@ spec fn is_open_to(
     }
 }
 
-proof fn seat_orders_what_is_open(
-  seat: Seat,
-  restaurant: Restaurant,
-  time: Time,
-  pick: read Pick?,
-) {
-  require is_seat_for(seat, restaurant, seat.diner, time)
-  claim if seat.order(pick) is some(order) { is_open_to(order, restaurant, seat.diner, time, pick) }
-
-  if seat.pick(pick?.dish) is some(choice) {
-    prove seat.choices.has(choice)
-    prove order_for(choice.dish, seat.diner) == choice
-  }
-}
-
 // Picks outlast the time and the needs that they were made for, so this holds whatever's in them.
 // `Match.new` and `search` claim `is_laid_for` of each match.
 pub proof fn picks_are_safe(found: Match, party: [Diner], time: Time, picks: Map<Text, Pick>) {
@@ -72,8 +57,6 @@ pub proof fn picks_are_safe(found: Match, party: [Diner], time: Time, picks: Map
       and if seat.order(picks.get(seat.diner.name)) is some(order) {
         is_open_to(order, found.restaurant, seat.diner, time, picks.get(seat.diner.name))
       }
-  } by {
-    seat_orders_what_is_open(seat, found.restaurant, time, picks.get(seat.diner.name))
   }
 }
 
