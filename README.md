@@ -19,7 +19,7 @@ Recipes vary, so an allergy should still be told to the kitchen.
 ## Tastes
 
 - **Dislikes.** A disliked food is swapped out or rules the dish out, and no substitute may bring it. But it passes in any broth, dashi, gravy, fish sauce, oyster sauce, soy sauce, tamari and mild spices, and disliked olives count only in olives themselves. **So an allergy never belongs under Dislikes alone.** A food may be on both lists, and is then kept strictly. Changing one list never changes the other.
-- **Favorites** are pizza (dough or a gluten-free base), pasta (wheat, egg or gluten-free), noodles (egg, rice or wheat), burgers (a beef or bean patty), fries, chicken and rice (just that ingredient). An order is a favorite if its plate has the thing after its swaps, and is marked on the cards and among the choices. No swap is made or changed to get one.
+- **Favorites** are pizza (dough or a gluten-free base), pasta (wheat, egg or gluten-free), noodles (egg, rice or wheat), burgers (a beef or bean patty), fries, chicken and rice (just that ingredient). An order is a favorite if its plate has the thing after its swaps, and is marked on the cards and among the choices. The page doesn't make or change a swap to get one.
 - **"Only eats these"** leaves just a diner's favorites as their choices, everywhere. With no favorite ticked, it does nothing.
 - A dislike is a restriction, and so is that switch while it does something, so each rules out dishes with unlisted ingredients. Favorites alone aren't one.
 - **The likely order.** A diner's choices are narrowed to their favorites, if there are any, and then to kids' mains, if there are any. It's the middle-priced one of what's left, or the dearer of two in the middle.
@@ -54,16 +54,19 @@ These are proved, for any menus, party and time. The claims are in site/src/rule
 - **A restaurant qualifies exactly when every diner has a main that they can eat, and that's being served at that time.** That covers dishes kept for certain meals or days, and sittings that run past midnight, including Sunday's into Monday. Nothing qualifies for an empty party.
 - **A dish with unlisted ingredients never counts for someone with a restriction.** That includes someone who only avoids something else, only has a dislike or only eats their favorites.
 - **No taste ever gets a diner a dish or a substitute with a food that they can't have, or that their diet rules out.** Nor does it get them any dish that they couldn't order without it.
-- **Someone who only eats their favorites is never offered or billed anything else,** even by a kept pick.
-- **Favorites without that switch never change anyone's choices, swaps or prices, or which places qualify.** Even with it, no swap is made or changed to get a favorite.
+- **Someone who only eats their favorites is never offered or billed anything else,** even by a kept pick or an extra.
+- **Favorites without that switch never change anyone's choices, swaps or prices, or which places qualify.** Even with it, the page doesn't make or change a swap to get a favorite.
 - **A dislike passes in just the ingredients that are listed under Tastes,** and a food that's on both lists passes in none.
 - **An order is a favorite** exactly when its plate, after its swaps, has an ingredient that counts as one of that diner's.
-- **Every substitution that's relied on is in the order.** With just those made, nothing that the diner can't have is on their plate, even in a substitute, and nor is a dislike that doesn't pass. Each is one that the kitchen offers and the diner needs, and is the cheapest that would do.
+- **Every substitution that's relied on is in the order.** With just those made, nothing that the diner can't have is on their plate, even in a substitute, and nor is a dislike that doesn't pass. Each that the page makes is one that the diner needs, and is the cheapest that would do.
+- **Every swap on an order is one that the kitchen offers for that dish, and no ingredient has two.** They come in the order of the dish's ingredients. That goes for extras too.
+- **No extra, however old, puts anything on a plate that its diner won't eat.** No swap that would do so has a box. One of the page's own swaps gives way only to an extra for that ingredient.
+- **A swap has a box exactly when the kitchen offers it, the page doesn't make it and it brings nothing that the diner won't eat.** It's made if it's the last one ticked for its ingredient. Both leave out someone who only eats their favorites, who may have fewer boxes.
 - **Surcharges are included exactly.** An order costs its menu price plus each of its surcharges, once, in whole cents. A bill is the sum of its orders.
 - **A diner's choices are just those orders,** one for each main that they could have, with none added or left off. If they only eat their favorites, it's one for each of those.
-- **A ranked place's bill has one order for each diner,** from their own choices. It's the dish that they picked, while that's a choice, and otherwise their likely order, which is narrowed and chosen as Tastes says.
-- **No pick, however old, puts a dish on the bill that the diner can't have at that time.** Its substitutions and price are those that they need now.
-- **A pick changes just that diner's dish at that restaurant.** A rename moves their picks to the new name, and leaves every other name's alone.
+- **A ranked place's bill has one order for each diner,** from their own choices. It's the dish that they picked, with its extras, while that's a choice. Otherwise it's their likely order, with none, which is narrowed and chosen as Tastes says.
+- **No pick, however old, puts a dish on the bill that the diner can't have at that time.** Its substitutions are those that they need now, but for the extras that they ticked for that dish.
+- **A pick or a tick changes just that diner's order at that restaurant.** A tick picks its dish, and another dish starts with no extras. A rename moves their picks and extras to the new name, and leaves every other name's alone.
 - **Places are ranked by the diner with the fewest choices,** then by the next fewest and so on, and then by the lower likely bill.
 - **A ruled-out place's time is the nearest that day at which it qualifies,** or the earlier of two. There's none only if no time would do.
 - **The ingredients that a dish is refused for** are just those that the diner won't eat and that no swap gets round.
@@ -88,6 +91,8 @@ The proofs stop at what the rules return. They take the menus, the foods in each
 - Which foods a word names or matches, and that the form keeps the food box's three rules: a food's full word and Enter leaves it on the list, and adds no food that the word doesn't name; typing or picking a suggestion never takes a food off; and a typed food that isn't on the list is never dropped in silence. Page tests type every word into the first box, and try generated lists and keys. The Dislikes box is the same view, and gets a few words and drawn keys, which never change the other list.
 - That the page names each substitution, with its surcharge. A page test orders every one that a diner in this town could need, and compares the choices, the receipt and the copied plan with a separate plain model (site/src/model.tests).
 - That the page keeps picks between visits, and bills them for the present party and time. A test changes both between drawn visits, and compares each bill with the model (site/src/views/ordering.tests).
+- That someone who only eats their favorites gets every box and extra that leaves them one. Drawn tastes and ticks are compared with the model, on every dish that has a swap (site/src/town/town.tests).
+- That the page draws the boxes and the selected line, keeps extras, and leaves the other choices, the full menu, the cards and the ranking alone. The search is never given the picks. The ticket's cases, the keys, a phone's screen and drawn visits are in site/src/views/extras.tests.
 - That a restaurant's address gets the chosen time, and that a fresh tab takes it from there (site/src/views/place_link.tests).
 - All else that the page draws. Each of the eighty restaurants is opened for one seeded party and time, and its card or the reason it's ruled out, its picks, bill, full menu and sittings are compared with the model (site/src/tour.tests). So is the search, order by order, for generated parties and times. The forms, saving and the rest have cases worked out by hand.
 
@@ -110,6 +115,8 @@ These are checked as the page runs.
 - A party has at most twelve diners, each with their own name, whatever its capitals or extra spaces. It's saved in the browser and shared between tabs, and each tab has its own time. Filters last until a reload.
 - Picks are kept for each restaurant until the tab closes, and aren't in its link. While a pick isn't one of that diner's choices, the likely dish stands in. Cards, the ranking and the budget filter always use the likely bill.
 - Picks go by the diner's name, and follow a rename that's made in the same tab. A newcomer who takes the name of someone who left gets their picks.
+- An extra is kept with its surcharge, so it comes unticked if the kitchen changes that. Picks that were saved before there were extras open with none.
+- When a pick or a tick changes the height of what's above it, the restaurant scrolls by as much, where it can, so that it stays under the finger.
 - The full menu says "Not a favorite" of starters and desserts too. "Children only" and "Can't be sure" come before it. "Other needs" stays last in a description.
 - A diner's form keeps Save in sight at any height, though an open list of suggestions can lie over it.
 - When the page is in one column, as on a phone, it names the best place above the party. That's the first card, so it follows the filters.
