@@ -49,40 +49,56 @@ The form has two food boxes, "Everything they can't have" and "Dislikes". Each h
 
 ## The rules it keeps
 
-These are proved, for any menus, party and time. The claims are in site/src/rules.
+The rules below are proved, for any menus, party and time. The claims are in site/src/rules.
+
+**The proofs trust the page's own lists:** the menus, the foods in each ingredient, the ingredients that count as each favorite and the foods that a word names. If a list leaves a food out, no proof notices. Nor does any cover what the page passes to a rule, or draws from its answer. All of that is only tested.
+
+### Proved: which places qualify
 
 - **A restaurant qualifies exactly when every diner has a main that they can eat, and that's being served at that time.** That covers dishes kept for certain meals or days, and sittings that run past midnight, including Sunday's into Monday. Nothing qualifies for an empty party.
+- **Places are ranked by the diner with the fewest choices,** then by the next fewest and so on, and then by the lower likely bill.
+- **The time that a ruled-out place offers is the nearest that day at which it qualifies,** or the earlier of two. There's none only if no time would do.
+- **The filters keep a place** exactly when it fits the cuisine, the district and the budget.
+- **A link's day and time read back as the ones that it was made for,** and no other text reads as a time.
+
+### Proved: what a diner is offered
+
+A diner "won't eat" a food that they can't have, one that their diet rules out, or a dislike that doesn't pass.
+
+- **Each diet rules out just its foods.** That's meat and poultry for a pescatarian, fish and shellfish too for a vegetarian, and dairy, egg and honey too for a vegan. Anything that has wheat has gluten.
+- **A diner has one choice for each main that they could have,** with none added or left off. If they only eat their favorites, just those count.
 - **A dish with unlisted ingredients never counts for someone with a restriction.** That includes someone who only avoids something else, only has a dislike or only eats their favorites.
-- **No taste ever gets a diner a dish or a substitute with a food that they can't have, or that their diet rules out.** Nor does it get them any dish that they couldn't order without it.
-- **Someone who only eats their favorites is never offered or billed anything else,** even by a kept pick or an extra.
-- **Favorites without that switch never change anyone's choices, swaps or prices, or which places qualify.** Even with it, the page doesn't make or change a swap to get a favorite.
+- **Every swap that's relied on is in the order.** With those made, the plate has nothing that the diner won't eat, even in a substitute. Each swap that the page makes is needed, and is the cheapest that would do.
+- **The ingredients that a dish is refused for** are just those that the diner won't eat and that no swap gets round.
+- **Every ingredient but sugar and teff injera can be kept off a plate, though not always by its own name.** Oat milk and barley count only as gluten, so there's no way to avoid just oats.
+
+### Proved: tastes
+
+- **No taste ever gets a diner a food that they can't have, or that their diet rules out.** Nor do tastes get them a dish that they couldn't order with no tastes at all. A dislike can still add choices for someone who only eats their favorites, as when it has naan swapped for rice.
 - **A dislike passes in just the ingredients that are listed under Tastes,** and a food that's on both lists passes in none.
 - **An order is a favorite** exactly when its plate, after its swaps, has an ingredient that counts as one of that diner's.
-- **Every substitution that's relied on is in the order.** With just those made, nothing that the diner can't have is on their plate, even in a substitute, and nor is a dislike that doesn't pass. Each that the page makes is one that the diner needs, and is the cheapest that would do.
-- **Every swap on an order is one that the kitchen offers for that dish, and no ingredient has two.** They come in the order of the dish's ingredients. That goes for extras too.
-- **No extra, however old, puts anything on a plate that its diner won't eat.** No swap that would do so has a box. One of the page's own swaps gives way only to an extra for that ingredient.
-- **A swap has a box exactly when the kitchen offers it, the page doesn't make it and it brings nothing that the diner won't eat.** It's made if it's the last one ticked for its ingredient. Both leave out someone who only eats their favorites, who may have fewer boxes.
+- **Someone who only eats their favorites is never offered or billed anything else,** even by a kept pick or an extra. The page doesn't make or change a swap to get them one.
+- **Without "Only eats these", favorites never change anyone's choices, what each costs or which places qualify.** They do change the likely bill, and so can change the order of tied places, and which fit a budget.
+
+### Proved: picks, extras and the bill
+
 - **Surcharges are included exactly.** An order costs its menu price plus each of its surcharges, once, in whole cents. A bill is the sum of its orders.
-- **A diner's choices are just those orders,** one for each main that they could have, with none added or left off. If they only eat their favorites, it's one for each of those.
-- **A ranked place's bill has one order for each diner,** from their own choices. It's the dish that they picked, with its extras, while that's a choice. Otherwise it's their likely order, with none, which is narrowed and chosen as Tastes says.
-- **No pick, however old, puts a dish on the bill that the diner can't have at that time.** Its substitutions are those that they need now, but for the extras that they ticked for that dish.
-- **A pick or a tick changes just that diner's order at that restaurant.** A tick picks its dish, and another dish starts with no extras. A rename moves their picks and extras to the new name, and leaves every other name's alone.
-- **Places are ranked by the diner with the fewest choices,** then by the next fewest and so on, and then by the lower likely bill.
-- **A ruled-out place's time is the nearest that day at which it qualifies,** or the earlier of two. There's none only if no time would do.
-- **The ingredients that a dish is refused for** are just those that the diner won't eat and that no swap gets round.
-- **Each diet rules out just its foods.** That's meat and poultry for a pescatarian, fish and shellfish too for a vegetarian, and dairy, egg and honey too for a vegan. Anything that has wheat has gluten.
-- **Every ingredient but sugar and teff injera has a food that a diner can avoid.**
-- **The filters keep a place** exactly when it fits the cuisine, the district and the budget.
-- **The day and time that are written for a link read back as the same ones,** and no other text reads as a time.
+- **Every swap on an order is one that the kitchen offers for that dish, and no ingredient has two.** They come in the order of the dish's ingredients. That goes for extras too.
+- **At a place that qualifies, the bill has one order for each diner.** It's the dish that they picked, with its extras, while that's one of their choices. Otherwise it's their likely order, chosen as Tastes says, with no extras.
+- **No pick or extra, however old, gets a diner a dish that isn't served then, or anything that they won't eat.** The dish has the swaps that they need now. One of those gives way only to an extra for the same ingredient.
+- **A swap has a box exactly when the kitchen offers it, the page doesn't already make it and the diner would eat what it brings.** The last box that's ticked for an ingredient is the swap that's made. For someone who only eats their favorites, it's proved that their boxes are offered and safe, and only tested that none is missing and that their ticks take effect.
+- **A pick or a tick changes just that diner's order at that restaurant.** A tick picks its dish, and another dish starts with no extras.
+- **A rename gives the new name that diner's picks and extras,** and leaves everyone else's alone. That's only in the tab where the rename is made.
+
+### Proved: the party and its form
+
 - **A change to the party touches only that diner.** It's refused just for a blank name, a name that's taken or a thirteenth diner, and then changes nothing.
-- **Saving a diner applies just what was changed in their form.** What another tab changed meanwhile is kept, unless the form changed that too. That goes for each dislike and favorite, and no list changes another. Nobody loses a food that wasn't taken off in that form.
+- **Saving a diner applies just what was changed in their form.** What another tab changed meanwhile is kept, unless the form changed that too. No list of foods or favorites changes another, and nobody loses a food that wasn't taken off in that form.
+- **If another tab has renamed or removed that diner, nothing is merged.** Save seats the form's diner as someone new, without any food that the other tab added.
+- **If what's typed in a food box names foods in full, and one isn't on the list yet, the first suggestion is just those foods.** No other food ever comes first for such a word.
+- **Save's check of a food box** passes just when the box is blank, or names only foods that are on the list already.
 
-These are proved of the food box, for any text and any list.
-
-- **If the text names foods in full, and one isn't on the list, the first suggestion is just those foods.** No other food ever comes first for such a text.
-- **The check that Save makes refuses** text that names a food that isn't on the list, and any text that names no food, unless it's blank. It refuses nothing else.
-
-The proofs stop at what the rules return. They take the menus, the foods in each ingredient, the ingredients that count as each favorite and the foods that a word names as given, and say nothing of what the page passes to a rule, or draws from its answer. So these are only tested.
+### Only tested
 
 - Which foods are in each ingredient. Every row is compared with a second list, by food (site/src/rules/sources.tests), and with the ingredient's own name. So a change has to be made in both. Most broths, sauces and the like are also compared with what goes into them (components.tests, beside it). All three are kept by hand, and haven't been checked against an outside source, so a food that they all leave out would be missed.
 - Which ingredients count as each favorite, that the page marks favorites, and the full menu's words, including "Dislikes" and "Not a favorite". They're compared with the model, for drawn tastes.
@@ -96,7 +112,7 @@ The proofs stop at what the rules return. They take the menus, the foods in each
 - That a restaurant's address gets the chosen time, and that a fresh tab takes it from there (site/src/views/place_link.tests).
 - All else that the page draws. Each of the eighty restaurants is opened for one seeded party and time, and its card or the reason it's ruled out, its picks, bill, full menu and sittings are compared with the model (site/src/tour.tests). So is the search, order by order, for generated parties and times. The forms, saving and the rest have cases worked out by hand.
 
-These are checked as the page runs.
+### Checked as the page runs
 
 - A saved party is checked as it's read. If it has an unknown food or favorite, a name that's repeated exactly or more than twelve diners, the page says so and shows the example.
 - Sums of money are checked for overflow, and a few indexes and ranges for their bounds. A failure would stop that step with a panic, and not give a wrong answer. The proofs are about calls that return.
