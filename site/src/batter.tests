@@ -1,0 +1,41 @@
+// Batter counts as dairy, in every dish. The answers are the owner's.
+import test_tabs { BrowserTab, css, open_tab }
+import ./steps { has_dish, has_places, orders, start_adding_ana, verdicts }
+
+with test_tabs
+
+fn ana_alone_without_dairy() -> BrowserTab {
+  tab = open_tab("/")
+  for name in ["Maya", "Sam", "Theo"] { tab.click("Remove {name}") }
+  start_adding_ana(tab)
+  for control in ["dairy", "Save"] { tab.click(control) }
+  tab
+}
+
+test "a Sunday roast comes with no batter, or not at all, for someone who can't have dairy" {
+  set_time_limit(120s)
+  tab = ana_alone_without_dairy()
+  tab.visit("/?place=fox-ferry&day=sunday&time=1300")
+  choices = tab.texts(css(".chooser .order"))
+  expect choices.size == 3 and choices.has("Sunday roast $23.00 no batter (free)")
+  tab.click(css(".chooser label", showing: "Sunday roast"))
+  expect tab.texts(css(".receipt p")) == ["Sunday roast $23.00", "no batter free", "Total $23.00"]
+
+  tab.visit("/?place=the-drowned-anchor&day=sunday&time=1300")
+  expect tab.texts(css(".chooser .dish")) == ["Ham and chips", "Fish and chips"]
+  expect verdicts(tab, 0, ["Sunday roast"]) == ["Has batter"]
+}
+
+test "the batter on tempura and fried chicken is dairy too" {
+  set_time_limit(120s)
+  tab = ana_alone_without_dairy()
+  expect has_places(tab, 78)
+  tab.click("Show all 78")
+  for (place, count, dish) in [
+    ("Paper Lantern", 6, "Shrimp tempura bowl"),
+    ("Tiger & Magpie", 7, "Honey fried chicken"),
+  ] {
+    choices = orders(tab, place, 0)
+    expect choices.size == count and not has_dish(choices, dish)
+  }
+}
