@@ -23,8 +23,9 @@ pub table components(ingredient: Ingredient) -> List<Ingredient> {
   :sausage                              => [:pork, :breadcrumbs]
 
   :bagel                                => [:flour, :sesame_seeds]
-  :batter or :egg_noodles or :egg_pasta => [:flour, :egg]
+  :batter                               => [:flour, :egg, :milk]
   :brioche_bun                          => [:flour, :butter, :egg, :sesame_seeds]
+  :egg_noodles or :egg_pasta            => [:flour, :egg]
   :naan                                 => [:flour, :yogurt, :egg]
   :pastry                               => [:flour, :butter]
 

@@ -1,6 +1,6 @@
 // Which restaurants qualify for a party at a time, and how they rank.
 import ./diner { Diner }
-import ./menu { Restaurant }
+import ./menu { Dish, Restaurant }
 import ./order { Order, order_for }
 import ./outing { Outing, Slot, slots_a_day }
 import ./picks { Pick }
@@ -58,6 +58,15 @@ pub proof fn picks_are_safe(found: Match, party: [Diner], time: Time, picks: Map
         is_open_to(order, found.restaurant, seat.diner, time, picks.get(seat.diner.name))
       }
   }
+}
+
+// A menu doesn't say which batter it means, so any may have milk. This says what reaches the plate,
+// and doesn't trust the table of ingredients.
+pub proof fn no_batter_without_dairy(seat: Seat, dish: Dish, pick: Pick?) {
+  require seat.diner.avoids.has(:dairy) or seat.diner.diet == :vegan
+  claim if order_for(dish, seat.diner) is some(offered) { not offered.has(:batter) }
+  claim every choice in seat.choices { not choice.has(:batter) }
+  claim if seat.order(pick) is some(billed) { not billed.has(:batter) }
 }
 
 // How many choices the diner with the fewest has.

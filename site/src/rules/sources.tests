@@ -26,7 +26,7 @@ pub table sources(food: Food) -> List<Ingredient> {
   :gluten       => made_with_wheat + made_with_soy_sauce + [:gochujang, :barley, :miso, :oat_milk]
   :dairy        => made_with_cheese + [
     :milk, :butter, :cream, :sour_cream, :yogurt, :tzatziki, :brioche_bun, :naan, :pastry,
-    :chocolate, :meatballs,
+    :chocolate, :meatballs, :batter,
   ]
   :egg          => [
     :egg, :egg_noodles, :egg_pasta, :batter, :brioche_bun, :gluten_free_bread, :meatballs,
