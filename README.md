@@ -69,6 +69,7 @@ A diner "won't eat" a food that they can't have, one that their diet rules out, 
 - **A diner has one choice for each main that they could have,** with none added or left off. If they only eat their favorites, just those count.
 - **A dish with unlisted ingredients never counts for someone with a restriction.** That includes someone who only avoids something else, only has a dislike or only eats their favorites.
 - **Every swap that's relied on is in the order.** With those made, the plate has nothing that the diner won't eat, even in a substitute. Each swap that the page makes is needed, and is the cheapest that would do.
+- **Someone who can't have dairy, or is vegan, is never offered or billed a plate that has "batter" on it,** even by a swap, a kept pick or an extra.
 - **The ingredients that a dish is refused for** are just those that the diner won't eat and that no swap gets round.
 - **Every ingredient but sugar and teff injera can be kept off a plate, though not always by its own name.** Oat milk and barley count only as gluten, so there's no way to avoid just oats.
 
@@ -121,7 +122,8 @@ A diner "won't eat" a food that they can't have, one that their diet rules out, 
 
 - For someone who can't have olives, olive oil counts, as do the sauces that are made from it. Being a child isn't a restriction. Shared fryers and other traces aren't modeled.
 - "Herbs" count as basil and cilantro, and "mild spices" as ginger and mustard, since they could have them. Neither makes a dish unlisted.
-- A food counts in whatever is usually made with it, such as ginger in kimchi, lemon in mayonnaise, seaweed in dashi and apple in katsu's curry sauce. Tomato sauce has no basil.
+- A food counts in whatever is usually made with it, such as ginger in kimchi, lemon in mayonnaise, seaweed in dashi and apple in katsu's curry sauce. Tomato sauce has no basil, and counts as neither onion nor olive oil.
+- A menu doesn't say which batter it means, so "batter" counts as dairy in every dish, even tempura. Beer batter doesn't.
 - Falafel and romesco count as wheat, naan as egg and meatballs as dairy, since many cooks use those. Hoisin has no chili, and aged cheese is vegetarian.
 - A main from the kids' menu counts only for a child, who may also order from the rest. Starters and desserts never count.
 - The likely bill has each diner's likely order. It has no tax, drinks or tip. The budget filter splits it evenly.

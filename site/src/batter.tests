@@ -39,3 +39,14 @@ test "the batter on tempura and fried chicken is dairy too" {
     expect choices.size == count and not has_dish(choices, dish)
   }
 }
+
+test "a kept pick of the roast is billed with no batter, whether or not that was ticked" {
+  set_time_limit(120s)
+  tab = ana_alone_without_dairy()
+  for extras in ["[]", `[{"out":"batter","surcharge":0}]`] {
+    pick = `{"dish":"Sunday roast","extras":` + extras + "}"
+    tab.store(:session, "picks", `{"stet_version":2,"by_place":{"fox-ferry":{"Ana":` + pick + "}}}")
+    tab.visit("/?place=fox-ferry&day=sunday&time=1300")
+    expect tab.texts(css(".receipt p")) == ["Sunday roast $23.00", "no batter free", "Total $23.00"]
+  }
+}

@@ -59,7 +59,7 @@ pub table Ingredient | label: Str          | foods: [Food] {
   // Bread, noodles and grains
   bagel              | "bagel"             | [:wheat, :gluten, :sesame]
   barley             | "barley"            | [:gluten]
-  batter             | "batter"            | [:wheat, :gluten, :egg]
+  batter             | "batter"            | [:wheat, :gluten, :egg, :dairy]
   beer_batter        | "beer batter"       | [:wheat, :gluten, :alcohol]
   breadcrumbs        | "breadcrumbs"       | [:wheat, :gluten]
   brioche_bun        | "brioche bun"       | [:wheat, :gluten, :dairy, :egg, :sesame]
