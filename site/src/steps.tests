@@ -1,5 +1,5 @@
-// Steps and readings that the tests of tastes share.
-import test_tabs { BrowserTab, css }
+// Steps and readings that several files of tests share.
+import test_tabs { BrowserTab, css, open_blank_tab }
 
 // Places at the example party's table. Ana is added to it.
 pub const maya = 0
@@ -43,4 +43,12 @@ pub fn verdicts(tab: BrowserTab, seat: Int, dishes: [Str]) -> List<Text> {
     row = menu.find_where(it => it == dish) else panic("it's on the menu")
     all[row * (all.size / menu.size) + seat]
   })
+}
+
+pub fn open_phone(width: Int = 390, height: Int = 844) -> BrowserTab {
+  tab = open_blank_tab()
+  tab.add_touch_screen()
+  tab.resize(width, height)
+  tab.visit("/")
+  tab
 }
