@@ -1,10 +1,12 @@
-// A finger on the chart. app.tests has its bars and the list that follows it.
-import test_tabs { BrowserTab, css }
+// Touching the chart. app.tests has its bars and the list that follows it.
+import random
+import test_tabs { BrowserTab, css, open_tab }
 import ../steps { has_places, open_phone }
 
 with test_tabs
 
 const chart = css(".bars")
+const slider = "Slide through the day"
 
 fn title(tab: BrowserTab) -> Text { tab.texts(css("#when-title")).join("") }
 
@@ -49,4 +51,57 @@ test "a tap on the chart picks a time, and so does a drag along it" {
   expect title(tab) == "Friday at noon"
   tab.finger_up()
   expect title(tab) == "Friday at noon" and has_places(tab, 41)
+}
+
+// The heading, the slider that the keys go on from, and what a reload would bring back.
+fn outing(tab: BrowserTab) -> (Text, Text, Text?) {
+  (title(tab), tab.value(slider), tab.stored(:session, "outing"))
+}
+
+fn page_top(tab: BrowserTab) -> F64 { tab.bounding_box(css("h1")).y }
+
+// Each touch sets off at any angle, and then turns to go up or down. The browser says what scrolls.
+test "wherever a touch starts and however it bends, it changes no day or time if it scrolls" {
+  set_time_limit(240s)
+  var rng = random.new(1), scrolls = 0, drags = 0
+  tab = open_phone()
+  tab.click("Saturday")
+  for _ in 0..60 {
+    tab.type(slider, "{rng.below(48)}")
+    center_chart(tab)
+    (before, top) = (outing(tab), page_top(tab))
+    start = if rng.chance(0.75) { chart } else { css("[aria-labelledby=when-title]") }
+    box = tab.bounding_box(start)
+    (x, y) = (box.width * (0.05 + 0.9 * rng.float()), box.height * (0.05 + 0.9 * rng.float()))
+    (angle, reach) = (6.28 * rng.float(), 40.0 * rng.float())
+    (dx, dy) = (reach * angle.cos(), reach * angle.sin())
+    tab.finger_down(start, x, y)
+    tab.finger_move(start, x + dx, y + dy)
+    tab.finger_move(start, x + dx, if rng.chance(0.5) { y + 150.0 } else { y - 150.0 })
+    tab.finger_up()
+    if page_top(tab) != top {
+      scrolls += 1
+      expect outing(tab) == before
+    } else if outing(tab) != before {
+      drags += 1
+    }
+  }
+
+  expect scrolls >= 20 and drags >= 5
+}
+
+test "the mouse picks as it's pressed and as it's dragged any way, and the keys go on from there" {
+  set_time_limit(120s)
+  tab = open_tab("/")
+  tab.finger_down(chart, bar_x(tab, 4), 25.0)
+  tab.finger_move(chart, bar_x(tab, 4), -75.0)
+  tab.finger_up()
+  tab.point_at(chart, bar_x(tab, 24), 25.0)
+  tab.pointer_down()
+  expect title(tab) == "Friday at 5 pm"
+  tab.point_at(chart, bar_x(tab, 14), 400.0)
+  expect title(tab) == "Friday at noon"
+  tab.pointer_up()
+  tab.press("right")
+  expect title(tab) == "Friday at 12:30 pm"
 }
