@@ -12,7 +12,7 @@ Recipes vary, so an allergy should still be told to the kitchen.
 ## Using it
 
 1. **Say who's coming.** Each diner has a diet, any foods that they can't have and any tastes, and may be a child. For a food that the page doesn't know, turn on "Avoids something else". That rules out dishes with unlisted ingredients, and nothing more, so their description and the copied plan say to ask the kitchen. The first visit has an example party to change.
-2. **Pick a day and a time,** or drag along the chart, which shows how many places work at each half hour.
+2. **Pick a day and a time,** or drag along the chart, which shows how many places work at each half hour. On a touch screen, a tap on the chart or a drag along it picks a time. A swipe up or down only scrolls, and a touch that scrolls leaves the day and time as they were.
 3. **Read the ranking.** The number on each plate is how many mains that person could order. Below it, each place that's ruled out says why, and offers the nearest time that day at which it would work, if there is one.
 4. **Open a restaurant** to pick dishes, tick extras and see the bill, read the whole menu with a verdict for each diner, compare its other sittings, or copy the plan for your friends. Its link carries the day and time, as in `?place=nonna-pia&day=tuesday&time=1230`, and sets them in the tab that opens it. A link with no time, or a bad one, keeps the tab's own. While the restaurant is open, the address follows the time.
 

@@ -24,7 +24,7 @@ figcaption { margin-top: 0.3rem; color: var(--muted-foreground); font-size: 0.82
 .bar b { position: absolute; bottom: 100%; left: 50%; translate: -50%; color: var(--primary-text); white-space: nowrap }
 
 /* The thumb is as wide as a bar, so that each stop of the slider is over its own. */
-input { position: absolute; inset: 0; width: 100%; height: 100%; margin: 0; padding: 0; opacity: 0; appearance: none; cursor: ew-resize }
+input { position: absolute; inset: 0; width: 100%; height: 100%; margin: 0; padding: 0; opacity: 0; appearance: none; cursor: ew-resize; touch-action: pan-y pinch-zoom }
 input::-webkit-slider-thumb { appearance: none; width: calc(100cqw / 48); height: 3.5rem }
 input::-moz-range-thumb { width: calc(100cqw / 48); border: 0 }
 

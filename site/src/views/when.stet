@@ -38,14 +38,72 @@ pub view WhenPanel() {
   </section>
 }
 
-// A bar for each half hour. An unseen slider lies over them, to be dragged or moved by the keys.
+// How many pixels a finger may stray, and still be tapping.
+const tap_slack = 12.0
+
+// A finger or a pen on the chart. It's `resting` until it strays, and `swiping` if that's up or
+// down.
+type Gesture = resting | dragging | swiping
+data Touch { start: PointerEvent, before: Outing, gesture: Gesture = :resting }
+
+fn pick_under(pointer: PointerEvent) {
+  slot = (pointer.x / pointer.width * F64(slots_a_day)).to_int_clamped(0, slots_a_day - 1)
+  plan.go_at(Outing { ..plan.when, slot })
+}
+
+// A bar for each half hour. An unseen slider lies over them, for the mouse and the keys. It moves
+// as soon as a finger lands, even one that has come to scroll, so it's ignored until that lifts.
 view DayChart() {
+  var touch: Touch? = none
+
+  // A finger that the browser has taken sends no more pointer events, but can still move the
+  // slider.
+  var is_scrolling = false
+
+  fn land(pointer: PointerEvent) {
+    @is_scrolling = false
+    if (pointer.touch or pointer.pen) and @touch is none {
+      @touch = Touch { start: pointer, before: plan.when }
+    }
+  }
+
+  fn slide(pointer: PointerEvent) {
+    if edit @touch is some(touch) and touch.start.id == pointer.id {
+      along = (pointer.client_x - touch.start.client_x).abs()
+      across = (pointer.client_y - touch.start.client_y).abs()
+      if touch.gesture != :dragging and max(along, across) > tap_slack {
+        touch.gesture = if along > across { :dragging } else { :swiping }
+      }
+
+      if touch.gesture == :dragging { pick_under(pointer) }
+    }
+  }
+
+  fn lift(pointer: PointerEvent) {
+    if @touch?.start.id != pointer.id { return }
+    if @touch.take()?.gesture != :swiping { pick_under(pointer) }
+  }
+
+  // The browser may take a touch to scroll even after it has begun to drag.
+  fn give_way() {
+    taken = @touch.take() else return
+    @is_scrolling = true
+    if taken.gesture == :dragging { plan.go_at(taken.before) }
+  }
+
   counts = plan.places_by_slot
   tallest = max(counts.max() else 0, 1)
   summary = "{words.slot(plan.when.slot)}: {counts[plan.when.slot].with_noun("place", "places")}"
 
   <figure>
-    <div class="bars">
+    <div
+      class="bars"
+      on.pointermove={slide(event)}
+      on.pointerup={lift(event)}
+      on.pointercancel={give_way()}
+      on.touchend={@is_scrolling = false}
+      on.touchcancel={@is_scrolling = false}
+    >
       for slot, count in counts key slot {
         <span
           class="bar"
@@ -62,7 +120,12 @@ view DayChart() {
         aria-label="Slide through the day"
         aria-valuetext={summary}
         value={plan.when.slot}
-        on.input={plan.go_at(Outing { ..plan.when, slot: value })}
+        on.pointerdown={land(event)}
+        on.input={
+          if @touch is none and not @is_scrolling {
+            plan.go_at(Outing { ..plan.when, slot: value })
+          }
+        }
       />
     </div>
     <Ticks/>

@@ -90,6 +90,32 @@ test "wherever a touch starts and however it bends, it changes no day or time if
   expect scrolls >= 20 and drags >= 5
 }
 
+// The browser scrolls for the first two, though the slider or the chart takes them for drags.
+test "a swipe that's diagonal, that sets off sideways or that has two fingers picks no time" {
+  set_time_limit(120s)
+  tab = open_phone()
+  for (first, last) in [((50.0, -50.0), (100.0, -100.0)), ((14.0, 0.0), (14.0, -200.0))] {
+    center_chart(tab)
+    top = page_top(tab)
+    tab.finger_down(chart, 100.0, 25.0)
+    for (dx, dy) in [first, last] { tab.finger_move(chart, 100.0 + dx, 25.0 + dy) }
+    tab.finger_up()
+    expect page_top(tab) < top and title(tab) == "Friday at 7 pm"
+  }
+
+  center_chart(tab)
+  for finger in 1..=2 {
+    tab.finger_down(chart, F64(finger) * 60.0, 25.0, finger: finger)
+  }
+
+  for finger in 1..=2 {
+    tab.finger_move(chart, F64(finger) * 60.0, -100.0, finger: finger)
+  }
+
+  for finger in 1..=2 { tab.finger_up(finger: finger) }
+  expect title(tab) == "Friday at 7 pm"
+}
+
 test "the mouse picks as it's pressed and as it's dragged any way, and the keys go on from there" {
   set_time_limit(120s)
   tab = open_tab("/")
