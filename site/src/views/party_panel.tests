@@ -1,4 +1,5 @@
-import test_tabs { css, open_tab }
+import test_tabs { BrowserTab, css, open_tab }
+import ../steps { open_phone }
 
 with test_tabs
 
@@ -37,4 +38,28 @@ test "a damaged party is reported, and is never read with a restriction missing"
     expect tab.is_visible("Your saved party couldn’t be read, so this is the example.")
     expect tab.texts(css(".diner b")) == ["Maya", "Sam", "Theo"]
   }
+}
+
+// `point_at` fails if something else is at that point. The buttons' corners are round.
+fn expect_uncovered(tab: BrowserTab, button: Str) {
+  box = tab.bounding_box(button)
+  for x in [5.0, box.width / 2.0, box.width - 5.0] {
+    for y in [5.0, box.height - 5.0] { tab.point_at(button, x, y) }
+  }
+}
+
+test "on a phone, Save can be tapped just after a diner is removed" {
+  set_time_limit(120s)
+  (width, height) = each((390, 844), (360, 740), (412, 915), (844, 390))
+  tab = open_phone(width: width, height: height)
+  tab.tap("Remove Sam")
+  tab.tap("Add a diner")
+  tab.type("Name", "Ana")
+  for button in ["Cancel", "Save"] { expect_uncovered(tab, button) }
+  tab.tap("Save")
+  expect tab.texts(css(".diner b")) == ["Maya", "Theo", "Ana"]
+
+  tab.tap("Remove Theo")
+  tab.tap("Undo")
+  expect tab.texts(css(".diner b")) == ["Maya", "Theo", "Ana"]
 }
