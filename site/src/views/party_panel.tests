@@ -63,3 +63,45 @@ test "on a phone, Save can be tapped just after a diner is removed" {
   tab.tap("Undo")
   expect tab.texts(css(".diner b")) == ["Maya", "Theo", "Ana"]
 }
+
+// Each way that the page has of showing a notice.
+table Notice | words: Str {
+  undo       | "has left the table."
+  refusal    | "already has that name."
+  copied     | "Copied"
+  unsaved    | "couldn't be saved"
+}
+
+fn raise(tab: BrowserTab, notice: Notice) {
+  match notice {
+    :undo => for name in ["Maya", "Sam"] { tab.click("Remove {name}") }
+    :refusal => {
+      tab.click("Remove Sam")
+      tab.store(:local, "party", `{"diners":[{"name":"Sam"},{"name":"Theo"}]}`)
+      tab.click("Undo")
+    }
+    :copied => for control in ["Nonna Pia", "Copy the plan", "Close"] { tab.click(control) }
+    :unsaved => {
+      tab.set_storage_full(true)
+      tab.click("Monday")
+    }
+  }
+}
+
+// Only a popover can be above a modal dialog, so this finds any kind of notice.
+const floating = css("[popover] > *")
+
+test "no notice lies over a diner's form, at any size of window" {
+  set_time_limit(120s)
+  (notice, opener) = (each(Notice.all), each("Add a diner", "Edit Theo"))
+  tab = open_tab("/")
+  raise(tab, notice)
+  expect tab.has_text(floating, notice.words)
+  tab.click(opener)
+  for (width, height) in [(320, 480), (390, 844), (844, 390), (800, 600), (1280, 800)] {
+    tab.resize(width, height)
+    if tab.texts(floating).is_empty() { continue }
+    form = tab.bounding_box(css("dialog"))
+    expect tab.bounding_boxes(floating).filter(it => it.overlaps(form)) == []
+  }
+}
