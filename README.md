@@ -137,6 +137,7 @@ A diner "won't eat" a food that they can't have, one that their diet rules out, 
 - When a pick or a tick changes the height of what's above it, the restaurant scrolls by as much, where it can, so that it stays under the finger.
 - The full menu says "Not a favorite" of starters and desserts too. "Children only" and "Can't be sure" come before it. "Other needs" stays last in a description.
 - A diner's form keeps Save in sight at any height, though an open list of suggestions can lie over it.
+- No notice shows while a diner's form is open. Opening one ends the chance to undo a removal, and any other notice shows again when it closes, unless its time is up.
 - When the page is in one column, as on a phone, it names the best place above the party. That's the first card, so it follows the filters.
 - A bill that's too long for the window scrolls, and says above its total how many orders don't show in full.
 - When a restaurant closes, the focus goes back to the link that opened it. If there's none, as after "Try 2:30 pm", it goes to the heading of the results, and the page doesn't scroll.

@@ -6,6 +6,9 @@ h2 { font-size: 1.45rem; overflow-wrap: anywhere }
 .editor { padding-bottom: 0; scroll-padding-block: 2.5rem 5rem }
 footer { position: sticky; bottom: 0; padding-block: 0.75rem; border-top: 1px solid var(--line); background: var(--surface) }
 
+/* Notices move into an open dialog, where they would lie over the form, so they wait for it to close. */
+.editor :global(:is(.toasts, #notices)) { display: none }
+
 .any-foods { display: grid; gap: 0.4rem }
 .any-foods :global(.floating-panel > *) { max-width: 32rem }
 

@@ -61,7 +61,7 @@ test "a missing or repeated name is explained, and the form stays" {
 test "Undo doesn't seat a second diner of the same name" {
   tab = open_tab("/")
   tab.click("Remove Sam")
-  add(tab, "Sam")
+  add(open_tab("/"), "Sam")
   tab.click("Undo")
   expect names(tab) == ["Maya", "Theo", "Sam"]
 }

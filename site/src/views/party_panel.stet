@@ -24,6 +24,12 @@ pub view PartyPanel() {
   var editing = Editing.nobody
   live is_full = plan.diners.size == max_diners
 
+  // Any Undo goes for good, or it would come back under a second tap on Save.
+  fn open_form(whose: Editing) {
+    remove.stop()
+    @editing = whose
+  }
+
   <section class="panel" aria-labelledby="party-title" tabindex="-1">
     <h2 id="party-title">"Who’s coming?"</h2>
     if plan.is_party_unreadable {
@@ -42,7 +48,7 @@ pub view PartyPanel() {
           <button
             class="ghost icon small"
             aria-label="Edit {diner.name}"
-            on.click={@editing = :guest(diner)}
+            on.click={open_form(:guest(diner))}
           >
             <Icon name={icons.pencil}/>
           </button>
@@ -56,7 +62,7 @@ pub view PartyPanel() {
         </li>
       }
     </ul>
-    <button class="primary" disabled={@is_full} on.click={@editing = :newcomer}>
+    <button class="primary" disabled={@is_full} on.click={open_form(:newcomer)}>
       <Icon name={icons.plus}/>"Add a diner"
     </button>
     if @is_full { <p class="muted">{words.refusal(:table_full)}</p> }

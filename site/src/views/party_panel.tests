@@ -100,8 +100,19 @@ test "no notice lies over a diner's form, at any size of window" {
   tab.click(opener)
   for (width, height) in [(320, 480), (390, 844), (844, 390), (800, 600), (1280, 800)] {
     tab.resize(width, height)
-    if tab.texts(floating).is_empty() { continue }
     form = tab.bounding_box(css("dialog"))
-    expect tab.bounding_boxes(floating).filter(it => it.overlaps(form)) == []
+    expect tab.texts(floating).is_empty()
+      or not tab.bounding_boxes(floating).any(it => it.overlaps(form))
   }
+}
+
+test "opening a form ends every Undo, and a warning shows again when it closes" {
+  opener = each("Add a diner", "Edit Theo")
+  tab = open_tab("/")
+  raise(tab, :undo)
+  raise(tab, :unsaved)
+  expect tab.count(css(".toast"), showing: "Undo") == 2
+  for control in [opener, "Cancel"] { tab.click(control) }
+  expect tab.texts(floating) == ["Your changes couldn't be saved on this device. Dismiss"]
+  expect tab.texts(css(".diner b")) == ["Theo"]
 }
