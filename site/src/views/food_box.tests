@@ -27,6 +27,10 @@ fn enter(tab: BrowserTab, text: Str) {
 
 fn suggested(tab: BrowserTab) -> List<Text> { tab.texts(css(".floating-panel [role=option]")) }
 
+fn highlighted(tab: BrowserTab) -> List<Text> {
+  tab.texts(css("[role=option][aria-selected=true]"))
+}
+
 fn said(tab: BrowserTab) -> Text { tab.texts(css(".floating-panel")).join("") }
 
 fn listed(tab: BrowserTab) -> List<Text> {
@@ -329,4 +333,28 @@ test "the start of any word in a food's name will do" {
   tab = editing_sam()
   for text in ["Mush", "greens", "Apple"] { enter(tab, text) }
   expect listed(tab) == ["wheat", "apple", "leafy greens", "mushrooms"]
+}
+
+test "Enter in a box that's been erased, or only clicked, saves and adds nothing" {
+  tab = editing_sam()
+  enter(tab, "celery")
+  for _ in 0..6 { tab.press("backspace") }
+  tab.press("enter")
+  expect not is_open(tab) and sams_needs(tab) == "No wheat"
+
+  for control in ["Edit Sam", "Dislikes"] { tab.click(control) }
+  expect not suggested(tab).is_empty()
+  tab.press("enter")
+  expect not is_open(tab) and sams_needs(tab) == "No wheat"
+}
+
+test "Enter in a blank box adds the suggestion that the arrows moved to" {
+  tab = editing_sam()
+  tab.click("Dislikes")
+  while highlighted(tab) != ["dairy"] { tab.press("down") }
+  tab.press("enter")
+  expect is_open(tab) and listed(tab) == ["wheat", "dairy"]
+  tab.type("Dislikes", "mush")
+  for _ in 0..2 { tab.press("enter") }
+  expect not is_open(tab) and sams_needs(tab) == "No wheat · Dislikes dairy and mushrooms"
 }
