@@ -1,8 +1,9 @@
 // The box under "Everything they can't have", in diner_editor.stet. dislikes.tests has its twin.
 import json
-import random
+import random { Rng }
 import test_tabs { BrowserTab, css, open_blank_tab, open_tab, role }
 import ../rules/food { Food }
+import ../rules/party { Party }
 import ../rules/spellings { foods_spelled, spellings }
 
 with test_tabs
@@ -357,4 +358,49 @@ test "Enter in a blank box adds the suggestion that the arrows moved to" {
   tab.type("Dislikes", "mush")
   for _ in 0..2 { tab.press("enter") }
   expect not is_open(tab) and sams_needs(tab) == "No wheat · Dislikes dairy and mushrooms"
+}
+
+// Something that leaves the box blank, and isn't a choice of any food.
+fn fidget(tab: BrowserTab, field: Str, edit rng: Rng) {
+  match rng.below(8) {
+    0 => tab.click(field)
+    1 => for target in ["Name", field] { tab.focus(target) }
+    2 => for key in ["p", "down", "backspace"] { tab.press(key) }
+    3 => tab.paste(field, "  ")
+    4 => for key in ["down", "escape"] { tab.press(key) }
+    else => tab.press(["pagedown", "pageup", "home", "end", "space", "delete"][rng.below(6)])
+  }
+}
+
+test "whatever came before, a blank box adds just what's clicked or has just been moved to" {
+  set_time_limit(240s)
+  field = css(each(box, "#dislikes"))
+  var rng = random.new(1)
+  tab = open_tab("/")
+  for _ in 0..30 {
+    tab.store(:local, "party", `{"diners":[{"name":"Al"}]}`)
+    for control in ["Edit Al", field] { tab.click(control) }
+    var chosen = List<Text>()
+    for _ in 0..rng.below(5) {
+      for _ in 0..rng.below(3) { tab.press(["down", "up"][rng.below(2)]) }
+      match rng.below(5) {
+        0 => {
+          tab.press(["down", "up"][rng.below(2)])
+          chosen.extend(highlighted(tab))
+          tab.press("enter")
+        }
+        1 if suggested(tab).get(rng.below(3)) is some(food) => {
+          chosen.push(food)
+          tab.click(role(:option, food))
+        }
+        else => fidget(tab, field, edit rng)
+      }
+    }
+
+    expect listed(tab).sorted() == chosen.sorted()
+    tab.press("enter")
+    expect not is_open(tab)
+    al = json.decode<Party>(tab.stored(:local, "party") else "").diners[0]
+    expect labels(al.avoids + al.dislikes).sorted() == chosen.sorted()
+  }
 }
