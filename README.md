@@ -44,6 +44,7 @@ The form has two food boxes, "Everything they can't have" and "Dislikes". Each h
 - A food is found by its name, or by an everyday word for it such as "milk" or "shrimp", singular or plural. Capitals and outer spaces don't matter, and the start of a word will do, as in "mush" or "greens". The middle of one won't, so "tea" doesn't find steak. A suggestion shows the food's own name, so "chicken" offers poultry, and means all of it.
 - A food that's named in full is suggested first, and Enter adds it. Next come foods that have the text in their own name, and then the rest. "Nut" and "nuts" name both peanuts and tree nuts, and each can still be picked alone.
 - If all that a word names is on the list, the box says "Already on the list.", Enter only clears it, and Save works. Part of a word isn't enough for that, since "ste" may not mean steak, so the box asks for it to be finished or cleared.
+- In a blank box, Enter does what Save does and adds nothing, whether or not the list is showing. The exception is straight after Up or Down has moved to a suggestion, when Enter adds that one. Until then no suggestion is lit, and the first Down stops at the first. A click on a suggestion always adds it.
 - Backspace in the box only erases text. A food comes off by its checkbox or its ×, which the Left key reaches.
 - **No list knows every word.** The box knows those in site/src/rules/food_search.stet. When nothing matches, it says so and suggests the kind of food or "Avoids something else". Save is refused until the word is changed or cleared, even with that switch on, and the form scrolls to the reason. "Yogurt" has to be entered as dairy, and a food that's of none of the page's kinds, such as celery, needs the switch.
 

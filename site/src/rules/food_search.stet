@@ -40,6 +40,9 @@ fn words_for(food: Food) -> List<Text> {
 
 fn normalized(typed: Str) -> Text { text_search.fold(unicode.trim(typed)) }
 
+// Whether there's nothing to look for, so that every food matches.
+pub fn is_blank(typed: Str) -> Bool { normalized(typed).is_empty() }
+
 // The foods that the text names in full.
 pub fn named(typed: Str) -> List<Food> {
   text = normalized(typed)
@@ -72,7 +75,7 @@ pub fn would_be_lost(typed: Str, avoids: [Food]) -> Bool {
   if named(typed).is_empty() { not typed.is_blank() } else { not is_already_listed(typed, avoids) }
 }
 
-// Each suggestion is the foods that picking it adds. Enter picks the first.
+// Each suggestion is the foods that picking it adds. After some text, Enter picks the first.
 pub fn suggestions(typed: Str, avoids: [Food]) -> List<List<Food>> {
   claim every food in named(typed) { avoids.has(food) or result.first() == named(typed) }
 

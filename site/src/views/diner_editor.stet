@@ -1,3 +1,4 @@
+import browser
 import unicode
 import widgets/combobox { MultiSelect, Option }
 import widgets/dialog
@@ -197,6 +198,10 @@ view FoodBox(
   // MultiSelect keeps its own text, so it's cleared by giving it a new key.
   var times_cleared = 0
   var has_focus = false
+  var has_just_arrowed = false
+
+  // MultiSelect always has a suggestion ready for Enter, even when nothing has asked for one.
+  live is_idle = food_search.is_blank(@typed) and not @has_just_arrowed
 
   fn clear() {
     @typed = ""
@@ -222,7 +227,25 @@ view FoodBox(
     clear()
   }
 
-  <div class="any-foods" on.keydown.enter={enter_named(event)}>
+  // This hears a key before MultiSelect does. While the box is idle, Enter is left to send the
+  // form, and Down stops at the first suggestion.
+  fn screen_key(key: KeyboardEvent) {
+    if not key.in_text_field or key.key is "Shift" | "Control" | "Alt" | "Meta" { return }
+
+    is_listing = key.target?.as<Element>()?.get_attribute("aria-expanded") == "true"
+    if @is_idle and (key.key == "Enter" or (key.key == "ArrowDown" and is_listing)) {
+      key.stop_propagation()
+    }
+
+    @has_just_arrowed = key.key is "ArrowDown" | "ArrowUp"
+  }
+
+  <div
+    class="any-foods"
+    class.idle={@is_idle}
+    on.mount={element.on_keydown(key => screen_key(key), capture: true)}
+    on.keydown.enter={enter_named(event)}
+  >
     <label for={id}>{label}</label>
     <MultiSelect
       key={@times_cleared}
@@ -231,9 +254,10 @@ view FoodBox(
       no_options={why_nothing_to_pick(@typed, @listed)}
       chosen={@listed.map(food => option_for([food]))}
       options={food_search.suggestions(@typed, @listed).map(foods => option_for(foods))}
-      on.search={@typed = value}
-      on.focus={@has_focus = true}
+      on.search={(@typed, @has_just_arrowed) = (value, false)}
+      on.focus={(@has_focus, @has_just_arrowed) = (true, false)}
       on.blur={@has_focus = false}
+      on.click={@has_just_arrowed = false}
       on.change={change(foods_in(value))}
       ...
     />

@@ -286,6 +286,8 @@ test "nothing that's typed, pressed or picked in the box takes a food off the li
       else => tab.press_in(css(box), keys[rng.below(keys.size)])
     }
 
+    // Enter in a blank box may have saved the form.
+    if not is_open(tab) { tab.click("Edit Theo") }
     after = listed(tab)
     expect before.filter(food => not after.has(food)) == []
   }
@@ -358,6 +360,14 @@ test "Enter in a blank box adds the suggestion that the arrows moved to" {
   tab.type("Dislikes", "mush")
   for _ in 0..2 { tab.press("enter") }
   expect not is_open(tab) and sams_needs(tab) == "No wheat · Dislikes dairy and mushrooms"
+}
+
+test "in a blank box, the first Down stops at the first suggestion" {
+  tab = editing_sam()
+  tab.click("Dislikes")
+  for key in ["down", "shift", "enter"] { tab.press(key) }
+  tab.press("enter")
+  expect not is_open(tab) and sams_needs(tab) == "No wheat · Dislikes wheat"
 }
 
 // Something that leaves the box blank, and isn't a choice of any food.
