@@ -1,4 +1,7 @@
-import test_tabs { BrowserTab, css, open_tab }
+import json
+import test_tabs { BoundingBox, BrowserTab, css, open_tab }
+import ../rules/diner { Diner }
+import ../rules/party { Party }
 
 with test_tabs
 
@@ -51,4 +54,67 @@ test "a dish lists every swap on offer, even one that nobody needs" {
   expect open_menu().texts(css(".offers"))[0]
     == "On request: gluten-free base instead of pizza dough (+$2.75), "
       + "vegan cheese instead of mozzarella (+$1.85), no basil (free)"
+}
+
+// The example party, then guests who eat anything, and last Ana, Bo and Cy.
+fn party_of(size: Int) -> List<Diner> {
+  Party.example().diners + List.filled_by(size - 6, i => Diner { name: "Guest {i + 1}" }) + [
+    Diner { name: "Ana", avoids: [:dairy] },
+    Diner { name: "Bo", avoids: [:egg] },
+    Diner { name: "Cy", avoids: [:soy] },
+  ]
+}
+
+fn seat(tab: BrowserTab, diners: List<Diner>) {
+  tab.store(:local, "party", `{"diners":` + json.encode(diners) + "}")
+}
+
+// In pixels, from the window's top left corner.
+data Area { left: F64, top: F64, right: F64, bottom: F64 }
+
+// A pixel's overlap is only rounding.
+fn Area.holds(self, box: BoundingBox) -> Bool {
+  box.x >= @left - 1.0
+    and box.y >= @top - 1.0
+    and box.x + box.width <= @right + 1.0
+    and box.y + box.height <= @bottom + 1.0
+}
+
+// Where each kind of cell can be seen. The corner's row and column lie over the others.
+data Sight { dishes: Area, diners: Area, verdicts: Area }
+
+fn sight(tab: BrowserTab) -> Sight {
+  (window, menu) = (tab.bounding_box(css("dialog")), tab.bounding_box(css(".menu")))
+  corner = tab.bounding_box(css(".menu th:first-child"))
+  frame = Area {
+    left: menu.x,
+    top: max(menu.y, 0.0),
+    right: menu.x + menu.width,
+    bottom: min(menu.y + menu.height, window.height),
+  }
+
+  (left, top) = (max(frame.left, corner.x + corner.width), max(frame.top, corner.y + corner.height))
+  Sight {
+    dishes: Area { ..frame, top },
+    diners: Area { ..frame, left },
+    verdicts: Area { ..frame, left, top },
+  }
+}
+
+test "the last diner's verdict on the risotto shows with the dish's name and theirs" {
+  set_time_limit(120s)
+  (size, width, height) = each((6, 1280, 800), (12, 1280, 800), (12, 800, 600))
+  tab = open_menu()
+  tab.resize(width, height)
+  seat(tab, party_of(size))
+  (dish, diner) = (css(".title b", text: "Porcini risotto"), css(".menu th span", text: "Cy"))
+  verdict =
+    css(".menu tbody tr:nth-child({row(tab, "Porcini risotto") + 1}) td:last-child .verdict")
+  tab.scroll_by(css(".menu"), 5000.0, 0.0)
+  tab.scroll_by(css(".menu"), 0.0, tab.bounding_box(dish).y - F64(height) / 2.0)
+
+  seen = sight(tab)
+  expect tab.texts(verdict) == ["Yes"] and seen.verdicts.holds(tab.bounding_box(verdict))
+  expect seen.dishes.holds(tab.bounding_box(dish))
+  expect seen.diners.holds(tab.bounding_box(diner))
 }
