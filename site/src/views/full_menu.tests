@@ -1,4 +1,5 @@
 import json
+import random
 import test_tabs { BoundingBox, BrowserTab, css, open_tab }
 import ../rules/diner { Diner }
 import ../rules/party { Party }
@@ -80,6 +81,11 @@ fn Area.holds(self, box: BoundingBox) -> Bool {
     and box.y + box.height <= @bottom + 1.0
 }
 
+fn Area.meets(self, box: BoundingBox) -> Bool {
+  min(@right, box.x + box.width) > max(@left, box.x)
+    and min(@bottom, box.y + box.height) > max(@top, box.y)
+}
+
 // Where each kind of cell can be seen. The corner's row and column lie over the others.
 data Sight { dishes: Area, diners: Area, verdicts: Area }
 
@@ -117,4 +123,51 @@ test "the last diner's verdict on the risotto shows with the dish's name and the
   expect tab.texts(verdict) == ["Yes"] and seen.verdicts.holds(tab.bounding_box(verdict))
   expect seen.dishes.holds(tab.bounding_box(dish))
   expect seen.diners.holds(tab.bounding_box(diner))
+}
+
+// Wherever any of a verdict shows, so does some of each name, even as its row or column slides
+// away.
+fn expect_verdicts_are_named(tab: BrowserTab) {
+  seen = sight(tab)
+  dishes = tab.bounding_boxes(css(".title b"))
+  diners = tab.bounding_boxes(css(".menu th > span"))
+  var nameless = List<(Int, Int)>()
+  for at, verdict in tab.bounding_boxes(css(".verdict")) {
+    (dish, diner) = (at / diners.size, at % diners.size)
+    is_named = seen.dishes.meets(dishes[dish]) and seen.diners.meets(diners[diner])
+    if seen.verdicts.meets(verdict) and not is_named { nameless.push((dish, diner)) }
+  }
+
+  expect nameless == []
+}
+
+test "however the menu is scrolled, a verdict has both its names, and any can be shown in full" {
+  set_time_limit(240s)
+  (width, height) = each((1280, 800), (800, 600), (769, 1000), (844, 390))
+  var rng = random.new(u64(width))
+  tab = open_menu()
+  tab.resize(width, height)
+  for size in [12, 6 + rng.below(6)] {
+    var diners = party_of(size)
+    diners[rng.below(size)].name = "W".repeat(24)
+    seat(tab, diners)
+    for _ in 0..8 {
+      tab.scroll_by(css(".menu"), 1600.0 * rng.float() - 800.0, 1200.0 * rng.float() - 600.0)
+      expect_verdicts_are_named(tab)
+    }
+
+    // A short window has to have the restaurant's heading scrolled away too.
+    tab.scroll_by("Full menu", 0.0, 1000.0)
+    count = tab.count(css(".verdict"))
+    for at in [0, count - 1, rng.below(count), rng.below(count), rng.below(count)] {
+      (box, free) = (tab.bounding_boxes(css(".verdict"))[at], sight(tab).verdicts)
+      tab.scroll_by(css(".menu"), box.x - free.left, 0.0)
+      if not sight(tab).verdicts.holds(tab.bounding_boxes(css(".verdict"))[at]) {
+        tab.scroll_by(css(".menu"), 0.0, box.y - free.top)
+      }
+
+      expect sight(tab).verdicts.holds(tab.bounding_boxes(css(".verdict"))[at])
+      expect_verdicts_are_named(tab)
+    }
+  }
 }
