@@ -140,6 +140,7 @@ A diner "won't eat" a food that they can't have, one that their diet rules out, 
 - A diner's form keeps Save in sight at any height, though an open list of suggestions can lie over it.
 - No notice shows while a diner's form is open. Opening one ends the chance to undo a removal, and any other notice shows again when it closes, unless its time is up.
 - When the page is in one column, as on a phone, it names the best place above the party. That's the first card, so it follows the filters.
+- In a window that's over 768 px wide, the full menu is a table that scrolls by itself. The dishes' names and the diners' names stay in sight with their verdicts, and the prices scroll away. In a narrower one, each dish is a card.
 - A bill that's too long for the window scrolls, and says above its total how many orders don't show in full.
 - When a restaurant closes, the focus goes back to the link that opened it. If there's none, as after "Try 2:30 pm", it goes to the heading of the results, and the page doesn't scroll.
 - If another tab removes or renames a diner while their form is open, Save seats them again, under the form's name.

@@ -30,7 +30,7 @@ pub view FullMenu(restaurant: Restaurant) {
   ] + @diner_columns
   live table = data_table.table(@rows, row => row.name, @columns)
 
-  <data_table.Table table={@table} label="Menu" class="menu">
+  <data_table.Table table={@table} label="Menu" class="menu pin-first">
     view cell(row, field) {
       dish = restaurant.menu[row.position]
       match field {

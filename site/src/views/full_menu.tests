@@ -125,6 +125,19 @@ test "the last diner's verdict on the risotto shows with the dish's name and the
   expect seen.diners.holds(tab.bounding_box(diner))
 }
 
+test "the menu still sorts when it's scrolled, and a phone has cards that scroll with the sheet" {
+  set_time_limit(120s)
+  tab = open_menu()
+  seat(tab, party_of(12))
+  tab.scroll_by(css(".menu"), 5000.0, 500.0)
+  tab.click("Dish")
+  expect tab.texts(css(".title b"))[..3] == ["Bruschetta", "Buttered pasta", "Diavola pizza"]
+
+  tab.resize(390, 844)
+  expect tab.is_visible("Sort by") and not tab.overflows_horizontally(css(".menu"))
+  expect tab.bounding_box(css(".menu")).height > 844.0
+}
+
 // Wherever any of a verdict shows, so does some of each name, even as its row or column slides
 // away.
 fn expect_verdicts_are_named(tab: BrowserTab) {
