@@ -44,7 +44,7 @@ The form has two food boxes, "Everything they can't have" and "Dislikes". Each h
 - A food is found by its name, or by an everyday word for it such as "milk" or "shrimp", singular or plural. Capitals and outer spaces don't matter, and the start of a word will do, as in "mush" or "greens". The middle of one won't, so "tea" doesn't find steak. A suggestion shows the food's own name, so "chicken" offers poultry, and means all of it.
 - A food that's named in full is suggested first, and Enter adds it. Next come foods that have the text in their own name, and then the rest. "Nut" and "nuts" name both peanuts and tree nuts, and each can still be picked alone.
 - If all that a word names is on the list, the box says "Already on the list.", Enter only clears it, and Save works. Part of a word isn't enough for that, since "ste" may not mean steak, so the box asks for it to be finished or cleared.
-- In a blank box, Enter does what Save does and adds nothing, whether or not the list is showing. The exception is straight after Up or Down has moved to a suggestion, when Enter adds that one. Until then no suggestion is lit, and the first Down stops at the first. A click on a suggestion always adds it.
+- In a blank box, Enter does what Save does and adds nothing, whether or not the list is showing. The exception is straight after Up or Down has moved to a suggestion, when Enter adds that one. Until then no suggestion is lit, though a screen reader may name the first, and the first Down stops there. A click on a suggestion always adds it.
 - Backspace in the box only erases text. A food comes off by its checkbox or its ×, which the Left key reaches.
 - **No list knows every word.** The box knows those in site/src/rules/food_search.stet. When nothing matches, it says so and suggests the kind of food or "Avoids something else". Save is refused until the word is changed or cleared, even with that switch on, and the form scrolls to the reason. "Yogurt" has to be entered as dairy, and a food that's of none of the page's kinds, such as celery, needs the switch.
 
@@ -72,7 +72,7 @@ A diner "won't eat" a food that they can't have, one that their diet rules out, 
 - **Every swap that's relied on is in the order.** With those made, the plate has nothing that the diner won't eat, even in a substitute. Each swap that the page makes is needed, and is the cheapest that would do.
 - **Someone who can't have dairy, or is vegan, is never offered or billed a plate that has "batter" on it,** even by a swap, a kept pick or an extra.
 - **The ingredients that a dish is refused for** are just those that the diner won't eat and that no swap gets round.
-- **Every ingredient but sugar and teff injera can be kept off a plate, though not always by its own name.** Oat milk and barley count only as gluten, so there's no way to avoid just oats.
+- **Every ingredient but sugar and teff injera can be kept off a plate, though not always by its own name.** Oat milk and barley count only as gluten, and rye bread as wheat and gluten, so there's no way to avoid just oats, barley or rye.
 
 ### Proved: tastes
 
@@ -107,6 +107,10 @@ A diner "won't eat" a food that they can't have, one that their diet rules out, 
 - That each restaurant's dishes keep their recipes' ingredients and unlisted parts, and that its sittings don't overlap.
 - Which names count as the same one, that the table seats twelve and that a day starts at 5 am. The claims share those with the code.
 - Which foods a word names or matches, and that the form keeps the food box's three rules: a food's full word and Enter leaves it on the list, and adds no food that the word doesn't name; typing or picking a suggestion never takes a food off; and a typed food that isn't on the list is never dropped in silence. Page tests type every word into the first box, and try generated lists and keys. The Dislikes box is the same view, and gets a few words and drawn keys, which never change the other list.
+- That a blank food box adds only a suggestion that was clicked, or just moved to with the arrows. Drawn clicks and keys are tried in both boxes (site/src/views/food_box.tests).
+- That a touch that scrolls leaves the day and time alone. Drawn touches are tried in Chromium's emulated touch screen, and none on a real phone (site/src/views/when.tests).
+- That no notice lies over a diner's form, for each kind of notice in five sizes of window (site/src/views/party_panel.tests).
+- That a verdict in the full menu shows with both its names, and can be brought into full view. Nonna Pia's is scrolled at random, for six to twelve diners in four sizes of window (site/src/views/full_menu.tests).
 - That the page names each substitution, with its surcharge. A page test orders every one that a diner in this town could need, and compares the choices, the receipt and the copied plan with a separate plain model (site/src/model.tests).
 - That the page keeps picks between visits, and bills them for the present party and time. A test changes both between drawn visits, and compares each bill with the model (site/src/views/ordering.tests).
 - That someone who only eats their favorites gets every box and extra that leaves them one. Drawn tastes and ticks are compared with the model, on every dish that has a swap (site/src/town/town.tests).

@@ -1,5 +1,7 @@
 # Reviews
 
+Nothing below is still open. The ticket "Milk in the batter, and four faults in using the page" had both bugs mended, along with the batter, Enter in an empty food box and the full menu's names. It settled the other questions as README.md has them.
+
 ## 2027-01-08, of 83470c8
 
 **I found no bug.** I tried the built page in Chromium, by mouse, keys and emulated touch.
