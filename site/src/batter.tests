@@ -1,14 +1,13 @@
 // Batter counts as dairy, in every dish. The answers are the owner's.
 import test_tabs { BrowserTab, css, open_tab }
-import ./steps { has_dish, has_places, orders, start_adding_ana, verdicts }
+import ./steps { add_diner, has_dish, has_places, orders, remove_everyone, verdicts }
 
 with test_tabs
 
 fn ana_alone_without_dairy() -> BrowserTab {
   tab = open_tab("/")
-  for name in ["Maya", "Sam", "Theo"] { tab.click("Remove {name}") }
-  start_adding_ana(tab)
-  for control in ["dairy", "Save"] { tab.click(control) }
+  remove_everyone(tab)
+  add_diner(tab, "Ana", controls: ["dairy"])
   tab
 }
 

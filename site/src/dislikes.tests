@@ -2,7 +2,7 @@
 import random
 import test_tabs { BrowserTab, css, open_tab, role }
 import ./steps {
-  ana, enter, has_dish, has_places, maya, needs, orders, start_adding_ana, theo, verdicts,
+  ana, change_diner, enter, has_dish, has_places, maya, needs, orders, sam, theo, verdicts,
 }
 
 with test_tabs
@@ -56,7 +56,7 @@ test "Theo's foods pass in broth and fish sauce once they're only dislikes" {
   expect choices.size == 5
   expect choices.has("Chicken pho $12.50") and choices.has("Shaking beef $19.00 no onion (free)")
 
-  for control in ["Edit Theo", "fish", "Save"] { tab.click(control) }
+  change_diner(tab, "Theo", ["fish"])
   expect orders(tab, "Saigon Scooter", theo)
     .has("Chicken pho $12.95 tamari instead of fish sauce (+$0.45)")
 }
@@ -64,14 +64,17 @@ test "Theo's foods pass in broth and fish sauce once they're only dislikes" {
 test "the full menu tells a dislike from a food that can't be had" {
   set_time_limit(120s)
   tab = open_tab("/")
-  start_adding_ana(tab)
+  tab.click("Add a diner")
+  tab.type("Name", "Ana")
   enter(tab, "Dislikes", ["mushrooms", "onion"])
   tab.click("Save")
   tab.click("Nonna Pia")
   expect verdicts(tab, ana, ["Porcini risotto", "Lasagne", "Sunday ragù"])
     == ["Dislikes mushrooms", "Dislikes onion", "Can’t be sure"]
 
-  for control in ["Close", "Edit Ana", "wheat", "Save", "Nonna Pia"] { tab.click(control) }
+  tab.click("Close")
+  change_diner(tab, "Ana", ["wheat"])
+  tab.click("Nonna Pia")
   expect verdicts(tab, ana, ["Lasagne"]) == ["Has egg pasta and onion"]
 }
 
@@ -89,7 +92,7 @@ test "the Dislikes box knows the same words, and goes by its own list" {
   expect tab.texts(role(:alert)) == ["“wheat” isn’t added yet. Pick it from the list, or clear it."]
   tab.press_in("Dislikes", "enter")
   tab.click("Save")
-  expect needs(tab, 1) == "No wheat · Dislikes wheat, dairy, peanuts, tree nuts and mushrooms"
+  expect needs(tab, sam) == "No wheat · Dislikes wheat, dairy, peanuts, tree nuts and mushrooms"
 }
 
 test "a food comes off one list and stays on the other" {

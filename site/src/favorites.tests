@@ -1,15 +1,9 @@
 // From the form's favorites to the marks, the likely order and the bill. The answers are the
 // owner's.
 import test_tabs { BrowserTab, css, open_tab, role }
-import ./steps { ana, has_dish, has_places, needs, start_adding_ana, theo, verdicts }
+import ./steps { add_diner, ana, change_diner, has_dish, has_places, needs, theo, verdicts }
 
 with test_tabs
-
-fn change(tab: BrowserTab, name: Str, controls: [Str]) {
-  tab.click("Edit {name}")
-  for control in controls { tab.click(control) }
-  tab.click("Save")
-}
 
 // The open restaurant's choices that are marked, and the one that's checked.
 fn marked(tab: BrowserTab, seat: Int) -> List<Text> {
@@ -28,7 +22,8 @@ fn total(tab: BrowserTab) -> Text { tab.texts(css(".total .money")).join("") }
 
 test "the form has seven favorites, which are described in its order" {
   tab = open_tab("/")
-  start_adding_ana(tab)
+  tab.click("Add a diner")
+  tab.type("Name", "Ana")
   expect tab.texts(css(".favorites label"))
     == ["pizza", "pasta", "noodles", "burgers", "fries", "chicken", "rice"]
   for control in ["fries", "rice", "pizza", "rice", "Save"] { tab.click(control) }
@@ -39,7 +34,7 @@ test "the form has seven favorites, which are described in its order" {
 test "Theo's pizzas are marked, and the middle one is his likely order" {
   set_time_limit(120s)
   tab = open_tab("/")
-  change(tab, "Theo", ["pizza"])
+  change_diner(tab, "Theo", ["pizza"])
   expect has_places(tab, 63)
   expect tab.texts(css(".match:nth-child(2) :is(.name, strong, [data-seat='2'] .order)"))
     == ["Nonna Pia", "$51.80", "Margherita pizza favorite $15.00"]
@@ -57,18 +52,18 @@ test "Theo's pizzas are marked, and the middle one is his likely order" {
 test "a pick that isn't a favorite waits while its diner only eats those" {
   set_time_limit(120s)
   tab = open_tab("/")
-  change(tab, "Theo", ["pizza"])
+  change_diner(tab, "Theo", ["pizza"])
   tab.click("Nonna Pia")
   tab.click(css(".chooser[data-seat='2'] .dish", text: "Spaghetti carbonara"))
   tab.click("Close")
-  change(tab, "Theo", ["Only eats these"])
+  change_diner(tab, "Theo", ["Only eats these"])
   tab.click("Nonna Pia")
   expect count_choices(tab, theo) == 3 and total(tab) == "$51.80"
   expect verdicts(tab, theo, ["Spaghetti carbonara", "Sunday ragù", "Lasagne", "Margherita pizza"])
     == ["Not a favorite", "Can’t be sure", "Has onion", "Yes"]
 
   tab.click("Close")
-  change(tab, "Theo", ["Only eats these"])
+  change_diner(tab, "Theo", ["Only eats these"])
   tab.click("Nonna Pia")
   expect total(tab) == "$54.80"
 }
@@ -77,14 +72,14 @@ test "the switch narrows the ranking, the chart and the reasons, until no favori
   set_time_limit(120s)
   tab = open_tab("/")
   at_first = needs(tab, theo)
-  change(tab, "Theo", ["pizza", "pasta", "fries", "Only eats these"])
+  change_diner(tab, "Theo", ["pizza", "pasta", "fries", "Only eats these"])
   expect needs(tab, theo) == "{at_first} · Only eats pizza, pasta or fries"
   expect has_places(tab, 20) and tab.texts(css(".bar.chosen")) == ["20"]
   expect tab.texts(css(".match:nth-child(-n + 2) :is(.name, strong)"))
     == ["Nonna Pia", "$44.80", "The Night Heron", "$41.75"]
   expect tab.texts(css(".miss > div")).has("The Tiffin Carrier There’s no main for Theo.")
 
-  change(tab, "Theo", ["pizza", "pasta", "fries"])
+  change_diner(tab, "Theo", ["pizza", "pasta", "fries"])
   expect has_places(tab, 63) and needs(tab, theo) == at_first
   tab.click("Edit Theo")
   expect tab.is_checked("Only eats these")
@@ -100,14 +95,13 @@ fn anas_orders(tab: BrowserTab, place: Str) -> List<Text> {
 test "rice that's needed in place of naan counts, and an unlisted stock doesn't" {
   set_time_limit(120s)
   tab = open_tab("/")
-  start_adding_ana(tab)
-  for control in ["rice", "Only eats these", "Save"] { tab.click(control) }
+  add_diner(tab, "Ana", controls: ["rice", "Only eats these"])
   chinese = anas_orders(tab, "golden-carp")
   expect chinese.size == 6 and not has_dish(chinese, "Eggplant clay pot")
   with_naan = anas_orders(tab, "the-tiffin-carrier")
   expect with_naan.size == 4 and not has_dish(with_naan, "Butter chicken")
 
-  change(tab, "Ana", ["wheat"])
+  change_diner(tab, "Ana", ["wheat"])
   with_rice = anas_orders(tab, "the-tiffin-carrier")
   expect with_rice.size == 7
   expect with_rice.has("Butter chicken favorite $15.75 rice instead of naan (+$0.75)")
@@ -116,14 +110,13 @@ test "rice that's needed in place of naan counts, and an unlisted stock doesn't"
 test "chicken that's swapped out isn't a favorite" {
   set_time_limit(120s)
   tab = open_tab("/")
-  start_adding_ana(tab)
-  for control in ["chicken", "Save"] { tab.click(control) }
+  add_diner(tab, "Ana", controls: ["chicken"])
   tab.visit("/?place=golden-carp")
   expect count_choices(tab, ana) == 7 and chosen(tab, ana) == "Kung pao stir-fry"
   expect tab.has_text(css(".chooser[data-seat='3']"), "Eggplant clay pot")
 
   tab.click("Close")
-  change(tab, "Ana", ["Vegetarian"])
+  change_diner(tab, "Ana", ["Vegetarian"])
   tab.visit("/?place=golden-carp")
   expect count_choices(tab, ana) == 3 and marked(tab, ana) == []
   expect tab.texts(css(".chooser[data-seat='3'] .order"))
@@ -131,6 +124,6 @@ test "chicken that's swapped out isn't a favorite" {
   expect chosen(tab, ana) == "Buddha's delight"
 
   tab.click("Close")
-  change(tab, "Ana", ["Only eats these"])
+  change_diner(tab, "Ana", ["Only eats these"])
   expect has_places(tab, 0)
 }

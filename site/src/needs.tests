@@ -1,17 +1,13 @@
 // From a diner's form to the dishes that they're offered. The answers were worked out by hand.
 import test_tabs { BrowserTab, css, open_tab }
+import ./steps { add_diner, ana, change_diner, needs, sam }
 
 with test_tabs
-
-const sam = 1
-const ana = 3
 
 // The example party, and Ana, who eats anything.
 fn with_ana() -> BrowserTab {
   tab = open_tab("/")
-  tab.click("Add a diner")
-  tab.type("Name", "Ana")
-  tab.click("Save")
+  add_diner(tab, "Ana")
   tab
 }
 
@@ -22,8 +18,6 @@ fn have_ana_avoid(tab: BrowserTab, word: Str) {
   tab.press("enter")
   tab.press_in("Save", "enter")
 }
-
-fn needs(tab: BrowserTab, seat: Int) -> Text { tab.texts(css(".diner small"))[seat] }
 
 fn dishes(tab: BrowserTab, place: Str, seat: Int) -> List<Text> {
   tab.visit("/?place={place}")
@@ -56,7 +50,7 @@ test "basil is left off a pizza, and rules out pesto" {
 
 fn switch_something_else(tab: BrowserTab, name: Str) {
   tab.visit("/")
-  for control in ["Edit {name}", "Avoids something else", "Save"] { tab.click(control) }
+  change_diner(tab, name, ["Avoids something else"])
 }
 
 test "someone who avoids something else loses just the dish with an unlisted stock" {

@@ -1,15 +1,15 @@
 // Reads back what the page says about places and orders, and compares it with the model.
 // The wording is written out again here, so that a slip in words.stet shows.
-import json
 import test_tabs { BrowserTab, css, wait }
 import ./model { Expected, Plate, money }
 import ./rules/diner { Diner }
 import ./rules/menu { Dish, Restaurant, Swap }
 import ./rules/outing { Outing }
 import ./rules/week { Time }
+import ./steps { store_party }
 
 pub fn set_plan(tab: BrowserTab, diners: List<Diner>, when: Outing) {
-  tab.store(:local, "party", `{"diners":` + json.encode(diners) + "}")
+  store_party(tab, diners)
   tab.click(when.day.label)
   tab.type("Slide through the day", "{when.slot}")
 }

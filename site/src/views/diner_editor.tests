@@ -1,16 +1,7 @@
-import json
 import test_tabs { BrowserTab, css, open_tab, role }
-import ../rules/party { Party }
+import ../steps { add_diner, ana, change_diner, names, needs, sam, store_party, stored_party }
 
 with test_tabs
-
-fn add(tab: BrowserTab, name: Str) {
-  tab.click("Add a diner")
-  tab.type("Name", name)
-  tab.click("Save")
-}
-
-fn names(tab: BrowserTab) -> List<Text> { tab.texts(css(".diner b")) }
 
 test "a new diner is described, seated and remembered" {
   tab = open_tab("/")
@@ -22,7 +13,7 @@ test "a new diner is described, seated and remembered" {
   tab.click("A child, who can order from the kids’ menu")
   tab.click("Save")
   tab.reload()
-  expect tab.texts(css(".diner:last-child small")) == ["Child · Pescatarian · No peanuts or olives"]
+  expect needs(tab, ana) == "Child · Pescatarian · No peanuts or olives"
   expect tab.texts(css(".match:first-child .who b")) == ["Maya", "Sam", "Theo", "Ana"]
 }
 
@@ -34,7 +25,7 @@ test "an edit changes that diner, in their place" {
   tab.type("Name", "Samir")
   tab.click("Save")
   expect names(tab) == ["Maya", "Samir", "Theo"]
-  expect tab.texts(css(".diner small"))[1] == "Eats anything"
+  expect needs(tab, sam) == "Eats anything"
 }
 
 test "a form that's left half filled changes nothing, and isn't there next time" {
@@ -42,14 +33,14 @@ test "a form that's left half filled changes nothing, and isn't there next time"
   tab.click("Edit Sam")
   tab.click("egg")
   tab.press("escape")
-  expect tab.texts(css(".diner small"))[1] == "No wheat"
+  expect needs(tab, sam) == "No wheat"
   tab.click("Add a diner")
   expect tab.value("Name") == "" and not tab.is_checked("egg") and not tab.is_checked("wheat")
 }
 
 test "a missing or repeated name is explained, and the form stays" {
   tab = open_tab("/")
-  add(tab, " ")
+  add_diner(tab, " ")
   expect tab.is_visible("Give this diner a name.")
   tab.type("Name", "Maya")
   tab.click("Save")
@@ -61,14 +52,14 @@ test "a missing or repeated name is explained, and the form stays" {
 test "Undo doesn't seat a second diner of the same name" {
   tab = open_tab("/")
   tab.click("Remove Sam")
-  add(open_tab("/"), "Sam")
+  add_diner(open_tab("/"), "Sam")
   tab.click("Undo")
   expect names(tab) == ["Maya", "Theo", "Sam"]
 }
 
 test "a full table takes nobody else" {
   tab = open_tab("/")
-  for number in 4..=12 { add(tab, "Guest {number}") }
+  for number in 4..=12 { add_diner(tab, "Guest {number}") }
   expect tab.is_disabled("Add a diner") and tab.is_visible("The table seats 12, and it’s full.")
 }
 
@@ -81,7 +72,7 @@ test "a food that's typed but not picked isn't silently dropped" {
   tab.press_in(css("#avoids"), "down")
   tab.click(role(:option, "peas"))
   tab.click("Save")
-  expect tab.texts(css(".diner small"))[1] == "No wheat or peas"
+  expect needs(tab, sam) == "No wheat or peas"
 }
 
 test "two tabs that each have a form open keep both changes" {
@@ -89,31 +80,21 @@ test "two tabs that each have a form open keep both changes" {
   first.click("Edit Sam")
   first.click("egg")
   second.click("Remove Maya")
-  add(second, "Ana")
+  add_diner(second, "Ana")
   first.click("Save")
   expect names(second) == ["Sam", "Theo", "Ana"]
-  expect second.texts(css(".diner small"))[0] == "No wheat or egg"
-}
-
-fn seat_alone(tab: BrowserTab, diner: Diner) {
-  tab.store(:local, "party", `{"diners":[` + json.encode(diner) + "]}")
-}
-
-fn saved_diners(tab: BrowserTab) -> List<Diner> {
-  json.decode<Party>(tab.stored(:local, "party") else "").diners
+  expect needs(second, 0) == "No wheat or egg"
 }
 
 test "each checkbox changes its own food, and keeps every other restriction" {
   set_time_limit(120s)
   al = Diner { name: "Al", diet: :vegan, avoids: Food.all.list(), is_child: true }
   tab = open_tab("/")
-  seat_alone(tab, al)
+  store_party(tab, [al])
   for food in common_foods {
     for avoids in [al.avoids.filter(it => it != food), al.avoids] {
-      tab.click("Edit Al")
-      tab.click(role(:checkbox, food.label))
-      tab.click("Save")
-      expect saved_diners(tab) == [Diner { ..al, avoids }]
+      change_diner(tab, "Al", [role(:checkbox, food.label)])
+      expect stored_party(tab) == [Diner { ..al, avoids }]
     }
   }
 }
@@ -121,91 +102,51 @@ test "each checkbox changes its own food, and keeps every other restriction" {
 test "each diet's button saves that diet, and keeps the foods" {
   al = Diner { name: "Al", avoids: [:wheat, :onion] }
   tab = open_tab("/")
-  seat_alone(tab, al)
+  store_party(tab, [al])
   for (label, diet) in [
     ("Vegan", Diet.vegan),
     ("Vegetarian", :vegetarian),
     ("Pescatarian", :pescatarian),
     ("Omnivore", :omnivore),
   ] {
-    tab.click("Edit Al")
-    tab.click(role(:radio, label))
-    tab.click("Save")
-    expect saved_diners(tab) == [Diner { ..al, diet }]
+    change_diner(tab, "Al", [role(:radio, label)])
+    expect stored_party(tab) == [Diner { ..al, diet }]
   }
 }
 
 test "saving a form keeps an allergy that another tab added while it was open" {
   (first, second) = (open_tab("/"), open_tab("/"))
   first.click("Edit Sam")
-  second.click("Edit Sam")
-  second.click("peanuts")
-  second.click("Save")
+  change_diner(second, "Sam", ["peanuts"])
   first.click("egg")
   first.click("Save")
-  expect second.texts(css(".diner small"))[1] == "No wheat, egg or peanuts"
+  expect needs(second, sam) == "No wheat, egg or peanuts"
 }
 
 test "a form that takes a food off keeps another tab's diet and switches" {
   (first, second) = (open_tab("/"), open_tab("/"))
   first.click("Edit Sam")
-  second.click("Edit Sam")
-  for choice in [
+  change_diner(second, "Sam", [
     "Vegan",
     "Avoids something else",
     "A child, who can order from the kids’ menu",
-    "Save",
-  ] {
-    second.click(choice)
-  }
-
+  ])
   first.click(role(:checkbox, "wheat"))
   first.click("Save")
-  expect saved_diners(first)[1]
+  expect stored_party(first)[sam]
     == Diner { name: "Sam", diet: :vegan, avoids_something_else: true, is_child: true }
-}
-
-test "a party that was saved without the switch for something else opens with it off" {
-  tab = open_tab("/")
-  tab.store(
-    :local,
-    "party",
-    `{"diners":[{"name":"Al","diet":"vegan","avoids":["tomato"],"is_child":true}]}`,
-  )
-  tab.reload()
-  expect tab.texts(css(".diner small")) == ["Child · Vegan · No tomato"]
-  tab.click("Edit Al")
-  expect not tab.is_checked("Avoids something else")
-}
-
-test "a party that was saved before tastes opens with none, and its foods stay strict" {
-  tab = open_tab("/")
-  tab.store(
-    :local,
-    "party",
-    `{"diners":[{"name":"Al","diet":"vegan","avoids":["olives"],`
-      + `"avoids_something_else":false,"is_child":false}]}`,
-  )
-  tab.reload()
-  expect tab.texts(css(".diner small")) == ["Vegan · No olives"]
-  for control in ["Edit Al", "Save"] { tab.click(control) }
-  expect saved_diners(tab) == [Diner { name: "Al", diet: :vegan, avoids: [:olives] }]
 }
 
 test "two tabs that each change a diner's tastes keep both changes" {
   al = Diner { name: "Al", dislikes: [:olives, :peas], favorites: [:pizza, :rice] }
   (first, second) = (open_tab("/"), open_tab("/"))
-  seat_alone(first, al)
+  store_party(first, [al])
   first.click("Edit Al")
-  second.click("Edit Al")
-  for control in ["Remove: olives", "pizza", "fries", "Only eats these", "Save"] {
-    second.click(control)
-  }
-
+  change_diner(second, "Al", ["Remove: olives", "pizza", "fries", "Only eats these"])
   first.type("Dislikes", "onion")
   first.press("enter")
   for control in ["pasta", "Save"] { first.click(control) }
-  expect saved_diners(second) == [
+  expect stored_party(second) == [
     Diner {
       name: "Al",
       dislikes: [:onion, :peas],

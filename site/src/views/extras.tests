@@ -1,5 +1,4 @@
 // The ticket's cases for extras, and others that were worked out by hand from the menus.
-import json
 import random { Rng }
 import test_tabs { BrowserTab, css, open_blank_tab, open_tab, role, wait }
 import ../model
@@ -11,12 +10,10 @@ import ../rules/favorite { Favorite }
 import ../rules/food { Food }
 import ../rules/outing { Outing }
 import ../rules/samples { at }
-import ../steps { maya, theo }
+import ../steps { change_diner, maya, rename_diner, sam, store_party, theo }
 import ../town/town
 
 with test_tabs
-
-const sam = 1
 
 const free_base = "gluten-free base instead of pizza dough (+$2.75)"
 const vegan_cheese = "vegan cheese instead of mozzarella (+$1.85)"
@@ -107,7 +104,9 @@ test "picking another dish clears the extras, and picking the same one doesn't" 
 }
 
 fn toggle_wheat_for_theo(tab: BrowserTab) {
-  for control in ["Close", "Edit Theo", "wheat", "Save", "Nonna Pia"] { tab.click(control) }
+  tab.click("Close")
+  change_diner(tab, "Theo", ["wheat"])
+  tab.click("Nonna Pia")
 }
 
 test "an extra that the page comes to make is charged once, and is ticked again afterward" {
@@ -137,9 +136,8 @@ test "extras wait with their pick while it isn't served, and follow a rename" {
   tab.click("Close")
   reopen_at(tab, "noon")
   expect line(tab, sam) == "Spaghetti carbonara $19.95 {free_pasta}" and total(tab) == "$44.80"
-  for control in ["Close", "Edit Sam"] { tab.click(control) }
-  tab.type("Name", "Samuel")
-  tab.click("Save")
+  tab.click("Close")
+  rename_diner(tab, "Sam", "Samuel")
   reopen_at(tab, "7 pm")
   expect line(tab, sam) == "Porcini risotto $20.50 {no_cheese}" and total(tab) == "$45.35"
   expect tab.is_checked("{no_cheese} for Samuel")
@@ -161,21 +159,17 @@ test "a tick takes the place of the page's swap or another tick, and unticking b
   expect total(tab) == "$18.35" and ticked(tab, 0) == []
 }
 
-fn change_to(tab: BrowserTab, diner: Diner) {
-  tab.store(:local, "party", `{"diners":` + json.encode([diner]) + "}")
-}
-
 test "an extra waits, with no box, while its diner can't have or dislikes what it brings" {
   set_time_limit(120s)
-  ana = Diner { name: "Ana" }
-  tab = open_alone(ana, "nonna-pia")
+  diner = Diner { name: "Ana" }
+  tab = open_alone(diner, "nonna-pia")
   pick(tab, 0, "Margherita pizza")
   for swap in [vegan_cheese, no_basil] { tab.click("{swap} for Ana") }
-  for wary in [Diner { ..ana, avoids: [:tree_nuts] }, Diner { ..ana, dislikes: [:coconut] }] {
-    change_to(tab, wary)
+  for wary in [Diner { ..diner, avoids: [:tree_nuts] }, Diner { ..diner, dislikes: [:coconut] }] {
+    store_party(tab, [wary])
     expect boxes(tab, 0) == [free_base, no_basil]
     expect billed(tab, 0) == ["Margherita pizza $15.00", "no basil free"]
-    change_to(tab, ana)
+    store_party(tab, [diner])
     expect ticked(tab, 0) == [vegan_cheese, no_basil] and total(tab) == "$16.85"
   }
 }
@@ -183,15 +177,15 @@ test "an extra waits, with no box, while its diner can't have or dislikes what i
 test "an extra can take a favorite away, except from someone who only eats those" {
   set_time_limit(120s)
   tofu = "tofu instead of chicken (free)"
-  ana = Diner { name: "Ana", is_child: true, favorites: [:chicken] }
-  tab = open_alone(ana, "saigon-scooter")
+  diner = Diner { name: "Ana", is_child: true, favorites: [:chicken] }
+  tab = open_alone(diner, "saigon-scooter")
   pick(tab, 0, "Chicken with broken rice")
   tab.click("{tofu} for Ana")
   expect line(tab, 0).ends_with(tofu) and not line(tab, 0).contains("favorite")
-  change_to(tab, Diner { ..ana, only_eats_favorites: true })
+  store_party(tab, [Diner { ..diner, only_eats_favorites: true }])
   expect boxes(tab, 0) == ["no cucumber (free)"]
   expect line(tab, 0).contains("favorite") and billed(tab, 0).size == 1
-  change_to(tab, Diner { ..ana, favorites: [:chicken, :rice], only_eats_favorites: true })
+  store_party(tab, [Diner { ..diner, favorites: [:chicken, :rice], only_eats_favorites: true }])
   expect ticked(tab, 0) == [tofu] and line(tab, 0).contains("favorite")
 }
 

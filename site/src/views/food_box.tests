@@ -1,10 +1,10 @@
 // The box under "Everything they can't have", in diner_editor.stet. dislikes.tests has its twin.
-import json
 import random { Rng }
 import test_tabs { BrowserTab, css, open_blank_tab, open_tab, role }
+import ../rules/diner { Diner }
 import ../rules/food { Food }
-import ../rules/party { Party }
 import ../rules/spellings { foods_spelled, spellings }
+import ../steps { needs, sam, store_party, stored_party }
 
 with test_tabs
 
@@ -46,20 +46,18 @@ fn labels(foods: [Food]) -> List<Text> { foods.map(food => Text(food.label)) }
 
 fn is_open(tab: BrowserTab) -> Bool { tab.count(css("dialog")) == 1 }
 
-fn sams_needs(tab: BrowserTab) -> Text { tab.texts(css(".diner small"))[1] }
-
 test "nuts means peanuts and tree nuts, so the cashews come out of the biryani" {
   tab = editing_sam()
   enter(tab, "nuts")
   tab.click("Save")
-  expect sams_needs(tab) == "No wheat, peanuts or tree nuts"
+  expect needs(tab, sam) == "No wheat, peanuts or tree nuts"
   expect tab.texts(css(".match:first-child .name")) == ["Nonna Pia"]
 
   tab.visit("/?place=the-tiffin-carrier")
-  sam = `.chooser[data-seat="1"]`
-  dishes = tab.texts(css("{sam} .dish"))
+  chooser = `.chooser[data-seat="1"]`
+  dishes = tab.texts(css("{chooser} .dish"))
   expect dishes.size == 6 and not dishes.has("Butter chicken")
-  expect tab.texts(css("{sam} label")).has("Vegetable biryani $13.50 no cashews (free)")
+  expect tab.texts(css("{chooser} label")).has("Vegetable biryani $13.50 no cashews (free)")
 }
 
 test "nuts adds tree nuts to peanuts" {
@@ -67,7 +65,7 @@ test "nuts adds tree nuts to peanuts" {
   tab.click("peanuts")
   enter(tab, "nuts")
   tab.click("Save")
-  expect sams_needs(tab) == "No wheat, peanuts or tree nuts"
+  expect needs(tab, sam) == "No wheat, peanuts or tree nuts"
 }
 
 test "each kind of nut can still be picked alone" {
@@ -77,7 +75,7 @@ test "each kind of nut can still be picked alone" {
   expect suggested(tab) == ["peanuts and tree nuts", "peanuts", "tree nuts"]
   tab.click(role(:option, kind))
   tab.click("Save")
-  expect sams_needs(tab) == "No wheat or {kind}"
+  expect needs(tab, sam) == "No wheat or {kind}"
 }
 
 test "Enter picks the suggestion that the arrows moved to, and no other" {
@@ -93,7 +91,7 @@ test "a food that's named in full comes before one that matches in part" {
   expect suggested(tab) == ["peas", "peanuts"]
   tab.press("enter")
   tab.click("Save")
-  expect sams_needs(tab) == "No wheat or peas"
+  expect needs(tab, sam) == "No wheat or peas"
 }
 
 test "Enter adds a named food even after the suggestions have been closed" {
@@ -104,14 +102,14 @@ test "Enter adds a named food even after the suggestions have been closed" {
   expect listed(tab) == ["wheat", "peanuts", "tree nuts"]
   expect tab.value(css(box)) == "" and tab.is_focused(css(box))
   tab.click("Save")
-  expect sams_needs(tab) == "No wheat, peanuts or tree nuts"
+  expect needs(tab, sam) == "No wheat, peanuts or tree nuts"
 }
 
 test "milk is dairy" {
   tab = editing_sam()
   enter(tab, "Milk")
   tab.click("Save")
-  expect sams_needs(tab) == "No wheat or dairy"
+  expect needs(tab, sam) == "No wheat or dairy"
   expect tab.is_visible("61 places where everyone can eat")
 }
 
@@ -119,7 +117,7 @@ test "plurals and everyday words are understood" {
   tab = editing_sam()
   for text in ["eggs", "tomatoes", " Chicken ", "prawns"] { enter(tab, text) }
   tab.click("Save")
-  expect sams_needs(tab) == "No wheat, egg, shellfish, poultry or tomato"
+  expect needs(tab, sam) == "No wheat, egg, shellfish, poultry or tomato"
 }
 
 test "part of a food's own name comes before part of another word for one" {
@@ -134,7 +132,7 @@ test "an unknown word is explained, and Save is refused" {
   expect said(tab) == unknown_word
   tab.click("Save")
   expect tab.is_visible("“celery” isn’t added yet. {unknown_word}")
-  expect sams_needs(tab) == "No wheat"
+  expect needs(tab, sam) == "No wheat"
 }
 
 test "Enter after an unknown word says that it's unknown, in either box" {
@@ -144,7 +142,7 @@ test "Enter after an unknown word says that it's unknown, in either box" {
   tab.press("enter")
   expect tab.texts(role(:alert)) == ["“celery” isn’t added yet. {unknown_word}"]
   tab.click("Save")
-  expect is_open(tab) and sams_needs(tab) == "No wheat"
+  expect is_open(tab) and needs(tab, sam) == "No wheat"
 }
 
 test "an unknown word holds up Save until it's cleared, even with the switch on" {
@@ -154,10 +152,10 @@ test "an unknown word holds up Save until it's cleared, even with the switch on"
   expect not tab.bounding_box(css(".floating-panel")).overlaps(tab.bounding_box(switch))
   tab.click(switch)
   tab.click("Save")
-  expect is_open(tab) and sams_needs(tab) == "No wheat"
+  expect is_open(tab) and needs(tab, sam) == "No wheat"
   tab.type(css(box), "")
   tab.press_in("Save", "enter")
-  expect sams_needs(tab) == "No wheat · Other needs: ask the kitchen"
+  expect needs(tab, sam) == "No wheat · Other needs: ask the kitchen"
 }
 
 test "every word for a food suggests it, by the food's own name" {
@@ -195,7 +193,7 @@ test "a food that's on the list is said to be, and doesn't hold up Save" {
   tab.type(css(box), "wheat")
   expect said(tab) == already_listed
   tab.click("Save")
-  expect not is_open(tab) and sams_needs(tab) == "No wheat"
+  expect not is_open(tab) and needs(tab, sam) == "No wheat"
 }
 
 test "typing fish a second time doesn't add shellfish" {
@@ -205,7 +203,7 @@ test "typing fish a second time doesn't add shellfish" {
   expect said(tab) == already_listed
   tab.press("enter")
   tab.click("Save")
-  expect sams_needs(tab) == "No wheat or fish"
+  expect needs(tab, sam) == "No wheat or fish"
 }
 
 test "a typed food holds up Save just while it's unticked" {
@@ -234,7 +232,7 @@ test "part of a word for a listed food isn't taken for that food" {
 
 fn expect_word_is_kept(tab: BrowserTab, word: Str, before: List<Food>) {
   after = Food.all.filter(it => before.has(it) or foods_spelled(word).has(it))
-  tab.store(:local, "party", `{"diners":[{"name":"Al","avoids":` + json.encode(before) + "}]}")
+  store_party(tab, [Diner { name: "Al", avoids: before }])
   tab.click("Edit Al")
   tab.type(css(box), word)
   expect (said(tab) == already_listed) == (after == before)
@@ -265,7 +263,7 @@ test "one Backspace too many, in clearing an unknown word, leaves wheat on the l
   tab.type(css(box), "celery")
   for _ in 0..7 { tab.press("backspace") }
   tab.press_in("Save", "enter")
-  expect not is_open(tab) and sams_needs(tab) == "No wheat"
+  expect not is_open(tab) and needs(tab, sam) == "No wheat"
 }
 
 test "nothing that's typed, pressed or picked in the box takes a food off the list" {
@@ -343,12 +341,12 @@ test "Enter in a box that's been erased, or only clicked, saves and adds nothing
   enter(tab, "celery")
   for _ in 0..6 { tab.press("backspace") }
   tab.press("enter")
-  expect not is_open(tab) and sams_needs(tab) == "No wheat"
+  expect not is_open(tab) and needs(tab, sam) == "No wheat"
 
   for control in ["Edit Sam", "Dislikes"] { tab.click(control) }
   expect not suggested(tab).is_empty()
   tab.press("enter")
-  expect not is_open(tab) and sams_needs(tab) == "No wheat"
+  expect not is_open(tab) and needs(tab, sam) == "No wheat"
 }
 
 test "Enter in a blank box adds the suggestion that the arrows moved to" {
@@ -359,7 +357,7 @@ test "Enter in a blank box adds the suggestion that the arrows moved to" {
   expect is_open(tab) and listed(tab) == ["wheat", "dairy"]
   tab.type("Dislikes", "mush")
   for _ in 0..2 { tab.press("enter") }
-  expect not is_open(tab) and sams_needs(tab) == "No wheat · Dislikes dairy and mushrooms"
+  expect not is_open(tab) and needs(tab, sam) == "No wheat · Dislikes dairy and mushrooms"
 }
 
 test "in a blank box, the first Down stops at the first suggestion" {
@@ -367,7 +365,7 @@ test "in a blank box, the first Down stops at the first suggestion" {
   tab.click("Dislikes")
   for key in ["down", "shift", "enter"] { tab.press(key) }
   tab.press("enter")
-  expect not is_open(tab) and sams_needs(tab) == "No wheat · Dislikes wheat"
+  expect not is_open(tab) and needs(tab, sam) == "No wheat · Dislikes wheat"
 }
 
 // Something that leaves the box blank, and isn't a choice of any food.
@@ -388,7 +386,7 @@ test "whatever came before, a blank box adds just what's clicked or has just bee
   var rng = random.new(1)
   tab = open_tab("/")
   for _ in 0..30 {
-    tab.store(:local, "party", `{"diners":[{"name":"Al"}]}`)
+    store_party(tab, [Diner { name: "Al" }])
     for control in ["Edit Al", field] { tab.click(control) }
     var chosen = List<Text>()
     for _ in 0..rng.below(5) {
@@ -410,7 +408,7 @@ test "whatever came before, a blank box adds just what's clicked or has just bee
     expect listed(tab).sorted() == chosen.sorted()
     tab.press("enter")
     expect not is_open(tab)
-    al = json.decode<Party>(tab.stored(:local, "party") else "").diners[0]
+    al = stored_party(tab)[0]
     expect labels(al.avoids + al.dislikes).sorted() == chosen.sorted()
   }
 }

@@ -1,8 +1,8 @@
-import json
 import random
 import test_tabs { BoundingBox, BrowserTab, css, open_tab }
 import ../rules/diner { Diner }
 import ../rules/party { Party }
+import ../steps { store_party }
 
 with test_tabs
 
@@ -66,10 +66,6 @@ fn party_of(size: Int) -> List<Diner> {
   ]
 }
 
-fn seat(tab: BrowserTab, diners: List<Diner>) {
-  tab.store(:local, "party", `{"diners":` + json.encode(diners) + "}")
-}
-
 // In pixels, from the window's top left corner.
 data Area { left: F64, top: F64, right: F64, bottom: F64 }
 
@@ -112,7 +108,7 @@ test "the last diner's verdict on the risotto shows with the dish's name and the
   (size, width, height) = each((6, 1280, 800), (12, 1280, 800), (12, 800, 600))
   tab = open_menu()
   tab.resize(width, height)
-  seat(tab, party_of(size))
+  store_party(tab, party_of(size))
   (dish, diner) = (css(".title b", text: "Porcini risotto"), css(".menu th span", text: "Cy"))
   verdict =
     css(".menu tbody tr:nth-child({row(tab, "Porcini risotto") + 1}) td:last-child .verdict")
@@ -128,7 +124,7 @@ test "the last diner's verdict on the risotto shows with the dish's name and the
 test "the menu still sorts when it's scrolled, and a phone has cards that scroll with the sheet" {
   set_time_limit(120s)
   tab = open_menu()
-  seat(tab, party_of(12))
+  store_party(tab, party_of(12))
   tab.scroll_by(css(".menu"), 5000.0, 500.0)
   tab.click("Dish")
   expect tab.texts(css(".title b"))[..3] == ["Bruschetta", "Buttered pasta", "Diavola pizza"]
@@ -163,7 +159,7 @@ test "however the menu is scrolled, a verdict has both its names, and any can be
   for size in [12, 6 + rng.below(6)] {
     var diners = party_of(size)
     diners[rng.below(size)].name = "W".repeat(24)
-    seat(tab, diners)
+    store_party(tab, diners)
     for _ in 0..8 {
       tab.scroll_by(css(".menu"), 1600.0 * rng.float() - 800.0, 1200.0 * rng.float() - 600.0)
       expect_verdicts_are_named(tab)

@@ -8,6 +8,7 @@ import ../rules/favorite { Favorite }
 import ../rules/food { Food }
 import ../rules/outing { Outing }
 import ../rules/samples { at }
+import ../steps { change_diner, rename_diner }
 import ../town/town
 
 with test_tabs
@@ -54,7 +55,9 @@ test "a pick waits while it isn't served, and has the swaps that its diner needs
   reopen_at(tab, "Friday", "7 pm")
   expect total(tab) == "$55.45"
 
-  for control in ["Close", "Edit Theo", "wheat", "Save", "Nonna Pia"] { tab.click(control) }
+  tab.click("Close")
+  change_diner(tab, "Theo", ["wheat"])
+  tab.click("Nonna Pia")
   expect tab.texts(css(".item[data-seat='2'] p"))
     == ["Margherita pizza $15.00", "gluten-free base instead of pizza dough +$2.75"]
   expect total(tab) == "$58.20"
@@ -76,12 +79,8 @@ test "a diner keeps their pick through Undo and a new name, and doesn't get anot
   set_time_limit(120s)
   tab = picked_at_nonna_pia()
   for control in ["Close", "Remove Theo", "Undo", "Remove Maya"] { tab.click(control) }
-  for (before, after) in [("Theo", "Teddy"), ("Sam", "Maya")] {
-    tab.click("Edit {before}")
-    tab.type("Name", after)
-    tab.click("Save")
-  }
-
+  rename_diner(tab, "Theo", "Teddy")
+  rename_diner(tab, "Sam", "Maya")
   tab.visit("/?place=nonna-pia")
   expect tab.texts(css(".chooser :checked + .order .dish"))
     == ["Spaghetti carbonara", "Margherita pizza"]

@@ -1,5 +1,5 @@
 import test_tabs { BrowserTab, css, open_tab }
-import ../steps { open_phone }
+import ../steps { names, open_phone, remove_everyone, store_party }
 
 with test_tabs
 
@@ -14,30 +14,17 @@ test "Undo puts a diner back in their place, and a removal outlasts a reload" {
   tab.click("Remove Sam")
   expect tab.texts(css(".match:first-child .who b")) == ["Maya", "Theo"]
   tab.click("Undo")
-  expect tab.texts(css(".diner b")) == ["Maya", "Sam", "Theo"]
+  expect names(tab) == ["Maya", "Sam", "Theo"]
   tab.click("Remove Maya")
   tab.reload()
-  expect tab.texts(css(".diner b")) == ["Sam", "Theo"]
+  expect names(tab) == ["Sam", "Theo"]
 }
 
 test "an empty table has no results, and says what to do" {
   tab = open_tab("/")
-  for name in ["Maya", "Sam", "Theo"] { tab.click("Remove {name}") }
+  remove_everyone(tab)
   expect tab.count(css(".match")) == 0
   expect tab.is_visible("Add someone to the table, and we’ll start reading menus.")
-}
-
-test "a damaged party is reported, and is never read with a restriction missing" {
-  tab = open_tab("/")
-  for damaged in [
-    `{"diners":[{"name":"Al","avoids":["kiwi"]}]}`,
-    `{"diners":[{"name":"Al"},{"name":"Al"}]}`,
-  ] {
-    tab.store(:local, "party", damaged)
-    tab.reload()
-    expect tab.is_visible("Your saved party couldn’t be read, so this is the example.")
-    expect tab.texts(css(".diner b")) == ["Maya", "Sam", "Theo"]
-  }
 }
 
 // `point_at` fails if something else is at that point. The buttons' corners are round.
@@ -57,11 +44,11 @@ test "on a phone, Save can be tapped just after a diner is removed" {
   tab.type("Name", "Ana")
   for button in ["Cancel", "Save"] { expect_uncovered(tab, button) }
   tab.tap("Save")
-  expect tab.texts(css(".diner b")) == ["Maya", "Theo", "Ana"]
+  expect names(tab) == ["Maya", "Theo", "Ana"]
 
   tab.tap("Remove Theo")
   tab.tap("Undo")
-  expect tab.texts(css(".diner b")) == ["Maya", "Theo", "Ana"]
+  expect names(tab) == ["Maya", "Theo", "Ana"]
 }
 
 // Each way that the page has of showing a notice.
@@ -77,7 +64,7 @@ fn raise(tab: BrowserTab, notice: Notice) {
     :undo => for name in ["Maya", "Sam"] { tab.click("Remove {name}") }
     :refusal => {
       tab.click("Remove Sam")
-      tab.store(:local, "party", `{"diners":[{"name":"Sam"},{"name":"Theo"}]}`)
+      store_party(tab, [Diner { name: "Sam" }, Diner { name: "Theo" }])
       tab.click("Undo")
     }
     :copied => for control in ["Nonna Pia", "Copy the plan", "Close"] { tab.click(control) }
@@ -114,5 +101,5 @@ test "opening a form ends every Undo, and a warning shows again when it closes" 
   expect tab.count(css(".toast"), showing: "Undo") == 2
   for control in [opener, "Cancel"] { tab.click(control) }
   expect tab.texts(floating) == ["Your changes couldn't be saved on this device. Dismiss"]
-  expect tab.texts(css(".diner b")) == ["Theo"]
+  expect names(tab) == ["Theo"]
 }

@@ -1,9 +1,11 @@
 // The answers here were worked out by hand, from Nonna Pia's menu.
-import test_tabs { BrowserTab, css, open_tab }
+import test_tabs { css, open_tab }
+import ../rules/diner { Diner }
+import ../steps { store_party }
 
 with test_tabs
 
-const sam = `.chooser[data-seat="1"]`
+const sams_chooser = `.chooser[data-seat="1"]`
 
 test "a card opens its restaurant, and Back or Close shuts it" {
   tab = open_tab("/")
@@ -23,7 +25,7 @@ test "an address with an unknown restaurant shows the list" {
 
 test "a diner's choices are all listed, cheapest first, with surcharges included" {
   tab = open_tab("/?place=nonna-pia")
-  expect tab.texts(css("{sam} .dish")) == [
+  expect tab.texts(css("{sams_chooser} .dish")) == [
     "Marinara pizza",
     "Penne arrabbiata",
     "Margherita pizza",
@@ -32,7 +34,7 @@ test "a diner's choices are all listed, cheapest first, with surcharges included
     "Porcini risotto",
     "Diavola pizza",
   ]
-  expect tab.texts(css("{sam} .money"))
+  expect tab.texts(css("{sams_chooser} .money"))
     == ["$16.25", "$16.95", "$17.75", "$19.95", "$20.25", "$20.50", "$20.75"]
 }
 
@@ -40,8 +42,8 @@ test "the bill starts as the likely one, and follows each pick" {
   tab = open_tab("/?place=nonna-pia")
   expect tab.texts(css(".total")) == ["Total $44.80"]
   tab.click(css(`.chooser[data-seat="0"] > label:last-of-type`))
-  tab.click(css("{sam} > label:first-of-type"))
-  expect tab.is_checked(css("{sam} > label:first-of-type input"))
+  tab.click(css("{sams_chooser} > label:first-of-type"))
+  expect tab.is_checked(css("{sams_chooser} > label:first-of-type input"))
   expect tab.texts(css(".slip p")) == [
     "Porcini risotto $20.50",
     "olive oil instead of butter free",
@@ -86,10 +88,9 @@ test "the copied plan names each swap" {
 }
 
 test "a bill for twelve keeps its total in sight, and can be copied" {
-  guests = List.filled_by(12, number => `{"diet":"vegan","name":"Guest ` + "{number}" + `"}`)
   tab = open_tab("/?place=nonna-pia")
   tab.resize(1280, 800)
-  tab.store(:local, "party", `{"diners":[` + guests.join(",") + "]}")
+  store_party(tab, List.filled_by(12, i => Diner { name: "Guest {i}", diet: :vegan }))
   tab.scroll_by(css(".part"), 0.0, 900.0)
   total = tab.bounding_box(css(".total"))
   expect 0.0 < total.y and total.y + total.height < 800.0

@@ -1,6 +1,6 @@
-import json
 import test_tabs { BrowserTab, css, open_tab, wait }
 import ../rules/diner { Diet }
+import ../steps { add_diner, store_party }
 
 with test_tabs
 
@@ -13,10 +13,7 @@ test "a bill for eight says that an order is out of sight" {
   tab = open_tab("/")
   tab.resize(1280, 800)
   for number, diet in ["Vegan", "Omnivore", "Vegetarian", "Pescatarian", "Vegan"] {
-    tab.click("Add a diner")
-    tab.type("Name", "Guest {number}")
-    tab.click(diet)
-    tab.click("Save")
+    add_diner(tab, "Guest {number}", controls: [diet])
   }
 
   tab.click("Nonna Pia")
@@ -47,7 +44,7 @@ test "for any party, window and scroll, the bill counts just the orders that are
   var seen = Set<Int>()
   for size in [3, 12, 5, 8, 1, 7] {
     diners = List.filled_by(size, i => Diner { name: "Guest {i}", diet: Diet.all[(i + size) % 4] })
-    tab.store(:local, "party", `{"diners":` + json.encode(diners) + "}")
+    store_party(tab, diners)
     for (width, height) in [(1280, 800), (390, 800), (900, 600), (1280, 1400)] {
       tab.resize(width, height)
       _ = seen.add(expect_sign_is_right(tab))
