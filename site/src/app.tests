@@ -6,6 +6,7 @@ import ./rules/diner { Diner }
 import ./rules/party { Party }
 import ./rules/samples { at }
 import ./rules/week { Time }
+import ./steps { choose_time, day_and_time, has_places, sam, theo, time_slider }
 import ./town/town
 
 with test_tabs
@@ -20,7 +21,7 @@ fn expect_ranking(tab: BrowserTab, diners: [Diner], time: Time) {
 
 test "the first visit ranks the town for the example party, on Friday at seven" {
   tab = open_tab("/")
-  expect tab.is_visible("63 places where everyone can eat")
+  expect has_places(tab, 63)
   expect tab.texts(css(".rank")) == ["1", "2", "3", "4", "5", "6", "7", "8", "9", "10"]
   expect_ranking(tab, example, at(:friday, 19))
 }
@@ -31,7 +32,7 @@ test "a card shows each diner's likely order, with its swaps, and their sum" {
   card = ".match:nth-child(2)"
   expect tab.texts(css("{card} .name")) == ["Nonna Pia"]
   expect tab.texts(css("{card} figcaption")) == ["At least 5 choices each"]
-  expect tab.texts(css("{card} .plate[data-seat='1']")) == ["7"]
+  expect tab.texts(css("{card} .plate[data-seat='{sam}']")) == ["7"]
   expect tab.texts(css("{card} .who")) == ["Maya 5 choices", "Sam 7 choices", "Theo 5 choices"]
   expect tab.texts(css("{card} .dish"))
     == ["Margherita pizza", "Spaghetti carbonara", "Buttered pasta"]
@@ -44,16 +45,15 @@ test "a card shows each diner's likely order, with its swaps, and their sum" {
 
 test "Theo's likely order is a kids' main at each of the 51 places that have one for him" {
   tab = open_tab("/")
-  expect tab.texts(css(".match:first-child :is(.name, strong, [data-seat='2'] .dish)"))
+  expect tab.texts(css(".match:first-child :is(.name, strong, [data-seat='{theo}'] .dish)"))
     == ["The Tiffin Carrier", "$34.25", "Mild chicken tikka"]
   tab.click("Show all 63")
-  expect tab.count(css(".match [data-seat='2'] .badge", text: "kids’ menu")) == 51
+  expect tab.count(css(".match [data-seat='{theo}'] .badge", text: "kids’ menu")) == 51
 }
 
 test "the list follows the day and the time" {
   tab = open_tab("/")
-  tab.click("Monday")
-  tab.type("Time", "12:30 pm")
+  choose_time(tab, "Monday", "12:30 pm")
   expect tab.is_visible("Monday at 12:30 pm")
   expect_ranking(tab, example, at(:monday, 12, minute: 30))
   tab.reload()
@@ -64,7 +64,7 @@ test "one o'clock on Saturday night is on Sunday" {
   tab = open_tab("/")
   tab.click("Saturday")
   expect not tab.is_visible("That’s early on Sunday.")
-  tab.type("Slide through the day", "40")
+  tab.type(time_slider, "40")
   expect tab.is_visible("Saturday night at 1 am") and tab.is_visible("That’s early on Sunday.")
   expect tab.texts(css(`.segmented [aria-pressed="true"]`)) == ["Sat"]
   expect_ranking(tab, example, at(:sunday, 1))
@@ -111,7 +111,7 @@ test "each tab keeps its own time" {
   tab = open_tab("/")
   open_tab("/").click("Monday")
   tab.reload()
-  expect tab.texts(css("#when-title")) == ["Friday at 7 pm"]
+  expect day_and_time(tab) == "Friday at 7 pm"
 }
 
 test "pressing a bar of the chart picks that bar's time" {
@@ -121,7 +121,7 @@ test "pressing a bar of the chart picks that bar's time" {
     tab.point_at(css(".bars"), chart.width * (F64(slot) + 0.5) / 48.0, 20.0)
     tab.pointer_down()
     tab.pointer_up()
-    expect tab.texts(css("#when-title")) == [title]
+    expect day_and_time(tab) == title
   }
 }
 

@@ -1,6 +1,9 @@
 // Batter counts as dairy, in every dish. The answers are the owner's.
-import test_tabs { BrowserTab, css, open_tab }
-import ./steps { add_diner, has_dish, has_places, orders, remove_everyone, verdicts }
+import test_tabs { BrowserTab, open_tab }
+import ./steps {
+  add_diner, dishes, has_dish, has_places, orders, orders_at, pick, remove_everyone, verdicts,
+  whole_bill,
+}
 
 with test_tabs
 
@@ -15,14 +18,15 @@ test "a Sunday roast comes with no batter, or not at all, for someone who can't 
   set_time_limit(120s)
   tab = ana_alone_without_dairy()
   tab.visit("/?place=fox-ferry&day=sunday&time=1300")
-  choices = tab.texts(css(".chooser .order"))
+  choices = orders(tab, 0)
   expect choices.size == 3 and choices.has("Sunday roast $23.00 no batter (free)")
-  tab.click(css(".chooser label", showing: "Sunday roast"))
-  expect tab.texts(css(".receipt p")) == ["Sunday roast $23.00", "no batter free", "Total $23.00"]
+  pick(tab, 0, "Sunday roast")
+  expect whole_bill(tab) == ["Sunday roast $23.00", "no batter free", "Total $23.00"]
 
   tab.visit("/?place=the-drowned-anchor&day=sunday&time=1300")
-  expect tab.texts(css(".chooser .dish")) == ["Ham and chips", "Fish and chips"]
-  expect verdicts(tab, 0, ["Sunday roast"]) == ["Has batter"]
+  expect dishes(tab, 0) == ["Ham and chips", "Fish and chips"]
+  tab.click("Full menu")
+  expect verdicts(tab, "Sunday roast") == ["Has batter"]
 }
 
 test "the batter on tempura and fried chicken is dairy too" {
@@ -34,7 +38,7 @@ test "the batter on tempura and fried chicken is dairy too" {
     ("Paper Lantern", 6, "Shrimp tempura bowl"),
     ("Tiger & Magpie", 7, "Honey fried chicken"),
   ] {
-    choices = orders(tab, place, 0)
+    choices = orders_at(tab, place, 0)
     expect choices.size == count and not has_dish(choices, dish)
   }
 }
@@ -43,9 +47,9 @@ test "a kept pick of the roast is billed with no batter, whether or not that was
   set_time_limit(120s)
   tab = ana_alone_without_dairy()
   for extras in ["[]", `[{"out":"batter","surcharge":0}]`] {
-    pick = `{"dish":"Sunday roast","extras":` + extras + "}"
-    tab.store(:session, "picks", `{"stet_version":2,"by_place":{"fox-ferry":{"Ana":` + pick + "}}}")
+    kept = `{"dish":"Sunday roast","extras":` + extras + "}"
+    tab.store(:session, "picks", `{"stet_version":2,"by_place":{"fox-ferry":{"Ana":` + kept + "}}}")
     tab.visit("/?place=fox-ferry&day=sunday&time=1300")
-    expect tab.texts(css(".receipt p")) == ["Sunday roast $23.00", "no batter free", "Total $23.00"]
+    expect whole_bill(tab) == ["Sunday roast $23.00", "no batter free", "Total $23.00"]
   }
 }

@@ -2,7 +2,7 @@
 import random
 import test_tabs { BrowserTab, css, open_tab, role }
 import ./steps {
-  ana, change_diner, enter, has_dish, has_places, maya, needs, orders, sam, theo, verdicts,
+  ana, change_diner, enter, has_dish, has_places, maya, needs, orders_at, sam, theo, verdicts,
 }
 
 with test_tabs
@@ -20,7 +20,7 @@ test "disliked olives pass in olive oil, until they can't be had either" {
   enter(tab, "Dislikes", ["olives"])
   tab.click("Save")
   expect needs(tab, maya) == "Vegan · Dislikes olives" and has_places(tab, 63)
-  lenient = orders(tab, "Nonna Pia", maya)
+  lenient = orders_at(tab, "Nonna Pia", maya)
   expect lenient.size == 5 and has_dish(lenient, "Marinara pizza")
   expect lenient.has(
     "Porcini risotto $20.50 olive oil instead of butter (free), no aged cheese (free)"
@@ -31,7 +31,7 @@ test "disliked olives pass in olive oil, until they can't be had either" {
   tab.click("Save")
   expect needs(tab, maya) == "Vegan · No olives · Dislikes olives" and has_places(tab, 56)
   tab.click("Show all 56")
-  strict = orders(tab, "Nonna Pia", maya)
+  strict = orders_at(tab, "Nonna Pia", maya)
   expect strict.size == 3
   expect not has_dish(strict, "Porcini risotto") and not has_dish(strict, "Marinara pizza")
 }
@@ -40,7 +40,7 @@ test "Theo's foods pass in broth and fish sauce once they're only dislikes" {
   set_time_limit(120s)
   foods = ["fish", "shellfish", "spicy food", "eggplant", "mushrooms", "onion"]
   tab = open_tab("/")
-  expect orders(tab, "Saigon Scooter", theo).size == 4
+  expect orders_at(tab, "Saigon Scooter", theo).size == 4
   tab.click("Edit Theo")
   for food in foods { tab.click("Remove: {food}") }
   enter(tab, "Dislikes", foods)
@@ -52,12 +52,12 @@ test "Theo's foods pass in broth and fish sauce once they're only dislikes" {
     tab.reload()
   }
 
-  choices = orders(tab, "Saigon Scooter", theo)
+  choices = orders_at(tab, "Saigon Scooter", theo)
   expect choices.size == 5
   expect choices.has("Chicken pho $12.50") and choices.has("Shaking beef $19.00 no onion (free)")
 
   change_diner(tab, "Theo", ["fish"])
-  expect orders(tab, "Saigon Scooter", theo)
+  expect orders_at(tab, "Saigon Scooter", theo)
     .has("Chicken pho $12.95 tamari instead of fish sauce (+$0.45)")
 }
 
@@ -69,13 +69,15 @@ test "the full menu tells a dislike from a food that can't be had" {
   enter(tab, "Dislikes", ["mushrooms", "onion"])
   tab.click("Save")
   tab.click("Nonna Pia")
-  expect verdicts(tab, ana, ["Porcini risotto", "Lasagne", "Sunday ragù"])
+  tab.click("Full menu")
+  expect ["Porcini risotto", "Lasagne", "Sunday ragù"].map(dish => verdicts(tab, dish)[ana])
     == ["Dislikes mushrooms", "Dislikes onion", "Can’t be sure"]
 
   tab.click("Close")
   change_diner(tab, "Ana", ["wheat"])
   tab.click("Nonna Pia")
-  expect verdicts(tab, ana, ["Lasagne"]) == ["Has egg pasta and onion"]
+  tab.click("Full menu")
+  expect verdicts(tab, "Lasagne")[ana] == "Has egg pasta and onion"
 }
 
 test "the Dislikes box knows the same words, and goes by its own list" {

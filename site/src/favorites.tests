@@ -1,24 +1,21 @@
 // From the form's favorites to the marks, the likely order and the bill. The answers are the
 // owner's.
 import test_tabs { BrowserTab, css, open_tab, role }
-import ./steps { add_diner, ana, change_diner, has_dish, has_places, needs, theo, verdicts }
+import ./steps {
+  add_diner, ana, change_diner, dishes, has_dish, has_places, in_chooser, needs, orders, pick, theo,
+  total, verdicts,
+}
 
 with test_tabs
 
 // The open restaurant's choices that are marked, and the one that's checked.
-fn marked(tab: BrowserTab, seat: Int) -> List<Text> {
-  tab.texts(css(".chooser[data-seat='{seat}'] .order:has(.favorite) .dish"))
+fn marked(tab: BrowserTab, position: Int) -> List<Text> {
+  tab.texts(in_chooser(position, ".order:has(.favorite) .dish"))
 }
 
-fn chosen(tab: BrowserTab, seat: Int) -> Text {
-  tab.texts(css(".chooser[data-seat='{seat}'] :checked + .order .dish")).join("")
+fn chosen(tab: BrowserTab, position: Int) -> Text {
+  tab.texts(in_chooser(position, ":checked + .order .dish")).join("")
 }
-
-fn count_choices(tab: BrowserTab, seat: Int) -> Int {
-  tab.count(css(".chooser[data-seat='{seat}'] .order"))
-}
-
-fn total(tab: BrowserTab) -> Text { tab.texts(css(".total .money")).join("") }
 
 test "the form has seven favorites, which are described in its order" {
   tab = open_tab("/")
@@ -36,16 +33,16 @@ test "Theo's pizzas are marked, and the middle one is his likely order" {
   tab = open_tab("/")
   change_diner(tab, "Theo", ["pizza"])
   expect has_places(tab, 63)
-  expect tab.texts(css(".match:nth-child(2) :is(.name, strong, [data-seat='2'] .order)"))
+  expect tab.texts(css(".match:nth-child(2) :is(.name, strong, [data-seat='{theo}'] .order)"))
     == ["Nonna Pia", "$51.80", "Margherita pizza favorite $15.00"]
 
   tab.click("Nonna Pia")
-  expect count_choices(tab, theo) == 5 and total(tab) == "$51.80"
+  expect orders(tab, theo).size == 5 and total(tab) == "$51.80"
   expect marked(tab, theo).size == 3 and marked(tab, theo).all(it => it.ends_with(" pizza"))
 
   // A control is found by the name that a screen reader gives it.
   expect tab.is_checked(role(:radio, "Margherita pizza favorite $15.00"))
-  tab.click(css(".chooser[data-seat='2'] .dish", text: "Spaghetti carbonara"))
+  pick(tab, theo, "Spaghetti carbonara")
   expect total(tab) == "$54.80"
 }
 
@@ -54,12 +51,14 @@ test "a pick that isn't a favorite waits while its diner only eats those" {
   tab = open_tab("/")
   change_diner(tab, "Theo", ["pizza"])
   tab.click("Nonna Pia")
-  tab.click(css(".chooser[data-seat='2'] .dish", text: "Spaghetti carbonara"))
+  pick(tab, theo, "Spaghetti carbonara")
   tab.click("Close")
   change_diner(tab, "Theo", ["Only eats these"])
   tab.click("Nonna Pia")
-  expect count_choices(tab, theo) == 3 and total(tab) == "$51.80"
-  expect verdicts(tab, theo, ["Spaghetti carbonara", "Sunday ragù", "Lasagne", "Margherita pizza"])
+  expect orders(tab, theo).size == 3 and total(tab) == "$51.80"
+  tab.click("Full menu")
+  some_dishes = ["Spaghetti carbonara", "Sunday ragù", "Lasagne", "Margherita pizza"]
+  expect some_dishes.map(dish => verdicts(tab, dish)[theo])
     == ["Not a favorite", "Can’t be sure", "Has onion", "Yes"]
 
   tab.click("Close")
@@ -85,24 +84,21 @@ test "the switch narrows the ranking, the chart and the reasons, until no favori
   expect tab.is_checked("Only eats these")
 }
 
-fn anas_orders(tab: BrowserTab, place: Str) -> List<Text> {
-  tab.visit("/?place={place}")
-  found = tab.texts(css(".chooser[data-seat='3'] .order"))
-  tab.click("Close")
-  found
-}
-
 test "rice that's needed in place of naan counts, and an unlisted stock doesn't" {
   set_time_limit(120s)
   tab = open_tab("/")
   add_diner(tab, "Ana", controls: ["rice", "Only eats these"])
-  chinese = anas_orders(tab, "golden-carp")
+  tab.visit("/?place=golden-carp")
+  chinese = orders(tab, ana)
   expect chinese.size == 6 and not has_dish(chinese, "Eggplant clay pot")
-  with_naan = anas_orders(tab, "the-tiffin-carrier")
+  tab.visit("/?place=the-tiffin-carrier")
+  with_naan = orders(tab, ana)
   expect with_naan.size == 4 and not has_dish(with_naan, "Butter chicken")
 
+  tab.click("Close")
   change_diner(tab, "Ana", ["wheat"])
-  with_rice = anas_orders(tab, "the-tiffin-carrier")
+  tab.visit("/?place=the-tiffin-carrier")
+  with_rice = orders(tab, ana)
   expect with_rice.size == 7
   expect with_rice.has("Butter chicken favorite $15.75 rice instead of naan (+$0.75)")
 }
@@ -112,15 +108,14 @@ test "chicken that's swapped out isn't a favorite" {
   tab = open_tab("/")
   add_diner(tab, "Ana", controls: ["chicken"])
   tab.visit("/?place=golden-carp")
-  expect count_choices(tab, ana) == 7 and chosen(tab, ana) == "Kung pao stir-fry"
-  expect tab.has_text(css(".chooser[data-seat='3']"), "Eggplant clay pot")
+  expect orders(tab, ana).size == 7 and chosen(tab, ana) == "Kung pao stir-fry"
+  expect dishes(tab, ana).has("Eggplant clay pot")
 
   tab.click("Close")
   change_diner(tab, "Ana", ["Vegetarian"])
   tab.visit("/?place=golden-carp")
-  expect count_choices(tab, ana) == 3 and marked(tab, ana) == []
-  expect tab.texts(css(".chooser[data-seat='3'] .order"))
-    .has("Kung pao stir-fry $17.50 tofu instead of chicken (free)")
+  expect orders(tab, ana).size == 3 and marked(tab, ana) == []
+  expect orders(tab, ana).has("Kung pao stir-fry $17.50 tofu instead of chicken (free)")
   expect chosen(tab, ana) == "Buddha's delight"
 
   tab.click("Close")

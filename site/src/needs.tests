@@ -1,6 +1,6 @@
 // From a diner's form to the dishes that they're offered. The answers were worked out by hand.
 import test_tabs { BrowserTab, css, open_tab }
-import ./steps { add_diner, ana, change_diner, needs, sam }
+import ./steps { add_diner, ana, change_diner, dishes, has_places, needs, orders, sam }
 
 with test_tabs
 
@@ -19,33 +19,30 @@ fn have_ana_avoid(tab: BrowserTab, word: Str) {
   tab.press_in("Save", "enter")
 }
 
-fn dishes(tab: BrowserTab, place: Str, seat: Int) -> List<Text> {
-  tab.visit("/?place={place}")
-  tab.texts(css(".chooser[data-seat='{seat}'] .dish"))
-}
-
-fn orders(tab: BrowserTab, place: Str, seat: Int) -> List<Text> {
-  tab.visit("/?place={place}")
-  tab.texts(css(".chooser[data-seat='{seat}'] .order"))
-}
-
 test "ginger can be avoided, which rules out what lists it and what might have it" {
+  set_time_limit(120s)
   tab = with_ana()
-  before = dishes(tab, "golden-carp", ana)
+  tab.visit("/?place=golden-carp")
+  before = dishes(tab, ana)
   have_ana_avoid(tab, "Ginger")
   expect needs(tab, ana) == "No ginger"
 
-  after = dishes(tab, "golden-carp", ana)
+  tab.visit("/?place=golden-carp")
+  after = dishes(tab, ana)
   expect (before.size, after.size) == (7, 5)
   expect before.filter(it => not after.has(it)) == ["Eggplant clay pot", "Steamed sea bass"]
 }
 
 test "basil is left off a pizza, and rules out pesto" {
+  set_time_limit(120s)
   tab = with_ana()
-  expect dishes(tab, "sprout", ana).has("Pesto pasta")
+  tab.visit("/?place=sprout")
+  expect dishes(tab, ana).has("Pesto pasta")
   have_ana_avoid(tab, "basil")
-  expect orders(tab, "nonna-pia", ana).has("Margherita pizza $15.00 no basil (free)")
-  expect not dishes(tab, "sprout", ana).has("Pesto pasta")
+  tab.visit("/?place=nonna-pia")
+  expect orders(tab, ana).has("Margherita pizza $15.00 no basil (free)")
+  tab.visit("/?place=sprout")
+  expect not dishes(tab, ana).has("Pesto pasta")
 }
 
 fn switch_something_else(tab: BrowserTab, name: Str) {
@@ -54,14 +51,17 @@ fn switch_something_else(tab: BrowserTab, name: Str) {
 }
 
 test "someone who avoids something else loses just the dish with an unlisted stock" {
+  set_time_limit(120s)
   tab = with_ana()
-  before = dishes(tab, "golden-carp", ana)
+  tab.visit("/?place=golden-carp")
+  before = dishes(tab, ana)
   switch_something_else(tab, "Ana")
   expect needs(tab, ana) == "Other needs: ask the kitchen"
   tab.reload()
   expect needs(tab, ana) == "Other needs: ask the kitchen"
 
-  after = dishes(tab, "golden-carp", ana)
+  tab.visit("/?place=golden-carp")
+  after = dishes(tab, ana)
   expect after.size == 6 and after == before.filter(it => it != "Eggplant clay pot")
 
   switch_something_else(tab, "Ana")
@@ -69,6 +69,7 @@ test "someone who avoids something else loses just the dish with an unlisted sto
 }
 
 test "other needs come last in a diner's description, and in their line of the plan" {
+  set_time_limit(120s)
   tab = open_tab("/")
   switch_something_else(tab, "Sam")
   expect needs(tab, sam) == "No wheat · Other needs: ask the kitchen"
@@ -84,26 +85,33 @@ test "other needs come last in a diner's description, and in their line of the p
 }
 
 test "Sam isn't offered falafel or romesco, which may have wheat" {
+  set_time_limit(120s)
   tab = open_tab("/")
-  expect tab.is_visible("63 places where everyone can eat")
-  lebanese = dishes(tab, "sumac-social", sam)
+  expect has_places(tab, 63)
+  tab.visit("/?place=sumac-social")
+  lebanese = dishes(tab, sam)
   expect lebanese.size == 6 and not lebanese.has("Falafel plate")
-  spanish = dishes(tab, "sal-y-humo", sam)
+  tab.visit("/?place=sal-y-humo")
+  spanish = dishes(tab, sam)
   expect spanish.size == 5 and not spanish.has("Charred cauliflower with romesco")
 }
 
 test "naan may have egg, so it's swapped for rice" {
+  set_time_limit(120s)
   tab = with_ana()
   have_ana_avoid(tab, "egg")
-  expect orders(tab, "the-tiffin-carrier", ana)
-    .has("Butter chicken $15.75 rice instead of naan (+$0.75)")
+  tab.visit("/?place=the-tiffin-carrier")
+  expect orders(tab, ana).has("Butter chicken $15.75 rice instead of naan (+$0.75)")
 }
 
 test "meatballs may have dairy" {
+  set_time_limit(120s)
   tab = with_ana()
-  expect dishes(tab, "sal-y-humo", ana).has("Albóndigas")
+  tab.visit("/?place=sal-y-humo")
+  expect dishes(tab, ana).has("Albóndigas")
   have_ana_avoid(tab, "dairy")
-  expect not dishes(tab, "sal-y-humo", ana).has("Albóndigas")
+  tab.visit("/?place=sal-y-humo")
+  expect not dishes(tab, ana).has("Albóndigas")
 }
 
 test "the page says that recipes vary" {

@@ -6,13 +6,7 @@ import ./rules/diner { Diner }
 import ./rules/menu { Dish, Restaurant, Swap }
 import ./rules/outing { Outing }
 import ./rules/week { Time }
-import ./steps { store_party }
-
-pub fn set_plan(tab: BrowserTab, diners: List<Diner>, when: Outing) {
-  store_party(tab, diners)
-  tab.click(when.day.label)
-  tab.type("Slide through the day", "{when.slot}")
-}
+import ./steps { billed, boxes, in_chooser, menu_dishes, orders, ticked }
 
 fn request(swap: Swap) -> Text {
   substitute = swap.into else return "no {swap.out.label}"
@@ -41,21 +35,18 @@ pub fn expect_cards(tab: BrowserTab, diners: [Diner], ranking: [Expected]) {
 }
 
 pub fn expect_choices(tab: BrowserTab, diners: [Diner], choices: [List<Plate>]) {
-  for place, plates in choices {
-    chooser = ".chooser[data-seat='{place}']"
-    expect tab.texts(css("{chooser} .order")) == plates.map(order_line)
+  for position, plates in choices {
+    expect orders(tab, position) == plates.map(order_line)
     if not plates.is_empty() {
-      expect tab.texts(css("{chooser} legend b")) == [diners[place].name]
+      expect tab.texts(in_chooser(position, "legend b")) == [diners[position].name]
     }
   }
 }
 
-// `boxes` are those under the selected dish, and `plate` has the swaps that are made.
-pub fn expect_boxes(tab: BrowserTab, place: Int, boxes: [Swap], plate: Plate) {
-  rows = ".chooser[data-seat='{place}'] .extras label"
-  expect tab.texts(css(rows)) == boxes.map(it => requests([it]))
-  expect tab.texts(css("{rows}:has(:checked)"))
-    == boxes.filter(it => plate.swaps.has(it)).map(it => requests([it]))
+// `offers` have a box under the selected dish, and `plate` has the swaps that are made.
+pub fn expect_boxes(tab: BrowserTab, position: Int, offers: [Swap], plate: Plate) {
+  expect boxes(tab, position) == offers.map(it => requests([it]))
+  expect ticked(tab, position) == offers.filter(it => plate.swaps.has(it)).map(it => requests([it]))
 }
 
 pub fn click_box(tab: BrowserTab, diner: Diner, swap: Swap) {
@@ -65,22 +56,24 @@ pub fn click_box(tab: BrowserTab, diner: Diner, swap: Swap) {
 // Checks the receipt and the copied plan. `plates` has one for each diner.
 pub fn expect_bill(tab: BrowserTab, diners: [Diner], plates: [Plate]) {
   var copied = List<Text>()
-  for place, plate in plates {
-    expect tab.texts(css(".item[data-seat='{place}'] p"))
+  for position, plate in plates {
+    expect billed(tab, position)
       == ["{plate.dish.name} {money(plate.dish.price)}"]
         + plate.swaps.map(it => "{request(it)} {extra(it)}")
 
     changes = if plate.swaps.is_empty() { "" } else { " with {requests(plate.swaps)}" }
-    note = if diners[place].avoids_something_else { " (other needs: ask the kitchen)" } else { "" }
-    copied.push("{diners[place].name}: {plate.dish.name}{changes}, {money(plate.price)}{note}")
+    diner = diners[position]
+    note = if diner.avoids_something_else { " (other needs: ask the kitchen)" } else { "" }
+
+    copied.push("{diner.name}: {plate.dish.name}{changes}, {money(plate.price)}{note}")
   }
 
-  total = money(plates.sum(it => it.price))
+  sum = money(plates.sum(it => it.price))
   expect tab.texts(css(".slip b")) == diners.map(it => it.name)
   expect tab.texts(css(".chooser :checked + .order")) == plates.map(order_line)
-  expect tab.texts(css(".total")) == ["Total {total}"]
+  expect tab.texts(css(".total")) == ["Total {sum}"]
   tab.click("Copy the plan")
-  expect (tab.copied() else "").lines()[1..].map(it => Text(it)) == copied + ["Total: {total}"]
+  expect (tab.copied() else "").lines()[1..].map(it => Text(it)) == copied + ["Total: {sum}"]
 
   // The toast can cover the button, and only fades while the pointer is elsewhere.
   tab.hover(css(".total"))
@@ -121,7 +114,7 @@ fn contents(dish: Dish) -> Text {
 pub fn expect_menu(tab: BrowserTab, restaurant: Restaurant, diners: [Diner], time: Time) {
   menu = restaurant.menu
   expect tab.texts(css(".menu thead th"))[2..] == diners.map(it => it.name)
-  expect tab.texts(css(".title b")) == menu.map(dish => dish.name)
+  expect menu_dishes(tab) == menu.map(dish => dish.name)
   expect tab.texts(css(".menu .money")) == menu.map(dish => money(dish.price))
   expect tab.texts(css(".contents")) == menu.map(contents)
   expect tab.texts(css(".verdict")) == menu.flat_map(dish => diners.map(it => verdict(dish, it)))

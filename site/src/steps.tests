@@ -3,6 +3,7 @@
 import json
 import test_tabs { BrowserTab, css, open_blank_tab }
 import ./rules/diner { Diner }
+import ./rules/outing { Outing }
 import ./rules/party { Party }
 
 pub fn open_phone(width: Int = 390, height: Int = 844) -> BrowserTab {
@@ -69,31 +70,94 @@ pub fn enter(tab: BrowserTab, box: Str, words: [Str]) {
   }
 }
 
-// The results
+// The day and time, and the results
+
+pub const time_slider = "Slide through the day"
+
+pub fn choose_time(tab: BrowserTab, day: Str, time: Str) {
+  tab.click(day)
+  tab.type("Time", time)
+}
+
+pub fn set_plan(tab: BrowserTab, diners: List<Diner>, when: Outing) {
+  store_party(tab, diners)
+  tab.click(when.day.label)
+  tab.type(time_slider, "{when.slot}")
+}
+
+pub fn day_and_time(tab: BrowserTab) -> Text { tab.texts(css("#when-title")).join("") }
 
 pub fn has_places(tab: BrowserTab, count: Int) -> Bool {
   tab.texts(css("#results-title")) == ["{count} places where everyone can eat"]
 }
 
-// A restaurant
+// The open restaurant
 
-// The whole text of each of a diner's choices.
-pub fn orders(tab: BrowserTab, place: Str, seat: Int) -> List<Text> {
-  tab.click(place)
-  found = tab.texts(css(".chooser[data-seat='{seat}'] .order"))
+// A target among a diner's choices.
+pub fn in_chooser(position: Int, selector: Str, text: Str? = none) -> Text {
+  css(".chooser[data-seat='{position}'] {selector}", text: text)
+}
+
+// The name of each of a diner's choices.
+pub fn dishes(tab: BrowserTab, position: Int) -> List<Text> {
+  tab.texts(in_chooser(position, ".dish"))
+}
+
+// The whole text of each, with its price and its swaps.
+pub fn orders(tab: BrowserTab, position: Int) -> List<Text> {
+  tab.texts(in_chooser(position, ".order"))
+}
+
+// The same, at a restaurant that's opened by its name and then closed again.
+pub fn orders_at(tab: BrowserTab, restaurant: Str, position: Int) -> List<Text> {
+  tab.click(restaurant)
+  found = orders(tab, position)
   tab.click("Close")
   found
 }
 
 pub fn has_dish(among: [Text], dish: Str) -> Bool { among.any(it => it.starts_with(dish)) }
 
-// What the open restaurant's full menu says of each dish, for one diner.
-pub fn verdicts(tab: BrowserTab, seat: Int, dishes: [Str]) -> List<Text> {
-  tab.click("Full menu")
-  menu = tab.texts(css(".title b"))
-  all = tab.texts(css(".verdict"))
-  dishes.map(dish => {
-    row = menu.find_where(it => it == dish) else panic("it's on the menu")
-    all[row * (all.size / menu.size) + seat]
-  })
+pub fn pick(tab: BrowserTab, position: Int, dish: Str) {
+  tab.click(in_chooser(position, ".dish", text: dish))
+}
+
+// The tick boxes under a diner's selected dish.
+pub fn boxes(tab: BrowserTab, position: Int) -> List<Text> {
+  tab.texts(in_chooser(position, ".extras label"))
+}
+
+pub fn ticked(tab: BrowserTab, position: Int) -> List<Text> {
+  tab.texts(in_chooser(position, ".extras label:has(:checked)"))
+}
+
+// A diner's lines on the bill: their dish, and then each swap.
+pub fn billed(tab: BrowserTab, position: Int) -> List<Text> {
+  tab.texts(css(".item[data-seat='{position}'] p"))
+}
+
+// Everyone's lines, and then the total's.
+pub fn whole_bill(tab: BrowserTab) -> List<Text> { tab.texts(css(".receipt p")) }
+
+pub fn total(tab: BrowserTab) -> Text { tab.texts(css(".total .money")).join("") }
+
+// Closes the restaurant, chooses another time, and loads its address with no time in it.
+pub fn reopen_at(tab: BrowserTab, day: Str, time: Str) {
+  address = tab.address()
+  tab.click("Close")
+  choose_time(tab, day, time)
+  tab.visit(address.cut('&').0)
+}
+
+// The full menu, once it's showing
+
+pub fn menu_dishes(tab: BrowserTab) -> List<Text> { tab.texts(css(".title b")) }
+
+pub fn menu_row(tab: BrowserTab, dish: Str) -> Int {
+  menu_dishes(tab).find_where(it => it == dish) else panic("it's on the menu")
+}
+
+// What it says of this dish for each diner.
+pub fn verdicts(tab: BrowserTab, dish: Str) -> List<Text> {
+  tab.texts(css(".menu tbody tr:nth-child({menu_row(tab, dish) + 1}) .verdict"))
 }

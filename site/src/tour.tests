@@ -4,7 +4,7 @@ import test_tabs { BrowserTab, css, open_tab }
 import ./model { Plate }
 import ./readback {
   expect_bill, expect_cards, expect_choices, expect_menu, expect_ruled_out, expect_sittings,
-  objection, set_plan,
+  objection,
 }
 import ./rules/diner { Diet, Diner }
 import ./rules/favorite { Favorite }
@@ -13,6 +13,7 @@ import ./rules/menu { Dish, Restaurant, Swap }
 import ./rules/outing { Outing, slots_a_day }
 import ./rules/sources { sources }
 import ./rules/week { Day, Time }
+import ./steps { pick, set_plan }
 import ./town/town
 
 with test_tabs
@@ -23,10 +24,6 @@ fn diner_who_needs(swaps: [Swap], dish: Dish) -> Diner {
   served = kept + swaps.filter_map(swap => swap.into)
   avoids = Food.all.filter(food => not sources(food).any(it => served.has(it)))
   Diner { name: "Kit", avoids, is_child: true }
-}
-
-fn pick(tab: BrowserTab, place: Int, choice: Int) {
-  tab.click(css(".chooser[data-seat='{place}'] > label:nth-of-type({choice + 1})"))
 }
 
 fn expect_order_is_spelled_out(
@@ -47,7 +44,8 @@ fn expect_order_is_spelled_out(
   choices = model.choices(restaurant, diner, time)
   tab.click(restaurant.name)
   expect_choices(tab, [diner], [choices])
-  pick(tab, 0, choices.find(plate) else panic("it's one of their choices"))
+  expect choices.has(plate)
+  pick(tab, 0, plate.dish.name)
   expect_bill(tab, [diner], [plate])
   tab.click("Close")
 }
@@ -77,7 +75,7 @@ test "every substitution that someone could need is named, with its surcharge" {
 }
 
 // Most diners avoid something that this kitchen can swap, so that swaps are common.
-fn draw_party(restaurant: Restaurant, edit rng: Rng) -> List<Diner> {
+fn draw_guests(restaurant: Restaurant, edit rng: Rng) -> List<Diner> {
   swappable = restaurant.menu.flat_map(dish => dish.swaps.flat_map(swap => swap.out.foods.list()))
   foods = swappable.repeat(3) + Food.all.list()
   var diners = List<Diner>()
@@ -124,10 +122,9 @@ fn expect_ordering(
   var plates = copy model.ranking([restaurant], diners, time)[0].likely
   expect_bill(tab, diners, plates)
   for _ in 0..2 {
-    place = rng.below(diners.size)
-    choice = rng.below(choices[place].size)
-    pick(tab, place, choice)
-    plates[place] = choices[place][choice]
+    position = rng.below(diners.size)
+    plates[position] = choices[position][rng.below(choices[position].size)]
+    pick(tab, position, plates[position].dish.name)
   }
 
   expect_bill(tab, diners, plates)
@@ -140,7 +137,7 @@ test "every restaurant says what the model does, for a drawn party and time" {
   all = town.restaurants()
   tab = open_tab("/")
   for restaurant in all {
-    diners = draw_party(restaurant, edit rng)
+    diners = draw_guests(restaurant, edit rng)
     when = draw_outing(restaurant, edit rng)
     set_plan(tab, diners, when)
     tab.type("Cuisine", restaurant.cuisine)

@@ -1,16 +1,19 @@
 // The ticket's cases for extras, and others that were worked out by hand from the menus.
 import random { Rng }
-import test_tabs { BrowserTab, css, open_blank_tab, open_tab, role, wait }
+import test_tabs { BrowserTab, css, open_tab, role, wait }
 import ../model
 import ../readback {
-  click_box, expect_bill, expect_boxes, expect_cards, expect_choices, expect_menu, set_plan,
+  click_box, expect_bill, expect_boxes, expect_cards, expect_choices, expect_menu,
 }
 import ../rules/diner { Diet }
 import ../rules/favorite { Favorite }
 import ../rules/food { Food }
 import ../rules/outing { Outing }
 import ../rules/samples { at }
-import ../steps { change_diner, maya, rename_diner, sam, store_party, theo }
+import ../steps {
+  billed, boxes, change_diner, in_chooser, maya, open_phone, orders, pick, rename_diner, reopen_at,
+  sam, set_plan, store_party, theo, ticked, total,
+}
 import ../town/town
 
 with test_tabs
@@ -26,26 +29,8 @@ const wrap = "lettuce wrap instead of brioche bun (free)"
 const sourdough = "sourdough instead of brioche bun (+$0.50)"
 const vegan_cheddar = "vegan cheese instead of cheddar (+$1.85)"
 
-fn within(seat: Int, selector: Str) -> Text { css(".chooser[data-seat='{seat}'] {selector}") }
-
-fn boxes(tab: BrowserTab, seat: Int) -> List<Text> { tab.texts(within(seat, ".extras label")) }
-
-fn ticked(tab: BrowserTab, seat: Int) -> List<Text> {
-  tab.texts(within(seat, ".extras label:has(:checked)"))
-}
-
-fn line(tab: BrowserTab, seat: Int) -> Text {
-  tab.texts(within(seat, ":checked + .order")).join("")
-}
-
-fn billed(tab: BrowserTab, seat: Int) -> List<Text> {
-  tab.texts(css(".item[data-seat='{seat}'] p"))
-}
-
-fn total(tab: BrowserTab) -> Text { tab.texts(css(".total .money")).join("") }
-
-fn pick(tab: BrowserTab, seat: Int, dish: Str) {
-  tab.click(css(".chooser[data-seat='{seat}'] .dish", text: dish))
+fn line(tab: BrowserTab, position: Int) -> Text {
+  tab.texts(in_chooser(position, ":checked + .order")).join("")
 }
 
 fn open_alone(diner: Diner, place: Str) -> BrowserTab {
@@ -73,7 +58,7 @@ test "extras are on the line, the bill and the plan, outlast a reload and leave 
   tab.click("{free_base} for Maya")
   swaps = "{free_base}, {vegan_cheese}, {no_basil}"
   for _ in 0..2 {
-    expect tab.texts(within(maya, ".order"))[2] == "Margherita pizza $19.60 {swaps}"
+    expect orders(tab, maya)[2] == "Margherita pizza $19.60 {swaps}"
     expect ticked(tab, maya) == [free_base, no_basil] and total(tab) == "$47.55"
     tab.reload()
   }
@@ -122,23 +107,18 @@ test "an extra that the page comes to make is charged once, and is ticked again 
   expect boxes(tab, theo).size == 3 and ticked(tab, theo) == [free_pasta]
 }
 
-fn reopen_at(tab: BrowserTab, time: Str) {
-  tab.type("Time", time)
-  tab.visit("/?place=nonna-pia")
-}
-
 test "extras wait with their pick while it isn't served, and follow a rename" {
   set_time_limit(120s)
   tab = open_tab("/?place=nonna-pia")
   pick(tab, sam, "Porcini risotto")
   tab.click("{no_cheese} for Sam")
   expect total(tab) == "$45.35"
-  tab.click("Close")
-  reopen_at(tab, "noon")
+  reopen_at(tab, "Friday", "noon")
   expect line(tab, sam) == "Spaghetti carbonara $19.95 {free_pasta}" and total(tab) == "$44.80"
   tab.click("Close")
   rename_diner(tab, "Sam", "Samuel")
-  reopen_at(tab, "7 pm")
+  tab.type("Time", "7 pm")
+  tab.visit("/?place=nonna-pia")
   expect line(tab, sam) == "Porcini risotto $20.50 {no_cheese}" and total(tab) == "$45.35"
   expect tab.is_checked("{no_cheese} for Samuel")
 }
@@ -193,7 +173,7 @@ test "Tab goes from the selected dish through its boxes, and Space ticks one and
   set_time_limit(120s)
   tab = open_tab("/?place=nonna-pia")
   expect tab.count(role(:group, "On request for Maya’s Margherita pizza")) == 1
-  tab.press_in(within(maya, ":checked"), "tab")
+  tab.press_in(in_chooser(maya, ":checked"), "tab")
   for (swap, sum) in [(free_base, "$47.55"), (no_basil, "$47.55")] {
     tab.press("space")
     expect tab.is_focused("{swap} for Maya") and tab.is_checked("{swap} for Maya")
@@ -201,11 +181,11 @@ test "Tab goes from the selected dish through its boxes, and Space ticks one and
     tab.press("tab")
   }
 
-  expect tab.is_focused(within(sam, ":checked"))
+  expect tab.is_focused(in_chooser(sam, ":checked"))
   for _ in 0..3 { tab.press("shift+tab") }
   tab.press("down")
   expect line(tab, maya).starts_with("Ortolana pizza") and ticked(tab, maya) == []
-  expect tab.is_focused(within(maya, ":checked"))
+  expect tab.is_focused(in_chooser(maya, ":checked"))
 }
 
 // A pixel's drift is only rounding.
@@ -218,9 +198,7 @@ fn expect_still_when_tapped(tab: BrowserTab, target: Str) {
 
 test "on a phone, each box is a row that a finger can hit, and what's tapped stays under it" {
   set_time_limit(120s)
-  tab = open_blank_tab()
-  tab.add_touch_screen()
-  tab.resize(320, 640)
+  tab = open_phone(width: 320, height: 640)
   tab.visit("/?place=nonna-pia")
   rows = tab.bounding_boxes(css(".extras label"))
   expect rows.size == 5 and rows.all(it => it.height >= 44.0 and it.width >= 240.0)
@@ -228,18 +206,18 @@ test "on a phone, each box is a row that a finger can hit, and what's tapped sta
 
   // All of Theo's rows are in sight first, since two quick taps at one spot count as a double tap.
   tab.hover(css(".total"))
-  tab.hover(within(theo, "legend"))
+  tab.hover(in_chooser(theo, "legend"))
   for row in 1..=3 {
-    expect_still_when_tapped(tab, within(theo, ".extras label:nth-of-type({row})"))
+    expect_still_when_tapped(tab, in_chooser(theo, ".extras label:nth-of-type({row})"))
   }
 
   expect ticked(tab, theo) == [free_pasta, oil, no_cheese]
-  expect_still_when_tapped(tab, within(theo, "> label:nth-of-type(2)"))
+  expect_still_when_tapped(tab, in_chooser(theo, "> label:nth-of-type(2)"))
   expect line(tab, theo) == "Marinara pizza $13.50"
 }
 
 // The same two names come in either order, with needs that change their boxes and the page's swaps.
-fn draw_party(edit rng: Rng) -> List<Diner> {
+fn draw_al_and_bo(edit rng: Rng) -> List<Diner> {
   var diners = ["Al", "Bo"].map(name => Diner {
     name,
     diet: if rng.chance(0.2) { Diet.vegetarian } else { Diet.omnivore },
@@ -262,7 +240,7 @@ test "whatever is picked, ticked or changed between visits, the page says what t
   americans = town.restaurants().filter(it => it.cuisine == "American")
   tab = open_tab("/")
   for _ in 0..20 {
-    diners = draw_party(edit rng)
+    diners = draw_al_and_bo(edit rng)
     time = at(:friday, [13, 19, 23][rng.below(3)])
     set_plan(tab, diners, Outing.around(time))
     tab.type("Cuisine", "American")
@@ -272,15 +250,16 @@ test "whatever is picked, ticked or changed between visits, the page says what t
     place = model.ranking([restaurant], diners, time).first() else continue
     tab.click(place.name)
     var lines = copy place.choices, plates = List<model.Plate>()
-    for seat, diner in diners {
+    for position, diner in diners {
       var (dish, ticks) = kept.get((place.name, diner.name)) else ("", [])
       if rng.chance(0.2) {
-        other = lines[seat][rng.below(lines[seat].size)].dish.name
-        pick(tab, seat, other)
+        other = lines[position][rng.below(lines[position].size)].dish.name
+        pick(tab, position, other)
         if other != dish { (dish, ticks) = (other, []) }
       }
 
-      choice = place.choices[seat].first_where(it => it.dish.name == dish) else place.likely[seat]
+      choice =
+        place.choices[position].first_where(it => it.dish.name == dish) else place.likely[position]
       offers = model.boxes(choice, diner)
       for _ in 0..min(rng.below(4), offers.size) {
         swap = offers[rng.below(offers.size)]
@@ -292,8 +271,8 @@ test "whatever is picked, ticked or changed between visits, the page says what t
       }
 
       plate = if choice.dish.name == dish { model.with_ticks(choice, ticks, diner) } else { choice }
-      expect_boxes(tab, seat, offers, plate)
-      lines[seat] = place.choices[seat].map(it => if it == choice { plate } else { it })
+      expect_boxes(tab, position, offers, plate)
+      lines[position] = place.choices[position].map(it => if it == choice { plate } else { it })
       plates.push(plate)
       most_ticks = max(most_ticks, ticks.size)
       ticks_that_waited += ticks.count(it => not plate.swaps.has(it))

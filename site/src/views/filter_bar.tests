@@ -1,4 +1,5 @@
 import test_tabs { css, open_tab }
+import ../steps { has_places }
 
 with test_tabs
 
@@ -17,5 +18,5 @@ test "filters narrow both lists, and can be cleared" {
   tab.type("Budget", "Up to $12 a head")
   expect tab.is_visible("None of them fits these filters.")
   tab.click("Clear filters")
-  expect tab.is_visible("63 places where everyone can eat")
+  expect has_places(tab, 63)
 }

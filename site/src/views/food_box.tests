@@ -4,7 +4,7 @@ import test_tabs { BrowserTab, css, open_blank_tab, open_tab, role }
 import ../rules/diner { Diner }
 import ../rules/food { Food }
 import ../rules/spellings { foods_spelled, spellings }
-import ../steps { needs, sam, store_party, stored_party }
+import ../steps { dishes, has_places, needs, orders, sam, store_party, stored_party }
 
 with test_tabs
 
@@ -54,10 +54,8 @@ test "nuts means peanuts and tree nuts, so the cashews come out of the biryani" 
   expect tab.texts(css(".match:first-child .name")) == ["Nonna Pia"]
 
   tab.visit("/?place=the-tiffin-carrier")
-  chooser = `.chooser[data-seat="1"]`
-  dishes = tab.texts(css("{chooser} .dish"))
-  expect dishes.size == 6 and not dishes.has("Butter chicken")
-  expect tab.texts(css("{chooser} label")).has("Vegetable biryani $13.50 no cashews (free)")
+  expect dishes(tab, sam).size == 6 and not dishes(tab, sam).has("Butter chicken")
+  expect orders(tab, sam).has("Vegetable biryani $13.50 no cashews (free)")
 }
 
 test "nuts adds tree nuts to peanuts" {
@@ -110,7 +108,7 @@ test "milk is dairy" {
   enter(tab, "Milk")
   tab.click("Save")
   expect needs(tab, sam) == "No wheat or dairy"
-  expect tab.is_visible("61 places where everyone can eat")
+  expect has_places(tab, 61)
 }
 
 test "plurals and everyday words are understood" {

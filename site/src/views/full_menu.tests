@@ -2,7 +2,7 @@ import random
 import test_tabs { BoundingBox, BrowserTab, css, open_tab }
 import ../rules/diner { Diner }
 import ../rules/party { Party }
-import ../steps { store_party }
+import ../steps { menu_dishes, menu_row, store_party, verdicts }
 
 with test_tabs
 
@@ -10,14 +10,6 @@ fn open_menu() -> BrowserTab {
   tab = open_tab("/?place=nonna-pia")
   tab.click("Full menu")
   tab
-}
-
-fn row(tab: BrowserTab, dish: Str) -> Int {
-  tab.texts(css(".title b")).find_where(it => it == dish) else panic("it's on the menu")
-}
-
-fn verdicts(tab: BrowserTab, dish: Str) -> List<Text> {
-  tab.texts(css(".verdict")).chunk(row(tab, dish), 3).list()
 }
 
 test "each dish says who can have it, and why the others can't" {
@@ -29,14 +21,14 @@ test "each dish says who can have it, and why the others can't" {
   ]
   expect verdicts(tab, "Diavola pizza")[0] == "Has pepperoni"
   expect verdicts(tab, "Buttered pasta") == ["Children only", "Children only", "Yes"]
-  expect tab.texts(css(".menu .money"))[row(tab, "Spaghetti carbonara")] == "$18.00"
+  expect tab.texts(css(".menu .money"))[menu_row(tab, "Spaghetti carbonara")] == "$18.00"
 }
 
 test "a dish with an unlisted sauce is never a yes for someone with a restriction" {
   tab = open_menu()
   expect verdicts(tab, "Sunday ragù")
     == ["Has egg pasta and beef", "Has egg pasta", "Can’t be sure"]
-  expect tab.texts(css(".contents"))[row(tab, "Sunday ragù")]
+  expect tab.texts(css(".contents"))[menu_row(tab, "Sunday ragù")]
     == "egg pasta, beef, “family sauce” (ingredients not listed)"
 }
 
@@ -111,7 +103,7 @@ test "the last diner's verdict on the risotto shows with the dish's name and the
   store_party(tab, party_of(size))
   (dish, diner) = (css(".title b", text: "Porcini risotto"), css(".menu th span", text: "Cy"))
   verdict =
-    css(".menu tbody tr:nth-child({row(tab, "Porcini risotto") + 1}) td:last-child .verdict")
+    css(".menu tbody tr:nth-child({menu_row(tab, "Porcini risotto") + 1}) td:last-child .verdict")
   tab.scroll_by(css(".menu"), 5000.0, 0.0)
   tab.scroll_by(css(".menu"), 0.0, tab.bounding_box(dish).y - F64(height) / 2.0)
 
@@ -127,7 +119,7 @@ test "the menu still sorts when it's scrolled, and a phone has cards that scroll
   store_party(tab, party_of(12))
   tab.scroll_by(css(".menu"), 5000.0, 500.0)
   tab.click("Dish")
-  expect tab.texts(css(".title b"))[..3] == ["Bruschetta", "Buttered pasta", "Diavola pizza"]
+  expect menu_dishes(tab)[..3] == ["Bruschetta", "Buttered pasta", "Diavola pizza"]
 
   tab.resize(390, 844)
   expect tab.is_visible("Sort by") and not tab.overflows_horizontally(css(".menu"))

@@ -1,4 +1,5 @@
 import test_tabs { css, open_tab }
+import ../steps { billed, maya, pick }
 
 with test_tabs
 
@@ -16,11 +17,11 @@ test "each sitting has its hours, and its own count of choices" {
 
 test "moving to lunch takes a dinner-only pick off the bill" {
   tab = open_tab("/?place=nonna-pia")
-  tab.click(css(`.chooser[data-seat="0"] > label:last-of-type`))
-  expect tab.texts(css(".slip p"))[0] == "Porcini risotto $20.50"
+  pick(tab, maya, "Porcini risotto")
+  expect billed(tab, maya)[0] == "Porcini risotto $20.50"
   tab.click("Other times")
   tab.click(css(".day:nth-child(2) .sitting:first-child"))
   expect tab.is_visible("Tuesday at noon: lunch until 2:30 pm")
   tab.click("What to order")
-  expect tab.texts(css(".slip p"))[0] == "Margherita pizza $15.00"
+  expect billed(tab, maya)[0] == "Margherita pizza $15.00"
 }

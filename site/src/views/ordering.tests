@@ -2,37 +2,26 @@
 import random { Rng }
 import test_tabs { BrowserTab, css, open_tab }
 import ../model
-import ../readback { expect_bill, expect_cards, set_plan }
+import ../readback { expect_bill, expect_cards }
 import ../rules/diner { Diet, Diner }
 import ../rules/favorite { Favorite }
 import ../rules/food { Food }
 import ../rules/outing { Outing }
 import ../rules/samples { at }
-import ../steps { change_diner, rename_diner }
+import ../steps {
+  billed, change_diner, in_chooser, maya, pick, rename_diner, reopen_at, set_plan, theo, total,
+}
 import ../town/town
 
 with test_tabs
 
-fn pick(tab: BrowserTab, seat: Int, dish: Str) {
-  tab.click(css(".chooser[data-seat='{seat}'] .dish", text: dish))
-}
-
-fn total(tab: BrowserTab) -> Text { tab.texts(css(".total .money")).join("") }
-
 fn picked_at_nonna_pia() -> BrowserTab {
   tab = open_tab("/")
   tab.click("Nonna Pia")
-  pick(tab, 0, "Porcini risotto")
-  pick(tab, 2, "Margherita pizza")
+  pick(tab, maya, "Porcini risotto")
+  pick(tab, theo, "Margherita pizza")
   expect total(tab) == "$55.45"
   tab
-}
-
-fn reopen_at(tab: BrowserTab, day: Str, time: Str) {
-  tab.click("Close")
-  tab.click(day)
-  tab.type("Time", time)
-  tab.visit("/?place=nonna-pia")
 }
 
 test "picks outlast Escape, another restaurant and a reload, and leave the card alone" {
@@ -51,14 +40,14 @@ test "a pick waits while it isn't served, and has the swaps that its diner needs
   set_time_limit(120s)
   tab = picked_at_nonna_pia()
   reopen_at(tab, "Tuesday", "12:30 pm")
-  expect tab.texts(css(".slip p"))[0] == "Margherita pizza $15.00" and total(tab) == "$51.80"
+  expect billed(tab, maya)[0] == "Margherita pizza $15.00" and total(tab) == "$51.80"
   reopen_at(tab, "Friday", "7 pm")
   expect total(tab) == "$55.45"
 
   tab.click("Close")
   change_diner(tab, "Theo", ["wheat"])
   tab.click("Nonna Pia")
-  expect tab.texts(css(".item[data-seat='2'] p"))
+  expect billed(tab, theo)
     == ["Margherita pizza $15.00", "gluten-free base instead of pizza dough +$2.75"]
   expect total(tab) == "$58.20"
 }
@@ -67,12 +56,12 @@ test "the dish that stands in can be picked in its turn, and so can another by t
   set_time_limit(120s)
   tab = picked_at_nonna_pia()
   reopen_at(tab, "Tuesday", "12:30 pm")
-  pick(tab, 0, "Margherita pizza")
+  pick(tab, maya, "Margherita pizza")
   reopen_at(tab, "Friday", "7 pm")
   expect total(tab) == "$51.80"
-  tab.press_in(css(".chooser[data-seat='0'] :checked"), "down")
+  tab.press_in(in_chooser(maya, ":checked"), "down")
   tab.reload()
-  expect tab.texts(css(".slip p"))[0] == "Ortolana pizza $17.50"
+  expect billed(tab, maya)[0] == "Ortolana pizza $17.50"
 }
 
 test "a diner keeps their pick through Undo and a new name, and doesn't get another's" {
@@ -89,8 +78,8 @@ test "a diner keeps their pick through Undo and a new name, and doesn't get anot
 test "picks still add up in a browser that can't save them" {
   tab = open_tab("/?place=nonna-pia")
   tab.set_storage_full(true)
-  pick(tab, 0, "Porcini risotto")
-  pick(tab, 2, "Margherita pizza")
+  pick(tab, maya, "Porcini risotto")
+  pick(tab, theo, "Margherita pizza")
   expect total(tab) == "$55.45"
 }
 
@@ -100,13 +89,13 @@ test "picks that were saved before there were extras still open" {
   tab.store(:session, "picks", saved)
   tab.reload()
   expect total(tab) == "$55.45"
-  pick(tab, 2, "Buttered pasta")
+  pick(tab, theo, "Buttered pasta")
   tab.reload()
   expect total(tab) == "$48.45"
 }
 
 // The same three names come in any order, with needs that change their choices and their swaps.
-fn draw_party(edit rng: Rng) -> List<Diner> {
+fn draw_al_bo_and_cy(edit rng: Rng) -> List<Diner> {
   var diners = List<Diner>()
   for name in ["Al", "Bo", "Cy"] {
     diners.push(Diner {
@@ -132,7 +121,7 @@ test "whatever changes between visits, a bill has each pick that's a choice, or 
   italians = town.restaurants().filter(it => it.cuisine == "Italian")
   tab = open_tab("/")
   for _ in 0..24 {
-    diners = draw_party(edit rng)
+    diners = draw_al_bo_and_cy(edit rng)
     time = [at(:friday, 19), at(:tuesday, 13), at(:sunday, 20)][rng.below(3)]
     set_plan(tab, diners, Outing.around(time))
     tab.type("Cuisine", "Italian")
@@ -141,10 +130,10 @@ test "whatever changes between visits, a bill has each pick that's a choice, or 
 
     place = ranking[rng.below(ranking.size)]
     tab.click(place.name)
-    seat = rng.below(diners.size)
-    choice = place.choices[seat][rng.below(place.choices[seat].size)]
-    pick(tab, seat, choice.dish.name)
-    picked[(place.name, diners[seat].name)] = choice.dish.name
+    position = rng.below(diners.size)
+    choice = place.choices[position][rng.below(place.choices[position].size)]
+    pick(tab, position, choice.dish.name)
+    picked[(place.name, diners[position].name)] = choice.dish.name
 
     if rng.chance(0.25) { tab.reload() }
     plates = List.filled_by(diners.size, i => {

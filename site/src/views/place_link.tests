@@ -1,6 +1,7 @@
 // A restaurant's address, in place_sheet.stet.
 import test_tabs { BrowserTab, css, open_blank_tab, open_tab }
 import ../rules/week { Day }
+import ../steps { choose_time, day_and_time, maya, orders, time_slider }
 
 with test_tabs
 
@@ -12,11 +13,10 @@ fn service(tab: BrowserTab) -> Text { tab.texts(css(".service")).join("") }
 
 test "a link carries its time to a fresh tab, and the address follows a change of time" {
   tab = open_tab("/")
-  tab.click("Tuesday")
-  tab.type("Time", "12:30 pm")
+  choose_time(tab, "Tuesday", "12:30 pm")
   fresh = open_tab(link_of(tab, "Nonna Pia"))
   expect service(fresh) == "Tuesday at 12:30 pm: lunch until 2:30 pm"
-  expect fresh.count(css(".chooser[data-seat='0'] .order")) == 4
+  expect orders(fresh, maya).size == 4
 
   wednesday_dinner = css(".day:nth-child(3) .sitting:last-child")
   fresh.click("Other times")
@@ -25,7 +25,7 @@ test "a link carries its time to a fresh tab, and the address follows a change o
   expect service(open_tab(fresh.address())) == "Wednesday at 5:30 pm: dinner until 9:30 pm"
   fresh.reload()
   expect service(fresh) == "Wednesday at 5:30 pm: dinner until 9:30 pm"
-  expect tab.texts(css("#when-title")) == ["Tuesday at 12:30 pm"]
+  expect day_and_time(tab) == "Tuesday at 12:30 pm"
 }
 
 // The slots are a day's first, its last, and those on either side of midnight.
@@ -39,7 +39,7 @@ test "however an address was made, a friend's browser shows the time that it was
       ".miss:nth-child(1 of :has(button)) button",
     ] {
       tab.click(day.label)
-      tab.type("Slide through the day", "{slot}")
+      tab.type(time_slider, "{slot}")
       tab.click(css(opener))
       friend = open_tab(tab.address(), browser: "friend")
       shown = css("#when-title, .place h2, .service, .total")
@@ -57,14 +57,13 @@ test "a link's time replaces the tab's own, and outlasts the restaurant" {
   tab.click("Close")
   expect tab.address() == "/"
   tab.reload()
-  expect tab.texts(css("#when-title")) == ["Saturday night at 1 am"]
+  expect day_and_time(tab) == "Saturday night at 1 am"
 }
 
 test "a link with no time, or a bad one, keeps the tab's own" {
   set_time_limit(120s)
   tab = open_tab("/")
-  tab.click("Thursday")
-  tab.type("Time", "1 pm")
+  choose_time(tab, "Thursday", "1 pm")
   for rest in [
     "", "&day=tuesday", "&time=1230", "&day=someday&time=1230", "&day=tuesday&time=1215",
     "&day=tuesday&time=2400", "&day=tuesday&time=-030", "&day=tuesday&time={"9".repeat(30)}",
@@ -81,7 +80,7 @@ test "after a change of time, one Back still closes the restaurant, and keeps th
   tab.click("Other times")
   tab.click(css(".day:nth-child(2) .sitting:first-child"))
   tab.back()
-  expect tab.count(css("dialog")) == 0 and tab.texts(css("#when-title")) == ["Tuesday at noon"]
+  expect tab.count(css("dialog")) == 0 and day_and_time(tab) == "Tuesday at noon"
   tab.forward()
   expect service(tab) == "Tuesday at noon: lunch until 2:30 pm"
 }

@@ -1,11 +1,11 @@
 // The answers here were worked out by hand, from Nonna Pia's menu.
 import test_tabs { css, open_tab }
 import ../rules/diner { Diner }
-import ../steps { store_party }
+import ../steps {
+  choose_time, dishes, in_chooser, maya, pick, sam, store_party, theo, total, whole_bill,
+}
 
 with test_tabs
-
-const sams_chooser = `.chooser[data-seat="1"]`
 
 test "a card opens its restaurant, and Back or Close shuts it" {
   tab = open_tab("/")
@@ -25,7 +25,7 @@ test "an address with an unknown restaurant shows the list" {
 
 test "a diner's choices are all listed, cheapest first, with surcharges included" {
   tab = open_tab("/?place=nonna-pia")
-  expect tab.texts(css("{sams_chooser} .dish")) == [
+  expect dishes(tab, sam) == [
     "Marinara pizza",
     "Penne arrabbiata",
     "Margherita pizza",
@@ -34,17 +34,17 @@ test "a diner's choices are all listed, cheapest first, with surcharges included
     "Porcini risotto",
     "Diavola pizza",
   ]
-  expect tab.texts(css("{sams_chooser} .money"))
+  expect tab.texts(in_chooser(sam, ".money"))
     == ["$16.25", "$16.95", "$17.75", "$19.95", "$20.25", "$20.50", "$20.75"]
 }
 
 test "the bill starts as the likely one, and follows each pick" {
   tab = open_tab("/?place=nonna-pia")
-  expect tab.texts(css(".total")) == ["Total $44.80"]
-  tab.click(css(`.chooser[data-seat="0"] > label:last-of-type`))
-  tab.click(css("{sams_chooser} > label:first-of-type"))
-  expect tab.is_checked(css("{sams_chooser} > label:first-of-type input"))
-  expect tab.texts(css(".slip p")) == [
+  expect total(tab) == "$44.80"
+  pick(tab, maya, "Porcini risotto")
+  pick(tab, sam, "Marinara pizza")
+  expect tab.is_checked(in_chooser(sam, "> label:first-of-type input"))
+  expect whole_bill(tab) == [
     "Porcini risotto $20.50",
     "olive oil instead of butter free",
     "no aged cheese free",
@@ -76,7 +76,7 @@ test "the list stays where it was while a restaurant is open" {
 
 test "the copied plan names each swap" {
   tab = open_tab("/?place=nonna-pia")
-  tab.click(css(`.chooser[data-seat="2"] .dish`, text: "Margherita pizza"))
+  pick(tab, theo, "Margherita pizza")
   tab.click("Copy the plan")
   expect tab.copied() == """
     Nonna Pia, Harborside: Friday at 7 pm
@@ -92,8 +92,8 @@ test "a bill for twelve keeps its total in sight, and can be copied" {
   tab.resize(1280, 800)
   store_party(tab, List.filled_by(12, i => Diner { name: "Guest {i}", diet: :vegan }))
   tab.scroll_by(css(".part"), 0.0, 900.0)
-  total = tab.bounding_box(css(".total"))
-  expect 0.0 < total.y and total.y + total.height < 800.0
+  line = tab.bounding_box(css(".total"))
+  expect 0.0 < line.y and line.y + line.height < 800.0
   tab.click("Copy the plan")
   expect (tab.copied() else "").ends_with("Total: $202.20")
 }
@@ -105,8 +105,7 @@ test "a restaurant that closes gives the focus to the link that opened it, or el
   visit = each(Visit.all)
   tab = open_tab("/")
   for way_out in ["Close", "escape", "back"] {
-    tab.click("Friday")
-    tab.type("Time", "7 pm")
+    choose_time(tab, "Friday", "7 pm")
     match visit {
       :by_card | :reloaded => tab.click("Nonna Pia")
       :by_try_button => tab.click("Try 2:30 pm at Seoul Mates")

@@ -1,6 +1,6 @@
 import test_tabs { BrowserTab, css, open_tab, wait }
 import ../rules/diner { Diet }
-import ../steps { add_diner, store_party }
+import ../steps { add_diner, store_party, total }
 
 with test_tabs
 
@@ -17,10 +17,10 @@ test "a bill for eight says that an order is out of sight" {
   }
 
   tab.click("Nonna Pia")
-  expect tab.texts(css(".total")) == ["Total $126.50"]
+  expect total(tab) == "$126.50"
   expect sign(tab).ends_with("out of sight. Scroll to see all 8.")
-  total = tab.bounding_box(css(".total"))
-  expect tab.bounding_box(css(".out-of-sight")).y < total.y and total.y + total.height < 800.0
+  line = tab.bounding_box(css(".total"))
+  expect tab.bounding_box(css(".out-of-sight")).y < line.y and line.y + line.height < 800.0
 }
 
 // Returns how many orders are cut off. A pixel's overlap is only rounding.

@@ -1,4 +1,5 @@
 import test_tabs { BrowserTab, css, open_tab }
+import ../steps { total }
 
 with test_tabs
 
@@ -23,7 +24,7 @@ test "a place that's shut for the afternoon offers its nearest time" {
   tab.type("Time", "4:30 pm")
   tab.click("Try 5:30 pm at Nonna Pia")
   expect tab.is_visible("Friday at 5:30 pm: dinner until 11 pm")
-  expect tab.texts(css(".total")) == ["Total $44.80"]
+  expect total(tab) == "$44.80"
 }
 
 test "after trying another time, closing the restaurant shows the new list from its top" {

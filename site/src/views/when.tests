@@ -1,14 +1,11 @@
 // Touching the chart. app.tests has its bars and the list that follows it.
 import random
 import test_tabs { BrowserTab, css, open_tab }
-import ../steps { has_places, open_phone }
+import ../steps { day_and_time, has_places, open_phone, time_slider }
 
 with test_tabs
 
 const chart = css(".bars")
-const slider = "Slide through the day"
-
-fn title(tab: BrowserTab) -> Text { tab.texts(css("#when-title")).join("") }
 
 fn chart_top(tab: BrowserTab) -> F64 { tab.bounding_box(chart).y }
 
@@ -30,11 +27,11 @@ test "a swipe up or down from the chart only scrolls the page" {
       tab.finger_move(chart, x + dx, 25.0 + dy)
       tab.finger_up()
       expect (chart_top(tab) - top) / dy > 0.5
-      expect title(tab) == "Friday at 7 pm" and has_places(tab, 63)
+      expect day_and_time(tab) == "Friday at 7 pm" and has_places(tab, 63)
     }
 
     tab.reload()
-    expect title(tab) == "Friday at 7 pm" and has_places(tab, 63)
+    expect day_and_time(tab) == "Friday at 7 pm" and has_places(tab, 63)
   }
 }
 
@@ -44,18 +41,18 @@ test "a tap on the chart picks a time, and so does a drag along it" {
   center_chart(tab)
   tab.finger_down(chart, bar_x(tab, 24), 25.0)
   tab.finger_up()
-  expect title(tab) == "Friday at 5 pm" and has_places(tab, 28)
+  expect day_and_time(tab) == "Friday at 5 pm" and has_places(tab, 28)
 
   tab.finger_down(chart, bar_x(tab, 24), 25.0)
   tab.finger_move(chart, bar_x(tab, 14), 25.0)
-  expect title(tab) == "Friday at noon"
+  expect day_and_time(tab) == "Friday at noon"
   tab.finger_up()
-  expect title(tab) == "Friday at noon" and has_places(tab, 41)
+  expect day_and_time(tab) == "Friday at noon" and has_places(tab, 41)
 }
 
 // The heading, the slider that the keys go on from, and what a reload would bring back.
 fn outing(tab: BrowserTab) -> (Text, Text, Text?) {
-  (title(tab), tab.value(slider), tab.stored(:session, "outing"))
+  (day_and_time(tab), tab.value(time_slider), tab.stored(:session, "outing"))
 }
 
 fn page_top(tab: BrowserTab) -> F64 { tab.bounding_box(css("h1")).y }
@@ -67,7 +64,7 @@ test "wherever a touch starts and however it bends, it changes no day or time if
   tab = open_phone()
   tab.click("Saturday")
   for _ in 0..60 {
-    tab.type(slider, "{rng.below(48)}")
+    tab.type(time_slider, "{rng.below(48)}")
     center_chart(tab)
     (before, top) = (outing(tab), page_top(tab))
     start = if rng.chance(0.75) { chart } else { css("[aria-labelledby=when-title]") }
@@ -100,7 +97,7 @@ test "a swipe that's diagonal, that sets off sideways or that has two fingers pi
     tab.finger_down(chart, 100.0, 25.0)
     for (dx, dy) in [first, last] { tab.finger_move(chart, 100.0 + dx, 25.0 + dy) }
     tab.finger_up()
-    expect page_top(tab) < top and title(tab) == "Friday at 7 pm"
+    expect page_top(tab) < top and day_and_time(tab) == "Friday at 7 pm"
   }
 
   center_chart(tab)
@@ -113,7 +110,7 @@ test "a swipe that's diagonal, that sets off sideways or that has two fingers pi
   }
 
   for finger in 1..=2 { tab.finger_up(finger: finger) }
-  expect title(tab) == "Friday at 7 pm"
+  expect day_and_time(tab) == "Friday at 7 pm"
 }
 
 test "the mouse picks as it's pressed and as it's dragged any way, and the keys go on from there" {
@@ -124,10 +121,10 @@ test "the mouse picks as it's pressed and as it's dragged any way, and the keys 
   tab.finger_up()
   tab.point_at(chart, bar_x(tab, 24), 25.0)
   tab.pointer_down()
-  expect title(tab) == "Friday at 5 pm"
+  expect day_and_time(tab) == "Friday at 5 pm"
   tab.point_at(chart, bar_x(tab, 14), 400.0)
-  expect title(tab) == "Friday at noon"
+  expect day_and_time(tab) == "Friday at noon"
   tab.pointer_up()
   tab.press("right")
-  expect title(tab) == "Friday at 12:30 pm"
+  expect day_and_time(tab) == "Friday at 12:30 pm"
 }
