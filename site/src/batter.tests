@@ -1,9 +1,6 @@
 // Batter counts as dairy, in every dish. The answers are the owner's.
 import test_tabs { BrowserTab, open_tab }
-import ./steps {
-  add_diner, dishes, has_dish, has_places, orders, orders_at, pick, remove_everyone, verdicts,
-  whole_bill,
-}
+import ./steps { add_diner, dishes, has_dish, has_places, orders, orders_at, pick, remove_everyone, verdicts, whole_bill }
 
 with test_tabs
 

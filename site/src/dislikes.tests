@@ -1,23 +1,18 @@
 // From the Dislikes box to the dishes that a diner is offered. The answers are the owner's.
 import random
-import test_tabs { BrowserTab, css, open_tab, role }
+import test_tabs { css, open_tab, role }
 import ./steps {
-  ana, change_diner, enter, has_dish, has_places, maya, needs, orders_at, sam, theo, verdicts,
+  ana, avoids_box, change_diner, chips, dislikes_box, enter, has_dish, has_places, maya, needs,
+  orders_at, sam, theo, verdicts,
 }
 
 with test_tabs
-
-const strict_box = "Everything they can’t have"
-
-fn chips(tab: BrowserTab, box: Str) -> List<Text> {
-  tab.texts(css(".any-foods:has(#{box}) .chip")).map(chip => chip.replace(" ×", ""))
-}
 
 test "disliked olives pass in olive oil, until they can't be had either" {
   set_time_limit(120s)
   tab = open_tab("/")
   tab.click("Edit Maya")
-  enter(tab, "Dislikes", ["olives"])
+  enter(tab, dislikes_box, ["olives"])
   tab.click("Save")
   expect needs(tab, maya) == "Vegan · Dislikes olives" and has_places(tab, 63)
   lenient = orders_at(tab, "Nonna Pia", maya)
@@ -27,7 +22,7 @@ test "disliked olives pass in olive oil, until they can't be had either" {
   )
 
   tab.click("Edit Maya")
-  enter(tab, strict_box, ["olives"])
+  enter(tab, avoids_box, ["olives"])
   tab.click("Save")
   expect needs(tab, maya) == "Vegan · No olives · Dislikes olives" and has_places(tab, 56)
   tab.click("Show all 56")
@@ -43,7 +38,7 @@ test "Theo's foods pass in broth and fish sauce once they're only dislikes" {
   expect orders_at(tab, "Saigon Scooter", theo).size == 4
   tab.click("Edit Theo")
   for food in foods { tab.click("Remove: {food}") }
-  enter(tab, "Dislikes", foods)
+  enter(tab, dislikes_box, foods)
   tab.click("Save")
   for _ in 0..2 {
     expect needs(tab, theo)
@@ -66,7 +61,7 @@ test "the full menu tells a dislike from a food that can't be had" {
   tab = open_tab("/")
   tab.click("Add a diner")
   tab.type("Name", "Ana")
-  enter(tab, "Dislikes", ["mushrooms", "onion"])
+  enter(tab, dislikes_box, ["mushrooms", "onion"])
   tab.click("Save")
   tab.click("Nonna Pia")
   tab.click("Full menu")
@@ -84,15 +79,15 @@ test "the Dislikes box knows the same words, and goes by its own list" {
   set_time_limit(120s)
   tab = open_tab("/")
   tab.click("Edit Sam")
-  enter(tab, "Dislikes", ["Nuts", "mush", "milk"])
-  tab.type("Dislikes", "peanuts")
+  enter(tab, dislikes_box, ["Nuts", "mush", "milk"])
+  tab.type(dislikes_box, "peanuts")
   expect tab.texts(css(".floating-panel")) == ["Already on the list."]
 
   // Sam can't have wheat, but that doesn't put it on this list.
-  tab.type("Dislikes", "wheat")
+  tab.type(dislikes_box, "wheat")
   tab.press_in("Save", "enter")
   expect tab.texts(role(:alert)) == ["“wheat” isn’t added yet. Pick it from the list, or clear it."]
-  tab.press_in("Dislikes", "enter")
+  tab.press_in(dislikes_box, "enter")
   tab.click("Save")
   expect needs(tab, sam) == "No wheat · Dislikes wheat, dairy, peanuts, tree nuts and mushrooms"
 }
@@ -100,7 +95,7 @@ test "the Dislikes box knows the same words, and goes by its own list" {
 test "a food comes off one list and stays on the other" {
   tab = open_tab("/")
   tab.click("Edit Theo")
-  enter(tab, "Dislikes", ["fish", "onion"])
+  enter(tab, dislikes_box, ["fish", "onion"])
   tab.click(role(:checkbox, "fish"))
   tab.click(css(".any-foods:has(#dislikes) [aria-label='Remove: onion']"))
   tab.click("Save")
@@ -116,20 +111,24 @@ test "no key in one box takes a food off its list, or changes the other's" {
   tab = open_tab("/")
   tab.click("Edit Theo")
   for _ in 0..150 {
-    (box, other) = if rng.chance(0.7) { ("dislikes", "avoids") } else { ("avoids", "dislikes") }
-    (before, untouched) = (chips(tab, box), chips(tab, other))
-    match rng.below(10) {
-      0..=2 => tab.type(css("#{box}"), texts[rng.below(texts.size)])
-      3 | 4 if tab.value(css("#{box}")) is "p" | "nuts" | "fish" =>
-        tab.press_in(css("#{box}"), "enter")
-      else => tab.press_in(css("#{box}"), keys[rng.below(keys.size)])
+    (box, other) = if rng.chance(0.7) {
+      (dislikes_box, avoids_box)
+    } else {
+      (avoids_box, dislikes_box)
     }
 
-    after = chips(tab, box)
-    expect before.all(food => after.has(food)) and chips(tab, other) == untouched
+    (before, untouched) = (chips(tab, box: box), chips(tab, box: other))
+    match rng.below(10) {
+      0..=2 => tab.type(box, texts[rng.below(texts.size)])
+      3 | 4 if tab.value(box) is "p" | "nuts" | "fish" => tab.press_in(box, "enter")
+      else => tab.press_in(box, keys[rng.below(keys.size)])
+    }
+
+    after = chips(tab, box: box)
+    expect before.all(food => after.has(food)) and chips(tab, box: other) == untouched
   }
 
-  expect not chips(tab, "dislikes").is_empty()
+  expect not chips(tab, box: dislikes_box).is_empty()
 }
 
 test "the form and the guide say that an allergy isn't just a dislike" {

@@ -1,6 +1,8 @@
 // From a diner's form to the dishes that they're offered. The answers were worked out by hand.
-import test_tabs { BrowserTab, css, open_tab }
-import ./steps { add_diner, ana, change_diner, dishes, has_places, needs, orders, sam }
+import test_tabs { BrowserTab, open_tab }
+import ./steps {
+  add_diner, ana, avoids_box, change_diner, dishes, enter, has_places, needs, orders, sam,
+}
 
 with test_tabs
 
@@ -14,8 +16,7 @@ fn with_ana() -> BrowserTab {
 fn have_ana_avoid(tab: BrowserTab, word: Str) {
   tab.visit("/")
   tab.click("Edit Ana")
-  tab.type(css("#avoids"), word)
-  tab.press("enter")
+  enter(tab, avoids_box, [word])
   tab.press_in("Save", "enter")
 }
 

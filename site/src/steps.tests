@@ -61,13 +61,24 @@ pub fn names(tab: BrowserTab) -> List<Text> { tab.texts(css(".diner b")) }
 // The description under a diner's name.
 pub fn needs(tab: BrowserTab, position: Int) -> Text { tab.texts(css(".diner small"))[position] }
 
-// The food boxes
+// The food boxes of an open form
 
+pub const avoids_box = css("#avoids")
+pub const dislikes_box = css("#dislikes")
+
+// Types each word, and presses Enter after it.
 pub fn enter(tab: BrowserTab, box: Str, words: [Str]) {
   for word in words {
     tab.type(box, word)
     tab.press("enter")
   }
+}
+
+// The foods that are listed in that box, or else in both.
+pub fn chips(tab: BrowserTab, box: Str? = none) -> List<Text> {
+  id = box.map(it => tab.attribute(it, "id") else panic("a box has an id"))
+  within = id.map(it => ".any-foods:has(#{it})") else ".any-foods"
+  tab.texts(css("{within} .chip")).map(chip => chip.replace(" ×", ""))
 }
 
 // The day and time, and the results

@@ -1,5 +1,8 @@
 import test_tabs { BrowserTab, css, open_tab, role }
-import ../steps { add_diner, ana, change_diner, names, needs, sam, store_party, stored_party }
+import ../steps {
+  add_diner, ana, avoids_box, change_diner, dislikes_box, enter, names, needs, sam, store_party,
+  stored_party,
+}
 
 with test_tabs
 
@@ -8,8 +11,7 @@ test "a new diner is described, seated and remembered" {
   tab.click("Add a diner")
   tab.type("Name", "  Ana ")
   for choice in ["Pescatarian", "sesame", "peanuts", "sesame"] { tab.click(choice) }
-  tab.type(css("#avoids"), "oliv")
-  tab.press("enter")
+  enter(tab, avoids_box, ["oliv"])
   tab.click("A child, who can order from the kids’ menu")
   tab.click("Save")
   tab.reload()
@@ -66,10 +68,10 @@ test "a full table takes nobody else" {
 test "a food that's typed but not picked isn't silently dropped" {
   tab = open_tab("/")
   tab.click("Edit Sam")
-  tab.type(css("#avoids"), "peas")
+  tab.type(avoids_box, "peas")
   tab.click("Save")
   expect tab.is_visible("“peas” isn’t added yet. Pick it from the list, or clear it.")
-  tab.press_in(css("#avoids"), "down")
+  tab.press_in(avoids_box, "down")
   tab.click(role(:option, "peas"))
   tab.click("Save")
   expect needs(tab, sam) == "No wheat or peas"
@@ -143,8 +145,7 @@ test "two tabs that each change a diner's tastes keep both changes" {
   store_party(first, [al])
   first.click("Edit Al")
   change_diner(second, "Al", ["Remove: olives", "pizza", "fries", "Only eats these"])
-  first.type("Dislikes", "onion")
-  first.press("enter")
+  enter(first, dislikes_box, ["onion"])
   for control in ["pasta", "Save"] { first.click(control) }
   expect stored_party(second) == [
     Diner {
@@ -180,7 +181,7 @@ test "Save is in sight at any height, wherever the form is scrolled to" {
 
 test "the reason for refusing Save comes into sight, clear of the buttons" {
   set_time_limit(120s)
-  (field, text) = each(("Name", "Maya"), (css("#avoids"), "celery"), ("Dislikes", "celery"))
+  (field, text) = each(("Name", "Maya"), (avoids_box, "celery"), (dislikes_box, "celery"))
   tab = open_tab("/")
   tab.resize(390, 500)
   tab.click("Edit Theo")

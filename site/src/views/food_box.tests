@@ -4,11 +4,12 @@ import test_tabs { BrowserTab, css, open_blank_tab, open_tab, role }
 import ../rules/diner { Diner }
 import ../rules/food { Food }
 import ../rules/spellings { foods_spelled, spellings }
-import ../steps { dishes, has_places, needs, orders, sam, store_party, stored_party }
+import ../steps {
+  avoids_box, chips, dishes, dislikes_box, enter, has_places, needs, orders, sam, store_party,
+  stored_party,
+}
 
 with test_tabs
-
-const box = "#avoids"
 
 const unknown_word = "We don’t know that word. Try the kind of food, such as dairy or shellfish. "
   + "Or clear it, and turn on “Avoids something else”."
@@ -21,11 +22,6 @@ fn editing_sam() -> BrowserTab {
   tab
 }
 
-fn enter(tab: BrowserTab, text: Str) {
-  tab.type(css(box), text)
-  tab.press("enter")
-}
-
 fn suggested(tab: BrowserTab) -> List<Text> { tab.texts(css(".floating-panel [role=option]")) }
 
 fn highlighted(tab: BrowserTab) -> List<Text> {
@@ -33,10 +29,6 @@ fn highlighted(tab: BrowserTab) -> List<Text> {
 }
 
 fn said(tab: BrowserTab) -> Text { tab.texts(css(".floating-panel")).join("") }
-
-fn listed(tab: BrowserTab) -> List<Text> {
-  tab.texts(css(".multi-select .chip")).map(chip => chip.replace(" ×", ""))
-}
 
 fn announced(tab: BrowserTab) -> Text {
   tab.texts(css("dialog [aria-live], dialog [role=status]")).join("")
@@ -46,9 +38,15 @@ fn labels(foods: [Food]) -> List<Text> { foods.map(food => Text(food.label)) }
 
 fn is_open(tab: BrowserTab) -> Bool { tab.count(css("dialog")) == 1 }
 
+test "each box is named by its label" {
+  tab = editing_sam()
+  expect tab.name_of(avoids_box) == "Everything they can’t have"
+  expect tab.name_of(dislikes_box) == "Dislikes"
+}
+
 test "nuts means peanuts and tree nuts, so the cashews come out of the biryani" {
   tab = editing_sam()
-  enter(tab, "nuts")
+  enter(tab, avoids_box, ["nuts"])
   tab.click("Save")
   expect needs(tab, sam) == "No wheat, peanuts or tree nuts"
   expect tab.texts(css(".match:first-child .name")) == ["Nonna Pia"]
@@ -61,7 +59,7 @@ test "nuts means peanuts and tree nuts, so the cashews come out of the biryani" 
 test "nuts adds tree nuts to peanuts" {
   tab = editing_sam()
   tab.click("peanuts")
-  enter(tab, "nuts")
+  enter(tab, avoids_box, ["nuts"])
   tab.click("Save")
   expect needs(tab, sam) == "No wheat, peanuts or tree nuts"
 }
@@ -69,7 +67,7 @@ test "nuts adds tree nuts to peanuts" {
 test "each kind of nut can still be picked alone" {
   kind = each("peanuts", "tree nuts")
   tab = editing_sam()
-  tab.type(css(box), "nut")
+  tab.type(avoids_box, "nut")
   expect suggested(tab) == ["peanuts and tree nuts", "peanuts", "tree nuts"]
   tab.click(role(:option, kind))
   tab.click("Save")
@@ -78,14 +76,14 @@ test "each kind of nut can still be picked alone" {
 
 test "Enter picks the suggestion that the arrows moved to, and no other" {
   tab = editing_sam()
-  tab.type(css(box), "nuts")
+  tab.type(avoids_box, "nuts")
   for key in ["down", "down", "enter"] { tab.press(key) }
-  expect listed(tab) == ["wheat", "tree nuts"]
+  expect chips(tab) == ["wheat", "tree nuts"]
 }
 
 test "a food that's named in full comes before one that matches in part" {
   tab = editing_sam()
-  for text in ["p", "pe", "pea"] { tab.type(css(box), text) }
+  for text in ["p", "pe", "pea"] { tab.type(avoids_box, text) }
   expect suggested(tab) == ["peas", "peanuts"]
   tab.press("enter")
   tab.click("Save")
@@ -94,18 +92,18 @@ test "a food that's named in full comes before one that matches in part" {
 
 test "Enter adds a named food even after the suggestions have been closed" {
   tab = editing_sam()
-  tab.type(css(box), "nuts")
+  tab.type(avoids_box, "nuts")
   tab.press("escape")
   tab.press("enter")
-  expect listed(tab) == ["wheat", "peanuts", "tree nuts"]
-  expect tab.value(css(box)) == "" and tab.is_focused(css(box))
+  expect chips(tab) == ["wheat", "peanuts", "tree nuts"]
+  expect tab.value(avoids_box) == "" and tab.is_focused(avoids_box)
   tab.click("Save")
   expect needs(tab, sam) == "No wheat, peanuts or tree nuts"
 }
 
 test "milk is dairy" {
   tab = editing_sam()
-  enter(tab, "Milk")
+  enter(tab, avoids_box, ["Milk"])
   tab.click("Save")
   expect needs(tab, sam) == "No wheat or dairy"
   expect has_places(tab, 61)
@@ -113,20 +111,20 @@ test "milk is dairy" {
 
 test "plurals and everyday words are understood" {
   tab = editing_sam()
-  for text in ["eggs", "tomatoes", " Chicken ", "prawns"] { enter(tab, text) }
+  enter(tab, avoids_box, ["eggs", "tomatoes", " Chicken ", "prawns"])
   tab.click("Save")
   expect needs(tab, sam) == "No wheat, egg, shellfish, poultry or tomato"
 }
 
 test "part of a food's own name comes before part of another word for one" {
   tab = editing_sam()
-  tab.type(css(box), "mus")
+  tab.type(avoids_box, "mus")
   expect suggested(tab) == ["mushrooms", "mustard", "shellfish"]
 }
 
 test "an unknown word is explained, and Save is refused" {
   tab = editing_sam()
-  tab.type(css(box), "celery")
+  tab.type(avoids_box, "celery")
   expect said(tab) == unknown_word
   tab.click("Save")
   expect tab.is_visible("“celery” isn’t added yet. {unknown_word}")
@@ -134,10 +132,9 @@ test "an unknown word is explained, and Save is refused" {
 }
 
 test "Enter after an unknown word says that it's unknown, in either box" {
-  field = css(each(box, "#dislikes"))
+  box = each(avoids_box, dislikes_box)
   tab = editing_sam()
-  tab.type(field, "celery")
-  tab.press("enter")
+  enter(tab, box, ["celery"])
   expect tab.texts(role(:alert)) == ["“celery” isn’t added yet. {unknown_word}"]
   tab.click("Save")
   expect is_open(tab) and needs(tab, sam) == "No wheat"
@@ -145,13 +142,13 @@ test "Enter after an unknown word says that it's unknown, in either box" {
 
 test "an unknown word holds up Save until it's cleared, even with the switch on" {
   tab = editing_sam()
-  tab.type(css(box), "celery")
+  tab.type(avoids_box, "celery")
   switch = css("label", text: "Avoids something else")
   expect not tab.bounding_box(css(".floating-panel")).overlaps(tab.bounding_box(switch))
   tab.click(switch)
   tab.click("Save")
   expect is_open(tab) and needs(tab, sam) == "No wheat"
-  tab.type(css(box), "")
+  tab.type(avoids_box, "")
   tab.press_in("Save", "enter")
   expect needs(tab, sam) == "No wheat · Other needs: ask the kitchen"
 }
@@ -163,7 +160,7 @@ test "every word for a food suggests it, by the food's own name" {
   var missed = List<Text>()
   for food in Food.all {
     for word in spellings(food) {
-      tab.type(css(box), word)
+      tab.type(avoids_box, word)
       if not suggested(tab).has(food.label) { missed.push(word) }
     }
   }
@@ -177,8 +174,8 @@ test "every word, followed by Enter, adds the foods that it names and no others"
   tab.click("Add a diner")
   var misread = List<Text>()
   for word in Food.all.flat_map(spellings) {
-    enter(tab, word)
-    added = listed(tab)
+    enter(tab, avoids_box, [word])
+    added = chips(tab)
     if added != labels(foods_spelled(word)) { misread.push(word) }
     for food in added { tab.press_in("Remove: {food}", "enter") }
   }
@@ -188,7 +185,7 @@ test "every word, followed by Enter, adds the foods that it names and no others"
 
 test "a food that's on the list is said to be, and doesn't hold up Save" {
   tab = editing_sam()
-  tab.type(css(box), "wheat")
+  tab.type(avoids_box, "wheat")
   expect said(tab) == already_listed
   tab.click("Save")
   expect not is_open(tab) and needs(tab, sam) == "No wheat"
@@ -197,7 +194,7 @@ test "a food that's on the list is said to be, and doesn't hold up Save" {
 test "typing fish a second time doesn't add shellfish" {
   tab = editing_sam()
   tab.click("fish")
-  tab.type(css(box), "fish")
+  tab.type(avoids_box, "fish")
   expect said(tab) == already_listed
   tab.press("enter")
   tab.click("Save")
@@ -207,7 +204,7 @@ test "typing fish a second time doesn't add shellfish" {
 test "a typed food holds up Save just while it's unticked" {
   warning = "“wheat” isn’t added yet. Pick it from the list, or clear it."
   tab = editing_sam()
-  tab.type(css(box), "wheat")
+  tab.type(avoids_box, "wheat")
   tab.click(role(:checkbox, "wheat"))
   tab.click("Save")
   expect tab.is_visible(warning)
@@ -221,7 +218,7 @@ test "a typed food holds up Save just while it's unticked" {
 test "part of a word for a listed food isn't taken for that food" {
   tab = editing_sam()
   tab.click("beef")
-  tab.type(css(box), "ste")
+  tab.type(avoids_box, "ste")
   expect said(tab) == "That’s only part of a word for a food on the list. Finish it, or clear it."
   tab.click("Save")
   expect is_open(tab)
@@ -232,14 +229,14 @@ fn expect_word_is_kept(tab: BrowserTab, word: Str, before: List<Food>) {
   after = Food.all.filter(it => before.has(it) or foods_spelled(word).has(it))
   store_party(tab, [Diner { name: "Al", avoids: before }])
   tab.click("Edit Al")
-  tab.type(css(box), word)
+  tab.type(avoids_box, word)
   expect (said(tab) == already_listed) == (after == before)
   tab.press_in("Save", "enter")
   expect is_open(tab) == (after != before)
 
   if not is_open(tab) { tab.click("Edit Al") }
-  enter(tab, word)
-  expect listed(tab) == labels(after)
+  enter(tab, avoids_box, [word])
+  expect chips(tab) == labels(after)
   tab.click("Cancel")
 }
 
@@ -258,7 +255,7 @@ test "whatever the list, a word is said to be on it just when it is, and is neve
 
 test "one Backspace too many, in clearing an unknown word, leaves wheat on the list" {
   tab = editing_sam()
-  tab.type(css(box), "celery")
+  tab.type(avoids_box, "celery")
   for _ in 0..7 { tab.press("backspace") }
   tab.press_in("Save", "enter")
   expect not is_open(tab) and needs(tab, sam) == "No wheat"
@@ -275,16 +272,16 @@ test "nothing that's typed, pressed or picked in the box takes a food off the li
   tab = open_tab("/")
   tab.click("Edit Theo")
   for _ in 0..300 {
-    before = listed(tab)
+    before = chips(tab)
     match rng.below(10) {
-      0..=2 => tab.type(css(box), texts[rng.below(texts.size)])
-      3 if not suggested(tab).is_empty() => tab.press_in(css(box), "enter")
-      else => tab.press_in(css(box), keys[rng.below(keys.size)])
+      0..=2 => tab.type(avoids_box, texts[rng.below(texts.size)])
+      3 if not suggested(tab).is_empty() => tab.press_in(avoids_box, "enter")
+      else => tab.press_in(avoids_box, keys[rng.below(keys.size)])
     }
 
     // Enter in a blank box may have saved the form.
     if not is_open(tab) { tab.click("Edit Theo") }
-    after = listed(tab)
+    after = chips(tab)
     expect before.filter(food => not after.has(food)) == []
   }
 }
@@ -294,54 +291,54 @@ test "a chip can be removed from the box by a click, a tap or the keys" {
   tab.add_touch_screen()
   tab.visit("/")
   tab.click("Edit Theo")
-  tab.focus(css(box))
+  tab.focus(avoids_box)
   tab.click("Remove: fish")
-  expect listed(tab) == ["shellfish", "spicy food", "eggplant", "mushrooms", "onion"]
-  tab.focus(css(box))
+  expect chips(tab) == ["shellfish", "spicy food", "eggplant", "mushrooms", "onion"]
+  tab.focus(avoids_box)
   tab.tap("Remove: eggplant")
-  expect listed(tab) == ["shellfish", "spicy food", "mushrooms", "onion"]
-  tab.press_in(css(box), "left")
+  expect chips(tab) == ["shellfish", "spicy food", "mushrooms", "onion"]
+  tab.press_in(avoids_box, "left")
   tab.press("backspace")
-  expect listed(tab) == ["shellfish", "spicy food", "mushrooms"]
+  expect chips(tab) == ["shellfish", "spicy food", "mushrooms"]
   expect announced(tab) == "Removed: onion"
 
   // The focus is back in the box, where Backspace removes nothing.
   tab.press("backspace")
-  expect listed(tab) == ["shellfish", "spicy food", "mushrooms"]
-  expect announced(tab) == "" and tab.is_focused(css(box))
+  expect chips(tab) == ["shellfish", "spicy food", "mushrooms"]
+  expect announced(tab) == "" and tab.is_focused(avoids_box)
 }
 
 test "roe isn't taken for cilantro" {
   tab = editing_sam()
-  enter(tab, "roe")
-  expect listed(tab) == ["wheat"]
+  enter(tab, avoids_box, ["roe"])
+  expect chips(tab) == ["wheat"]
   expect tab.is_visible("“roe” isn’t added yet. {unknown_word}")
 }
 
 test "tea isn't taken for steak, nor ale for kale" {
   tab = editing_sam()
   for word in ["Tea", "ale"] {
-    tab.type(css(box), word)
+    tab.type(avoids_box, word)
     expect said(tab) == unknown_word
     tab.press("enter")
-    expect listed(tab) == ["wheat"]
+    expect chips(tab) == ["wheat"]
   }
 }
 
 test "the start of any word in a food's name will do" {
   tab = editing_sam()
-  for text in ["Mush", "greens", "Apple"] { enter(tab, text) }
-  expect listed(tab) == ["wheat", "apple", "leafy greens", "mushrooms"]
+  enter(tab, avoids_box, ["Mush", "greens", "Apple"])
+  expect chips(tab) == ["wheat", "apple", "leafy greens", "mushrooms"]
 }
 
 test "Enter in a box that's been erased, or only clicked, saves and adds nothing" {
   tab = editing_sam()
-  enter(tab, "celery")
+  enter(tab, avoids_box, ["celery"])
   for _ in 0..6 { tab.press("backspace") }
   tab.press("enter")
   expect not is_open(tab) and needs(tab, sam) == "No wheat"
 
-  for control in ["Edit Sam", "Dislikes"] { tab.click(control) }
+  for control in ["Edit Sam", dislikes_box] { tab.click(control) }
   expect not suggested(tab).is_empty()
   tab.press("enter")
   expect not is_open(tab) and needs(tab, sam) == "No wheat"
@@ -349,30 +346,30 @@ test "Enter in a box that's been erased, or only clicked, saves and adds nothing
 
 test "Enter in a blank box adds the suggestion that the arrows moved to" {
   tab = editing_sam()
-  tab.click("Dislikes")
+  tab.click(dislikes_box)
   while highlighted(tab) != ["dairy"] { tab.press("down") }
   tab.press("enter")
-  expect is_open(tab) and listed(tab) == ["wheat", "dairy"]
-  tab.type("Dislikes", "mush")
+  expect is_open(tab) and chips(tab) == ["wheat", "dairy"]
+  tab.type(dislikes_box, "mush")
   for _ in 0..2 { tab.press("enter") }
   expect not is_open(tab) and needs(tab, sam) == "No wheat · Dislikes dairy and mushrooms"
 }
 
 test "in a blank box, the first Down stops at the first suggestion" {
   tab = editing_sam()
-  tab.click("Dislikes")
+  tab.click(dislikes_box)
   for key in ["down", "shift", "enter"] { tab.press(key) }
   tab.press("enter")
   expect not is_open(tab) and needs(tab, sam) == "No wheat · Dislikes wheat"
 }
 
 // Something that leaves the box blank, and isn't a choice of any food.
-fn fidget(tab: BrowserTab, field: Str, edit rng: Rng) {
+fn fidget(tab: BrowserTab, box: Str, edit rng: Rng) {
   match rng.below(8) {
-    0 => tab.click(field)
-    1 => for target in ["Name", field] { tab.focus(target) }
+    0 => tab.click(box)
+    1 => for target in ["Name", box] { tab.focus(target) }
     2 => for key in ["p", "down", "backspace"] { tab.press(key) }
-    3 => tab.paste(field, "  ")
+    3 => tab.paste(box, "  ")
     4 => for key in ["down", "escape"] { tab.press(key) }
     else => tab.press(["pagedown", "pageup", "home", "end", "space", "delete"][rng.below(6)])
   }
@@ -380,12 +377,12 @@ fn fidget(tab: BrowserTab, field: Str, edit rng: Rng) {
 
 test "whatever came before, a blank box adds just what's clicked or has just been moved to" {
   set_time_limit(240s)
-  field = css(each(box, "#dislikes"))
+  box = each(avoids_box, dislikes_box)
   var rng = random.new(1)
   tab = open_tab("/")
   for _ in 0..30 {
     store_party(tab, [Diner { name: "Al" }])
-    for control in ["Edit Al", field] { tab.click(control) }
+    for control in ["Edit Al", box] { tab.click(control) }
     var chosen = List<Text>()
     for _ in 0..rng.below(5) {
       for _ in 0..rng.below(3) { tab.press(["down", "up"][rng.below(2)]) }
@@ -399,11 +396,11 @@ test "whatever came before, a blank box adds just what's clicked or has just bee
           chosen.push(food)
           tab.click(role(:option, food))
         }
-        else => fidget(tab, field, edit rng)
+        else => fidget(tab, box, edit rng)
       }
     }
 
-    expect listed(tab).sorted() == chosen.sorted()
+    expect chips(tab).sorted() == chosen.sorted()
     tab.press("enter")
     expect not is_open(tab)
     al = stored_party(tab)[0]

@@ -8,9 +8,7 @@ import ../rules/favorite { Favorite }
 import ../rules/food { Food }
 import ../rules/outing { Outing }
 import ../rules/samples { at }
-import ../steps {
-  billed, change_diner, in_chooser, maya, pick, rename_diner, reopen_at, set_plan, theo, total,
-}
+import ../steps { billed, change_diner, in_chooser, maya, pick, rename_diner, reopen_at, set_plan, theo, total }
 import ../town/town
 
 with test_tabs

@@ -1,9 +1,7 @@
 // The answers here were worked out by hand, from Nonna Pia's menu.
 import test_tabs { css, open_tab }
 import ../rules/diner { Diner }
-import ../steps {
-  choose_time, dishes, in_chooser, maya, pick, sam, store_party, theo, total, whole_bill,
-}
+import ../steps { choose_time, dishes, in_chooser, maya, pick, sam, store_party, theo, total, whole_bill }
 
 with test_tabs
 
