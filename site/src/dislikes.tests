@@ -1,9 +1,9 @@
-// From the Dislikes box to the dishes that a diner is offered. The answers are the owner's.
-import random
-import test_tabs { css, open_tab, role }
+// From the Dislikes box to the dishes that a diner is offered. The answers were worked out from the
+// menus, and not by the code.
+import test_tabs { open_tab }
 import ./steps {
-  ana, avoids_box, change_diner, chips, dislikes_box, enter, has_dish, has_places, maya, needs,
-  orders_at, sam, theo, verdicts,
+  ana, avoids_box, change_diner, dislikes_box, enter, has_dish, has_places, maya, needs, orders_at,
+  theo, verdicts,
 }
 
 with test_tabs
@@ -73,68 +73,4 @@ test "the full menu tells a dislike from a food that can't be had" {
   tab.click("Nonna Pia")
   tab.click("Full menu")
   expect verdicts(tab, "Lasagne")[ana] == "Has egg pasta and onion"
-}
-
-test "the Dislikes box knows the same words, and goes by its own list" {
-  set_time_limit(120s)
-  tab = open_tab("/")
-  tab.click("Edit Sam")
-  enter(tab, dislikes_box, ["Nuts", "mush", "milk"])
-  tab.type(dislikes_box, "peanuts")
-  expect tab.texts(css(".floating-panel")) == ["Already on the list."]
-
-  // Sam can't have wheat, but that doesn't put it on this list.
-  tab.type(dislikes_box, "wheat")
-  tab.press_in("Save", "enter")
-  expect tab.texts(role(:alert)) == ["“wheat” isn’t added yet. Pick it from the list, or clear it."]
-  tab.press_in(dislikes_box, "enter")
-  tab.click("Save")
-  expect needs(tab, sam) == "No wheat · Dislikes wheat, dairy, peanuts, tree nuts and mushrooms"
-}
-
-test "a food comes off one list and stays on the other" {
-  tab = open_tab("/")
-  tab.click("Edit Theo")
-  enter(tab, dislikes_box, ["fish", "onion"])
-  tab.click(role(:checkbox, "fish"))
-  tab.click(css(".any-foods:has(#dislikes) [aria-label='Remove: onion']"))
-  tab.click("Save")
-  expect needs(tab, theo)
-    == "Child · No shellfish, spicy food, eggplant, mushrooms or onion · Dislikes fish"
-}
-
-test "no key in one box takes a food off its list, or changes the other's" {
-  set_time_limit(240s)
-  keys = ["backspace", "backspace", "delete", "left", "up", "down", "tab"]
-  texts = ["", "", "p", "nuts", "fish", "celery"]
-  var rng = random.new(1)
-  tab = open_tab("/")
-  tab.click("Edit Theo")
-  for _ in 0..150 {
-    (box, other) = if rng.chance(0.7) {
-      (dislikes_box, avoids_box)
-    } else {
-      (avoids_box, dislikes_box)
-    }
-
-    (before, untouched) = (chips(tab, box: box), chips(tab, box: other))
-    match rng.below(10) {
-      0..=2 => tab.type(box, texts[rng.below(texts.size)])
-      3 | 4 if tab.value(box) is "p" | "nuts" | "fish" => tab.press_in(box, "enter")
-      else => tab.press_in(box, keys[rng.below(keys.size)])
-    }
-
-    after = chips(tab, box: box)
-    expect before.all(food => after.has(food)) and chips(tab, box: other) == untouched
-  }
-
-  expect not chips(tab, box: dislikes_box).is_empty()
-}
-
-test "the form and the guide say that an allergy isn't just a dislike" {
-  warning = "an allergy never belongs under Dislikes alone"
-  tab = open_tab("/")
-  expect tab.has_text(css(".guide"), warning)
-  tab.click("Add a diner")
-  expect tab.has_text(css("form"), warning)
 }

@@ -1,4 +1,4 @@
-// The ticket's cases for extras, and others that were worked out by hand from the menus.
+// The tick boxes under a selected dish. The sums were worked out by hand from the menus.
 import random { Rng }
 import test_tabs { BrowserTab, css, open_tab, role, wait }
 import ../model
