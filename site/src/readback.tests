@@ -7,6 +7,7 @@ import ./rules/menu { Dish, Restaurant, Swap }
 import ./rules/outing { Outing }
 import ./rules/week { Time }
 import ./steps { billed, boxes, in_chooser, menu_dishes, orders, ticked }
+import ./town/town
 
 fn request(swap: Swap) -> Text {
   substitute = swap.into else return "no {swap.out.label}"
@@ -32,6 +33,13 @@ pub fn expect_cards(tab: BrowserTab, diners: [Diner], ranking: [Expected]) {
   expect tab.texts(css(".match .plate")) == ranking.flat_map(it => it.counts().map(n => "{n}"))
   expect tab.texts(css(".match .order")) == ranking.flat_map(it => it.likely.map(order_line))
   expect tab.texts(css(".likely-bill strong")) == ranking.map(it => money(it.bill))
+}
+
+// Shows every card in town, and checks them all.
+pub fn expect_ranking(tab: BrowserTab, diners: [Diner], time: Time) {
+  expected = model.ranking(town.restaurants(), diners, time)
+  if tab.is_visible("Show all {expected.size}") { tab.click("Show all {expected.size}") }
+  expect_cards(tab, diners, expected)
 }
 
 pub fn expect_choices(tab: BrowserTab, diners: [Diner], choices: [List<Plate>]) {

@@ -2,7 +2,7 @@
 // out by hand, since today's code can't write it.
 import test_tabs { BrowserTab, css, open_tab }
 import ./rules/diner { Diner }
-import ./steps { change_diner, names, stored_party }
+import ./steps { change_diner, names, pick, stored_party, theo, total }
 
 with test_tabs
 
@@ -44,4 +44,15 @@ test "a damaged party is reported, and is never read with a restriction missing"
     expect tab.is_visible("Your saved party couldn’t be read, so this is the example.")
     expect names(tab) == ["Maya", "Sam", "Theo"]
   }
+}
+
+test "picks that were saved before there were extras still open" {
+  tab = open_tab("/?place=nonna-pia")
+  saved = `{"by_place":{"nonna-pia":{"Maya":"Porcini risotto","Theo":"Margherita pizza"}}}`
+  tab.store(:session, "picks", saved)
+  tab.reload()
+  expect total(tab) == "$55.45"
+  pick(tab, theo, "Buttered pasta")
+  tab.reload()
+  expect total(tab) == "$48.45"
 }

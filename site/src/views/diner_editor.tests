@@ -1,5 +1,8 @@
 import test_tabs { BrowserTab, css, open_tab, role }
-import ../steps { add_diner, ana, avoids_box, change_diner, dislikes_box, enter, names, needs, sam, store_party, stored_party }
+import ../steps {
+  add_diner, ana, avoids_box, change_diner, dislikes_box, enter, names, needs, sam, store_party,
+  stored_party,
+}
 
 with test_tabs
 

@@ -10,7 +10,10 @@ import ../rules/favorite { Favorite }
 import ../rules/food { Food }
 import ../rules/outing { Outing }
 import ../rules/samples { at }
-import ../steps { billed, boxes, change_diner, in_chooser, maya, open_phone, orders, pick, rename_diner, reopen_at, sam, set_plan, store_party, theo, ticked, total }
+import ../steps {
+  billed, boxes, change_diner, in_chooser, maya, open_phone, orders, pick, rename_diner, reopen_at,
+  sam, set_plan, store_party, theo, ticked, total,
+}
 import ../town/town
 
 with test_tabs

@@ -1,4 +1,4 @@
-// Picks, which outlast their restaurant being open.
+// Each diner's choices, and their picks, which outlast the restaurant being open.
 import random { Rng }
 import test_tabs { BrowserTab, css, open_tab }
 import ../model
@@ -8,10 +8,36 @@ import ../rules/favorite { Favorite }
 import ../rules/food { Food }
 import ../rules/outing { Outing }
 import ../rules/samples { at }
-import ../steps { billed, change_diner, in_chooser, maya, pick, rename_diner, reopen_at, set_plan, theo, total }
+import ../steps {
+  billed, change_diner, dishes, in_chooser, maya, pick, rename_diner, reopen_at, sam, set_plan,
+  theo, total,
+}
 import ../town/town
 
 with test_tabs
+
+test "a diner's choices are all listed, cheapest first, with surcharges included" {
+  tab = open_tab("/?place=nonna-pia")
+  expect dishes(tab, sam) == [
+    "Marinara pizza",
+    "Penne arrabbiata",
+    "Margherita pizza",
+    "Spaghetti carbonara",
+    "Ortolana pizza",
+    "Porcini risotto",
+    "Diavola pizza",
+  ]
+  expect tab.texts(in_chooser(sam, ".money"))
+    == ["$16.25", "$16.95", "$17.75", "$19.95", "$20.25", "$20.50", "$20.75"]
+}
+
+test "a closed kitchen has no choices and no bill" {
+  tab = open_tab("/")
+  tab.click("Monday")
+  tab.visit("/?place=nonna-pia")
+  expect tab.is_visible("The kitchen is closed.")
+  expect tab.count(css(".chooser, .receipt")) == 0
+}
 
 fn picked_at_nonna_pia() -> BrowserTab {
   tab = open_tab("/")
@@ -79,17 +105,6 @@ test "picks still add up in a browser that can't save them" {
   pick(tab, maya, "Porcini risotto")
   pick(tab, theo, "Margherita pizza")
   expect total(tab) == "$55.45"
-}
-
-test "picks that were saved before there were extras still open" {
-  tab = open_tab("/?place=nonna-pia")
-  saved = `{"by_place":{"nonna-pia":{"Maya":"Porcini risotto","Theo":"Margherita pizza"}}}`
-  tab.store(:session, "picks", saved)
-  tab.reload()
-  expect total(tab) == "$55.45"
-  pick(tab, theo, "Buttered pasta")
-  tab.reload()
-  expect total(tab) == "$48.45"
 }
 
 // The same three names come in any order, with needs that change their choices and their swaps.

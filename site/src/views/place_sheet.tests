@@ -1,7 +1,7 @@
-// The answers here were worked out by hand, from Nonna Pia's menu.
-import test_tabs { css, open_tab }
-import ../rules/diner { Diner }
-import ../steps { choose_time, dishes, in_chooser, maya, pick, sam, store_party, theo, total, whole_bill }
+// Opening and closing a restaurant, and its address.
+import test_tabs { BrowserTab, css, open_blank_tab, open_tab }
+import ../rules/week { Day }
+import ../steps { choose_time, day_and_time, maya, orders, time_slider }
 
 with test_tabs
 
@@ -21,46 +21,6 @@ test "an address with an unknown restaurant shows the list" {
   expect tab.count(css("dialog")) == 0 and tab.count(css(".match")) == 10
 }
 
-test "a diner's choices are all listed, cheapest first, with surcharges included" {
-  tab = open_tab("/?place=nonna-pia")
-  expect dishes(tab, sam) == [
-    "Marinara pizza",
-    "Penne arrabbiata",
-    "Margherita pizza",
-    "Spaghetti carbonara",
-    "Ortolana pizza",
-    "Porcini risotto",
-    "Diavola pizza",
-  ]
-  expect tab.texts(in_chooser(sam, ".money"))
-    == ["$16.25", "$16.95", "$17.75", "$19.95", "$20.25", "$20.50", "$20.75"]
-}
-
-test "the bill starts as the likely one, and follows each pick" {
-  tab = open_tab("/?place=nonna-pia")
-  expect total(tab) == "$44.80"
-  pick(tab, maya, "Porcini risotto")
-  pick(tab, sam, "Marinara pizza")
-  expect tab.is_checked(in_chooser(sam, "> label:first-of-type input"))
-  expect whole_bill(tab) == [
-    "Porcini risotto $20.50",
-    "olive oil instead of butter free",
-    "no aged cheese free",
-    "Marinara pizza $13.50",
-    "gluten-free base instead of pizza dough +$2.75",
-    "Buttered pasta $8.00",
-    "Total $44.75",
-  ]
-}
-
-test "a closed kitchen has no choices and no bill" {
-  tab = open_tab("/")
-  tab.click("Monday")
-  tab.visit("/?place=nonna-pia")
-  expect tab.is_visible("The kitchen is closed.")
-  expect tab.count(css(".chooser, .receipt")) == 0
-}
-
 test "the list stays where it was while a restaurant is open" {
   tab = open_tab("/")
   tab.scroll_by(css("html"), 0.0, 900.0)
@@ -70,30 +30,6 @@ test "the list stays where it was while a restaurant is open" {
   expect tab.bounding_box(css(".match:nth-child(6)")).y == before.y
   tab.click("Close")
   expect tab.bounding_box(css(".match:nth-child(6)")).y == before.y
-}
-
-test "the copied plan names each swap" {
-  tab = open_tab("/?place=nonna-pia")
-  pick(tab, theo, "Margherita pizza")
-  tab.click("Copy the plan")
-  expect tab.copied() == """
-    Nonna Pia, Harborside: Friday at 7 pm
-    Maya: Margherita pizza with vegan cheese instead of mozzarella (+$1.85), $16.85
-    Sam: Spaghetti carbonara with gluten-free pasta instead of wheat pasta (+$1.95), $19.95
-    Theo: Margherita pizza, $15.00
-    Total: $51.80
-    """
-}
-
-test "a bill for twelve keeps its total in sight, and can be copied" {
-  tab = open_tab("/?place=nonna-pia")
-  tab.resize(1280, 800)
-  store_party(tab, List.filled_by(12, i => Diner { name: "Guest {i}", diet: :vegan }))
-  tab.scroll_by(css(".part"), 0.0, 900.0)
-  line = tab.bounding_box(css(".total"))
-  expect 0.0 < line.y and line.y + line.height < 800.0
-  tab.click("Copy the plan")
-  expect (tab.copied() else "").ends_with("Total: $202.20")
 }
 
 type Visit = by_card | by_try_button | by_address | reloaded | time_changed
@@ -126,4 +62,91 @@ test "a restaurant that closes gives the focus to the link that opened it, or el
 
     expect tab.is_focused(if visit == :by_card { "Nonna Pia" } else { css("#results-title") })
   }
+}
+
+fn link_of(tab: BrowserTab, name: Str) -> Text {
+  "/" + (tab.attribute(name, "href") else panic("it's a link"))
+}
+
+fn service(tab: BrowserTab) -> Text { tab.texts(css(".service")).join("") }
+
+test "a link carries its time to a fresh tab, and the address follows a change of time" {
+  tab = open_tab("/")
+  choose_time(tab, "Tuesday", "12:30 pm")
+  fresh = open_tab(link_of(tab, "Nonna Pia"))
+  expect service(fresh) == "Tuesday at 12:30 pm: lunch until 2:30 pm"
+  expect orders(fresh, maya).size == 4
+
+  wednesday_dinner = css(".day:nth-child(3) .sitting:last-child")
+  fresh.click("Other times")
+  fresh.click(wednesday_dinner)
+  expect fresh.is_focused(wednesday_dinner)
+  expect service(open_tab(fresh.address())) == "Wednesday at 5:30 pm: dinner until 9:30 pm"
+  fresh.reload()
+  expect service(fresh) == "Wednesday at 5:30 pm: dinner until 9:30 pm"
+  expect day_and_time(tab) == "Tuesday at 12:30 pm"
+}
+
+// The slots are a day's first, its last, and those on either side of midnight.
+test "however an address was made, a friend's browser shows the time that it was made for" {
+  set_time_limit(300s)
+  tab = open_tab("/")
+  for (day, slot) in [(Day.monday, 0), (:thursday, 37), (:saturday, 38), (:sunday, 47)] {
+    for opener in [
+      ".match:first-child .name",
+      ".miss:first-child .name",
+      ".miss:nth-child(1 of :has(button)) button",
+    ] {
+      tab.click(day.label)
+      tab.type(time_slider, "{slot}")
+      tab.click(css(opener))
+      friend = open_tab(tab.address(), browser: "friend")
+      shown = css("#when-title, .place h2, .service, .total")
+      expect friend.texts(shown) == tab.texts(shown)
+      friend.close()
+      tab.click("Close")
+    }
+  }
+}
+
+test "a link's time replaces the tab's own, and outlasts the restaurant" {
+  tab = open_tab("/")
+  tab.click("Monday")
+  tab.visit("/?place=mezzanotte&day=saturday&time=0100")
+  tab.click("Close")
+  expect tab.address() == "/"
+  tab.reload()
+  expect day_and_time(tab) == "Saturday night at 1 am"
+}
+
+test "a link with no time, or a bad one, keeps the tab's own" {
+  set_time_limit(120s)
+  tab = open_tab("/")
+  choose_time(tab, "Thursday", "1 pm")
+  for rest in [
+    "", "&day=tuesday", "&time=1230", "&day=someday&time=1230", "&day=tuesday&time=1215",
+    "&day=tuesday&time=2400", "&day=tuesday&time=-030", "&day=tuesday&time={"9".repeat(30)}",
+  ] {
+    tab.visit("/?place=nonna-pia{rest}")
+    expect service(tab) == "Thursday at 1 pm: lunch until 2:30 pm"
+    expect tab.address() == "/?place=nonna-pia&day=thursday&time=1300"
+  }
+}
+
+test "after a change of time, one Back still closes the restaurant, and keeps the new time" {
+  tab = open_tab("/")
+  tab.click("Nonna Pia")
+  tab.click("Other times")
+  tab.click(css(".day:nth-child(2) .sitting:first-child"))
+  tab.back()
+  expect tab.count(css("dialog")) == 0 and day_and_time(tab) == "Tuesday at noon"
+  tab.forward()
+  expect service(tab) == "Tuesday at noon: lunch until 2:30 pm"
+}
+
+test "a link shows its time even in a browser that can't save it" {
+  tab = open_blank_tab()
+  tab.set_storage_full(true)
+  tab.visit("/?place=nonna-pia&day=tuesday&time=1230")
+  expect service(tab) == "Tuesday at 12:30 pm: lunch until 2:30 pm"
 }

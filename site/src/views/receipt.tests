@@ -1,8 +1,50 @@
+// The bill and the copied plan. The sums were worked out by hand, from Nonna Pia's menu.
 import test_tabs { BrowserTab, css, open_tab, wait }
 import ../rules/diner { Diet }
-import ../steps { add_diner, store_party, total }
+import ../steps { add_diner, in_chooser, maya, pick, sam, store_party, theo, total, whole_bill }
 
 with test_tabs
+
+test "the bill starts as the likely one, and follows each pick" {
+  tab = open_tab("/?place=nonna-pia")
+  expect total(tab) == "$44.80"
+  pick(tab, maya, "Porcini risotto")
+  pick(tab, sam, "Marinara pizza")
+  expect tab.is_checked(in_chooser(sam, "> label:first-of-type input"))
+  expect whole_bill(tab) == [
+    "Porcini risotto $20.50",
+    "olive oil instead of butter free",
+    "no aged cheese free",
+    "Marinara pizza $13.50",
+    "gluten-free base instead of pizza dough +$2.75",
+    "Buttered pasta $8.00",
+    "Total $44.75",
+  ]
+}
+
+test "the copied plan names each swap" {
+  tab = open_tab("/?place=nonna-pia")
+  pick(tab, theo, "Margherita pizza")
+  tab.click("Copy the plan")
+  expect tab.copied() == """
+    Nonna Pia, Harborside: Friday at 7 pm
+    Maya: Margherita pizza with vegan cheese instead of mozzarella (+$1.85), $16.85
+    Sam: Spaghetti carbonara with gluten-free pasta instead of wheat pasta (+$1.95), $19.95
+    Theo: Margherita pizza, $15.00
+    Total: $51.80
+    """
+}
+
+test "a bill for twelve keeps its total in sight, and can be copied" {
+  tab = open_tab("/?place=nonna-pia")
+  tab.resize(1280, 800)
+  store_party(tab, List.filled_by(12, i => Diner { name: "Guest {i}", diet: :vegan }))
+  tab.scroll_by(css(".part"), 0.0, 900.0)
+  line = tab.bounding_box(css(".total"))
+  expect 0.0 < line.y and line.y + line.height < 800.0
+  tab.click("Copy the plan")
+  expect (tab.copied() else "").ends_with("Total: $202.20")
+}
 
 fn sign(tab: BrowserTab) -> Text {
   wait(100ms)

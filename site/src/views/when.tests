@@ -1,9 +1,45 @@
-// Touching the chart. app.tests has its bars and the list that follows it.
 import random
-import test_tabs { BrowserTab, css, open_tab }
+import test_tabs { BrowserTab, css, open_blank_tab, open_tab, wait }
+import time
+import ../model
+import ../readback { expect_ranking }
+import ../rules/party { Party }
+import ../rules/samples { at }
+import ../rules/week { Time }
 import ../steps { day_and_time, has_places, open_phone, time_slider }
+import ../town/town
 
 with test_tabs
+
+test "one o'clock on Saturday night is on Sunday" {
+  tab = open_tab("/")
+  tab.click("Saturday")
+  expect not tab.is_visible("That’s early on Sunday.")
+  tab.type(time_slider, "40")
+  expect tab.is_visible("Saturday night at 1 am") and tab.is_visible("That’s early on Sunday.")
+  expect tab.texts(css(`.segmented [aria-pressed="true"]`)) == ["Sat"]
+  expect_ranking(tab, Party.example().diners, at(:sunday, 1))
+  expect tab.texts(css(".bar.chosen")) == ["{tab.count(css(".match"))}"]
+}
+
+test "Now goes by the device's own clock" {
+  tab = open_blank_tab()
+  tab.set_time_zone("Asia/Kolkata")
+  tab.visit("/")
+
+  // Waits for 15:10 UTC on a Wednesday, which is 20:40 in Kolkata.
+  next_wednesday = time.date(Clock.now()).monday().start_of_day() + 24h * 9
+  wait(next_wednesday + 15h + 10m - Clock.now())
+  tab.click("Now")
+  expect tab.is_visible("Wednesday at 8:30 pm")
+}
+
+test "each tab keeps its own time" {
+  tab = open_tab("/")
+  open_tab("/").click("Monday")
+  tab.reload()
+  expect day_and_time(tab) == "Friday at 7 pm"
+}
 
 const chart = css(".bars")
 
@@ -14,6 +50,34 @@ fn center_chart(tab: BrowserTab) { tab.scroll_by(css("html"), 0.0, chart_top(tab
 // How far along the chart the middle of a bar is.
 fn bar_x(tab: BrowserTab, slot: Int) -> F64 {
   tab.bounding_box(chart).width * (F64(slot) + 0.5) / 48.0
+}
+
+test "each bar of the chart is as tall as its half hour has places" {
+  all = town.restaurants()
+  counts = List.filled_by(48, slot => {
+    minute = 300 + slot * 30
+    time = Time { day: if minute < 1440 { :thursday } else { :friday }, minute: minute % 1440 }
+    model.ranking(all, Party.example().diners, time).size
+  })
+
+  tallest = counts.max() else panic("there are 48")
+  tab = open_tab("/")
+  tab.click("Thursday")
+  expect tab.texts(css(".bar:nth-child(29)")) == ["{counts[28]}"]
+  for slot, count in counts {
+    expect tab.attribute(css(".bar:nth-child({slot + 1})"), "style")
+      == "height: {count * 100 / tallest}%;"
+  }
+}
+
+test "pressing a bar of the chart picks that bar's time" {
+  tab = open_tab("/")
+  for (slot, title) in [(2, "Friday at 6 am"), (45, "Friday night at 3:30 am")] {
+    tab.point_at(chart, bar_x(tab, slot), 20.0)
+    tab.pointer_down()
+    tab.pointer_up()
+    expect day_and_time(tab) == title
+  }
 }
 
 test "a swipe up or down from the chart only scrolls the page" {
