@@ -1,7 +1,7 @@
 import test_tabs { BrowserTab, css, open_tab, role }
 import ../steps {
-  add_diner, ana, avoids_box, change_diner, dislikes_box, enter, names, needs, sam, store_party,
-  stored_party,
+  add_diner, ana, avoids_box, change_diner, dislikes_box, enter, names, needs, rename_diner, sam,
+  store_party, stored_party,
 }
 
 with test_tabs
@@ -86,6 +86,15 @@ test "two tabs that each have a form open keep both changes" {
   first.click("Save")
   expect names(second) == ["Sam", "Theo", "Ana"]
   expect needs(second, 0) == "No wheat or egg"
+}
+
+test "a form whose diner was renamed in another tab adds them again, under its own name" {
+  (first, second) = (open_tab("/"), open_tab("/"))
+  for control in ["Edit Sam", "egg"] { first.click(control) }
+  rename_diner(second, "Sam", "Samuel")
+  first.click("Save")
+  expect names(first) == ["Maya", "Samuel", "Theo", "Sam"]
+  expect needs(first, 1) == "No wheat" and needs(first, 3) == "No wheat or egg"
 }
 
 test "each checkbox changes its own food, and keeps every other restriction" {

@@ -20,3 +20,14 @@ test "filters narrow both lists, and can be cleared" {
   tab.click("Clear filters")
   expect has_places(tab, 63)
 }
+
+test "a budget hides cards, leaves the chart and the ruled-out list alone, and ends at a reload" {
+  tab = open_tab("/")
+  tab.type("Budget", "Up to $12 a head")
+  expect tab.is_visible("15 of 63 places where everyone can eat")
+  expect tab.texts(css(".match:nth-child(-n + 2) :is(.name, strong)"))
+    == ["The Tiffin Carrier", "$34.25", "Soi Eleven", "$34.75"]
+  expect tab.texts(css(".bar.chosen")) == ["63"] and tab.count(css(".miss")) == 17
+  tab.reload()
+  expect tab.value("Budget") == "" and has_places(tab, 63)
+}

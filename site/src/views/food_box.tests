@@ -140,6 +140,23 @@ test "Enter after an unknown word says that it's unknown, in either box" {
   expect is_open(tab) and needs(tab, sam) == "No wheat"
 }
 
+test "each box that holds up Save has its own message" {
+  set_time_limit(120s)
+  celery = "“celery” isn’t added yet. {unknown_word}"
+  peas = "“peas” isn’t added yet. Pick it from the list, or clear it."
+  tab = editing_sam()
+  tab.type(avoids_box, "celery")
+  tab.type(dislikes_box, "peas")
+  tab.press_in("Save", "enter")
+  expect tab.texts(role(:alert)) == [celery, peas]
+  tab.type(avoids_box, "")
+  tab.press_in("Save", "enter")
+  expect tab.texts(role(:alert)) == [peas]
+  tab.press_in(dislikes_box, "enter")
+  tab.press("enter")
+  expect not is_open(tab) and needs(tab, sam) == "No wheat · Dislikes peas"
+}
+
 test "an unknown word holds up Save until it's cleared, even with the switch on" {
   tab = editing_sam()
   tab.type(avoids_box, "celery")
@@ -361,6 +378,16 @@ test "in a blank box, the first Down stops at the first suggestion" {
   for key in ["down", "shift", "enter"] { tab.press(key) }
   tab.press("enter")
   expect not is_open(tab) and needs(tab, sam) == "No wheat · Dislikes wheat"
+}
+
+test "in a blank box, the first Up stops at the last suggestion" {
+  set_time_limit(120s)
+  tab = editing_sam()
+  tab.click(avoids_box)
+  for key in ["up", "enter"] { tab.press(key) }
+  expect is_open(tab) and chips(tab) == ["wheat", "tomato"]
+  tab.press("enter")
+  expect not is_open(tab) and needs(tab, sam) == "No wheat or tomato"
 }
 
 // Something that leaves the box blank, and isn't a choice of any food.

@@ -49,6 +49,20 @@ test "a dish lists every swap on offer, even one that nobody needs" {
       + "vegan cheese instead of mozzarella (+$1.85), no basil (free)"
 }
 
+test "sorted by price either way, each dish keeps its price and its verdicts" {
+  set_time_limit(120s)
+  tab = open_menu()
+  tab.resize(1280, 800)
+  for (dish, price, expected) in [
+    ("Bruschetta", "$8.00", ["Yes", "Has sourdough", "Yes"]),
+    ("Sunday ragù", "$22.95", ["Has egg pasta and beef", "Has egg pasta", "Can’t be sure"]),
+  ] {
+    tab.click("Price")
+    expect menu_dishes(tab)[0] == dish and tab.texts(css(".menu .money"))[0] == price
+    expect verdicts(tab, dish) == expected.map(it => Text(it))
+  }
+}
+
 // The example party, then guests who eat anything, and last Ana, Bo and Cy.
 fn party_of(size: Int) -> List<Diner> {
   Party.example().diners + List.filled_by(size - 6, i => Diner { name: "Guest {i + 1}" }) + [

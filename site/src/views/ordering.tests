@@ -9,8 +9,8 @@ import ../rules/food { Food }
 import ../rules/outing { Outing }
 import ../rules/samples { at }
 import ../steps {
-  billed, change_diner, dishes, in_chooser, maya, pick, rename_diner, reopen_at, sam, set_plan,
-  theo, total,
+  add_diner, billed, change_diner, dishes, in_chooser, maya, menu_dishes, pick, remove_everyone,
+  rename_diner, reopen_at, sam, set_plan, theo, total, whole_bill,
 }
 import ../town/town
 
@@ -37,6 +37,16 @@ test "a closed kitchen has no choices and no bill" {
   tab.visit("/?place=nonna-pia")
   expect tab.is_visible("The kitchen is closed.")
   expect tab.count(css(".chooser, .receipt")) == 0
+}
+
+test "with nobody at the table, a restaurant has no bill, and its menu has no verdicts" {
+  set_time_limit(120s)
+  tab = open_tab("/")
+  remove_everyone(tab)
+  tab.visit("/?place=nonna-pia")
+  expect tab.is_visible("Nobody is at the table yet.") and whole_bill(tab) == []
+  tab.click("Full menu")
+  expect menu_dishes(tab).size == 12 and tab.texts(css(".menu thead th")) == ["Dish", "Price"]
 }
 
 fn picked_at_nonna_pia() -> BrowserTab {
@@ -97,6 +107,18 @@ test "a diner keeps their pick through Undo and a new name, and doesn't get anot
   tab.visit("/?place=nonna-pia")
   expect tab.texts(css(".chooser :checked + .order .dish"))
     == ["Spaghetti carbonara", "Margherita pizza"]
+}
+
+test "a newcomer who takes the name of someone who left gets their pick, with their own swaps" {
+  set_time_limit(120s)
+  tab = open_tab("/?place=nonna-pia")
+  pick(tab, sam, "Diavola pizza")
+  expect total(tab) == "$45.60"
+  for control in ["Close", "Remove Sam"] { tab.click(control) }
+  add_diner(tab, "Sam")
+  tab.visit("/?place=nonna-pia")
+  expect tab.texts(css(".item b")) == ["Maya", "Theo", "Sam"]
+  expect billed(tab, 2) == ["Diavola pizza $18.00"] and total(tab) == "$42.85"
 }
 
 test "picks still add up in a browser that can't save them" {

@@ -1,10 +1,26 @@
-// The best place, which a phone names on its first screen.
-import test_tabs { BrowserTab, css }
+import test_tabs { BrowserTab, css, open_tab }
 import ../rules/diner { Diner }
-import ../steps { open_phone, store_party }
+import ../steps { change_diner, has_places, open_phone, store_party }
 
 with test_tabs
 
+test "the ranking opens out to every place, and folds back to ten" {
+  tab = open_tab("/")
+  tab.click("Show all 63")
+  expect tab.count(css(".match")) == 63
+  tab.click("Show just the top 10")
+  expect tab.count(css(".match")) == 10
+}
+
+test "when no place qualifies, the page says so, and rules out all eighty" {
+  tab = open_tab("/")
+  change_diner(tab, "Theo", ["pizza", "Only eats these"])
+  tab.type("Time", "8 am")
+  expect has_places(tab, 0) and tab.is_visible("No kitchen has a main for everyone at this hour.")
+  expect tab.is_visible("80 ruled out, and why") and tab.count(css(".miss")) == 80
+}
+
+// The best place, which a phone names on its first screen.
 fn best(tab: BrowserTab) -> Text { tab.texts(css(".best :is(a, span)")).join("") }
 
 test "a phone's first screen names the best place, however large the party" {

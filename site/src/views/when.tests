@@ -114,6 +114,24 @@ test "a tap on the chart picks a time, and so does a drag along it" {
   expect day_and_time(tab) == "Friday at noon" and has_places(tab, 41)
 }
 
+test "a drag past either end picks that end, and a finger that slips a little still taps" {
+  set_time_limit(120s)
+  tab = open_phone()
+  center_chart(tab)
+  width = tab.bounding_box(chart).width
+  for (x, time) in [(width + 20.0, "Friday night at 4:30 am"), (-20.0, "Friday at 5 am")] {
+    tab.finger_down(chart, width / 2.0, 25.0)
+    tab.finger_move(chart, x, 25.0)
+    tab.finger_up()
+    expect day_and_time(tab) == time and has_places(tab, 2)
+  }
+
+  tab.finger_down(chart, bar_x(tab, 14), 25.0)
+  tab.finger_move(chart, bar_x(tab, 14), 30.0)
+  tab.finger_up()
+  expect day_and_time(tab) == "Friday at noon" and has_places(tab, 41)
+}
+
 // The heading, the slider that the keys go on from, and what a reload would bring back.
 fn outing(tab: BrowserTab) -> (Text, Text, Text?) {
   (day_and_time(tab), tab.value(time_slider), tab.stored(:session, "outing"))
