@@ -1,4 +1,5 @@
-// Which foods someone means by what they type.
+// Which foods someone means by what they type. `listed` is the foods that the box has so far,
+// whether those are what a diner can't have or what they dislike.
 import text_search
 import unicode
 import ./food { Food }
@@ -40,8 +41,10 @@ fn words_for(food: Food) -> List<Text> {
 
 fn normalized(typed: Str) -> Text { text_search.fold(unicode.trim(typed)) }
 
-// Whether there's nothing to look for, so that every food matches.
-pub fn is_blank(typed: Str) -> Bool { normalized(typed).is_empty() }
+// Whether there's nothing to look for, so that every food matches. `would_be_lost` asks something
+// else with `Str.is_blank`, which is whether nothing shows. They differ only for odd text: a lone
+// accent shows but is an empty search, and a zero-width space doesn't show but matches no food.
+pub fn is_empty_search(typed: Str) -> Bool { normalized(typed).is_empty() }
 
 // The foods that the text names in full.
 pub fn named(typed: Str) -> List<Food> {
@@ -59,38 +62,38 @@ fn matching(typed: Str) -> List<Food> {
     .sorted_by(food => not food.label.contains(text))
 }
 
-pub fn is_already_listed(typed: Str, avoids: [Food]) -> Bool {
+pub fn is_already_listed(typed: Str, listed: [Food]) -> Bool {
   meant = named(typed)
-  not meant.is_empty() and meant.all(food => avoids.has(food))
+  not meant.is_empty() and meant.all(food => listed.has(food))
 }
 
-// Whether saving would drop something that the person typed, and so meant to avoid.
-pub fn would_be_lost(typed: Str, avoids: [Food]) -> Bool {
-  claim every food in named(typed) { result or avoids.has(food) }
+// Whether saving would drop something that the person typed, and so meant to have on the list.
+pub fn would_be_lost(typed: Str, listed: [Food]) -> Bool {
+  claim every food in named(typed) { result or listed.has(food) }
   claim if named(typed).is_empty() { result == not typed.is_blank() }
   claim if result and not named(typed).is_empty() {
-    any food in named(typed) { not avoids.has(food) }
+    any food in named(typed) { not listed.has(food) }
   }
 
-  if named(typed).is_empty() { not typed.is_blank() } else { not is_already_listed(typed, avoids) }
+  if named(typed).is_empty() { not typed.is_blank() } else { not is_already_listed(typed, listed) }
 }
 
 // Each suggestion is the foods that picking it adds. After some text, Enter picks the first.
-pub fn suggestions(typed: Str, avoids: [Food]) -> List<List<Food>> {
-  claim every food in named(typed) { avoids.has(food) or result.first() == named(typed) }
+pub fn suggestions(typed: Str, listed: [Food]) -> List<List<Food>> {
+  claim every food in named(typed) { listed.has(food) or result.first() == named(typed) }
 
   // A word that names a food never puts another one under Enter.
   claim named(typed).is_empty() or result.is_empty() or result.first() == named(typed)
 
-  if is_already_listed(typed, avoids) { return [] }
+  if is_already_listed(typed, listed) { return [] }
 
   meant = named(typed)
   singles: List<List<Food>> = matching(typed).map(food => [food])
   if meant.is_empty() { singles } else { [meant] + singles.filter(single => single != meant) }
 }
 
-pub fn with_added(avoids: [Food], added: [Food]) -> List<Food> {
-  claim every food: Food { result.has(food) == (avoids.has(food) or added.has(food)) }
+pub fn with_added(listed: [Food], added: [Food]) -> List<Food> {
+  claim every food: Food { result.has(food) == (listed.has(food) or added.has(food)) }
 
-  Food.all.filter(food => avoids.has(food) or added.has(food))
+  Food.all.filter(food => listed.has(food) or added.has(food))
 }

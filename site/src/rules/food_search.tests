@@ -47,3 +47,12 @@ test "an ingredient's name never offers a food that the ingredient hasn't got" {
 expect matching("") == Food.all
 expect matching("celery") == []
 expect named("") == [] and named("chick") == []
+
+test "an empty search and a blank box are the same, but for a lone accent or a zero-width space" {
+  for spaces in ["", " \u{a0}"] {
+    expect is_empty_search(spaces) and not would_be_lost(spaces, [])
+  }
+
+  expect is_empty_search("\u{301}") and would_be_lost("\u{301}", [])
+  expect not is_empty_search("\u{200b}") and not would_be_lost("\u{200b}", [])
+}

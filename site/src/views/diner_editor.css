@@ -9,12 +9,6 @@ footer { position: sticky; bottom: 0; padding-block: 0.75rem; border-top: 1px so
 /* Notices move into an open dialog, where they would lie over the form, so they wait for it to close. */
 .editor :global(:is(.toasts, #notices)) { display: none }
 
-.any-foods { display: grid; gap: 0.4rem }
-.any-foods :global(.floating-panel > *) { max-width: 32rem }
-
-/* No suggestion is lit unless Enter would add it. */
-.idle :global([role=option]:not(:hover)) { background: none }
-
 .pills { display: flex; flex-flow: row wrap; gap: 0.35rem }
 .pills label {
   position: relative;

@@ -135,7 +135,7 @@ test "Enter after an unknown word says that it's unknown, in either box" {
   box = each(avoids_box, dislikes_box)
   tab = editing_sam()
   enter(tab, box, ["celery"])
-  expect tab.texts(role(:alert)) == ["“celery” isn’t added yet. {unknown_word}"]
+  expect tab.texts(role(:alert)) == ["“celery” isn’t added yet. {unknown_word}"] and said(tab) == ""
   tab.click("Save")
   expect is_open(tab) and needs(tab, sam) == "No wheat"
 }
