@@ -71,7 +71,15 @@ pub view DinerEditor(original: Diner?, on.close) {
           </label>
         }
       </fieldset>
-      <CommonFoods avoids={edit @draft.avoids}/>
+      <Checklist
+        class="avoided"
+        legend="Can’t have"
+        all={Food.all}
+        shown={common_foods}
+        ticked={edit @draft.avoids}
+      >
+        view label(food) { {food.label} }
+      </Checklist>
       <FoodBox
         id="avoids"
         label="Everything they can’t have"
@@ -98,7 +106,15 @@ pub view DinerEditor(original: Diner?, on.close) {
         "A dislike passes in broths, mild spices and some sauces, "
         "so an allergy never belongs under Dislikes alone."
       </p>
-      <Favorites favorites={edit @draft.favorites}/>
+      <Checklist
+        class="favorites"
+        legend="Favorites"
+        all={Favorite.all}
+        shown={Favorite.all}
+        ticked={edit @draft.favorites}
+      >
+        view label(favorite) { {favorite.name} }
+      </Checklist>
       <label>
         <input type="checkbox" role="switch" checked={edit @draft.only_eats_favorites}/>
         "Only eats these"
@@ -115,38 +131,26 @@ pub view DinerEditor(original: Diner?, on.close) {
   </dialog.AlertDialog>
 }
 
-view CommonFoods(edit avoids: List<Food>) {
-  fn set(food: Food, is_avoided: Bool) {
-    @avoids = Food.all.filter(it => if it == food { is_avoided } else { @avoids.has(it) })
+// A pill to tick for each item that's `shown`. `ticked` may have others, and keeps the order of
+// `all`.
+view Checklist<T: Copy + Equal + Owned>(
+  legend: Str,
+  all: [T],
+  shown: [T],
+  edit ticked: List<T>,
+  label: view(T),
+  ...fieldset,
+) {
+  fn set(item: T, is_ticked: Bool) {
+    @ticked = all.filter(it => if it == item { is_ticked } else { @ticked.has(it) })
   }
 
-  <fieldset class="pills avoided">
-    <legend>"Can’t have"</legend>
-    for food in common_foods {
+  <fieldset class="pills" ...>
+    <legend>{legend}</legend>
+    for i, item in shown key i {
       <label>
-        <input type="checkbox" checked={@avoids.has(food)} on.change={set(food, checked)}/>
-        {food.label}
-      </label>
-    }
-  </fieldset>
-}
-
-view Favorites(edit favorites: List<Favorite>) {
-  fn set(favorite: Favorite, is_loved: Bool) {
-    @favorites =
-      Favorite.all.filter(it => if it == favorite { is_loved } else { @favorites.has(it) })
-  }
-
-  <fieldset class="pills favorites">
-    <legend>"Favorites"</legend>
-    for favorite in Favorite.all {
-      <label>
-        <input
-          type="checkbox"
-          checked={@favorites.has(favorite)}
-          on.change={set(favorite, checked)}
-        />
-        {favorite.name}
+        <input type="checkbox" checked={@ticked.has(item)} on.change={set(item, checked)}/>
+        label(item)
       </label>
     }
   </fieldset>
