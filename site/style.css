@@ -33,7 +33,7 @@ h2 { font-size: 1.45rem }
 
 .money { font-variant-numeric: tabular-nums; white-space: nowrap }
 
-/* Each diner has a color, which goes by their place at the table. */
+/* Each diner has a color, which goes by their position at the table. */
 [data-seat] {
   --ink: light-dark(oklch(0.42 0.11 var(--hue)), oklch(0.87 0.09 var(--hue)));
   --rim: light-dark(oklch(0.68 0.13 var(--hue)), oklch(0.62 0.11 var(--hue)));

@@ -37,12 +37,12 @@ live saved_picks = storage.slot("picks", Picks(), area: :session)
 
 pub live picks = @saved_picks.value
 
-pub fn pick(place: Str, diner: Str, dish: Str) {
-  @saved_picks.change(it => it.set(place, diner, dish))
+pub fn pick(restaurant_id: Str, diner: Str, dish: Str) {
+  @saved_picks.change(it => it.set(restaurant_id, diner, dish))
 }
 
-pub fn tick(place: Str, diner: Str, dish: Str, extra: Swap, is_ticked: Bool) {
-  @saved_picks.change(it => it.set_extra(place, diner, dish, extra, is_ticked))
+pub fn tick(restaurant_id: Str, diner: Str, dish: Str, extra: Swap, is_ticked: Bool) {
+  @saved_picks.change(it => it.set_extra(restaurant_id, diner, dish, extra, is_ticked))
 }
 
 pub fn go_at(chosen: Outing) { @saved_outing.set(chosen) }
@@ -52,12 +52,13 @@ pub fn go_now() {
   go_at(Outing.around(Time.after_epoch(minutes)))
 }
 
-pub fn add(diner: Diner, place: Size = max_diners) {
-  @saved_party.change(it => it.add(diner, place: place))
+pub fn add(diner: Diner, position: Size = max_diners) {
+  @saved_party.change(it => it.add(diner, position: position))
 }
 
-pub fn seat(diner: Diner, in_place_of: Diner?) {
-  before = in_place_of else return add(diner)
+// Saves a diner's form, which opened with `original`. That's none for someone new.
+pub fn save_diner(diner: Diner, original: Diner?) {
+  before = original else return add(diner)
   @saved_party.change(it => it.update(before, diner))
   if diner.name != before.name {
     @saved_picks.change(it => it.rename(before.name, diner.name))

@@ -19,7 +19,9 @@ pub fn clock(minute: Minute) -> Text {
   if minute % 60 == 0 { "{hour} {half}" } else { "{hour}:{(minute % 60).zero_pad(2)} {half}" }
 }
 
-pub fn slot(position: Slot) -> Text { clock(Outing { day: :monday, slot: position }.time().minute) }
+pub fn slot(half_hour: Slot) -> Text {
+  clock(Outing { day: :monday, slot: half_hour }.time().minute)
+}
 
 pub fn day_and_time(when: Outing) -> Text {
   night = if when.is_past_midnight() { " night" } else { "" }

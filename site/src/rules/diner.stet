@@ -54,7 +54,8 @@ pub data Diner {
 
 Diner is Json
 
-pub fn Diner.refuses(self, food: Food) -> Bool { rules_out(@diet, food) or @avoids.has(food) }
+// By their diet or their list of what they can't have. A dislike is only a taste, and isn't this.
+pub fn Diner.must_avoid(self, food: Food) -> Bool { rules_out(@diet, food) or @avoids.has(food) }
 
 pub fn Diner.sticks_to_favorites(self) -> Bool {
   claim result == (@only_eats_favorites and any favorite: Favorite { @favorites.has(favorite) })
@@ -66,7 +67,7 @@ pub fn Diner.has_restriction(self) -> Bool {
   claim result
     == (@avoids_something_else
       or @sticks_to_favorites()
-      or any food: Food { @refuses(food) or @dislikes.has(food) })
+      or any food: Food { @must_avoid(food) or @dislikes.has(food) })
 
   @diet != :omnivore
     or not @avoids.is_empty()
@@ -75,13 +76,15 @@ pub fn Diner.has_restriction(self) -> Bool {
     or @sticks_to_favorites()
 }
 
+// Whether it's free of all that they must avoid, though they may dislike it.
 pub fn Diner.can_have(self, ingredient: Ingredient) -> Bool {
   claim result
     == (every food in ingredient.foods { not rules_out(@diet, food) and not @avoids.has(food) })
 
-  not ingredient.foods.any(food => @refuses(food))
+  not ingredient.foods.any(food => @must_avoid(food))
 }
 
+// Whether they can have it, and notice no dislike in it. Anything else, they "won't eat".
 pub fn Diner.eats(self, ingredient: Ingredient) -> Bool {
   spec hides_tastes = ingredient is :beef_broth | :chicken_broth | :pork_broth | :vegetable_broth
     | :dashi | :gravy | :fish_sauce | :oyster_sauce | :soy_sauce | :tamari | :mild_spices

@@ -43,7 +43,7 @@ pub fn Order.is_turned_down_by(self, diner: Diner) -> Bool {
   diner.sticks_to_favorites() and not @is_favorite_of(diner)
 }
 
-// Whether the swap takes this ingredient away, and brings nothing else that the diner refuses.
+// Whether the swap takes this ingredient away, and brings nothing else that the diner won't eat.
 fn mends(swap: Swap, ingredient: Ingredient, diner: Diner) -> Bool {
   swap.out == ingredient and (if swap.into is some(other) { diner.eats(other) } else { true })
 }
@@ -52,7 +52,7 @@ fn cheapest_swap(dish: Dish, ingredient: Ingredient, diner: Diner) -> Swap? {
   dish.swaps.filter(swap => mends(swap, ingredient, diner)).min_by(swap => swap.surcharge)
 }
 
-// The ingredients that the diner refuses, and that the kitchen offers no way round.
+// The ingredients that the diner won't eat, and that the kitchen offers no way round.
 pub fn obstacles(dish: Dish, diner: Diner) -> List<Ingredient> {
   claim every it: Ingredient {
     result.has(it) == (dish.ingredients.has(it) and not can_get_round(it, dish, diner))
@@ -88,7 +88,7 @@ pub spec fn suits(dish: Dish, diner: Diner) -> Bool {
   is_known_enough(dish, diner) and dish.ingredients.all(it => can_get_round(it, dish, diner))
 }
 
-// Whether asking for just the order's swaps keeps all that the diner refuses off their plate.
+// Whether asking for just the order's swaps keeps all that the diner won't eat off their plate.
 pub spec fn is_safe(order: Order, diner: Diner) -> Bool {
   is_known_enough(order.dish, diner)
     and order.dish.ingredients.all(it => diner.eats(it) or order.swaps.any(swap => swap.out == it))
@@ -136,13 +136,13 @@ pub fn order_for(dish: Dish, diner: Diner) -> Order? {
   Order { dish, price: dish.price + swaps.sum(swap => swap.surcharge), swaps }
 }
 
-// Whether the kitchen offers this swap, and it brings nothing that the diner refuses.
+// Whether the kitchen offers this swap, and it brings nothing that the diner won't eat.
 pub spec fn is_fair_extra(extra: Swap, dish: Dish, diner: Diner) -> Bool {
   dish.swaps.has(extra) and dish.ingredients.has(extra.out) and would_do(extra, extra.out, diner)
 }
 
 // The order with one more swap, in place of any other for that ingredient. It's none if the kitchen
-// doesn't offer the swap, or the diner wouldn't eat what comes of it.
+// doesn't offer the swap, or the diner won't eat what comes of it.
 fn Order.with_extra(self, extra: Swap, diner: Diner) -> Order? {
   claim result is none or is_fair_extra(extra, @dish, diner)
   claim diner.sticks_to_favorites() or (result is not none) == is_fair_extra(extra, @dish, diner)

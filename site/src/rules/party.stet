@@ -34,26 +34,26 @@ pub fn Party.example() -> Party {
   }
 }
 
-pub fn Party.place_of(self, name: Str) -> Size? { @diners.find_where(it => it.name == name) }
+pub fn Party.position_of(self, name: Str) -> Size? { @diners.find_where(it => it.name == name) }
 
 // The bill shows names in capitals, and a browser shows several spaces as one.
 fn name_key(name: Str) -> Text { unicode.name_key(name).words().list().join(" ") }
 
-// A place that's past the end puts the diner last.
-pub fn Party.add(edit self, take diner: Diner, place: Size = max_diners) {
+// A position that's past the end puts the diner last.
+pub fn Party.add(edit self, take diner: Diner, position: Size = max_diners) {
   claim if fails { identical(self, old self) } else { @diners.has(old diner) }
   claim every other in old @diners { @diners.has(other) }
 
   spec seated = old @diners
   spec is_new = every other in seated { name_key(other.name) != name_key(old diner.name) }
-  spec at = min(place, seated.size)
+  spec at = min(position, seated.size)
   claim succeeds == (is_new and not old diner.name.is_blank() and seated.size < max_diners)
   claim if succeeds { @diners == seated[..at] + [old diner] + seated[at..] }
 
   if diner.name.is_blank() { fail Refusal.no_name }
   if @diners.any(it => name_key(it.name) == name_key(diner.name)) { fail Refusal.name_taken }
   if @diners.size == max_diners { fail Refusal.table_full }
-  @diners.insert(min(place, @diners.size), diner)
+  @diners.insert(min(position, @diners.size), diner)
 }
 
 spec fn has_right_items<T: Equal>(saved: [T], latest: [T], before: [T], after: [T]) -> Bool {
@@ -112,7 +112,7 @@ fn with_changes(latest: Diner, before: Diner, after: Diner) -> Diner {
 }
 
 // Saves a form that opened with `before` and now has `after`. Another tab may have changed the
-// diner meanwhile. If it has removed or renamed them, they're seated again.
+// diner meanwhile. If it has removed or renamed them, they're added again.
 pub fn Party.update(edit self, before: Diner, after: Diner) {
   claim if fails { identical(self, old self) }
   claim every other in old @diners { other.name == before.name or @diners.has(other) }
@@ -143,14 +143,14 @@ pub fn Party.update(edit self, before: Diner, after: Diner) {
     }
   }
 
-  place = @place_of(before.name) else return @add(after)
+  position = @position_of(before.name) else return @add(after)
   if after.name.is_blank() { fail Refusal.no_name }
   is_taken = @diners.any(it => it.name != before.name and name_key(it.name) == name_key(after.name))
   if after.name != before.name and is_taken { fail Refusal.name_taken }
-  @diners[place] = with_changes(@diners[place], before, after)
+  @diners[position] = with_changes(@diners[position], before, after)
 }
 
-// Returns the place that the diner had.
+// Returns the position that the diner had.
 pub fn Party.remove(edit self, name: Str) -> Size? {
   claim every other in @diners { other.name != name }
   claim every other in old @diners { other.name == name or @diners.has(other) }
@@ -162,7 +162,7 @@ pub fn Party.remove(edit self, name: Str) -> Size? {
     @diners == seated
   }
 
-  place = try @place_of(name)
-  _ = @diners.remove(place)
-  place
+  position = try @position_of(name)
+  _ = @diners.remove(position)
+  position
 }

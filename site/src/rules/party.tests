@@ -13,7 +13,7 @@ test "a name has to be given, and to be new" {
   expect names(party) == ["May", "Sam", "Theo"]
 }
 
-test "a change to someone who has gone seats them again" {
+test "a change to someone who has gone adds them again" {
   var party = Party.example()
   expect party.remove("Maya") == 0
   party.update(maya, Diner { name: "Maya" })

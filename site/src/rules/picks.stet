@@ -8,6 +8,7 @@ pub data Pick { dish: Text, extras: List<Swap> = [] }
 
 Pick is Json
 
+// By a restaurant's id, and then by a diner's name.
 pub type Picks { by_place: Map<Text, Map<Text, Pick>> }
 
 pub Picks is Json {
@@ -16,8 +17,8 @@ pub Picks is Json {
 
   fn upgrade(take old: PicksV1) -> Picks {
     var picks = Picks()
-    for place, dishes in old.by_place {
-      for diner, dish in dishes { picks.put(place, diner, Pick { dish }) }
+    for restaurant_id, dishes in old.by_place {
+      for diner, dish in dishes { picks.put(restaurant_id, diner, Pick { dish }) }
     }
 
     picks
@@ -31,23 +32,31 @@ pub PicksV1 is Json
 
 pub fn Picks.new() -> Picks { Picks { by_place: Map() } }
 
-// Picks by diners' names, at the restaurant that has this id.
-pub fn Picks.at(self, place: Str) -> Map<Text, Pick> { @by_place.get(place) else Map() }
-
-// What the diner has ticked for this dish, which is nothing unless it's the one that they picked.
-fn Picks.extras(self, place: Str, diner: Str, dish: Str) -> List<Swap> {
-  if @at(place).get(diner) is some(pick) and pick.dish == dish { pick.extras } else { [] }
+// That restaurant's picks, by diners' names.
+pub fn Picks.at(self, restaurant_id: Str) -> Map<Text, Pick> {
+  @by_place.get(restaurant_id) else Map()
 }
 
-fn Picks.put(edit self, place: Str, diner: Str, take pick: Pick) {
-  @by_place.get_or_insert(place, Map())[diner] = pick
+// What the diner has ticked for this dish, which is nothing unless it's the one that they picked.
+fn Picks.extras(self, restaurant_id: Str, diner: Str, dish: Str) -> List<Swap> {
+  if @at(restaurant_id).get(diner) is some(pick) and pick.dish == dish { pick.extras } else { [] }
+}
+
+fn Picks.put(edit self, restaurant_id: Str, diner: Str, take pick: Pick) {
+  @by_place.get_or_insert(restaurant_id, Map())[diner] = pick
 }
 
 // Whether this is now the diner's pick at that restaurant, and every other pick is as it was.
-spec fn is_only_change(before: Picks, after: Picks, place: Str, diner: Str, pick: Pick) -> Bool {
+spec fn is_only_change(
+  before: Picks,
+  after: Picks,
+  restaurant_id: Str,
+  diner: Str,
+  pick: Pick,
+) -> Bool {
   every id: Text {
     every name: Text {
-      if id == place and name == diner {
+      if id == restaurant_id and name == diner {
         after.at(id).get(name) == pick
       } else {
         after.at(id).get(name) == before.at(id).get(name)
@@ -56,24 +65,31 @@ spec fn is_only_change(before: Picks, after: Picks, place: Str, diner: Str, pick
   }
 }
 
-pub fn Picks.set(edit self, place: Str, diner: Str, dish: Str) {
-  spec earlier = (old self).at(place).get(diner) else Pick { dish }
+pub fn Picks.set(edit self, restaurant_id: Str, diner: Str, dish: Str) {
+  spec earlier = (old self).at(restaurant_id).get(diner) else Pick { dish }
   claim is_only_change(
     old self,
     self,
-    place,
+    restaurant_id,
     diner,
     if earlier.dish == dish { earlier } else { Pick { dish } },
   )
 
-  @put(place, diner, Pick { dish, extras: @extras(place, diner, dish) })
+  @put(restaurant_id, diner, Pick { dish, extras: @extras(restaurant_id, diner, dish) })
 }
 
 // Ticks or unticks an extra, and picks its dish.
-pub fn Picks.set_extra(edit self, place: Str, diner: Str, dish: Str, extra: Swap, is_ticked: Bool) {
-  spec earlier = (old self).at(place).get(diner) else Pick { dish }
-  claim @at(place).get(diner) is some(pick)
-    and is_only_change(old self, self, place, diner, pick)
+pub fn Picks.set_extra(
+  edit self,
+  restaurant_id: Str,
+  diner: Str,
+  dish: Str,
+  extra: Swap,
+  is_ticked: Bool,
+) {
+  spec earlier = (old self).at(restaurant_id).get(diner) else Pick { dish }
+  claim @at(restaurant_id).get(diner) is some(pick)
+    and is_only_change(old self, self, restaurant_id, diner, pick)
     and pick.dish == dish
     and every swap: Swap {
       pick.extras.has(swap)
@@ -84,9 +100,9 @@ pub fn Picks.set_extra(edit self, place: Str, diner: Str, dish: Str, extra: Swap
         }
     }
 
-  var extras = @extras(place, diner, dish).filter(it => it.out != extra.out)
+  var extras = @extras(restaurant_id, diner, dish).filter(it => it.out != extra.out)
   if is_ticked { extras.push(extra) }
-  @put(place, diner, Pick { dish, extras })
+  @put(restaurant_id, diner, Pick { dish, extras })
 }
 
 pub fn Picks.rename(edit self, before: Str, after: Str) {

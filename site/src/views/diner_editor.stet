@@ -28,7 +28,7 @@ pub view DinerEditor(original: Diner?, on.close) {
     if waits_for_avoids { return food_box.show_problem("avoids") }
     if waits_for_dislikes { return food_box.show_problem("dislikes") }
 
-    plan.seat(Diner { ..@draft, name: unicode.trim(@draft.name) }, original) catch refusal {
+    plan.save_diner(Diner { ..@draft, name: unicode.trim(@draft.name) }, original) catch refusal {
       @problem = refusal
       Window.focus("diner-name")
       return

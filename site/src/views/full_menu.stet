@@ -7,21 +7,21 @@ import ../rules/menu { Dish, Restaurant }
 import ../rules/order { obstacles, order_for }
 import ../words
 
-// `position` is the dish's place on the menu.
-data MenuRow { position: Int, name: Text, price: Int }
+// `index` finds the dish in the restaurant's menu.
+data MenuRow { index: Int, name: Text, price: Int }
 
 pub MenuRow is fields.Fields
 
 // Every dish, with a column for each diner that says whether they can have it, and if not, why.
 pub view FullMenu(restaurant: Restaurant) {
-  live rows = List.filled_by(restaurant.menu.size, position => {
-    dish = restaurant.menu[position]
-    MenuRow { position, name: dish.name, price: dish.price }
+  live rows = List.filled_by(restaurant.menu.size, index => {
+    dish = restaurant.menu[index]
+    MenuRow { index, name: dish.name, price: dish.price }
   })
 
-  // A diner's column is named by their place at the table.
-  live diner_columns = List.filled_by(plan.diners.size, place => {
-    data_table.column("{place}", plan.diners[place].name, cell_class: "wrap", has_data: false)
+  // A diner's column is named by their position at the table.
+  live diner_columns = List.filled_by(plan.diners.size, position => {
+    data_table.column("{position}", plan.diners[position].name, cell_class: "wrap", has_data: false)
   })
 
   live columns = [
@@ -32,11 +32,11 @@ pub view FullMenu(restaurant: Restaurant) {
 
   <data_table.Table table={@table} label="Menu" class="menu pin-first">
     view cell(row, field) {
-      dish = restaurant.menu[row.position]
+      dish = restaurant.menu[row.index]
       match field {
         "name" => <Description dish={dish} restaurant={restaurant}/>
         "price" => <span class="money">{words.dollars(dish.price)}</span>
-        else => if field.to_int() is some(place) and plan.diners.get(place) is some(diner) {
+        else => if field.to_int() is some(position) and plan.diners.get(position) is some(diner) {
           <Verdict dish={dish} diner={diner}/>
         }
       }

@@ -24,8 +24,8 @@ pub view MatchCard(found: Match, rank: Int) {
       <small>"likely bill"</small>
     </p>
     <ul class="seats">
-      for place, seat in found.seats key place {
-        <li data-seat={place}>
+      for position, seat in found.seats key position {
+        <li data-seat={position}>
           <span class="who">
             <b>{seat.diner.name}</b>
             " "

@@ -17,11 +17,11 @@ pub view Ordering(found: Match) {
   }
   <div class="ordering">
     <div class="choosers">
-      for place, seat in found.seats if not seat.choices.is_empty() key seat.diner.name {
+      for position, seat in found.seats if not seat.choices.is_empty() key seat.diner.name {
         <Chooser
           restaurant_id={found.restaurant.id}
           seat={seat}
-          place={place}
+          position={position}
           pick={@picks.get(seat.diner.name)}
         />
       }
@@ -32,11 +32,11 @@ pub view Ordering(found: Match) {
   </div>
 }
 
-view Chooser(restaurant_id: Str, seat: Seat, place: Int, pick: Pick?) {
+view Chooser(restaurant_id: Str, seat: Seat, position: Int, pick: Pick?) {
   live order = seat.order(pick)
   diner = seat.diner
 
-  <fieldset class="chooser" data-seat={place}>
+  <fieldset class="chooser" data-seat={position}>
     <legend>
       <b>{diner.name}</b>
       " "
@@ -49,7 +49,7 @@ view Chooser(restaurant_id: Str, seat: Seat, place: Int, pick: Pick?) {
         // The dish that stands in is already checked, so picking it is a click and not a change.
         <input
           type="radio"
-          name="seat-{place}"
+          name="seat-{position}"
           checked={selected is not none}
           on.click={
             scrolling.hold_still(event.handle)

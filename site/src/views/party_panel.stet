@@ -12,9 +12,9 @@ type Editing = nobody | newcomer | guest(Diner)
 action remove(diner: Diner) {
   overlap if running
 
-  place = plan.remove(diner.name) else return
+  position = plan.remove(diner.name) else return
   if await toasts.show_with_button("{diner.name} has left the table.", "Undo") {
-    plan.add(diner, place: place) catch refusal {
+    plan.add(diner, position: position) catch refusal {
       toasts.show(words.refusal(refusal), kind: :error)
     }
   }
@@ -38,8 +38,8 @@ pub view PartyPanel() {
       </p>
     }
     <ul>
-      for place, diner in plan.diners key diner.name {
-        <li class="diner" data-seat={place}>
+      for position, diner in plan.diners key diner.name {
+        <li class="diner" data-seat={position}>
           <Avatar class="initial" name={diner.name}/>
           <div>
             <b>{diner.name}</b>

@@ -72,7 +72,7 @@ view PlaceSheet(restaurant: Restaurant) {
     if @linked != plan.when { router.replace(address_of(restaurant.id, plan.when)) }
   }
 
-  // If the time has changed, so has the list, and there's no place in it to go back to.
+  // If the time has changed, so has the list, and there's no spot in it to go back to.
   fn close() {
     if plan.when == @opened_for { router.return_to("/") } else { router.replace("/") }
   }

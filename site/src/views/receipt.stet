@@ -45,8 +45,8 @@ pub view Receipt(restaurant: Restaurant, orders: [(Diner, Order)]) {
       <h3 id="receipt-title">"The bill"</h3>
       <div class="orders">
         <div class="items" on.mount={watch(element)}>
-          for place, (diner, order) in orders key diner.name {
-            <div class="item" data-seat={place}>
+          for position, (diner, order) in orders key diner.name {
+            <div class="item" data-seat={position}>
               <b>{diner.name}</b>
               <Line label={order.dish.name} amount={words.dollars(order.dish.price)}/>
               for swap in order.swaps key swap.out {

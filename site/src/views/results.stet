@@ -62,8 +62,8 @@ view Ranking(matches: [Match]) {
   live shown = if @shows_all { matches.size } else { first_shown }
 
   <ol>
-    for place, found in matches.first_items(@shown) key found.restaurant.id {
-      <MatchCard found={found} rank={place + 1}/>
+    for index, found in matches.first_items(@shown) key found.restaurant.id {
+      <MatchCard found={found} rank={index + 1}/>
     }
   </ol>
   if matches.size > first_shown {

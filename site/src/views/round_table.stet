@@ -11,10 +11,10 @@ pub view RoundTable(found: Match) {
   <svg class="round-table" viewBox="-50 -50 100 100" aria-hidden="true">
     <circle class="top" r="48.5"/>
     <text font-size="23">{found.restaurant.emoji}</text>
-    for place, seat in found.seats key place {
-      angle = full_turn * F64(place) / count
+    for position, seat in found.seats key position {
+      angle = full_turn * F64(position) / count
       (x, y) = (plates_from_middle * angle.sin(), -plates_from_middle * angle.cos())
-      <g class="plate" class.bare={seat.choices.is_empty()} data-seat={place}>
+      <g class="plate" class.bare={seat.choices.is_empty()} data-seat={position}>
         <circle cx={x} cy={y} r={radius}/>
         <text x={x} y={y} font-size={radius * 1.1}>"{seat.choices.size}"</text>
       </g>
