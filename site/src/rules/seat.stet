@@ -130,21 +130,8 @@ pub fn Seat.likely(self) -> Order? {
   middle(@shortlist())
 }
 
-// The dish that the diner picked, for as long as it's one of their choices, or else the likely one.
-pub fn Seat.pick(self, dish_name: Str?) -> Order? {
-  claim (result is none) == @choices.is_empty()
-  claim if result is some(picked) { @choices.has(picked) }
-  claim if @choices.any(it => dish_name == it.dish.name) {
-    result is some(picked) and dish_name == picked.dish.name
-  } else {
-    result == @likely()
-  }
-
-  if @choices.first_where(choice => dish_name == choice.dish.name) is some(picked) { return picked }
-  @likely()
-}
-
-// What the diner orders. A dish that only stands in for their pick has no extras.
+// What the diner orders: their pick with its extras, for as long as its dish is one of their
+// choices, or else the likely dish with none.
 pub fn Seat.order(self, pick: read Pick?) -> Order? {
   claim (result is none) == @choices.is_empty()
   claim if result is some(order) {
@@ -155,20 +142,17 @@ pub fn Seat.order(self, pick: read Pick?) -> Order? {
     every ingredient: Ingredient { not order.has(ingredient) or @diner.eats(ingredient) }
   }
 
-  claim if @pick(pick?.dish) is some(choice) {
-    if pick is some(kept) and @choices.any(it => it.dish.name == kept.dish) {
-      result == choice.with_extras(kept.extras, @diner)
-    } else {
-      result == @likely()
+  claim if pick is some(kept) and @choices.any(it => it.dish.name == kept.dish) {
+    any choice in @choices {
+      choice.dish.name == kept.dish and result == choice.with_extras(kept.extras, @diner)
     }
+  } else {
+    result == @likely()
   }
 
-  choice = try @pick(pick?.dish)
-  if pick is some(kept) and kept.dish == choice.dish.name {
-    choice.with_extras(kept.extras, @diner)
-  } else {
-    choice
-  }
+  kept = pick else return @likely()
+  choice = @choices.first_where(it => it.dish.name == kept.dish) else return @likely()
+  choice.with_extras(kept.extras, @diner)
 }
 
 // A diner who has no choice orders nothing.

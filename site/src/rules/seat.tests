@@ -84,9 +84,9 @@ test "favorites come before kids' mains, and a kids' main before other favorites
 test "a pick that isn't a choice gives way to the likely order" {
   cafe = serving("Cafe", [dish_of(:lentils, price: 2000), dish_of(:rice), dish_of(:beef)])
   seat = Seat(cafe, Diner { name: "Maya", diet: :vegan }, at(:friday, 19))
-  expect seat.pick("rice")?.price == 1000
-  expect seat.pick("beef")?.price == 2000
-  expect seat.pick(none)?.price == 2000
+  expect seat.order(Pick { dish: "rice" })?.price == 1000
+  expect seat.order(Pick { dish: "beef" })?.price == 2000
+  expect seat.order(none)?.price == 2000
 }
 
 test "extras go with the picked dish, and never with one that stands in for it" {
