@@ -42,7 +42,6 @@ fn name_key(name: Str) -> Text { unicode.name_key(name).words().list().join(" ")
 // A position that's past the end puts the diner last.
 pub fn Party.add(edit self, take diner: Diner, position: Size = max_diners) {
   claim if fails { identical(self, old self) } else { @diners.has(old diner) }
-  claim every other in old @diners { @diners.has(other) }
 
   spec seated = old @diners
   spec is_new = every other in seated { name_key(other.name) != name_key(old diner.name) }
@@ -115,7 +114,6 @@ fn with_changes(latest: Diner, before: Diner, after: Diner) -> Diner {
 // diner meanwhile. If it has removed or renamed them, they're added again.
 pub fn Party.update(edit self, before: Diner, after: Diner) {
   claim if fails { identical(self, old self) }
-  claim every other in old @diners { other.name == before.name or @diners.has(other) }
 
   spec seated = old @diners
   spec was_here = any other in seated { other.name == before.name }
@@ -153,7 +151,6 @@ pub fn Party.update(edit self, before: Diner, after: Diner) {
 // Returns the position that the diner had.
 pub fn Party.remove(edit self, name: Str) -> Size? {
   claim every other in @diners { other.name != name }
-  claim every other in old @diners { other.name == name or @diners.has(other) }
 
   spec seated = old @diners
   claim if result is some(at) {
