@@ -2,11 +2,11 @@
 import storage
 import ./rules/diner { Diner }
 import ./rules/menu { Swap }
-import ./rules/outing { Outing, slots_a_day }
+import ./rules/outing { Outing, Slot, slots_a_day }
 import ./rules/party { Party, max_diners }
 import ./rules/picks { Picks }
 import ./rules/search { qualifies, search }
-import ./rules/week { Time }
+import ./rules/week { Day, Time }
 import ./town/town
 
 pub live restaurants = town.restaurants()
@@ -46,6 +46,10 @@ pub fn tick(restaurant_id: Str, diner: Str, dish: Str, extra: Swap, is_ticked: B
 }
 
 pub fn go_at(chosen: Outing) { @saved_outing.set(chosen) }
+
+pub fn choose_day(chosen: Day) { go_at(Outing { ..@when, day: chosen }) }
+
+pub fn choose_slot(chosen: Slot) { go_at(Outing { ..@when, slot: chosen }) }
 
 pub fn go_now() {
   minutes = Clock.now().ms().floor_div(60_000) + Window.utc_offset_minutes()

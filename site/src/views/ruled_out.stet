@@ -1,7 +1,7 @@
 import router
 import ../plan
 import ../rules/menu { Restaurant }
-import ../rules/outing { Outing, Slot }
+import ../rules/outing { Slot }
 import ../rules/search { Match, nearest_slot }
 import ../words
 import ./place_sheet { PlaceLink, address_of }
@@ -11,7 +11,7 @@ import ./round_table { RoundTable }
 action try_at(id: Text, slot: Slot) {
   skip if running
 
-  plan.go_at(Outing { ..plan.when, slot })
+  plan.choose_slot(slot)
   Window.scroll("html", 0, 0)
   await next_draw()
   router.step(address_of(id, plan.when))

@@ -17,17 +17,13 @@ pub view WhenPanel() {
           <button
             aria-label={day.label}
             aria-pressed={day == plan.when.day}
-            on.click={plan.go_at(Outing { ..plan.when, day })}
+            on.click={plan.choose_day(day)}
           >
             {day.short}
           </button>
         }
       </div>
-      <select
-        aria-label="Time"
-        value={plan.when.slot}
-        on.change={plan.go_at(Outing { ..plan.when, slot: value })}
-      >
+      <select aria-label="Time" value={plan.when.slot} on.change={plan.choose_slot(value)}>
         for slot in 0..slots_a_day {
           <option value={slot}>{words.slot(slot)}</option>
         }
@@ -48,7 +44,7 @@ data Touch { start: PointerEvent, before: Outing, gesture: Gesture = :resting }
 
 fn pick_under(pointer: PointerEvent) {
   slot = (pointer.x / pointer.width * F64(slots_a_day)).to_int_clamped(0, slots_a_day - 1)
-  plan.go_at(Outing { ..plan.when, slot })
+  plan.choose_slot(slot)
 }
 
 // A bar for each half hour. An unseen slider lies over them, for the mouse and the keys. It moves
@@ -121,11 +117,7 @@ view DayChart() {
         aria-valuetext={summary}
         value={plan.when.slot}
         on.pointerdown={land(event)}
-        on.input={
-          if @touch is none and not @is_scrolling {
-            plan.go_at(Outing { ..plan.when, slot: value })
-          }
-        }
+        on.input={if @touch is none and not @is_scrolling { plan.choose_slot(value) }}
       />
     </div>
     <Ticks/>
