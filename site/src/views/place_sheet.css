@@ -7,9 +7,10 @@ h2 { font-size: clamp(1.5rem, 5vw, 2rem); line-height: 1.15 }
 .service { font-weight: 600 }
 .part { overflow-wrap: anywhere; margin: 0; padding-top: 0.25rem }
 
-/* The full menu scrolls by itself in the room that's left, and is never taller than the window. */
+/* A part that scrolls by itself gets the room that's left, and is never taller than the window.
+   That's the full menu, so the query is the one under which full_menu.css pins its names. */
 @media screen and (width > 48rem) {
-  .place:has(:global(.menu)), .part:has(:global(.menu)) { display: flex; flex-direction: column }
-  .place > :global([role=tablist]) { flex: none }
-  .part:has(:global(.menu)) { min-height: min(20rem, 100%) }
+  .fitted, .fitted .part { display: flex; flex-direction: column }
+  .fitted > :global([role=tablist]) { flex: none }
+  .fitted .part { min-height: min(20rem, 100%) }
 }

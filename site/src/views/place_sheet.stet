@@ -77,7 +77,13 @@ view PlaceSheet(restaurant: Restaurant) {
     if plan.when == @opened_for { router.return_to("/") } else { router.replace("/") }
   }
 
-  <dialog.Sheet side={:right} class="place" aria-label={restaurant.name} on.close={close()}>
+  <dialog.Sheet
+    side={:right}
+    class="place"
+    class.fitted={@part == :menu}
+    aria-label={restaurant.name}
+    on.close={close()}
+  >
     <header>
       <RoundTable found={@found}/>
       <div>
