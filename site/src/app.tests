@@ -3,7 +3,7 @@ import test_tabs { css, open_tab }
 import ./readback { expect_ranking }
 import ./rules/party { Party }
 import ./rules/samples { at }
-import ./steps { choose_time, has_places }
+import ./steps { ana, avoids_box, choose_time, day_and_time, enter, has_places, needs, pick }
 
 with test_tabs
 
@@ -14,6 +14,36 @@ test "the first visit ranks the town for the example party, on Friday at seven" 
   expect has_places(tab, 63)
   expect tab.texts(css(".rank")) == ["1", "2", "3", "4", "5", "6", "7", "8", "9", "10"]
   expect_ranking(tab, example, at(:friday, 19))
+}
+
+test "the README's dinner goes as it says, from the first visit to the copied plan" {
+  set_time_limit(120s)
+  tab = open_tab("/")
+  expect day_and_time(tab) == "Friday at 7 pm" and has_places(tab, 63)
+  tab.click("Add a diner")
+  tab.type("Name", "Ana")
+  tab.click("Vegetarian")
+  enter(tab, avoids_box, ["nuts"])
+  tab.click("Save")
+  expect needs(tab, ana) == "Vegetarian · No peanuts or tree nuts"
+
+  tab.click("Saturday")
+  expect tab.texts(css(".match:nth-child(2) :is(.name, strong)")) == ["Nonna Pia", "$59.80"]
+  tab.click("Nonna Pia")
+  pick(tab, ana, "Ortolana pizza")
+  for control in ["no basil (free) for Maya", "Full menu", "Other times", "What to order"] {
+    tab.click(control)
+  }
+
+  tab.click("Copy the plan")
+  expect tab.copied() == """
+    Nonna Pia, Harborside: Saturday at 7 pm
+    Maya: Margherita pizza with vegan cheese instead of mozzarella (+$1.85), no basil (free), $16.85
+    Sam: Spaghetti carbonara with gluten-free pasta instead of wheat pasta (+$1.95), $19.95
+    Theo: Buttered pasta, $8.00
+    Ana: Ortolana pizza, $17.50
+    Total: $62.30
+    """
 }
 
 test "the list follows the day and the time" {
