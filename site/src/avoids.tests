@@ -1,5 +1,5 @@
 // From what a diner can't have to the dishes that they're offered, which shows the foods in each
-// dish. The answers were worked out from the menus, and not by the code.
+// dish.
 import test_tabs { BrowserTab, open_tab }
 import ./steps {
   add_diner, ana, avoids_box, change_diner, dishes, enter, has_dish, has_places, needs, orders,

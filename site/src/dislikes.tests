@@ -1,5 +1,4 @@
-// From the Dislikes box to the dishes that a diner is offered. The answers were worked out from the
-// menus, and not by the code.
+// From the Dislikes box to the dishes that a diner is offered.
 import test_tabs { open_tab }
 import ./steps {
   ana, avoids_box, change_diner, dislikes_box, enter, has_dish, has_places, maya, needs, orders_at,

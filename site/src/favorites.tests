@@ -1,5 +1,4 @@
-// From the form's favorites to the marks, the likely order and the bill. The answers were worked
-// out from the menus, and not by the code.
+// From the form's favorites to the marks, the likely order and the bill.
 import test_tabs { BrowserTab, css, open_tab, role }
 import ./steps {
   add_diner, ana, change_diner, dishes, has_dish, has_places, in_chooser, needs, orders, pick, theo,

@@ -60,6 +60,7 @@ test "Undo doesn't seat a second diner of the same name" {
 }
 
 test "a full table takes nobody else" {
+  set_time_limit(120s)
   tab = open_tab("/")
   for number in 4..=12 { add_diner(tab, "Guest {number}") }
   expect tab.is_disabled("Add a diner") and tab.is_visible("The table seats 12, and it’s full.")

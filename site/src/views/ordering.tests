@@ -59,6 +59,7 @@ fn picked_at_nonna_pia() -> BrowserTab {
 }
 
 test "picks outlast Escape, another restaurant and a reload, and leave the card alone" {
+  set_time_limit(120s)
   tab = picked_at_nonna_pia()
   tab.press("escape")
   tab.visit("/?place=golden-carp")

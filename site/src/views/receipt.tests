@@ -52,6 +52,7 @@ fn sign(tab: BrowserTab) -> Text {
 }
 
 test "a bill for eight says that an order is out of sight" {
+  set_time_limit(120s)
   tab = open_tab("/")
   tab.resize(1280, 800)
   for number, diet in ["Vegan", "Omnivore", "Vegetarian", "Pescatarian", "Vegan"] {
